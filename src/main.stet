@@ -1,29 +1,33 @@
-// zoning --listen HOST:PORT [--data DIR]
+// zoning --listen HOST:PORT --board FILE [--data DIR]
 //
-// Runs a zoning board's hearings. README.md describes the protocol.
+// Runs a zoning board's hearings. TOKENS holds each person's token, as in "ann:…,bo:…".
+// README.md describes the board's file and the protocol.
 
 import cli
 import net
 import system
 import tasks
+import server/config
 import server/listener
 import server/rules
 import server/saved_state
+import ./board { BadBoard, Board }
 import ./state { database }
 import ./talk
 
 data Options is cli.Cli {
   listen: net.Address,  // where clients connect
+  board: cli.File,      // the JSON file that describes the board
   data: cli.File?,      // the folder that holds the record (data by default)
 }
 
-fn serve(address: net.Address) {
+fn serve(address: net.Address, the_board: Board, tokens: config.Tokens) {
   has_listened = listener.serve(
     address.host,
     address.port,
     talk.options,
     port => Console.line("listening on {address.line_with_port(port)}"),
-    connection => talk.handle_connection(edit connection),
+    connection => talk.handle_connection(edit connection, the_board, tokens),
     talk.send_goodbye,
   )
   if not has_listened { tasks.quit(1) }
@@ -34,6 +38,11 @@ fn serve(address: net.Address) {
 fn main() {
   system.private_file_modes()  // so that this machine's other users can't read what it saves
   options = cli.read<Options>("zoning")
+  the_board = board.read(options.board.path()) catch BadBoard(bad) {
+    fail config.invalid("--board", "{bad.problem}")
+  }
+
+  tokens = config.tokens_from_env("TOKENS")
   data: Path = options.data?.path() else "data"
   with saved_state.Store = database.open_in(data, saved_state.Options {}) {
     database.change(rules.no_caller(), (state, tx) => {
@@ -41,6 +50,6 @@ fn main() {
       state.minutes.add(tx.now, "started")
     })
 
-    database.upkeep().run(() => serve(options.listen))
+    database.upkeep().run(() => serve(options.listen, the_board, tokens))
   }
 }

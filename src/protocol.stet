@@ -3,14 +3,27 @@ import ./refusal { Refusal }
 
 pub type Request = minutes(after: Int)
 
+// Returns the token in a connection's first line.
+pub fn parse_login(line: [u8]) -> Str? {
+  (verb, token) = split_verb(try line.utf8())
+  if verb == "LOGIN" { token } else { none }
+}
+
+// Parses any later line.
 pub fn parse(line: [u8]) -> Request {
-  text = line.utf8() else fail Refusal.unknown_command
-  (first_word, after_verb) = text.trim().cut(' ')
-  rest = (after_verb else "").trim()
-  match first_word.upper_ascii() {
-    "MINUTES" => :minutes(if rest.is_empty() { 0 } else { parse_number(rest) })
+  (verb, rest) = split_verb(line.utf8() else fail Refusal.unknown_command)
+  match (verb[..], rest.words().list()[..]) {
+    ("LOGIN", _) => fail Refusal.signed_in
+    ("MINUTES", []) => :minutes(0)
+    ("MINUTES", [after]) => :minutes(parse_number(after))
+    ("MINUTES", _) => fail Refusal.bad_arguments
     else => fail Refusal.unknown_command
   }
+}
+
+fn split_verb(line: Str) -> (Text, Str) {
+  (verb, rest) = line.trim().cut(' ')
+  (verb.upper_ascii(), (rest else "").trim())
 }
 
 fn parse_number(word: Str) -> Int { word.parse_digits(10) else fail Refusal.bad_arguments }

@@ -2,4 +2,8 @@
 pub table Refusal | explanation: Str {
   unknown_command | "that isn't a command"
   bad_arguments   | "an argument is missing, extra or malformed"
+  too_long        | "the line is too long"
+  denied          | "begin with LOGIN and your token"
+  try_later       | "there have been too many wrong tokens"
+  signed_in       | "this connection has already signed in"
 }

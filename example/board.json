@@ -1,0 +1,5 @@
+{
+  "members": ["ann", "bo", "cy", "di", "ed"],
+  "clerks": ["kim"],
+  "quorum": 3
+}

@@ -1,0 +1,25 @@
+const example: Str = embed "../example/board.json"
+
+// Returns what's wrong with the example's file once `from` is replaced by `to`.
+fn problem_with(from: Str, to: Str) -> Text {
+  expect example.contains(from)
+  file = json.decode_strict<BoardFile>(example.replace(from, to)) catch e { return "{e}" }
+  _ = from_file(file) catch e { return e.problem }
+  "nothing"
+}
+
+test "nobody holds two seats, or is both a member and a clerk" {
+  expect problem_with(`"ed"`, `"bo"`) == "bo is listed twice in members and clerks"
+  expect problem_with(`"kim"`, `"ann"`) == "ann is listed twice in members and clerks"
+  expect problem_with(`"kim"`, "") == "there has to be a clerk"
+}
+
+test "the quorum is one that the board can meet" {
+  expect problem_with(`"quorum": 3`, `"quorum": ` + each("1", "5")) == "nothing"
+  expect problem_with(`"quorum": 3`, `"quorum": ` + each("0", "6", "-1"))
+    == "the quorum has to be from 1 to the number of members"
+}
+
+test "a name is one word" {
+  expect problem_with(`"ed"`, each(`"e d"`, `""`, `"e,d"`, `"e\nd"`)).contains("must be 1 to 64")
+}

@@ -1,0 +1,35 @@
+// What the tests of the whole server share.
+import server/scenarios { write_bytes }
+
+pub const example_board: Str = embed "../example/board.json"
+
+const people: List<Text> = ["ann", "bo", "cy", "di", "ed", "kim", "stranger"]
+
+pub fn token_of(name: Str) -> Text { "{name}-0123456789abcdef" }
+
+pub fn server_settings() -> List<Text> {
+  tokens = people.map(name => "{name}:{token_of(name)}").join(",")
+  ["--listen", "127.0.0.1:8090", "--board", "board.json", "TOKENS={tokens}"]
+}
+
+// Sends a line on the named connection, which stays open, and returns the lines that come back.
+pub fn exchange(connection: Str, line: Str) -> List<Text> {
+  write_bytes(connection, "{line}\n", 10s).bytes().utf8_lossy().lines().map(each => copy each)
+}
+
+// Returns just the line that ends the reply, without an error's explanation.
+pub fn send(connection: Str, line: Str) -> Text {
+  for reply in exchange(connection, line) {
+    if reply.starts_with("OK") { return reply }
+    if reply.words().list() is ["ERR", code, ..] { return "ERR {code}" }
+  }
+
+  "no reply"
+}
+
+// Signs each person in, on a connection with their own name.
+pub fn sign_in(names: [Str]) {
+  for name in names {
+    expect send(name, "LOGIN {token_of(name)}").starts_with("OK {name} ")
+  }
+}
