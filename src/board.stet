@@ -8,8 +8,8 @@ pub type Role = member | clerk
 data BoardFile is Json { members: List<Name>, clerks: List<Name>, quorum: Int }
 
 pub type Board {
-  pub readonly members: List<Name>,  // The chair, and then the others in the order they stand in.
-  pub readonly clerks: List<Name>,
+  pub readonly members: Set<Name>,  // The chair, and then the others in the order they stand in.
+  pub readonly clerks: Set<Name>,
   pub readonly quorum: Int,
 }
 
@@ -25,7 +25,7 @@ fn from_file(file: BoardFile) -> Board {
     fail BadBoard { problem: "the quorum has to be from 1 to the number of members" }
   }
 
-  Board { members: file.members, clerks: file.clerks, quorum: file.quorum }
+  Board { members: Set.of(file.members), clerks: Set.of(file.clerks), quorum: file.quorum }
 }
 
 fn check_distinct(names: [Name], place: Str) {

@@ -33,3 +33,18 @@ pub fn sign_in(names: [Str]) {
     expect send(name, "LOGIN {token_of(name)}").starts_with("OK {name} ")
   }
 }
+
+// Returns the events that have reached a connection since it last looked, without their numbers
+// and times.
+pub fn events(connection: Str) -> List<Text> {
+  arrived = write_bytes(connection, "", 1s).bytes().utf8_lossy()
+  arrived.lines().map(line => match line.words().list() {
+    ["EVENT", _, _, ..] => line.words().list()[3..].join(" ")
+    else => copy line
+  })
+}
+
+pub fn status(connection: Str) -> List<Text> {
+  exchange(connection, "STATUS")
+    .filter_map(line => line.strip_prefix("INFO ").map(text => copy text))
+}

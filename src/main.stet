@@ -12,6 +12,8 @@ import server/listener
 import server/rules
 import server/saved_state
 import ./board { BadBoard, Board }
+import ./departures { Departures }
+import ./hearing
 import ./state { database }
 import ./talk
 
@@ -29,6 +31,7 @@ fn serve(address: net.Address, the_board: Board, tokens: config.Tokens) {
     port => Console.line("listening on {address.line_with_port(port)}"),
     connection => talk.handle_connection(edit connection, the_board, tokens),
     talk.send_goodbye,
+    background: () => departures.keep_recording(the_board),
   )
   if not has_listened { tasks.quit(1) }
 }
@@ -44,10 +47,11 @@ fn main() {
 
   tokens = config.tokens_from_env("TOKENS")
   data: Path = options.data?.path() else "data"
-  with saved_state.Store = database.open_in(data, saved_state.Options {}) {
+  with saved_state.Store = database.open_in(data, saved_state.Options {}),
+      Departures = departures.new() {
     database.change(rules.no_caller(), (state, tx) => {
       tx.allow_when_full()
-      state.minutes.add(tx.now, "started")
+      hearing.start(edit state, tx.now)
     })
 
     database.upkeep().run(() => serve(options.listen, the_board, tokens))

@@ -1,7 +1,7 @@
 // Parses a line into a request. README.md lists the commands.
 import ./refusal { Refusal }
 
-pub type Request = minutes(after: Int)
+pub type Request = status | minutes(after: Int) | quit
 
 // Returns the token in a connection's first line.
 pub fn parse_login(line: [u8]) -> Str? {
@@ -14,9 +14,11 @@ pub fn parse(line: [u8]) -> Request {
   (verb, rest) = split_verb(line.utf8() else fail Refusal.unknown_command)
   match (verb[..], rest.words().list()[..]) {
     ("LOGIN", _) => fail Refusal.signed_in
+    ("STATUS", []) => :status
+    ("QUIT", []) => :quit
     ("MINUTES", []) => :minutes(0)
     ("MINUTES", [after]) => :minutes(parse_number(after))
-    ("MINUTES", _) => fail Refusal.bad_arguments
+    ("STATUS" | "QUIT" | "MINUTES", _) => fail Refusal.bad_arguments
     else => fail Refusal.unknown_command
   }
 }

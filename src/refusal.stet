@@ -6,4 +6,6 @@ pub table Refusal | explanation: Str {
   denied          | "begin with LOGIN and your token"
   try_later       | "there have been too many wrong tokens"
   signed_in       | "this connection has already signed in"
+  not_saved       | "the record can't be written, so nothing was done"
+  unconfirmed     | "the record can't be written, and this may or may not have been done"
 }

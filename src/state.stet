@@ -1,9 +1,10 @@
 // The stored data, and the rules that every change to it has to follow.
 import server/saved_state
 import server/store
+import ./attendance { Attendance }
 import ./minutes { Minutes }
 
-pub data State { minutes: Minutes = Minutes.new() }
+pub data State { minutes: Minutes = Minutes.new(), attendance: Attendance = Attendance.new() }
 
 pub State is store.Tables
 

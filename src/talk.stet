@@ -1,12 +1,20 @@
-// Handles one connection: it reads each line, parses it, and sends the reply.
+// Handles one connection: it signs its owner in, answers their commands, and passes on each new
+// line of the minutes. Nobody hears of a change until it's on disk.
+import codec
+import error
 import net
 import server/auth_throttle
 import server/config
 import server/listener
+import server/rules
+import ./attendance { Session }
 import ./board { Board, Role }
+import ./departures { Visit }
+import ./hearing
 import ./protocol { Request }
 import ./refusal { Refusal }
-import ./state { database }
+import ./report
+import ./state { database, State }
 import ./words { Name }
 
 const max_line_size = 4_096
@@ -30,17 +38,71 @@ pub fn handle_connection(
     return connection.send(refusal_line(refusal))
   }
 
-  connection.send("OK {name} {role.name}\n")
+  // The Visit comes first, since a sign-in that fails may still have taken effect.
+  visit = Visit(Session { name, id: codec.hex(Random.bytes(16)) })
+  session = visit.session
+  heard = change(board, (state, now) => {
+    earlier = state.minutes.last_number()
+    hearing.sign_in(edit state, board, session, now)
+    earlier
+  }) catch refusal {
+    return connection.send(refusal_line(refusal))
+  }
+
   connection.idle_timeout = forever  // A member may only listen. TCP keepalive drops a dead one.
+  converse(edit connection, board, session, heard, "OK {name} {role.name}\n")
+}
+
+// `last_heard` is the number of the last line of the minutes that this client isn't to be sent.
+fn converse(
+  edit connection: listener.Connection,
+  board: Board,
+  session: Session,
+  last_heard: Size,
+  greeting: Text,
+) {
+  var heard = last_heard, reply = greeting
   loop {
+    // Events come before the reply, so a client that has its reply has seen what its command did.
+    send_events(edit connection, edit heard)
+    connection.send(replace(edit reply, ""))
+    if not database.state().attendance.is_current(session) {
+      return connection.send("BYE replaced\n")
+    }
+
+    news = database.watch(state => {
+      state.minutes.last_number() > heard or not state.attendance.is_current(session)
+    }) catch _ {
+      fail listener.EndReason.aborted
+    }
+
     connection.mark_idle()
-    line = connection.read_line(max_line_size) catch :too_long {
+    line = connection.read_line_or(max_line_size, news.key, () => news.is_due()) catch :too_long {
       connection.skip_line()
-      connection.send(refusal_line(:too_long))
+      reply = refusal_line(:too_long)
       continue
     }
 
-    connection.send(respond(protocol.parse(line)) catch refusal { refusal_line(refusal) })
+    answer = respond(line else continue, board) catch refusal { refusal_line(refusal) }
+    reply = answer else return connection.send("BYE quit\n")
+  }
+}
+
+// Returns none if the client has asked to quit.
+fn respond(line: [u8], board: Board) -> Text? {
+  match protocol.parse(line) {
+    :quit => none
+    :status => listing(report.status(database.state(), board))
+    :minutes(after) => listing(database.state().minutes.lines_after(after, page_size))
+  }
+}
+
+fn send_events(edit connection: listener.Connection, edit heard: Size) {
+  latest = database.state().minutes.last_number()
+  while heard < latest {
+    lines = database.state().minutes.lines_after(heard, page_size)
+    connection.send(tagged("EVENT", lines))
+    heard += lines.size
   }
 }
 
@@ -56,12 +118,23 @@ fn identify(socket: net.ConnId, line: [u8], board: Board, tokens: config.Tokens)
   }
 }
 
-fn respond(request: Request) -> Text {
-  match request {
-    :minutes(after) =>
-      tagged("INFO", database.state().minutes.lines_after(after, page_size)) + "OK\n"
+// Runs `apply` on a draft of the State, and waits until its edits are on disk. If it's refused,
+// they're discarded.
+fn change<T: Copy + Owned>(
+  board: Board,
+  apply: pure fn(edit State, Moment) -> T fails Refusal uses nothing,
+) -> T fails Refusal {
+  departures.record_all(board) catch _ { fail Refusal.not_saved }
+  database.change(
+    rules.no_caller(),
+    (state, tx) => apply(edit state, tx.now),
+  ) catch error.Error(e) {
+    Log.line("can't save a change: {e}")
+    fail if e.had_no_effect() { Refusal.not_saved } else { Refusal.unconfirmed }
   }
 }
+
+fn listing(lines: [Text]) -> Text { tagged("INFO", lines) + "OK\n" }
 
 fn tagged(tag: Str, lines: [Text]) -> Text { lines.map(line => "{tag} {line}\n").join("") }
 
