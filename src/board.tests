@@ -3,8 +3,7 @@ const example: Str = embed "../example/board.json"
 // Returns what's wrong with the example's file once `from` is replaced by `to`.
 fn problem_with(from: Str, to: Str) -> Text {
   expect example.contains(from)
-  file = json.decode_strict<BoardFile>(example.replace(from, to)) catch e { return "{e}" }
-  _ = from_file(file) catch e { return e.problem }
+  _ = from_json(example.replace(from, to)) catch e { return e.problem }
   "nothing"
 }
 
@@ -22,4 +21,9 @@ test "the quorum is one that the board can meet" {
 
 test "a name is one word" {
   expect problem_with(`"ed"`, each(`"e d"`, `""`, `"e,d"`, `"e\nd"`)).contains("must be 1 to 64")
+}
+
+test "a misspelled setting, or a case that's listed twice, is an error" {
+  expect problem_with(`"quorum": 3`, `"quorum": 3, "qourum": 4`).contains("qourum")
+  expect problem_with(`"Z-2"`, `"Z-1"`).ends_with("appears twice")
 }

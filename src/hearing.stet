@@ -2,29 +2,89 @@
 // waits, and the draft is discarded if an action is refused.
 import ./attendance { Session }
 import ./board { Board }
+import ./proceeding { Proceeding }
+import ./protocol { Command }
+import ./quorum
+import ./refusal { Refusal }
 import ./report
 import ./state { State }
+import ./words { Name }
 
-pub fn start(edit state: State, now: Moment) { state.minutes.add(now, "started") }
+pub fn start(edit state: State, board: Board, now: Moment) {
+  state.minutes.add(now, "started")
+  if state.floor is some(case) and not board.cases.has(case) {
+    state.minutes.add(now, "dropped {case}")
+    state.floor = none
+  }
+}
 
 pub fn sign_in(edit state: State, board: Board, session: Session, now: Moment) {
-  tracking_quorum(edit state, board, now, draft => {
+  record(edit state, board, now, draft => {
     verb = if draft.attendance.present().has(session.name) { "reconnected" } else { "joined" }
     draft.attendance.enter(session)
-    draft.minutes.add(now, "{verb} {session.name}")
+    ["{verb} {session.name}"]
   })
 }
 
 pub fn sign_out(edit state: State, board: Board, session: Session, now: Moment) {
-  tracking_quorum(edit state, board, now, draft => {
-    if draft.attendance.leave(session) { draft.minutes.add(now, "left {session.name}") }
+  record(edit state, board, now, draft => {
+    if draft.attendance.leave(session) { ["left {session.name}"] } else { [] }
   })
 }
 
-// Runs an action, and then announces the quorum if the action changed it.
-fn tracking_quorum<E>(edit state: State, board: Board, now: Moment, act: fn(edit State) fails E) {
-  before = report.quorum_line(state, board)
-  act(edit state)
-  after = report.quorum_line(state, board)
-  if after != before { state.minutes.add(now, after) }
+pub fn run(edit state: State, board: Board, session: Session, command: Command, now: Moment) {
+  if not state.attendance.is_current(session) { fail Refusal.replaced }
+  check_authority(state, board, session.name, command)
+  record(edit state, board, now, draft => carry_out(edit draft, board, session.name, command))
+}
+
+// Runs an action and enters the lines that it returns, and then the quorum if that has changed.
+fn record<E>(
+  edit state: State,
+  board: Board,
+  now: Moment,
+  act: fn(edit State) -> List<Text> fails E,
+) {
+  quorum_before = report.quorum_line(state, board)
+  for line in act(edit state) { state.minutes.add(now, line) }
+
+  quorum_after = report.quorum_line(state, board)
+  if quorum_after != quorum_before { state.minutes.add(now, quorum_after) }
+}
+
+fn check_authority(state: State, board: Board, name: Name, command: Command) {
+  match command {
+    :recuse(_) => if not board.members.has(name) { fail Refusal.not_a_member }
+    :call(_) => if quorum.presiding(board, state.attendance.present(), state.recused()) != name {
+      fail Refusal.not_presiding
+    }
+  }
+}
+
+// Returns the lines for the minutes.
+fn carry_out(edit state: State, board: Board, name: Name, command: Command) -> List<Text> {
+  match command {
+    :call(case) => {
+      title = board.case(case).title
+      state.floor = case
+      ["called {case} {title}"]
+    }
+    :recuse(case) => update(edit state, board, case, proceeding => {
+      proceeding.recuse(name)
+      ["recused {case} {name}"]
+    })
+  }
+}
+
+fn update(
+  edit state: State,
+  board: Board,
+  case: Name,
+  act: fn(edit Proceeding) -> List<Text> fails Refusal,
+) -> List<Text> {
+  if not board.cases.has(case) { fail Refusal.no_such_case }
+  var proceeding = state.proceeding(case)
+  lines = act(edit proceeding)
+  state.proceedings.put(case, proceeding)
+  lines
 }

@@ -4,6 +4,7 @@
 // README.md describes the board's file and the protocol.
 
 import cli
+import io
 import net
 import system
 import tasks
@@ -41,7 +42,7 @@ fn serve(address: net.Address, the_board: Board, tokens: config.Tokens) {
 fn main() {
   system.private_file_modes()  // so that this machine's other users can't read what it saves
   options = cli.read<Options>("zoning")
-  the_board = board.read(options.board.path()) catch BadBoard(bad) {
+  the_board = board.from_json(io.read(options.board.path())) catch BadBoard(bad) {
     fail config.invalid("--board", "{bad.problem}")
   }
 
@@ -51,7 +52,7 @@ fn main() {
       Departures = departures.new() {
     database.change(rules.no_caller(), (state, tx) => {
       tx.allow_when_full()
-      hearing.start(edit state, tx.now)
+      hearing.start(edit state, the_board, tx.now)
     })
 
     database.upkeep().run(() => serve(options.listen, the_board, tokens))

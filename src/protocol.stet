@@ -1,7 +1,14 @@
 // Parses a line into a request. README.md lists the commands.
 import ./refusal { Refusal }
+import ./words { Name }
 
-pub type Request = status | minutes(after: Int) | quit
+pub type Request = query(Query) | command(Command) | quit
+
+pub type Query = status | case_status(case: Name) | docket | minutes(after: Int)
+
+pub type Command = call(case: Name) | recuse(case: Name)
+
+const verbs: List<Text> = ["STATUS", "DOCKET", "MINUTES", "QUIT", "CALL", "RECUSE"]
 
 // Returns the token in a connection's first line.
 pub fn parse_login(line: [u8]) -> Str? {
@@ -14,12 +21,15 @@ pub fn parse(line: [u8]) -> Request {
   (verb, rest) = split_verb(line.utf8() else fail Refusal.unknown_command)
   match (verb[..], rest.words().list()[..]) {
     ("LOGIN", _) => fail Refusal.signed_in
-    ("STATUS", []) => :status
     ("QUIT", []) => :quit
-    ("MINUTES", []) => :minutes(0)
-    ("MINUTES", [after]) => :minutes(parse_number(after))
-    ("STATUS" | "QUIT" | "MINUTES", _) => fail Refusal.bad_arguments
-    else => fail Refusal.unknown_command
+    ("STATUS", []) => :query(:status)
+    ("STATUS", [case]) => :query(:case_status(parse_name(case)))
+    ("DOCKET", []) => :query(:docket)
+    ("MINUTES", []) => :query(:minutes(0))
+    ("MINUTES", [after]) => :query(:minutes(parse_number(after)))
+    ("CALL", [case]) => :command(:call(parse_name(case)))
+    ("RECUSE", [case]) => :command(:recuse(parse_name(case)))
+    else => fail if verbs.has(verb) { Refusal.bad_arguments } else { Refusal.unknown_command }
   }
 }
 
@@ -29,3 +39,5 @@ fn split_verb(line: Str) -> (Text, Str) {
 }
 
 fn parse_number(word: Str) -> Int { word.parse_digits(10) else fail Refusal.bad_arguments }
+
+fn parse_name(word: Str) -> Name { Name.of(word) else fail Refusal.bad_arguments }

@@ -1,17 +1,20 @@
-// Who can take part in the business at hand, and whether there are enough of them.
+// Who can take part in a case, and whether there are enough of them.
 must not panic
 
 import ./board { Board }
 import ./words { Name }
 
-// The members who are here, in the board's order.
-pub fn sitting(board: Board, present: Set<Name>) -> List<Name> {
-  board.members.keys().filter(name => present.has(name))
+// The members who are here and haven't recused, in the board's order.
+pub fn sitting(board: Board, present: Set<Name>, recused: Set<Name>) -> List<Name> {
+  board.members.keys().filter(name => present.has(name) and not recused.has(name))
 }
 
-pub fn is_met(board: Board, present: Set<Name>) -> Bool {
-  sitting(board, present).size >= board.quorum
+pub fn is_met(board: Board, present: Set<Name>, recused: Set<Name>) -> Bool {
+  sitting(board, present, recused).size >= board.quorum
 }
 
-// The chair presides, or else the first member who is sitting.
-pub fn presiding(board: Board, present: Set<Name>) -> Name? { sitting(board, present).first() }
+// The chair presides, or else the first member who is sitting. If everyone here has recused, one
+// of them does, so that the board can go on to another case.
+pub fn presiding(board: Board, present: Set<Name>, recused: Set<Name>) -> Name? {
+  sitting(board, present, recused).first() else sitting(board, present, Set()).first()
+}

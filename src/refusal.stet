@@ -6,6 +6,11 @@ pub table Refusal | explanation: Str {
   denied          | "begin with LOGIN and your token"
   try_later       | "there have been too many wrong tokens"
   signed_in       | "this connection has already signed in"
+  replaced        | "you have signed in on another connection"
+  not_a_member    | "only a member can do that"
+  not_presiding   | "only the member who is presiding can do that"
+  no_such_case    | "that case isn't on the docket"
+  recused         | "you have recused from this case"
   not_saved       | "the record can't be written, so nothing was done"
   unconfirmed     | "the record can't be written, and this may or may not have been done"
 }

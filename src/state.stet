@@ -3,13 +3,35 @@ import server/saved_state
 import server/store
 import ./attendance { Attendance }
 import ./minutes { Minutes }
+import ./proceeding { Proceeding }
+import ./words { Name }
 
-pub data State { minutes: Minutes = Minutes.new(), attendance: Attendance = Attendance.new() }
+pub data State {
+  minutes: Minutes = Minutes.new(),
+  attendance: Attendance = Attendance.new(),
+  proceedings: store.Table<Name, Proceeding> = store.Table(),  // By case, once one has begun.
+  floor: Name? = none,                                         // The case that's being heard.
+}
 
 pub State is store.Tables
 
 pub const database = saved_state.Database<State>.new()
 
 pub State is saved_state.Stored {
-  fn rules(_before: State, _after: State, edit _tx: saved_state.Tx) {}
+  // This runs after every change, and nothing is saved if a rule is broken.
+  fn rules(before: State, after: State, edit tx: saved_state.Tx) {
+    recusals_stand = after.proceedings.all_changes(before.proceedings, (_, earlier, later) => {
+      was = earlier else return true
+      later is some(now) and now.recused.has_all(was.recused)
+    })
+
+    tx.guard_rule("a recusal is never taken back", recusals_stand)
+  }
 }
+
+pub fn State.proceeding(self, case: Name) -> Proceeding {
+  @proceedings.get(case) else Proceeding.new()
+}
+
+// The members who have recused from the case that's being heard.
+pub fn State.recused(self) -> Set<Name> { @proceeding(@floor else return Set()).recused }

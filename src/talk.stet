@@ -11,7 +11,7 @@ import ./attendance { Session }
 import ./board { Board, Role }
 import ./departures { Visit }
 import ./hearing
-import ./protocol { Request }
+import ./protocol { Query }
 import ./refusal { Refusal }
 import ./report
 import ./state { database, State }
@@ -83,17 +83,29 @@ fn converse(
       continue
     }
 
-    answer = respond(line else continue, board) catch refusal { refusal_line(refusal) }
+    answer = respond(line else continue, board, session) catch refusal { refusal_line(refusal) }
     reply = answer else return connection.send("BYE quit\n")
   }
 }
 
 // Returns none if the client has asked to quit.
-fn respond(line: [u8], board: Board) -> Text? {
+fn respond(line: [u8], board: Board, session: Session) -> Text? {
   match protocol.parse(line) {
     :quit => none
-    :status => listing(report.status(database.state(), board))
-    :minutes(after) => listing(database.state().minutes.lines_after(after, page_size))
+    :query(query) => tagged("INFO", look_up(database.state(), board, query)) + "OK\n"
+    :command(command) => {
+      change(board, (state, now) => hearing.run(edit state, board, session, command, now))
+      "OK\n"
+    }
+  }
+}
+
+fn look_up(state: State, board: Board, query: Query) -> List<Text> {
+  match query {
+    :status => report.status(state, board)
+    :case_status(case) => report.case_status(state, board, case)
+    :docket => report.docket(state, board)
+    :minutes(after) => state.minutes.lines_after(after, page_size)
   }
 }
 
@@ -133,8 +145,6 @@ fn change<T: Copy + Owned>(
     fail if e.had_no_effect() { Refusal.not_saved } else { Refusal.unconfirmed }
   }
 }
-
-fn listing(lines: [Text]) -> Text { tagged("INFO", lines) + "OK\n" }
 
 fn tagged(tag: Str, lines: [Text]) -> Text { lines.map(line => "{tag} {line}\n").join("") }
 

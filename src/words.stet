@@ -8,3 +8,10 @@ fn is_name(text: Str) -> Bool {
   1 <= text.size <= 64
     and text.bytes.all(c => c is 'a'..='z' | 'A'..='Z' | '0'..='9' | '-' | '_' | '.' | '\'')
 }
+
+// A title, or the words of a motion.
+pub type Wording = Text where is_wording(it), "must be 1 to 2000 bytes of text on one line"
+
+fn is_wording(text: Str) -> Bool {
+  1 <= text.size <= 2_000 and not text.chars.any(c => c.is_unsafe_to_print())
+}

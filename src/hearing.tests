@@ -1,0 +1,90 @@
+// These tests run the rules of order on a plain State, with no server.
+import ./board as boards
+import ./helpers { example_board }
+import ./protocol
+
+type Room { board: Board, state: State = State {}, now: Moment = Moment.epoch() }
+
+// The example's board, with its clerk and these members signed in. Ann is the chair, the quorum is
+// three, and case Z-1 has been called.
+fn room_with(members: [Str]) -> Room {
+  var room = Room { board: boards.from_json(example_board) }
+  room.join("kim")
+  for name in members { room.join(name) }
+  room.ok(members[0], "CALL Z-1")
+  room
+}
+
+fn session_of(name: Str) -> Session { Session { name, id: name } }
+
+fn Room.join(edit self, name: Str) { sign_in(edit @state, @board, session_of(name), @now) }
+
+fn Room.leave(edit self, name: Str) { sign_out(edit @state, @board, session_of(name), @now) }
+
+// Runs a command, and discards its edits if it's refused, as the store does.
+fn Room.say(edit self, name: Str, line: Str) {
+  :command(command) = protocol.parse(line) else panic("that isn't a command")
+  var draft = copy @state
+  run(edit draft, @board, session_of(name), command, @now)
+  @state = draft
+}
+
+fn Room.ok(edit self, name: Str, line: Str) {
+  @say(name, line) catch refusal { panic("{line} was refused: {refusal.name}") }
+}
+
+// The last lines of the minutes, without their numbers and times.
+fn Room.latest(self, count: Size) -> List<Text> {
+  lines = @state.minutes.lines_after(@state.minutes.last_number() - count, count)
+  lines.map(line => line.words().list()[2..].join(" "))
+}
+
+fn Room.status(self) -> List<Text> { report.status(@state, @board) }
+
+// ## Cases and recusals
+
+test "only whoever presides calls a case, and only a member recuses" {
+  var room = room_with(["ann", "bo", "cy"])
+  expect room.say(each("bo", "kim"), "CALL Z-2") fails :not_presiding
+  expect room.say("kim", "RECUSE Z-1") fails :not_a_member
+  expect room.say("ann", each("CALL Z-9", "RECUSE Z-9")) fails :no_such_case
+  expect room.say("di", "RECUSE Z-1") fails :replaced
+}
+
+test "a recusal changes the quorum and the chair on that case alone" {
+  var room = room_with(["ann", "bo", "cy"])
+  room.ok("ann", "RECUSE Z-1")
+  expect room.latest(2) == ["recused Z-1 ann", "quorum lacking sitting=2 needed=3 presiding=bo"]
+  expect room.say("ann", "CALL Z-2") fails :not_presiding
+
+  room.ok("bo", "CALL Z-2")
+  expect room.latest(1) == ["quorum met sitting=3 needed=3 presiding=ann"]
+  expect report.docket(room.state, room.board) == [
+    "case Z-1 waiting Rezone 12 Elm Street for apartments",
+    "case Z-2 hearing Allow a boatyard at 3 Mill Lane",
+  ]
+}
+
+test "a recusal can come before the case is called, and outlasts a connection" {
+  var room = room_with(["ann", "bo", "cy"])
+  room.ok("bo", "RECUSE Z-2")
+  room.leave("bo")
+  room.join("bo")
+  room.ok("ann", "CALL Z-2")
+  expect room.status().has("quorum lacking sitting=2 needed=3 presiding=ann")
+  expect room.status().has("recused bo")
+}
+
+test "a board whose members have all recused can go on to another case" {
+  var room = room_with(["ann", "bo", "cy", "di", "ed"])
+  for name in room.board.members.keys() { room.ok(name, "RECUSE Z-1") }
+  room.ok("ann", "CALL Z-2")
+}
+
+test "a case that has been taken out of the board's file leaves the floor" {
+  var room = room_with(["ann"])
+  room.board = boards.from_json(example_board.replace("Z-1", "Z-3"))
+  start(edit room.state, room.board, room.now)
+  expect room.latest(1) == ["dropped Z-1"]
+  expect room.state.floor is none
+}
