@@ -1,7 +1,11 @@
 // What the operator says about the board, in a JSON file that's read at each start.
 import json { Json }
 import ./refusal { Refusal }
+import ./share { Share }
 import ./words { Name, Wording }
+
+const half = Share { numerator: 1, denominator: 2 }
+const whole = Share { numerator: 1, denominator: 1 }
 
 pub type Role = member | clerk
 
@@ -9,6 +13,7 @@ data BoardFile is Json {
   members: List<Name>,
   clerks: List<Name>,
   quorum: Int,
+  majority: Share,
   cases: Map<Name, Case>,
 }
 
@@ -18,8 +23,10 @@ pub type Board {
   pub readonly members: Set<Name>,  // The chair, and then the others in the order they stand in.
   pub readonly clerks: Set<Name>,
   pub readonly quorum: Int,
+  pub readonly majority: Share,  // A question carries with more than this share of the answers.
   pub readonly cases: Map<Name, Case>,
 }
+  claim @quorum >= 1 and 2 * @majority.numerator >= @majority.denominator
 
 // The file is malformed, or describes a board that can't work.
 pub data BadBoard { problem: Text }
@@ -35,10 +42,15 @@ fn from_file(file: BoardFile) -> Board {
     fail BadBoard { problem: "the quorum has to be from 1 to the number of members" }
   }
 
+  if half.is_above(file.majority) or not whole.is_above(file.majority) {
+    fail BadBoard { problem: "the majority has to be at least 1/2, and less than 1" }
+  }
+
   Board {
     members: Set.of(file.members),
     clerks: Set.of(file.clerks),
     quorum: file.quorum,
+    majority: file.majority,
     cases: file.cases,
   }
 }

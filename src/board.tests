@@ -27,3 +27,9 @@ test "a misspelled setting, or a case that's listed twice, is an error" {
   expect problem_with(`"quorum": 3`, `"quorum": 3, "qourum": 4`).contains("qourum")
   expect problem_with(`"Z-2"`, `"Z-1"`).ends_with("appears twice")
 }
+
+test "a majority is one that a tie doesn't reach, and that ayes can" {
+  expect problem_with(`"1/2"`, each(`"49/100"`, `"2/2"`))
+    == "the majority has to be at least 1/2, and less than 1"
+  expect problem_with(`"1/2"`, `"half"`).contains("must be a fraction")
+}

@@ -79,6 +79,7 @@ test "a board whose members have all recused can go on to another case" {
   var room = room_with(["ann", "bo", "cy", "di", "ed"])
   for name in room.board.members.keys() { room.ok(name, "RECUSE Z-1") }
   room.ok("ann", "CALL Z-2")
+  expect room.latest(1) == ["quorum met sitting=5 needed=3 presiding=ann"]
 }
 
 test "a case that has been taken out of the board's file leaves the floor" {

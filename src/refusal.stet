@@ -11,6 +11,7 @@ pub table Refusal | explanation: Str {
   not_presiding   | "only the member who is presiding can do that"
   no_such_case    | "that case isn't on the docket"
   recused         | "you have recused from this case"
+  already_voted   | "you have already answered this roll call"
   not_saved       | "the record can't be written, so nothing was done"
   unconfirmed     | "the record can't be written, and this may or may not have been done"
 }

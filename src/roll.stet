@@ -1,0 +1,61 @@
+// One roll call. Ballots are kept by name and not by connection, so they outlast a disconnection.
+must not panic
+
+import server/store
+import ./board { Board }
+import ./refusal { Refusal }
+import ./share { Threshold }
+import ./words { Name }
+
+pub type Choice = aye | nay | abstain
+
+pub type Roll {
+  pub readonly number: Int,  // No two roll calls have the same one.
+  pub readonly ballots: Map<Name, Choice> = Map(),
+}
+
+pub Roll is store.Row
+
+// How a roll call ended.
+pub data Outcome {
+  roll: Roll,
+  ayes: Size,
+  nays: Size,
+  abstentions: Size,
+  threshold: Threshold,
+  is_carried: Bool,
+}
+
+pub fn Roll.new(number: Int) -> Roll { Roll { number } }
+
+pub fn Roll.cast(edit self, member: Name, choice: Choice) {
+  // A member's first ballot is taken, and no later one is.
+  claim succeeds == not (old @ballots).has(member)
+  claim if succeeds { @ballots.get(member) == choice } else { identical(self, old self) }
+  claim every other: Name {
+    other == member or @ballots.get(other) == (old @ballots).get(other)
+  }
+
+  if @ballots.has(member) { fail Refusal.already_voted }
+  @ballots[member] = choice
+}
+
+pub fn Roll.strike(edit self, member: Name) { @ballots.retain((name, _) => name != member) }
+
+// Going by the board's list leaves out anyone who has lost their seat since they voted.
+pub fn Roll.voters(self, board: Board, choice: Choice) -> List<Name> {
+  board.members.keys().filter(name => @ballots.get(name) == choice)
+}
+
+pub fn Roll.count(self, board: Board, threshold: Threshold) -> Outcome {
+  ayes = @voters(board, :aye).size
+  answers = board.members.keys().count(name => @ballots.has(name))
+  Outcome {
+    roll: self,
+    ayes,
+    nays: @voters(board, :nay).size,
+    abstentions: @voters(board, :abstain).size,
+    threshold,
+    is_carried: ayes >= threshold.ayes_needed(answers),
+  }
+}

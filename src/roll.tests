@@ -1,0 +1,24 @@
+import ./board as boards
+import ./helpers { example_board }
+
+fn outcome_of(ballots: [(Str, Choice)]) -> Outcome {
+  board = boards.from_json(example_board) catch _ { panic("the example is valid") }
+  var roll = Roll(1)
+  for (name, choice) in ballots { roll.cast(name, choice) }
+  roll.count(board, :more_than(board.majority))
+}
+
+test "an abstention doesn't help a motion" {
+  expect outcome_of([("ann", :aye), ("bo", :aye), ("cy", :abstain)]).is_carried
+  expect outcome_of([("ann", :aye), ("bo", :aye), ("cy", :abstain), ("di", :nay)])
+    is Outcome { ayes: 2, nays: 1, abstentions: 1, is_carried: false, .. }
+}
+
+test "a member has one ballot" {
+  expect outcome_of([("ann", :aye), ("ann", each(Choice.all))]) fails :already_voted
+}
+
+test "the ballot of someone who is no longer a member isn't counted" {
+  expect outcome_of([("ann", :aye), ("bo", :nay), ("former", :aye)])
+    is Outcome { ayes: 1, nays: 1, is_carried: false, .. }
+}
