@@ -2,7 +2,7 @@
 // waits, and the draft is discarded if an action is refused.
 import ./attendance { Session }
 import ./board { Board }
-import ./proceeding { Proceeding }
+import ./proceeding { Proceeding, Proposal }
 import ./protocol { Command }
 import ./quorum
 import ./refusal { Refusal }
@@ -54,26 +54,79 @@ fn record<E>(
 
 fn check_authority(state: State, board: Board, name: Name, command: Command) {
   match command {
-    :recuse(_) => if not board.members.has(name) { fail Refusal.not_a_member }
-    :call(_) => if quorum.presiding(board, state.attendance.present(), state.recused()) != name {
-      fail Refusal.not_presiding
+    :recuse(_) | :move(_) | :withdraw | :vote(_, _) => {
+      if not board.members.has(name) { fail Refusal.not_a_member }
+    }
+    :call(_) | :call_roll | :close_roll => {
+      presiding = quorum.presiding(board, state.attendance.present(), state.current().recused)
+      if presiding != name { fail Refusal.not_presiding }
     }
   }
 }
 
 // Returns the lines for the minutes.
 fn carry_out(edit state: State, board: Board, name: Name, command: Command) -> List<Text> {
+  present = state.attendance.present()
   match command {
-    :call(case) => {
-      title = board.case(case).title
-      state.floor = case
-      ["called {case} {title}"]
-    }
+    :call(case) => call(edit state, board, case)
     :recuse(case) => update(edit state, board, case, proceeding => {
       proceeding.recuse(name)
       ["recused {case} {name}"]
     })
+    :move(wording) => update_current(edit state, board, (case, proceeding) => {
+      proceeding.move(board, present, Proposal { mover: name, wording })
+      ["moved {case} {name} {wording}"]
+    })
+    :withdraw => update_current(edit state, board, (case, proceeding) => {
+      proceeding.withdraw(board, present, name)
+      ["withdrawn {case} motion"]
+    })
+    :call_roll => {
+      state.rolls_called += 1
+      number = state.rolls_called
+      update_current(edit state, board, (case, proceeding) => {
+        proceeding.call_roll(board, present, name, number)
+        [report.question_line(case, proceeding, number)]
+      })
+    }
+    :vote(number, choice) => update_current(edit state, board, (_, proceeding) => {
+      proceeding.vote(board, present, name, number, choice)
+      ["voted {number} {name} {choice.name}"]
+    })
+    :close_roll => {
+      lines = update_current(edit state, board, (case, proceeding) => {
+        [report.result_line(board, case, proceeding.close_roll(board, present, name))]
+      })
+
+      if state.current().decision is not none { state.floor = none }
+      lines
+    }
   }
+}
+
+// The case that was being heard is set aside as it stands, and can be called again.
+fn call(edit state: State, board: Board, case: Name) -> List<Text> {
+  title = board.case(case).title
+  if state.proceeding(case).decision is not none { fail Refusal.decided }
+
+  // The chair can't dodge a vote that's going badly.
+  current = state.current()
+  if current.roll is not none
+      and quorum.is_met(board, state.attendance.present(), current.recused) {
+    fail Refusal.roll_open
+  }
+
+  state.floor = case
+  ["called {case} {title}"]
+}
+
+fn update_current(
+  edit state: State,
+  board: Board,
+  act: fn(Name, edit Proceeding) -> List<Text> fails Refusal,
+) -> List<Text> {
+  case = state.floor else fail Refusal.no_case
+  update(edit state, board, case, proceeding => act(case, edit proceeding))
 }
 
 fn update(

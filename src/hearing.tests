@@ -89,3 +89,91 @@ test "a case that has been taken out of the board's file leaves the floor" {
   expect room.latest(1) == ["dropped Z-1"]
   expect room.state.floor is none
 }
+
+// ## Motions and roll calls
+
+// A room in which roll call 1, on a motion of the first member's, has just begun.
+fn room_voting(members: [Str]) -> Room {
+  var room = room_with(members)
+  room.ok(members[0], "MOVE Approve it")
+  room.ok(members[0], "ROLL")
+  room
+}
+
+fn Room.vote(edit self, choice: Str, members: [Str]) {
+  open = @state.current().roll else panic("no roll call is open")
+  for name in members { @ok(name, "VOTE {open.number} {choice}") }
+}
+
+// Has the chair close the roll, and returns its result.
+fn Room.close(edit self) -> Text {
+  @ok("ann", "CLOSE")
+  @latest(3).last_where(line => line.starts_with("result ")) else panic("there's no result")
+}
+
+test "a motion is decided by a roll call, once and for all" {
+  var room = room_voting(["ann", "bo", "cy", "di"])
+  room.vote("aye", ["ann", "cy", "di"])
+  expect room.say("ann", "CLOSE") fails :waiting
+  room.vote("nay", ["bo"])
+  expect room.close()
+    == "result 1 Z-1 motion carried 3-1-0 needs>1/2 aye=ann,cy,di nay=bo abstain=-"
+  expect room.say("ann", each("CALL Z-1", "RECUSE Z-1")) fails :decided
+  expect room.say("ann", each("MOVE Deny it", "ROLL", "VOTE 1 nay", "CLOSE")) fails :no_case
+}
+
+test "a tie fails" {
+  var room = room_voting(["ann", "bo", "cy", "di"])
+  room.vote("aye", ["ann", "bo"])
+  room.vote("nay", ["cy", "di"])
+  expect room.close().contains("failed 2-2-0")
+}
+
+test "there's one motion at a time, which its mover can withdraw until the roll is called" {
+  var room = room_with(["ann", "bo", "cy"])
+  expect room.say("ann", each("ROLL", "WITHDRAW")) fails :no_motion
+  room.ok("bo", "MOVE Approve it")
+  expect room.say("cy", "MOVE Deny it") fails :motion_pending
+  expect room.say("ann", "WITHDRAW") fails :not_the_mover
+  expect room.say("ann", each("VOTE 1 aye", "CLOSE")) fails :no_roll
+  room.ok("bo", "WITHDRAW")
+  room.ok("ann", "MOVE Deny it")
+  room.ok("ann", "ROLL")
+  expect room.latest(1) == ["question 1 Z-1 motion Deny it"]
+  expect room.say("ann", each("WITHDRAW", "ROLL", "CALL Z-2")) fails :roll_open
+  expect room.say("ann", "VOTE 2 aye") fails :no_roll
+}
+
+test "a clerk doesn't take part, and only whoever presides runs the roll" {
+  var room = room_voting(["ann", "bo", "cy"])
+  expect room.say("kim", each("MOVE Deny it", "WITHDRAW", "VOTE 1 aye")) fails :not_a_member
+  expect room.say(each("kim", "bo"), each("ROLL", "CLOSE")) fails :not_presiding
+}
+
+test "no business is done without a quorum, even if every ballot is in" {
+  var room = room_voting(["ann", "bo", "cy"])
+  room.vote("aye", ["ann", "bo", "cy"])
+  if each(true, false) { room.leave("cy") } else { room.ok("cy", "RECUSE Z-1") }
+  expect room.say("ann", each("CLOSE", "ROLL", "VOTE 1 aye", "MOVE x", "WITHDRAW")) fails :no_quorum
+}
+
+test "a recusal strikes the member's ballot, and they take no further part" {
+  var room = room_voting(["ann", "bo", "cy", "di", "ed"])
+  room.vote("aye", ["ann", "bo", "cy"])
+  room.vote("nay", ["di", "ed"])
+  room.ok("bo", "RECUSE Z-1")
+  expect room.say("bo", each("VOTE 1 aye", "MOVE x", "WITHDRAW", "RECUSE Z-1")) fails :recused
+  expect room.close().contains("failed 2-2-0")
+}
+
+test "a ballot outlasts its member's connection, and can't be cast again" {
+  var room = room_voting(["ann", "bo", "cy", "di"])
+  room.vote("nay", ["bo"])
+  room.leave("bo")
+  room.join("bo")
+  expect room.say("bo", each("VOTE 1 nay", "VOTE 1 aye")) fails :already_voted
+  room.leave("bo")
+  room.vote("aye", ["ann", "cy"])
+  room.vote("nay", ["di"])
+  expect room.close().contains("failed 2-2-0")
+}

@@ -1,14 +1,25 @@
 // Parses a line into a request. README.md lists the commands.
 import ./refusal { Refusal }
-import ./words { Name }
+import ./roll { Choice }
+import ./words { Name, Wording }
 
 pub type Request = query(Query) | command(Command) | quit
 
 pub type Query = status | case_status(case: Name) | docket | minutes(after: Int)
 
-pub type Command = call(case: Name) | recuse(case: Name)
+pub type Command =
+  | call(case: Name)
+  | recuse(case: Name)
+  | move(wording: Wording)
+  | withdraw
+  | call_roll
+  | vote(roll: Int, choice: Choice)
+  | close_roll
 
-const verbs: List<Text> = ["STATUS", "DOCKET", "MINUTES", "QUIT", "CALL", "RECUSE"]
+const verbs: List<Text> = [
+  "STATUS", "DOCKET", "MINUTES", "QUIT", "CALL", "RECUSE", "MOVE", "WITHDRAW", "ROLL", "VOTE",
+  "CLOSE",
+]
 
 // Returns the token in a connection's first line.
 pub fn parse_login(line: [u8]) -> Str? {
@@ -29,6 +40,11 @@ pub fn parse(line: [u8]) -> Request {
     ("MINUTES", [after]) => :query(:minutes(parse_number(after)))
     ("CALL", [case]) => :command(:call(parse_name(case)))
     ("RECUSE", [case]) => :command(:recuse(parse_name(case)))
+    ("MOVE", _) => :command(:move(parse_wording(rest)))
+    ("WITHDRAW", []) => :command(:withdraw)
+    ("ROLL", []) => :command(:call_roll)
+    ("VOTE", [roll, choice]) => :command(:vote(parse_number(roll), parse_choice(choice)))
+    ("CLOSE", []) => :command(:close_roll)
     else => fail if verbs.has(verb) { Refusal.bad_arguments } else { Refusal.unknown_command }
   }
 }
@@ -41,3 +57,9 @@ fn split_verb(line: Str) -> (Text, Str) {
 fn parse_number(word: Str) -> Int { word.parse_digits(10) else fail Refusal.bad_arguments }
 
 fn parse_name(word: Str) -> Name { Name.of(word) else fail Refusal.bad_arguments }
+
+fn parse_wording(text: Str) -> Wording { Wording.of(text) else fail Refusal.bad_arguments }
+
+fn parse_choice(word: Str) -> Choice {
+  Choice.from_name(word.lower_ascii()) else fail Refusal.bad_arguments
+}

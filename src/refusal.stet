@@ -11,6 +11,15 @@ pub table Refusal | explanation: Str {
   not_presiding   | "only the member who is presiding can do that"
   no_such_case    | "that case isn't on the docket"
   recused         | "you have recused from this case"
+  decided         | "the case has been decided"
+  no_case         | "no case is being heard"
+  no_quorum       | "there's no quorum"
+  no_motion       | "there's no motion"
+  motion_pending  | "there's already a motion"
+  not_the_mover   | "only its mover can withdraw it"
+  roll_open       | "a roll call is under way"
+  no_roll         | "that roll call isn't open"
+  waiting         | "some members have yet to answer"
   already_voted   | "you have already answered this roll call"
   not_saved       | "the record can't be written, so nothing was done"
   unconfirmed     | "the record can't be written, and this may or may not have been done"

@@ -1,6 +1,9 @@
 // Puts the state of the hearing into words, for STATUS and for the minutes.
 import ./board { Board }
+import ./proceeding { Proceeding }
 import ./quorum
+import ./roll { Choice, Outcome, Roll }
+import ./share { Threshold }
 import ./state { State }
 import ./words { Name }
 
@@ -15,22 +18,62 @@ pub fn docket(state: State, board: Board) -> List<Text> {
 }
 
 pub fn case_status(state: State, board: Board, id: Name) -> List<Text> {
-  heading = case_line(state, board, id)
   proceeding = state.proceeding(id)
-  [heading, "recused {names(proceeding.recused.keys())}"]
+  var lines: List<Text> = [
+    case_line(state, board, id),
+    "recused {names(proceeding.recused.keys())}",
+  ]
+  if proceeding.motion is some(motion) { lines.push("motion {motion.mover} {motion.wording}") }
+  if proceeding.roll is some(open) {
+    lines.push(question_line(id, proceeding, open.number))
+    lines.push("ballots {open.number} {ballots(board, open)}")
+  }
+
+  if proceeding.decision is some(decision) { lines.push(result_line(board, id, decision)) }
+  lines
 }
 
 fn case_line(state: State, board: Board, id: Name) -> Text {
-  stage = if state.floor == id { "hearing" } else { "waiting" }
+  stage = match state.proceeding(id).decision {
+    some(decision) => verdict(decision)
+    none => if state.floor == id { "hearing" } else { "waiting" }
+  }
+
   "case {id} {stage} {board.case(id).title}"
 }
 
+pub fn question_line(case: Name, proceeding: Proceeding, number: Int) -> Text {
+  motion = proceeding.motion else panic("a roll is called only on a motion")
+  "question {number} {case} motion {motion.wording}"
+}
+
+pub fn result_line(board: Board, case: Name, outcome: Outcome) -> Text {
+  count = "{outcome.ayes}-{outcome.nays}-{outcome.abstentions}"
+  "result {outcome.roll.number} {case} motion {verdict(outcome)} {count} {needs(outcome.threshold)} "
+    + ballots(board, outcome.roll)
+}
+
+fn verdict(outcome: Outcome) -> Str {
+  if outcome.is_carried { "carried" } else { "failed" }
+}
+
+fn needs(threshold: Threshold) -> Text {
+  match threshold {
+    :more_than(share) => "needs>{share}"
+    :at_least(share) => "needs>={share}"
+  }
+}
+
+fn ballots(board: Board, roll: Roll) -> Text {
+  Choice.all.map(choice => "{choice.name}={names(roll.voters(board, choice))}").join(" ")
+}
+
 pub fn quorum_line(state: State, board: Board) -> Text {
-  (present, recused) = (state.attendance.present(), state.recused())
-  verdict = if quorum.is_met(board, present, recused) { "met" } else { "lacking" }
+  (present, recused) = (state.attendance.present(), state.current().recused)
+  standing = if quorum.is_met(board, present, recused) { "met" } else { "lacking" }
   sitting = quorum.sitting(board, present, recused).size
   presiding = quorum.presiding(board, present, recused) else "-"
-  "quorum {verdict} sitting={sitting} needed={board.quorum} presiding={presiding}"
+  "quorum {standing} sitting={sitting} needed={board.quorum} presiding={presiding}"
 }
 
 fn names(list: [Name]) -> Text {

@@ -28,15 +28,6 @@ pub fn Share.is_above(self, other: Share) -> Bool {
 // The share of the answers to a roll call that have to be ayes.
 pub type Threshold = more_than(Share) | at_least(Share)
 
-pub Threshold is Shown {
-  fn text(self) -> Text {
-    match self {
-      :more_than(share) => ">{share}"
-      :at_least(share) => ">={share}"
-    }
-  }
-}
-
 pub spec fn Threshold.is_reached(self, ayes: Int, answers: Int) -> Bool {
   match self {
     :more_than(share) => ayes * share.denominator > answers * share.numerator

@@ -11,6 +11,7 @@ pub data State {
   attendance: Attendance = Attendance.new(),
   proceedings: store.Table<Name, Proceeding> = store.Table(),  // By case, once one has begun.
   floor: Name? = none,                                         // The case that's being heard.
+  rolls_called: Int = 0,
 }
 
 pub State is store.Tables
@@ -26,6 +27,10 @@ pub State is saved_state.Stored {
     })
 
     tx.guard_rule("a recusal is never taken back", recusals_stand)
+
+    decisions_stand =
+      after.proceedings.all_old_rows(before.proceedings, was => was.decision is none)
+    tx.guard_rule("a decided case never changes", decisions_stand)
   }
 }
 
@@ -33,5 +38,5 @@ pub fn State.proceeding(self, case: Name) -> Proceeding {
   @proceedings.get(case) else Proceeding.new()
 }
 
-// The members who have recused from the case that's being heard.
-pub fn State.recused(self) -> Set<Name> { @proceeding(@floor else return Set()).recused }
+// The case that's being heard. Between cases it's a blank one, from which nobody has recused.
+pub fn State.current(self) -> Proceeding { @proceeding(@floor else return Proceeding.new()) }
