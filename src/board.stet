@@ -9,11 +9,14 @@ const whole = Share { numerator: 1, denominator: 1 }
 
 pub type Role = member | clerk
 
+type Seconds = Int where it >= 1
+
 data BoardFile is Json {
   members: List<Name>,
   clerks: List<Name>,
   quorum: Int,
   majority: Share,
+  answer_seconds: Seconds = 60,
   cases: Map<Name, Case>,
 }
 
@@ -24,6 +27,7 @@ pub type Board {
   pub readonly clerks: Set<Name>,
   pub readonly quorum: Int,
   pub readonly majority: Share,  // A question carries with more than this share of the answers.
+  pub readonly answer_time: Duration,  // How long a roll call waits for members.
   pub readonly cases: Map<Name, Case>,
 }
   claim @quorum >= 1 and 2 * @majority.numerator >= @majority.denominator
@@ -51,6 +55,7 @@ fn from_file(file: BoardFile) -> Board {
     clerks: Set.of(file.clerks),
     quorum: file.quorum,
     majority: file.majority,
+    answer_time: Duration.from_seconds(file.answer_seconds),
     cases: file.cases,
   }
 }

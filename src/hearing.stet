@@ -35,10 +35,11 @@ pub fn sign_out(edit state: State, board: Board, session: Session, now: Moment) 
 pub fn run(edit state: State, board: Board, session: Session, command: Command, now: Moment) {
   if not state.attendance.is_current(session) { fail Refusal.replaced }
   check_authority(state, board, session.name, command)
-  record(edit state, board, now, draft => carry_out(edit draft, board, session.name, command))
+  record(edit state, board, now, draft => carry_out(edit draft, board, session.name, command, now))
 }
 
-// Runs an action and enters the lines that it returns, and then the quorum if that has changed.
+// Runs an action and enters the lines that it returns. Every action comes through here, so this is
+// where the quorum is recomputed, and where a roll call is suspended or goes on.
 fn record<E>(
   edit state: State,
   board: Board,
@@ -46,10 +47,32 @@ fn record<E>(
   act: fn(edit State) -> List<Text> fails E,
 ) {
   quorum_before = report.quorum_line(state, board)
-  for line in act(edit state) { state.minutes.add(now, line) }
+  roll_before = running_roll(state, board)
+  var lines = act(edit state)
 
   quorum_after = report.quorum_line(state, board)
-  if quorum_after != quorum_before { state.minutes.add(now, quorum_after) }
+  if quorum_after != quorum_before { lines.push(quorum_after) }
+
+  roll_after = running_roll(state, board)
+  if roll_after != roll_before {
+    if roll_after is not none { resume_roll(edit state, board, now) }
+    if state.floor is some(case) { lines.append(report.roll_lines(state, board, case)) }
+  }
+
+  for line in lines { state.minutes.add(now, line) }
+}
+
+// The number of the roll call that members can answer now.
+fn running_roll(state: State, board: Board) -> Int? {
+  current = state.current()
+  has_quorum = quorum.is_met(board, state.attendance.present(), current.recused)
+  if has_quorum { current.roll?.number } else { none }
+}
+
+fn resume_roll(edit state: State, board: Board, now: Moment) {
+  case = state.floor else panic("a roll call runs only on the case that's being heard")
+  present = state.attendance.present()
+  _ = state.proceedings.update(case, proceeding => proceeding.resume_roll(board, present, now))
 }
 
 fn check_authority(state: State, board: Board, name: Name, command: Command) {
@@ -65,10 +88,16 @@ fn check_authority(state: State, board: Board, name: Name, command: Command) {
 }
 
 // Returns the lines for the minutes.
-fn carry_out(edit state: State, board: Board, name: Name, command: Command) -> List<Text> {
+fn carry_out(
+  edit state: State,
+  board: Board,
+  name: Name,
+  command: Command,
+  now: Moment,
+) -> List<Text> {
   present = state.attendance.present()
   match command {
-    :call(case) => call(edit state, board, case)
+    :call(case) => call(edit state, board, case, now)
     :recuse(case) => update(edit state, board, case, proceeding => {
       proceeding.recuse(name)
       ["recused {case} {name}"]
@@ -84,9 +113,9 @@ fn carry_out(edit state: State, board: Board, name: Name, command: Command) -> L
     :call_roll => {
       state.rolls_called += 1
       number = state.rolls_called
-      update_current(edit state, board, (case, proceeding) => {
-        proceeding.call_roll(board, present, name, number)
-        [report.question_line(case, proceeding, number)]
+      update_current(edit state, board, (_, proceeding) => {
+        proceeding.call_roll(board, present, name, number, now)
+        []  // `record` announces it.
       })
     }
     :vote(number, choice) => update_current(edit state, board, (_, proceeding) => {
@@ -95,7 +124,7 @@ fn carry_out(edit state: State, board: Board, name: Name, command: Command) -> L
     })
     :close_roll => {
       lines = update_current(edit state, board, (case, proceeding) => {
-        [report.result_line(board, case, proceeding.close_roll(board, present, name))]
+        [report.result_line(board, case, proceeding.close_roll(board, present, name, now))]
       })
 
       if state.current().decision is not none { state.floor = none }
@@ -105,14 +134,10 @@ fn carry_out(edit state: State, board: Board, name: Name, command: Command) -> L
 }
 
 // The case that was being heard is set aside as it stands, and can be called again.
-fn call(edit state: State, board: Board, case: Name) -> List<Text> {
+fn call(edit state: State, board: Board, case: Name, now: Moment) -> List<Text> {
   title = board.case(case).title
   if state.proceeding(case).decision is not none { fail Refusal.decided }
-
-  // The chair can't dodge a vote that's going badly.
-  current = state.current()
-  if current.roll is not none
-      and quorum.is_met(board, state.attendance.present(), current.recused) {
+  if not state.current().can_be_set_aside(board, state.attendance.present(), now) {
     fail Refusal.roll_open
   }
 

@@ -139,7 +139,10 @@ test "there's one motion at a time, which its mover can withdraw until the roll 
   room.ok("bo", "WITHDRAW")
   room.ok("ann", "MOVE Deny it")
   room.ok("ann", "ROLL")
-  expect room.latest(1) == ["question 1 Z-1 motion Deny it"]
+  expect room.latest(2) == [
+    "question 1 Z-1 motion Deny it",
+    "roll 1 open needs>1/2 aye=- nay=- abstain=- awaited=ann,bo,cy",
+  ]
   expect room.say("ann", each("WITHDRAW", "ROLL", "CALL Z-2")) fails :roll_open
   expect room.say("ann", "VOTE 2 aye") fails :no_roll
 }
@@ -176,4 +179,54 @@ test "a ballot outlasts its member's connection, and can't be cast again" {
   room.vote("aye", ["ann", "cy"])
   room.vote("nay", ["di"])
   expect room.close().contains("failed 2-2-0")
+}
+
+// ## Interrupted votes
+
+test "a roll call is suspended without a quorum, and resumes where it stopped" {
+  var room = room_voting(["ann", "bo", "cy"])
+  room.vote("aye", ["ann"])
+  room.leave("cy")
+  expect room.latest(1) == ["roll 1 suspended needs>1/2 aye=ann nay=- abstain=- awaited=bo,cy"]
+
+  room.now += 1h
+  room.join("di")
+  expect room.latest(1) == ["roll 1 open needs>1/2 aye=ann nay=- abstain=- awaited=bo,cy,di"]
+  room.vote("aye", ["bo", "di"])
+  expect room.say("ann", "CLOSE") fails :waiting
+  room.join("cy")
+  room.vote("nay", ["cy"])
+  expect room.close().contains("carried 3-1-0")
+}
+
+test "a member who is silent or has dropped off is waited for, but only for a minute" {
+  var room = room_voting(["ann", "bo", "cy", "di"])
+  room.vote("aye", ["ann", "bo", "cy"])
+  if each(true, false) { room.leave("di") }
+  room.now += 59999ms
+  expect room.say("ann", "CLOSE") fails :waiting
+  room.now += 1ms
+  expect room.say("ann", "CALL Z-2") fails :roll_open
+  expect room.close().contains("carried 3-0-0")
+}
+
+test "a silent member doesn't make up a vote's quorum, or keep the board from other cases" {
+  var room = room_voting(["ann", "bo", "cy"])
+  room.vote("aye", ["ann", "bo"])
+  room.now += 1m
+  expect room.say("ann", "CLOSE") fails :too_few_answers
+  room.ok("ann", "CALL Z-2")
+}
+
+test "a suspended roll call waits while another case is heard" {
+  var room = room_voting(["ann", "bo", "cy"])
+  room.vote("nay", ["bo"])
+  room.ok("cy", "RECUSE Z-1")
+  room.ok("ann", "CALL Z-2")
+  expect room.say("ann", "VOTE 1 aye") fails :no_roll
+
+  room.join("di")
+  room.ok("ann", "CALL Z-1")
+  expect room.latest(1) == ["roll 1 open needs>1/2 aye=- nay=bo abstain=- awaited=ann,di"]
+  expect room.say("bo", "VOTE 1 aye") fails :already_voted
 }

@@ -122,6 +122,108 @@ test "someone who leaves while the disk is full is signed out once there's room"
   })
 }
 
+// ## Votes
+
+// Signs in the clerk and these members, and has Ann call roll 1 on a motion in case Z-1.
+fn begin_vote(members: [Str]) {
+  sign_in(["kim"])
+  sign_in(members)
+  for line in ["CALL Z-1", "MOVE Approve it", "ROLL"] { expect send("ann", line) == "OK" }
+}
+
+fn vote(choice: Str, members: [Str]) {
+  for name in members { expect send(name, "VOTE 1 {choice}") == "OK" }
+}
+
+fn result() -> Text {
+  exchange("kim", "STATUS Z-1").first_where(line => line.starts_with("INFO result ")) else "none"
+}
+
+test "a member who votes from two connections at once has one ballot" {
+  with_server(() => {
+    begin_vote(["ann", "bo", "cy"])
+    (first, second) = simulate(
+      only: [],
+      () => tasks.all(
+        () => exchange("bo", "VOTE 1 aye"),
+        () => exchange("bo-again", "LOGIN {token_of("bo")}\nVOTE 1 nay"),
+      ),
+    )
+    expect first.has("OK") != second.has("OK")
+
+    vote("abstain", ["ann", "cy"])
+    expect send("ann", "CLOSE") == "OK"
+    expect result().contains(if first.has("OK") { " 1-0-2 " } else { " 0-1-2 " })
+  })
+}
+
+test "a recusal that races the close either strikes the ballot or is refused" {
+  with_server(() => {
+    begin_vote(["ann", "bo", "cy", "di"])
+    vote("aye", ["ann", "bo", "cy"])
+    vote("nay", ["di"])
+    (recusal, closing) = simulate(
+      only: [],
+      () => tasks.all(() => send("bo", "RECUSE Z-1"), () => send("ann", "CLOSE")),
+    )
+    expect closing == "OK"
+    expect recusal == if result().contains("aye=ann,cy ") { "OK" } else { "ERR decided" }
+  })
+}
+
+test "a member who left while the disk was full doesn't count toward the quorum" {
+  with_server(() => {
+    begin_vote(["ann", "bo", "cy"])
+    vote("aye", ["ann", "bo", "cy"])
+    set_disk_fault(:full)
+    close("cy")
+    expect send("ann", "CLOSE") == "ERR not_saved"
+    set_disk_fault(:ok)
+    expect send("ann", "CLOSE") == "ERR no_quorum"
+  })
+}
+
+test "after a power failure, a vote resumes with its ballots and recusals" {
+  with_server(() => {
+    begin_vote(["ann", "bo", "cy", "di", "ed"])
+    vote("aye", ["ann", "bo", "cy", "ed"])
+    expect send("ed", "RECUSE Z-1") == "OK"
+    power_loss()
+    wait(5m)
+    start([])
+    for name in ["kim", "ann", "bo", "cy", "di", "ed"] { close(name) }
+
+    sign_in(["kim", "ann", "bo", "ed"])
+    expect send("ann", "CLOSE") == "ERR no_quorum"
+    sign_in(["cy"])
+    expect send("bo", "VOTE 1 aye") == "ERR already_voted"
+    expect send("ed", "VOTE 1 aye") == "ERR recused"
+    expect send("ann", "CLOSE") == "ERR waiting"
+    sign_in(["di"])
+    vote("nay", ["di"])
+    expect send("ann", "CLOSE") == "OK"
+    expect result()
+      == "INFO result 1 Z-1 motion carried 3-1-0 needs>1/2 aye=ann,bo,cy nay=di abstain=-"
+  })
+}
+
+// This runs many times, each with a different fault inside `simulate`: a crash, a power loss, a
+// full disk or a failed sync.
+test "whatever fails, a ballot that was acknowledged is kept, and sending it again is harmless" {
+  with_server(() => {
+    begin_vote(["ann", "bo", "cy"])
+    reply = simulate(() => send("bo", "VOTE 1 nay"))
+
+    for name in ["kim", "ann", "bo", "cy"] { close(name) }
+    sign_in(["kim", "ann", "bo", "cy"])
+    again = send("bo", "VOTE 1 nay")
+    expect again == "ERR already_voted" or (again == "OK" and reply != "OK")
+    vote("aye", ["ann", "cy"])
+    expect send("ann", "CLOSE") == "OK"
+    expect result().contains(" carried 2-1-0 ")
+  })
+}
+
 // ## The record
 
 test "the minutes survive a power failure, but nobody is present after it" {

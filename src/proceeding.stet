@@ -71,11 +71,24 @@ pub fn Proceeding.withdraw(edit self, board: Board, present: Set<Name>, member: 
 
 // ## Roll calls
 
-pub fn Proceeding.call_roll(edit self, board: Board, present: Set<Name>, chair: Name, number: Int) {
+pub fn Proceeding.call_roll(
+  edit self,
+  board: Board,
+  present: Set<Name>,
+  chair: Name,
+  number: Int,
+  now: Moment,
+) {
   @check_can_act(board, present, chair)
   if @roll is not none { fail Refusal.roll_open }
   if @motion is none { fail Refusal.no_motion }
-  @roll = Roll(number)
+  @roll = Roll(number, quorum.sitting(board, present, @recused), now + board.answer_time)
+}
+
+// After an interruption the ballots stand, and the other members get their full time again.
+pub fn Proceeding.resume_roll(edit self, board: Board, present: Set<Name>, now: Moment) {
+  sitting = quorum.sitting(board, present, @recused)
+  if edit @roll is some(open) { open.resume(sitting, now + board.answer_time) }
 }
 
 // A ballot names its roll call, so one that's late or sent again can't land on the next question.
@@ -95,21 +108,47 @@ pub fn Proceeding.vote(
 
 pub fn Proceeding.threshold(self, board: Board) -> Threshold { :more_than(board.majority) }
 
-// The members who could answer the open roll call, and haven't.
+// The members who have yet to answer the open roll call. That includes any who were called and
+// have dropped off, so that a bad line doesn't cost a member their vote.
 pub fn Proceeding.awaited(self, board: Board, present: Set<Name>) -> List<Name> {
   open = @roll else return []
-  quorum.sitting(board, present, @recused).filter(name => not open.ballots.has(name))
+  board.members.keys().filter(name => {
+    is_expected = present.has(name) or open.called.has(name)
+    is_expected and not @recused.has(name) and not open.ballots.has(name)
+  })
 }
 
-pub fn Proceeding.close_roll(edit self, board: Board, present: Set<Name>, chair: Name) -> Outcome {
-  // **Quorum.** A vote ends only while a quorum is here that hasn't recused.
+// A connection can be dead long before the server finds out, so only an answer shows that a member
+// is really there.
+fn Proceeding.has_quorum_of_answers(self, board: Board, present: Set<Name>, open: Roll) -> Bool {
+  quorum.sitting(board, present, @recused).count(name => open.ballots.has(name)) >= board.quorum
+}
+
+// A chair can set aside a vote that can't finish, but not one that's just going badly.
+pub fn Proceeding.can_be_set_aside(self, board: Board, present: Set<Name>, now: Moment) -> Bool {
+  open = @roll else return true
+  if not quorum.is_met(board, present, @recused) { return true }
+  now >= open.deadline and not @has_quorum_of_answers(board, present, open)
+}
+
+pub fn Proceeding.close_roll(
+  edit self,
+  board: Board,
+  present: Set<Name>,
+  chair: Name,
+  now: Moment,
+) -> Outcome {
+  // **Quorum.** A vote ends only while a quorum is here that has answered and hasn't recused.
   claim if succeeds {
-    board.members.keys().count(name => present.has(name) and not @recused.has(name)) >= board.quorum
+    board.members.keys().count(name => {
+      present.has(name) and not @recused.has(name) and result.roll.ballots.has(name)
+    }) >= board.quorum
   }
 
   @check_can_act(board, present, chair)
   open = @roll else fail Refusal.no_roll
-  if not @awaited(board, present).is_empty() { fail Refusal.waiting }
+  if now < open.deadline and not @awaited(board, present).is_empty() { fail Refusal.waiting }
+  if not @has_quorum_of_answers(board, present, open) { fail Refusal.too_few_answers }
 
   outcome = open.count(board, @threshold(board))
   @roll = none

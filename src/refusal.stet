@@ -20,6 +20,7 @@ pub table Refusal | explanation: Str {
   roll_open       | "a roll call is under way"
   no_roll         | "that roll call isn't open"
   waiting         | "some members have yet to answer"
+  too_few_answers | "too few of the members who are here have answered to make a quorum"
   already_voted   | "you have already answered this roll call"
   not_saved       | "the record can't be written, so nothing was done"
   unconfirmed     | "the record can't be written, and this may or may not have been done"

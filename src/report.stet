@@ -1,6 +1,5 @@
 // Puts the state of the hearing into words, for STATUS and for the minutes.
 import ./board { Board }
-import ./proceeding { Proceeding }
 import ./quorum
 import ./roll { Choice, Outcome, Roll }
 import ./share { Threshold }
@@ -24,11 +23,7 @@ pub fn case_status(state: State, board: Board, id: Name) -> List<Text> {
     "recused {names(proceeding.recused.keys())}",
   ]
   if proceeding.motion is some(motion) { lines.push("motion {motion.mover} {motion.wording}") }
-  if proceeding.roll is some(open) {
-    lines.push(question_line(id, proceeding, open.number))
-    lines.push("ballots {open.number} {ballots(board, open)}")
-  }
-
+  lines.append(roll_lines(state, board, id))
   if proceeding.decision is some(decision) { lines.push(result_line(board, id, decision)) }
   lines
 }
@@ -42,9 +37,18 @@ fn case_line(state: State, board: Board, id: Name) -> Text {
   "case {id} {stage} {board.case(id).title}"
 }
 
-pub fn question_line(case: Name, proceeding: Proceeding, number: Int) -> Text {
+// All that a member needs to answer a case's roll call, if it has one.
+pub fn roll_lines(state: State, board: Board, case: Name) -> List<Text> {
+  (proceeding, present) = (state.proceeding(case), state.attendance.present())
+  open = proceeding.roll else return []
   motion = proceeding.motion else panic("a roll is called only on a motion")
-  "question {number} {case} motion {motion.wording}"
+  is_running = state.floor == case and quorum.is_met(board, present, proceeding.recused)
+  stage = if is_running { "open" } else { "suspended" }
+  awaited = names(proceeding.awaited(board, present))
+  [
+    "question {open.number} {case} motion {motion.wording}",
+    "roll {open.number} {stage} {needs(proceeding.threshold(board))} {ballots(board, open)} awaited={awaited}",
+  ]
 }
 
 pub fn result_line(board: Board, case: Name, outcome: Outcome) -> Text {

@@ -12,6 +12,8 @@ pub type Choice = aye | nay | abstain
 pub type Roll {
   pub readonly number: Int,  // No two roll calls have the same one.
   pub readonly ballots: Map<Name, Choice> = Map(),
+  pub readonly called: Set<Name>,  // Everyone who was sitting when it began or resumed.
+  pub readonly deadline: Moment,   // Until then, it can't close without their answers.
 }
 
 pub Roll is store.Row
@@ -26,7 +28,14 @@ pub data Outcome {
   is_carried: Bool,
 }
 
-pub fn Roll.new(number: Int) -> Roll { Roll { number } }
+pub fn Roll.new(number: Int, sitting: [Name], deadline: Moment) -> Roll {
+  Roll { number, called: Set.of(sitting), deadline }
+}
+
+pub fn Roll.resume(edit self, sitting: [Name], deadline: Moment) {
+  @called.extend(sitting)
+  @deadline = deadline
+}
 
 pub fn Roll.cast(edit self, member: Name, choice: Choice) {
   // A member's first ballot is taken, and no later one is.

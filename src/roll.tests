@@ -3,7 +3,7 @@ import ./helpers { example_board }
 
 fn outcome_of(ballots: [(Str, Choice)]) -> Outcome {
   board = boards.from_json(example_board) catch _ { panic("the example is valid") }
-  var roll = Roll(1)
+  var roll = Roll(1, [], Moment.epoch())
   for (name, choice) in ballots { roll.cast(name, choice) }
   roll.count(board, :more_than(board.majority))
 }
