@@ -77,7 +77,7 @@ fn resume_roll(edit state: State, board: Board, now: Moment) {
 
 fn check_authority(state: State, board: Board, name: Name, command: Command) {
   match command {
-    :recuse(_) | :move(_) | :withdraw | :vote(_, _) => {
+    :recuse(_) | :move(_) | :amend(_) | :withdraw | :vote(_, _) => {
       if not board.members.has(name) { fail Refusal.not_a_member }
     }
     :call(_) | :call_roll | :close_roll => {
@@ -98,17 +98,20 @@ fn carry_out(
   present = state.attendance.present()
   match command {
     :call(case) => call(edit state, board, case, now)
-    :recuse(case) => update(edit state, board, case, proceeding => {
-      proceeding.recuse(name)
-      ["recused {case} {name}"]
-    })
+    :recuse(case) =>
+      update(edit state, board, case, proceeding => recuse(edit proceeding, case, name))
     :move(wording) => update_current(edit state, board, (case, proceeding) => {
       proceeding.move(board, present, Proposal { mover: name, wording })
       ["moved {case} {name} {wording}"]
     })
+    :amend(wording) => update_current(edit state, board, (case, proceeding) => {
+      proceeding.amend(board, present, Proposal { mover: name, wording })
+      ["proposed {case} {report.label(proceeding.question())} {name} {wording}"]
+    })
     :withdraw => update_current(edit state, board, (case, proceeding) => {
+      question = proceeding.question()
       proceeding.withdraw(board, present, name)
-      ["withdrawn {case} motion"]
+      ["withdrawn {case} {report.label(question)}"]
     })
     :call_roll => {
       state.rolls_called += 1
@@ -124,7 +127,9 @@ fn carry_out(
     })
     :close_roll => {
       lines = update_current(edit state, board, (case, proceeding) => {
-        [report.result_line(board, case, proceeding.close_roll(board, present, name, now))]
+        question = proceeding.question()
+        outcome = proceeding.close_roll(board, present, name, now)
+        [report.result_line(board, case, question, outcome)]
       })
 
       if state.current().decision is not none { state.floor = none }
@@ -143,6 +148,22 @@ fn call(edit state: State, board: Board, case: Name, now: Moment) -> List<Text> 
 
   state.floor = case
   ["called {case} {title}"]
+}
+
+fn recuse(edit proceeding: Proceeding, case: Name, member: Name) -> List<Text> {
+  (settled_before, roll_before) = (proceeding.settled.size, proceeding.roll?.number)
+  proceeding.recuse(member)
+
+  var lines: List<Text> = ["recused {case} {member}"]
+  for index in proceeding.settled.size..settled_before {
+    lines.push("reopened {case} {report.label(:amendment(index + 1))}")
+  }
+
+  if roll_before is some(number) and proceeding.roll is none {
+    lines.push("roll {number} canceled")
+  }
+
+  lines
 }
 
 fn update_current(

@@ -149,7 +149,10 @@ test "there's one motion at a time, which its mover can withdraw until the roll 
 
 test "a clerk doesn't take part, and only whoever presides runs the roll" {
   var room = room_voting(["ann", "bo", "cy"])
-  expect room.say("kim", each("MOVE Deny it", "WITHDRAW", "VOTE 1 aye")) fails :not_a_member
+  expect room.say(
+    "kim",
+    each("MOVE Deny it", "AMEND x", "WITHDRAW", "VOTE 1 aye"),
+  ) fails :not_a_member
   expect room.say(each("kim", "bo"), each("ROLL", "CLOSE")) fails :not_presiding
 }
 
@@ -157,7 +160,10 @@ test "no business is done without a quorum, even if every ballot is in" {
   var room = room_voting(["ann", "bo", "cy"])
   room.vote("aye", ["ann", "bo", "cy"])
   if each(true, false) { room.leave("cy") } else { room.ok("cy", "RECUSE Z-1") }
-  expect room.say("ann", each("CLOSE", "ROLL", "VOTE 1 aye", "MOVE x", "WITHDRAW")) fails :no_quorum
+  expect room.say(
+    "ann",
+    each("CLOSE", "ROLL", "VOTE 1 aye", "MOVE x", "AMEND x", "WITHDRAW"),
+  ) fails :no_quorum
 }
 
 test "a recusal strikes the member's ballot, and they take no further part" {
@@ -165,7 +171,10 @@ test "a recusal strikes the member's ballot, and they take no further part" {
   room.vote("aye", ["ann", "bo", "cy"])
   room.vote("nay", ["di", "ed"])
   room.ok("bo", "RECUSE Z-1")
-  expect room.say("bo", each("VOTE 1 aye", "MOVE x", "WITHDRAW", "RECUSE Z-1")) fails :recused
+  expect room.say(
+    "bo",
+    each("VOTE 1 aye", "MOVE x", "AMEND x", "WITHDRAW", "RECUSE Z-1"),
+  ) fails :recused
   expect room.close().contains("failed 2-2-0")
 }
 
@@ -229,4 +238,77 @@ test "a suspended roll call waits while another case is heard" {
   room.ok("ann", "CALL Z-1")
   expect room.latest(1) == ["roll 1 open needs>1/2 aye=- nay=bo abstain=- awaited=ann,di"]
   expect room.say("bo", "VOTE 1 aye") fails :already_voted
+}
+
+// ## Amendments
+
+// Has Bo propose an amendment, and the members vote on it.
+fn Room.settle(edit self, wording: Str, ayes: [Str], nays: [Str]) -> Text {
+  @ok("bo", "AMEND {wording}")
+  @ok("ann", "ROLL")
+  @vote("aye", ayes)
+  @vote("nay", nays)
+  @close()
+}
+
+test "amendments are settled one at a time, and the motion takes the words of the last that carried" {
+  var room = room_with(["ann", "bo", "cy"])
+  expect room.say("bo", "AMEND Two floors") fails :no_motion
+  room.ok("ann", "MOVE Approve it")
+  expect room.settle("Two floors", ["ann", "bo"], ["cy"]).contains("amendment-1 carried 2-1-0")
+  expect room.settle("Three floors", ["bo", "cy"], ["ann"]).contains("amendment-2 carried")
+  expect room.settle("Nine floors", ["bo"], ["ann", "cy"]).contains("amendment-3 failed")
+
+  room.ok("cy", "AMEND No floors")
+  expect room.say("bo", "AMEND One floor") fails :amendment_pending
+  expect room.say("ann", "WITHDRAW") fails :not_the_mover
+  expect room.status()[4..] == [
+    "motion ann Three floors",
+    "amendment-1 carried bo Two floors",
+    "amendment-2 carried bo Three floors",
+    "amendment-3 failed bo Nine floors",
+    "amendment-4 pending cy No floors",
+  ]
+
+  room.ok("cy", "WITHDRAW")
+  room.ok("ann", "ROLL")
+  expect room.latest(2)[0] == "question 4 Z-1 motion Three floors"
+  expect room.say("bo", "AMEND One floor") fails :roll_open
+  expect room.say("bo", "VOTE 3 aye") fails :no_roll
+}
+
+test "a withdrawn motion takes its amendments with it" {
+  var room = room_with(["ann", "bo", "cy"])
+  room.ok("ann", "MOVE Approve it")
+  _ = room.settle("Two floors", ["ann", "bo", "cy"], [])
+  room.ok("ann", "WITHDRAW")
+  room.ok("cy", "MOVE Deny it")
+  expect room.status()[4..] == ["motion cy Deny it"]
+}
+
+test "a recusal reopens the amendments from the first that the member voted on" {
+  var room = room_with(["ann", "bo", "cy"])
+  room.ok("ann", "MOVE Approve it")
+  _ = room.settle("Two floors", ["ann", "bo", "cy"], [])
+  room.join("di")
+  _ = room.settle("Three floors", ["ann", "bo", "di"], ["cy"])
+  room.leave("di")
+  _ = room.settle("Nine floors", ["bo", "cy"], ["ann"])
+  room.ok("ann", "ROLL")
+
+  room.join("di")
+  room.ok("di", "RECUSE Z-1")
+  expect room.latest(5)[..4]
+    == ["recused Z-1 di", "reopened Z-1 amendment-2", "reopened Z-1 amendment-3", "roll 4 canceled"]
+  expect room.status().has("motion ann Two floors")
+  room.ok("ann", "ROLL")
+  expect room.latest(2)[0] == "question 5 Z-1 amendment-2 Three floors"
+}
+
+test "one member's amendments run out, and the others' don't" {
+  var room = room_with(["ann", "bo", "cy"])
+  room.ok("ann", "MOVE Approve it")
+  for _ in 0..10 { _ = room.settle("Later", ["bo"], ["ann", "cy"]) }
+  expect room.say("bo", "AMEND Later") fails :too_many_amendments
+  room.ok("cy", "AMEND Sooner")
 }

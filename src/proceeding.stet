@@ -10,20 +10,49 @@ import ./roll { Choice, Outcome, Roll }
 import ./share { Threshold }
 import ./words { Name, Wording }
 
+// So that one member can't put off a motion forever.
+const max_amendments_each = 10
+
+// A motion, or an amendment, which gives the motion's whole new wording.
 pub data Proposal { mover: Name, wording: Wording }
+
+// What a roll call decides. Amendments are numbered from 1.
+pub type Question = motion | amendment(number: Int)
 
 pub type Proceeding {
   pub readonly recused: Set<Name> = Set(),
   pub readonly motion: Proposal? = none,
-  pub readonly roll: Roll? = none,         // The roll call that has begun and hasn't closed.
-  pub readonly decision: Outcome? = none,  // The vote on the motion, which ends the case.
+  pub readonly amendments: List<Proposal> = [],
+  pub readonly settled: List<Outcome> = [],  // The votes on the first amendments, in order.
+  pub readonly roll: Roll? = none,           // The roll call that has begun and hasn't closed.
+  pub readonly decision: Outcome? = none,    // The vote on the motion, which ends the case.
 }
   // **Recusal.** No vote on a case, open or closed, has the ballot of a member who has recused.
   claim if @roll is some(open) {
     every name in @recused { not open.ballots.has(name) }
   }
+  // allow(slow-guard): both loops are limited by the size of the board.
+  claim every vote in @settled {
+    every name in @recused { not vote.roll.ballots.has(name) }
+  }
   claim if @decision is some(last) {
     every name in @recused { not last.roll.ballots.has(name) }
+  }
+
+  // **Amendments first.** A decided motion has no amendment left to settle.
+  claim @settled.size <= @amendments.size
+  claim if @decision is not none { @settled.size == @amendments.size and @roll is none }
+
+  // **One vote each.** While a roll call is open, it's about the same question, and a ballot stays
+  // as it was cast unless its member recuses.
+  claim every method {
+    if old @roll is some(before) and @roll is some(after) {
+      after.number == before.number
+        and @question() == (old self).question()
+        and every name, choice in before.ballots {
+          @recused.has(name) or after.ballots.get(name) == choice
+        }
+    }
   }
 
 pub Proceeding is store.Row
@@ -50,10 +79,35 @@ pub fn Proceeding.recuse(edit self, member: Name) {
   @check_undecided()
   if @recused.has(member) { fail Refusal.recused }
   if edit @roll is some(open) { open.strike(member) }
+
+  // The first amendment that they voted on is voted on again, and so is all that came after it.
+  if @settled.find_where(vote => vote.roll.ballots.has(member)) is some(first) {
+    @settled.truncate(first)
+    @roll = none
+  }
+
   @recused.add(member)
 }
 
-// ## Motions
+// ## Motions and amendments
+
+// The question that the board has to settle next.
+pub fn Proceeding.question(self) -> Question {
+  if @settled.size < @amendments.size { :amendment(@settled.size + 1) } else { :motion }
+}
+
+// The proposal that the question is about. The motion has the words of the last amendment that
+// carried.
+pub fn Proceeding.pending(self) -> Proposal? {
+  if @amendments.get(@settled.size) is some(amendment) { return amendment }
+  @amended_motion()
+}
+
+pub fn Proceeding.amended_motion(self) -> Proposal? {
+  motion = try @motion
+  last_carried = @settled.find_last_where(vote => vote.is_carried) else return motion
+  Proposal { ..motion, wording: @amendments[last_carried].wording }
+}
 
 pub fn Proceeding.move(edit self, board: Board, present: Set<Name>, motion: Proposal) {
   @check_can_act(board, present, motion.mover)
@@ -61,12 +115,32 @@ pub fn Proceeding.move(edit self, board: Board, present: Set<Name>, motion: Prop
   @motion = motion
 }
 
+pub fn Proceeding.amend(edit self, board: Board, present: Set<Name>, amendment: Proposal) {
+  @check_can_act(board, present, amendment.mover)
+  if @roll is not none { fail Refusal.roll_open }
+  if @motion is none { fail Refusal.no_motion }
+  if @question() is not :motion { fail Refusal.amendment_pending }
+  if @amendments.count(earlier => earlier.mover == amendment.mover) >= max_amendments_each {
+    fail Refusal.too_many_amendments
+  }
+
+  @amendments.push(amendment)
+}
+
+// Withdraws the pending amendment, or else the motion along with its amendments.
 pub fn Proceeding.withdraw(edit self, board: Board, present: Set<Name>, member: Name) {
   @check_can_act(board, present, member)
   if @roll is not none { fail Refusal.roll_open }
-  motion = @motion else fail Refusal.no_motion
-  if motion.mover != member { fail Refusal.not_the_mover }
-  @motion = none
+  proposal = @pending() else fail Refusal.no_motion
+  if proposal.mover != member { fail Refusal.not_the_mover }
+  match @question() {
+    :amendment(number) => _ = @amendments.remove(number - 1)
+    :motion => {
+      @motion = none
+      @amendments.clear()
+      @settled.clear()
+    }
+  }
 }
 
 // ## Roll calls
@@ -152,6 +226,10 @@ pub fn Proceeding.close_roll(
 
   outcome = open.count(board, @threshold(board))
   @roll = none
-  @decision = outcome
+  match @question() {
+    :amendment(_) => @settled.push(outcome)
+    :motion => @decision = outcome
+  }
+
   outcome
 }

@@ -11,14 +11,15 @@ pub type Command =
   | call(case: Name)
   | recuse(case: Name)
   | move(wording: Wording)
+  | amend(wording: Wording)
   | withdraw
   | call_roll
   | vote(roll: Int, choice: Choice)
   | close_roll
 
 const verbs: List<Text> = [
-  "STATUS", "DOCKET", "MINUTES", "QUIT", "CALL", "RECUSE", "MOVE", "WITHDRAW", "ROLL", "VOTE",
-  "CLOSE",
+  "STATUS", "DOCKET", "MINUTES", "QUIT", "CALL", "RECUSE", "MOVE", "AMEND", "WITHDRAW", "ROLL",
+  "VOTE", "CLOSE",
 ]
 
 // Returns the token in a connection's first line.
@@ -41,6 +42,7 @@ pub fn parse(line: [u8]) -> Request {
     ("CALL", [case]) => :command(:call(parse_name(case)))
     ("RECUSE", [case]) => :command(:recuse(parse_name(case)))
     ("MOVE", _) => :command(:move(parse_wording(rest)))
+    ("AMEND", _) => :command(:amend(parse_wording(rest)))
     ("WITHDRAW", []) => :command(:withdraw)
     ("ROLL", []) => :command(:call_roll)
     ("VOTE", [roll, choice]) => :command(:vote(parse_number(roll), parse_choice(choice)))

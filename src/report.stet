@@ -1,5 +1,6 @@
 // Puts the state of the hearing into words, for STATUS and for the minutes.
 import ./board { Board }
+import ./proceeding { Question }
 import ./quorum
 import ./roll { Choice, Outcome, Roll }
 import ./share { Threshold }
@@ -22,9 +23,17 @@ pub fn case_status(state: State, board: Board, id: Name) -> List<Text> {
     case_line(state, board, id),
     "recused {names(proceeding.recused.keys())}",
   ]
-  if proceeding.motion is some(motion) { lines.push("motion {motion.mover} {motion.wording}") }
+  if proceeding.amended_motion() is some(motion) {
+    lines.push("motion {motion.mover} {motion.wording}")
+  }
+
+  for index, amendment in proceeding.amendments {
+    stage = proceeding.settled.get(index).map(vote => verdict(vote)) else "pending"
+    lines.push("{label(:amendment(index + 1))} {stage} {amendment.mover} {amendment.wording}")
+  }
+
   lines.append(roll_lines(state, board, id))
-  if proceeding.decision is some(decision) { lines.push(result_line(board, id, decision)) }
+  if proceeding.decision is some(vote) { lines.push(result_line(board, id, :motion, vote)) }
   lines
 }
 
@@ -41,20 +50,27 @@ fn case_line(state: State, board: Board, id: Name) -> Text {
 pub fn roll_lines(state: State, board: Board, case: Name) -> List<Text> {
   (proceeding, present) = (state.proceeding(case), state.attendance.present())
   open = proceeding.roll else return []
-  motion = proceeding.motion else panic("a roll is called only on a motion")
+  proposal = proceeding.pending() else panic("a roll is called only on a motion")
   is_running = state.floor == case and quorum.is_met(board, present, proceeding.recused)
   stage = if is_running { "open" } else { "suspended" }
   awaited = names(proceeding.awaited(board, present))
   [
-    "question {open.number} {case} motion {motion.wording}",
+    "question {open.number} {case} {label(proceeding.question())} {proposal.wording}",
     "roll {open.number} {stage} {needs(proceeding.threshold(board))} {ballots(board, open)} awaited={awaited}",
   ]
 }
 
-pub fn result_line(board: Board, case: Name, outcome: Outcome) -> Text {
+pub fn result_line(board: Board, case: Name, question: Question, outcome: Outcome) -> Text {
   count = "{outcome.ayes}-{outcome.nays}-{outcome.abstentions}"
-  "result {outcome.roll.number} {case} motion {verdict(outcome)} {count} {needs(outcome.threshold)} "
+  "result {outcome.roll.number} {case} {label(question)} {verdict(outcome)} {count} {needs(outcome.threshold)} "
     + ballots(board, outcome.roll)
+}
+
+pub fn label(question: Question) -> Text {
+  match question {
+    :motion => "motion"
+    :amendment(number) => "amendment-{number}"
+  }
 }
 
 fn verdict(outcome: Outcome) -> Str {
