@@ -1,11 +1,11 @@
 // What the operator says about the board, in a JSON file that's read at each start.
 import json { Json }
+import ./land { Land, Parcel }
 import ./refusal { Refusal }
 import ./share { Share }
 import ./words { Name, Wording }
 
 const half = Share { numerator: 1, denominator: 2 }
-const whole = Share { numerator: 1, denominator: 1 }
 
 pub type Role = member | clerk
 
@@ -16,21 +16,29 @@ data BoardFile is Json {
   clerks: List<Name>,
   quorum: Int,
   majority: Share,
+  supermajority: Share,
+  protest_share: Share,
   answer_seconds: Seconds = 60,
-  cases: Map<Name, Case>,
+  parcels: Map<Name, Parcel>,
+  cases: Map<Name, CaseFile>,
 }
 
-pub data Case { title: Wording }
+data CaseFile { title: Wording, nearby: List<Name> }
+
+pub data Case { title: Wording, nearby: Land }
 
 pub type Board {
   pub readonly members: Set<Name>,  // The chair, and then the others in the order they stand in.
   pub readonly clerks: Set<Name>,
   pub readonly quorum: Int,
   pub readonly majority: Share,  // A question carries with more than this share of the answers.
+  pub readonly supermajority: Share,  // A protested motion carries with at least this share.
+  pub readonly protest_share: Share,  // A protest is valid with at least this share of the land.
   pub readonly answer_time: Duration,  // How long a roll call waits for members.
   pub readonly cases: Map<Name, Case>,
 }
   claim @quorum >= 1 and 2 * @majority.numerator >= @majority.denominator
+  claim @supermajority.is_above(@majority)
 
 // The file is malformed, or describes a board that can't work.
 pub data BadBoard { problem: Text }
@@ -46,8 +54,17 @@ fn from_file(file: BoardFile) -> Board {
     fail BadBoard { problem: "the quorum has to be from 1 to the number of members" }
   }
 
-  if half.is_above(file.majority) or not whole.is_above(file.majority) {
-    fail BadBoard { problem: "the majority has to be at least 1/2, and less than 1" }
+  if half.is_above(file.majority) {
+    fail BadBoard { problem: "the majority has to be at least 1/2" }
+  }
+
+  if not file.supermajority.is_above(file.majority) {
+    fail BadBoard { problem: "the supermajority has to be larger than the majority" }
+  }
+
+  var cases = Map<Name, Case>()
+  for id, case in file.cases {
+    cases[id] = Case { title: case.title, nearby: nearby_land(id, case.nearby, file.parcels) }
   }
 
   Board {
@@ -55,9 +72,22 @@ fn from_file(file: BoardFile) -> Board {
     clerks: Set.of(file.clerks),
     quorum: file.quorum,
     majority: file.majority,
+    supermajority: file.supermajority,
+    protest_share: file.protest_share,
     answer_time: Duration.from_seconds(file.answer_seconds),
-    cases: file.cases,
+    cases,
   }
+}
+
+fn nearby_land(case: Name, nearby: [Name], all_parcels: Map<Name, Parcel>) -> Land {
+  check_distinct(nearby, "the land near {case}")
+  var parcels = Map<Name, Parcel>()
+  for name in nearby {
+    parcels[name] = all_parcels.get(name)
+      else fail BadBoard { problem: "{name} is near {case}, but isn't among the parcels" }
+  }
+
+  Land { parcels }
 }
 
 fn check_distinct(names: [Name], place: Str) {

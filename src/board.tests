@@ -29,7 +29,14 @@ test "a misspelled setting, or a case that's listed twice, is an error" {
 }
 
 test "a majority is one that a tie doesn't reach, and that ayes can" {
-  expect problem_with(`"1/2"`, each(`"49/100"`, `"2/2"`))
-    == "the majority has to be at least 1/2, and less than 1"
+  expect problem_with(`"1/2"`, `"49/100"`) == "the majority has to be at least 1/2"
+  expect problem_with(`"1/2"`, each(`"2/2"`, `"6/8"`))
+    == "the supermajority has to be larger than the majority"
   expect problem_with(`"1/2"`, `"half"`).contains("must be a fraction")
+}
+
+test "the land near a case is made of known parcels, each listed once" {
+  expect problem_with(`"5-mill"]`, `"1-mill"]`) == "1-mill is listed twice in the land near Z-2"
+  expect problem_with(`"5-mill"]`, `"7-mill"]`) == "7-mill is near Z-2, but isn't among the parcels"
+  expect problem_with("7501", each("0", "-1", "1000000000001")).contains("must be 1 to")
 }

@@ -80,6 +80,7 @@ fn check_authority(state: State, board: Board, name: Name, command: Command) {
     :recuse(_) | :move(_) | :amend(_) | :withdraw | :vote(_, _) => {
       if not board.members.has(name) { fail Refusal.not_a_member }
     }
+    :protest(_, _) | :retract(_, _) => if not board.clerks.has(name) { fail Refusal.not_a_clerk }
     :call(_) | :call_roll | :close_roll => {
       presiding = quorum.presiding(board, state.attendance.present(), state.current().recused)
       if presiding != name { fail Refusal.not_presiding }
@@ -128,13 +129,21 @@ fn carry_out(
     :close_roll => {
       lines = update_current(edit state, board, (case, proceeding) => {
         question = proceeding.question()
-        outcome = proceeding.close_roll(board, present, name, now)
+        outcome = proceeding.close_roll(board, board.case(case).nearby, present, name, now)
         [report.result_line(board, case, question, outcome)]
       })
 
       if state.current().decision is not none { state.floor = none }
       lines
     }
+    :protest(case, owner) => update(edit state, board, case, proceeding => {
+      proceeding.add_signer(board.case(case).nearby, owner)
+      ["signed {case} {owner}", report.protest_line(board, case, proceeding.signers)]
+    })
+    :retract(case, owner) => update(edit state, board, case, proceeding => {
+      proceeding.remove_signer(owner)
+      ["retracted {case} {owner}", report.protest_line(board, case, proceeding.signers)]
+    })
   }
 }
 

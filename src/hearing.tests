@@ -262,7 +262,7 @@ test "amendments are settled one at a time, and the motion takes the words of th
   room.ok("cy", "AMEND No floors")
   expect room.say("bo", "AMEND One floor") fails :amendment_pending
   expect room.say("ann", "WITHDRAW") fails :not_the_mover
-  expect room.status()[4..] == [
+  expect room.status()[6..] == [
     "motion ann Three floors",
     "amendment-1 carried bo Two floors",
     "amendment-2 carried bo Three floors",
@@ -283,7 +283,7 @@ test "a withdrawn motion takes its amendments with it" {
   _ = room.settle("Two floors", ["ann", "bo", "cy"], [])
   room.ok("ann", "WITHDRAW")
   room.ok("cy", "MOVE Deny it")
-  expect room.status()[4..] == ["motion cy Deny it"]
+  expect room.status()[6..] == ["motion cy Deny it"]
 }
 
 test "a recusal reopens the amendments from the first that the member voted on" {
@@ -311,4 +311,64 @@ test "one member's amendments run out, and the others' don't" {
   for _ in 0..10 { _ = room.settle("Later", ["bo"], ["ann", "cy"]) }
   expect room.say("bo", "AMEND Later") fails :too_many_amendments
   room.ok("cy", "AMEND Sooner")
+}
+
+// ## Protests
+
+// Near Z-1, Lee and Pat share 15% of the land, Raj has 5% and Sue has just under that.
+fn Room.sign(edit self, owners: [Str]) {
+  for owner in owners { @ok("kim", "PROTEST Z-1 {owner}") }
+}
+
+test "only a clerk files a signature, and only a neighbor's" {
+  var room = room_with(["ann"])
+  room.sign(["lee"])
+  expect room.say("ann", each("PROTEST Z-1 raj", "RETRACT Z-1 lee")) fails :not_a_clerk
+  expect room.say("kim", each("PROTEST Z-1 tom", "PROTEST Z-1 nobody")) fails :not_a_neighbor
+  expect room.say("kim", "PROTEST Z-1 lee") fails :already_signed
+  expect room.say("kim", "RETRACT Z-1 pat") fails :not_signed
+}
+
+test "co-owners, land that's far away and another case's protest add nothing" {
+  var room = room_voting(["ann", "bo", "cy"])
+  room.ok("kim", "PROTEST Z-2 raj")
+  room.sign(["lee", "pat", "sue"])
+  expect room.latest(1) == ["protest Z-1 short area=1999/10000 needs>=1/5"]
+  room.vote("aye", ["ann", "bo"])
+  room.vote("nay", ["cy"])
+  expect room.close().contains("carried 2-1-0 needs>1/2")
+  expect room.say("kim", each("PROTEST Z-1 raj", "RETRACT Z-1 lee")) fails :decided
+}
+
+test "a protest that becomes valid during the roll call raises the votes needed" {
+  var room = room_voting(["ann", "bo", "cy", "di", "ed"])
+  room.vote("aye", ["ann", "bo", "cy"])
+  room.vote("nay", ["di", "ed"])
+  room.sign(["lee", "raj"])
+  expect room.latest(1) == ["protest Z-1 valid area=2000/10000 needs>=1/5"]
+  expect room.close().contains("failed 3-2-0 needs>=3/4")
+}
+
+test "a protest stands on a co-owner's signature, and falls when the last is retracted" {
+  var room = room_voting(["ann", "bo", "cy"])
+  room.sign(["lee", "pat", "raj"])
+  room.ok("kim", "RETRACT Z-1 lee")
+  expect room.latest(1) == ["protest Z-1 valid area=2000/10000 needs>=1/5"]
+  room.ok("kim", "RETRACT Z-1 pat")
+  room.vote("aye", ["ann", "bo"])
+  room.vote("nay", ["cy"])
+  expect room.close().contains("carried 2-1-0 needs>1/2")
+}
+
+test "under a protest, an amendment takes a majority and its motion the supermajority" {
+  var room = room_with(["ann", "bo", "cy", "di", "ed"])
+  room.sign(["city"])
+  room.ok("ann", "MOVE Approve it")
+  expect room.settle("Two floors", ["ann", "bo", "cy"], ["di", "ed"])
+    .contains("carried 3-2-0 needs>1/2")
+  room.leave("ed")
+  room.ok("ann", "ROLL")
+  room.vote("aye", ["ann", "bo", "cy"])
+  room.vote("abstain", ["di"])
+  expect room.close().contains("motion carried 3-0-1 needs>=3/4")
 }

@@ -4,6 +4,7 @@ must not panic
 
 import server/store
 import ./board { Board }
+import ./land { Land }
 import ./quorum
 import ./refusal { Refusal }
 import ./roll { Choice, Outcome, Roll }
@@ -21,6 +22,7 @@ pub type Question = motion | amendment(number: Int)
 
 pub type Proceeding {
   pub readonly recused: Set<Name> = Set(),
+  pub readonly signers: Set<Name> = Set(),  // The owners who have signed a protest.
   pub readonly motion: Proposal? = none,
   pub readonly amendments: List<Proposal> = [],
   pub readonly settled: List<Outcome> = [],  // The votes on the first amendments, in order.
@@ -87,6 +89,20 @@ pub fn Proceeding.recuse(edit self, member: Name) {
   }
 
   @recused.add(member)
+}
+
+// ## Protests
+
+pub fn Proceeding.add_signer(edit self, nearby: Land, owner: Name) {
+  @check_undecided()
+  if not nearby.has_owner(owner) { fail Refusal.not_a_neighbor }
+  if not @signers.add(owner) { fail Refusal.already_signed }
+}
+
+pub fn Proceeding.remove_signer(edit self, owner: Name) {
+  @check_undecided()
+  if not @signers.has(owner) { fail Refusal.not_signed }
+  @signers.retain(signer => signer != owner)
 }
 
 // ## Motions and amendments
@@ -180,7 +196,14 @@ pub fn Proceeding.vote(
   open.cast(member, choice)
 }
 
-pub fn Proceeding.threshold(self, board: Board) -> Threshold { :more_than(board.majority) }
+// What the question needs as things stand. A protest can change that until the roll closes.
+pub fn Proceeding.threshold(self, board: Board, nearby: Land) -> Threshold {
+  if @question() is :motion and nearby.weigh_protest(@signers, board.protest_share).is_valid {
+    :at_least(board.supermajority)
+  } else {
+    :more_than(board.majority)
+  }
+}
 
 // The members who have yet to answer the open roll call. That includes any who were called and
 // have dropped off, so that a bad line doesn't cost a member their vote.
@@ -208,6 +231,7 @@ pub fn Proceeding.can_be_set_aside(self, board: Board, present: Set<Name>, now: 
 pub fn Proceeding.close_roll(
   edit self,
   board: Board,
+  nearby: Land,
   present: Set<Name>,
   chair: Name,
   now: Moment,
@@ -219,12 +243,39 @@ pub fn Proceeding.close_roll(
     }) >= board.quorum
   }
 
+  // **The count.** The ballots are those that were cast, and only members who haven't recused
+  // count.
+  claim if succeeds { old @roll is some(open) and identical(result.roll, open) }
+  spec voters = board.members.keys().filter(name => not (old @recused).has(name))
+  spec ayes = voters.count(name => old @roll is some(open) and open.ballots.get(name) == :aye)
+  spec answers = voters.count(name => old @roll is some(open) and open.ballots.has(name))
+
+  // **The threshold.** The supermajority applies exactly to a motion with a valid protest.
+  spec is_motion = old @settled.size == old @amendments.size
+  claim if succeeds {
+    result.is_carried
+      == if is_motion and nearby.is_protested(@signers, board.protest_share) {
+        ayes * board.supermajority.denominator >= answers * board.supermajority.numerator
+      } else {
+        ayes * board.majority.denominator > answers * board.majority.numerator
+      }
+  }
+
+  claim if succeeds and is_motion { @decision is some(decision) and identical(decision, result) }
+
+  // Whatever the board's file says, nothing carries unless most of those who answered said aye.
+  claim if succeeds and result.is_carried { 2 * ayes > answers }
+
   @check_can_act(board, present, chair)
   open = @roll else fail Refusal.no_roll
   if now < open.deadline and not @awaited(board, present).is_empty() { fail Refusal.waiting }
   if not @has_quorum_of_answers(board, present, open) { fail Refusal.too_few_answers }
 
-  outcome = open.count(board, @threshold(board))
+  // Nobody who has recused has a ballot, so counting every member's comes to the same.
+  prove ayes == board.members.keys().count(name => open.ballots.get(name) == :aye)
+  prove answers == board.members.keys().count(name => open.ballots.has(name))
+  prove answers >= 1
+  outcome = open.count(board, @threshold(board, nearby))
   @roll = none
   match @question() {
     :amendment(_) => @settled.push(outcome)

@@ -16,10 +16,12 @@ pub type Command =
   | call_roll
   | vote(roll: Int, choice: Choice)
   | close_roll
+  | protest(case: Name, owner: Name)
+  | retract(case: Name, owner: Name)
 
 const verbs: List<Text> = [
   "STATUS", "DOCKET", "MINUTES", "QUIT", "CALL", "RECUSE", "MOVE", "AMEND", "WITHDRAW", "ROLL",
-  "VOTE", "CLOSE",
+  "VOTE", "CLOSE", "PROTEST", "RETRACT",
 ]
 
 // Returns the token in a connection's first line.
@@ -47,6 +49,8 @@ pub fn parse(line: [u8]) -> Request {
     ("ROLL", []) => :command(:call_roll)
     ("VOTE", [roll, choice]) => :command(:vote(parse_number(roll), parse_choice(choice)))
     ("CLOSE", []) => :command(:close_roll)
+    ("PROTEST", [case, owner]) => :command(:protest(parse_name(case), parse_name(owner)))
+    ("RETRACT", [case, owner]) => :command(:retract(parse_name(case), parse_name(owner)))
     else => fail if verbs.has(verb) { Refusal.bad_arguments } else { Refusal.unknown_command }
   }
 }

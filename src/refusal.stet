@@ -8,6 +8,7 @@ pub table Refusal     | explanation: Str {
   signed_in           | "this connection has already signed in"
   replaced            | "you have signed in on another connection"
   not_a_member        | "only a member can do that"
+  not_a_clerk         | "only a clerk can do that"
   not_presiding       | "only the member who is presiding can do that"
   no_such_case        | "that case isn't on the docket"
   recused             | "you have recused from this case"
@@ -24,6 +25,9 @@ pub table Refusal     | explanation: Str {
   waiting             | "some members have yet to answer"
   too_few_answers     | "too few of the members who are here have answered to make a quorum"
   already_voted       | "you have already answered this roll call"
+  not_a_neighbor      | "they own none of the land near this case"
+  already_signed      | "they have already signed"
+  not_signed          | "they haven't signed"
   not_saved           | "the record can't be written, so nothing was done"
   unconfirmed         | "the record can't be written, and this may or may not have been done"
 }

@@ -22,6 +22,8 @@ pub fn case_status(state: State, board: Board, id: Name) -> List<Text> {
   var lines: List<Text> = [
     case_line(state, board, id),
     "recused {names(proceeding.recused.keys())}",
+    "signers {names(proceeding.signers.keys())}",
+    protest_line(board, id, proceeding.signers),
   ]
   if proceeding.amended_motion() is some(motion) {
     lines.push("motion {motion.mover} {motion.wording}")
@@ -46,6 +48,13 @@ fn case_line(state: State, board: Board, id: Name) -> Text {
   "case {id} {stage} {board.case(id).title}"
 }
 
+pub fn protest_line(board: Board, case: Name, signers: Set<Name>) -> Text {
+  protest = board.case(case).nearby.weigh_protest(signers, board.protest_share)
+  standing = if protest.is_valid { "valid" } else { "short" }
+  area = "{protest.signed_area}/{protest.total_area}"
+  "protest {case} {standing} area={area} needs>={board.protest_share}"
+}
+
 // All that a member needs to answer a case's roll call, if it has one.
 pub fn roll_lines(state: State, board: Board, case: Name) -> List<Text> {
   (proceeding, present) = (state.proceeding(case), state.attendance.present())
@@ -53,10 +62,11 @@ pub fn roll_lines(state: State, board: Board, case: Name) -> List<Text> {
   proposal = proceeding.pending() else panic("a roll is called only on a motion")
   is_running = state.floor == case and quorum.is_met(board, present, proceeding.recused)
   stage = if is_running { "open" } else { "suspended" }
+  threshold = proceeding.threshold(board, board.case(case).nearby)
   awaited = names(proceeding.awaited(board, present))
   [
     "question {open.number} {case} {label(proceeding.question())} {proposal.wording}",
-    "roll {open.number} {stage} {needs(proceeding.threshold(board))} {ballots(board, open)} awaited={awaited}",
+    "roll {open.number} {stage} {needs(threshold)} {ballots(board, open)} awaited={awaited}",
   ]
 }
 

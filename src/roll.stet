@@ -57,6 +57,12 @@ pub fn Roll.voters(self, board: Board, choice: Choice) -> List<Name> {
 }
 
 pub fn Roll.count(self, board: Board, threshold: Threshold) -> Outcome {
+  claim identical(result.roll, self)
+  claim result.is_carried == threshold.is_reached(
+    board.members.keys().count(name => @ballots.get(name) == :aye),
+    board.members.keys().count(name => @ballots.has(name)),
+  )
+
   ayes = @voters(board, :aye).size
   answers = board.members.keys().count(name => @ballots.has(name))
   Outcome {

@@ -1,0 +1,51 @@
+// The land near a case, and how much of it a protest's signers own.
+must not panic
+
+import ./share { Share }
+import ./words { Name }
+
+// In any one unit, such as square feet.
+pub type Area = Int where 1 <= it <= 1_000_000_000_000
+
+pub data Parcel { area: Area, owners: List<Name> }
+
+// The parcels are kept by name, so none is here twice.
+pub data Land { parcels: Map<Name, Parcel> }
+
+pub data Protest { signed_area: i128, total_area: i128, is_valid: Bool }
+
+pub fn Land.has_owner(self, name: Name) -> Bool {
+  @parcels.any((_, parcel) => parcel.owners.has(name))
+}
+
+pub spec fn Land.total_area(self) -> Int { @parcels.values().sum(parcel => parcel.area) }
+
+// Each parcel counts once if any of its owners has signed.
+pub spec fn Land.area_of(self, signers: Set<Name>) -> Int {
+  @parcels.values()
+    .sum(parcel => if parcel.owners.any(owner => signers.has(owner)) { parcel.area } else { 0 })
+}
+
+pub spec fn Land.is_protested(self, signers: Set<Name>, needed: Share) -> Bool {
+  @area_of(signers) > 0
+    and @area_of(signers) * needed.denominator >= @total_area() * needed.numerator
+}
+
+pub fn Land.weigh_protest(self, signers: Set<Name>, needed: Share) -> Protest {
+  claim result.signed_area == @area_of(signers) and result.total_area == @total_area()
+  claim result.is_valid == @is_protested(signers, needed)
+
+  // However many people sign, they never speak for more land than there is.
+  claim result.signed_area <= result.total_area
+  claim if signers.is_empty() { not result.is_valid }
+
+  var signed_area: i128 = 0, total_area: i128 = 0
+  for _, parcel in @parcels {
+    total_area += parcel.area
+    if parcel.owners.any(owner => signers.has(owner)) { signed_area += parcel.area }
+  }
+
+  // A case with no land nearby can't be protested, though nothing is any share of nothing.
+  is_valid = signed_area > 0 and signed_area * needed.denominator >= total_area * needed.numerator
+  Protest { signed_area, total_area, is_valid }
+}
