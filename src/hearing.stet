@@ -130,7 +130,7 @@ fn carry_out(
       lines = update_current(edit state, board, (case, proceeding) => {
         question = proceeding.question()
         outcome = proceeding.close_roll(board, board.case(case).nearby, present, name, now)
-        [report.result_line(board, case, question, outcome)]
+        [report.result_line(case, question, outcome)]
       })
 
       if state.current().decision is not none { state.floor = none }

@@ -122,6 +122,14 @@ test "a motion is decided by a roll call, once and for all" {
   expect room.say("ann", each("MOVE Deny it", "ROLL", "VOTE 1 nay", "CLOSE")) fails :no_case
 }
 
+test "a result reads the same after the board has changed" {
+  var room = room_voting(["ann", "bo", "cy"])
+  room.vote("aye", ["ann", "bo", "cy"])
+  result = room.close()
+  room.board = boards.from_json(example_board.replace(`"cy"`, `"flo"`).replace("1/2", "3/5"))
+  expect report.case_status(room.state, room.board, "Z-1").last() == result
+}
+
 test "a tie fails" {
   var room = room_voting(["ann", "bo", "cy", "di"])
   room.vote("aye", ["ann", "bo"])

@@ -2,7 +2,7 @@
 import ./board { Board }
 import ./proceeding { Question }
 import ./quorum
-import ./roll { Choice, Outcome, Roll }
+import ./roll { Outcome }
 import ./share { Threshold }
 import ./state { State }
 import ./words { Name }
@@ -35,7 +35,7 @@ pub fn case_status(state: State, board: Board, id: Name) -> List<Text> {
   }
 
   lines.append(roll_lines(state, board, id))
-  if proceeding.decision is some(vote) { lines.push(result_line(board, id, :motion, vote)) }
+  if proceeding.decision is some(vote) { lines.push(result_line(id, :motion, vote)) }
   lines
 }
 
@@ -63,17 +63,19 @@ pub fn roll_lines(state: State, board: Board, case: Name) -> List<Text> {
   is_running = state.floor == case and quorum.is_met(board, present, proceeding.recused)
   stage = if is_running { "open" } else { "suspended" }
   threshold = proceeding.threshold(board, board.case(case).nearby)
+  so_far = ballots(open.voters(board, :aye), open.voters(board, :nay), open.voters(board, :abstain))
   awaited = names(proceeding.awaited(board, present))
   [
     "question {open.number} {case} {label(proceeding.question())} {proposal.wording}",
-    "roll {open.number} {stage} {needs(threshold)} {ballots(board, open)} awaited={awaited}",
+    "roll {open.number} {stage} {needs(threshold)} {so_far} awaited={awaited}",
   ]
 }
 
-pub fn result_line(board: Board, case: Name, question: Question, outcome: Outcome) -> Text {
-  count = "{outcome.ayes}-{outcome.nays}-{outcome.abstentions}"
-  "result {outcome.roll.number} {case} {label(question)} {verdict(outcome)} {count} {needs(outcome.threshold)} "
-    + ballots(board, outcome.roll)
+pub fn result_line(case: Name, question: Question, outcome: Outcome) -> Text {
+  Outcome { roll, ayes, nays, abstentions, threshold, .. } = outcome
+  count = "{ayes.size}-{nays.size}-{abstentions.size}"
+  "result {roll.number} {case} {label(question)} {verdict(outcome)} {count} {needs(threshold)} "
+    + ballots(ayes, nays, abstentions)
 }
 
 pub fn label(question: Question) -> Text {
@@ -94,8 +96,8 @@ fn needs(threshold: Threshold) -> Text {
   }
 }
 
-fn ballots(board: Board, roll: Roll) -> Text {
-  Choice.all.map(choice => "{choice.name}={names(roll.voters(board, choice))}").join(" ")
+fn ballots(ayes: [Name], nays: [Name], abstentions: [Name]) -> Text {
+  "aye={names(ayes)} nay={names(nays)} abstain={names(abstentions)}"
 }
 
 pub fn quorum_line(state: State, board: Board) -> Text {

@@ -18,12 +18,12 @@ pub type Roll {
 
 pub Roll is store.Row
 
-// How a roll call ended.
+// How a roll call ended. It names the voters, so that it reads the same after the board changes.
 pub data Outcome {
   roll: Roll,
-  ayes: Size,
-  nays: Size,
-  abstentions: Size,
+  ayes: List<Name>,
+  nays: List<Name>,
+  abstentions: List<Name>,
   threshold: Threshold,
   is_carried: Bool,
 }
@@ -63,14 +63,14 @@ pub fn Roll.count(self, board: Board, threshold: Threshold) -> Outcome {
     board.members.keys().count(name => @ballots.has(name)),
   )
 
-  ayes = @voters(board, :aye).size
+  ayes = @voters(board, :aye)
   answers = board.members.keys().count(name => @ballots.has(name))
   Outcome {
     roll: self,
     ayes,
-    nays: @voters(board, :nay).size,
-    abstentions: @voters(board, :abstain).size,
+    nays: @voters(board, :nay),
+    abstentions: @voters(board, :abstain),
     threshold,
-    is_carried: ayes >= threshold.ayes_needed(answers),
+    is_carried: ayes.size >= threshold.ayes_needed(answers),
   }
 }

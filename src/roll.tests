@@ -11,7 +11,7 @@ fn outcome_of(ballots: [(Str, Choice)]) -> Outcome {
 test "an abstention doesn't help a motion" {
   expect outcome_of([("ann", :aye), ("bo", :aye), ("cy", :abstain)]).is_carried
   expect outcome_of([("ann", :aye), ("bo", :aye), ("cy", :abstain), ("di", :nay)])
-    is Outcome { ayes: 2, nays: 1, abstentions: 1, is_carried: false, .. }
+    is Outcome { ayes: ["ann", "bo"], nays: ["di"], abstentions: ["cy"], is_carried: false, .. }
 }
 
 test "a member has one ballot" {
@@ -20,5 +20,5 @@ test "a member has one ballot" {
 
 test "the ballot of someone who is no longer a member isn't counted" {
   expect outcome_of([("ann", :aye), ("bo", :nay), ("former", :aye)])
-    is Outcome { ayes: 1, nays: 1, is_carried: false, .. }
+    is Outcome { ayes: ["ann"], nays: ["bo"], is_carried: false, .. }
 }
