@@ -1,4 +1,7 @@
 // These tests run the rules of order on a plain State, with no server.
+import random
+import ./audit { Auditor }
+import ./attendance
 import ./board as boards
 import ./helpers { example_board }
 import ./protocol
@@ -379,4 +382,60 @@ test "under a protest, an amendment takes a majority and its motion the supermaj
   room.vote("aye", ["ann", "bo", "cy"])
   room.vote("abstain", ["di"])
   expect room.close().contains("motion carried 3-0-1 needs>=3/4")
+}
+
+// ## Random hearings
+
+fn pick(edit rng: random.Rng, choices: [Str]) -> Text { choices[rng.below(choices.size)] }
+
+// Takes one step of any kind, though mostly the kinds that move a vote along.
+fn Room.take_random_step(edit self, edit rng: random.Rng) {
+  member = pick(edit rng, ["ann", "bo", "cy", "di", "ed"])
+  presiding = quorum.presiding(@board, @state.attendance.present(), @state.current().recused)
+  chair = pick(edit rng, [presiding else member, presiding else member, member])
+  case = pick(edit rng, ["Z-1", "Z-2"])
+  owner = pick(edit rng, ["lee", "pat", "raj", "sue", "tom"])
+  choice = pick(edit rng, ["aye", "aye", "aye", "nay", "abstain"])
+  roll = @state.rolls_called - rng.below(8) / 7
+  match rng.below(200) {
+    0 => {
+      @state.attendance = attendance.Attendance.new()
+      start(edit @state, @board, @now)
+    }
+    1..=2 => @say(member, "RECUSE {case}")
+    3..=8 => @leave(member)
+    9..=34 => @join(pick(edit rng, [member, member, member, "kim"]))
+    35..=39 => @now += 1m
+    40..=47 => @say("kim", "PROTEST {case} {owner}")
+    48..=53 => @say("kim", "RETRACT {case} {owner}")
+    54..=63 => @say(chair, "CALL {case}")
+    64..=73 => @say(member, "MOVE Approve it")
+    74..=81 => @say(member, "AMEND Approve half")
+    82..=85 => @say(member, "WITHDRAW")
+    86..=100 => @say(chair, "ROLL")
+    101..=120 => @say(chair, "CLOSE")
+    else => @say(member, "VOTE {max(roll, 0)} {choice}")
+  }
+}
+
+// Returns the number of results that the auditor checked.
+fn audit_random_hearing(seed: u64) -> Int {
+  var room = Room { board: boards.from_json(example_board) }
+  var auditor = Auditor(), rng = random.new(seed)
+  for _ in 0..600 {
+    before = room.state.minutes.last_number()
+    room.take_random_step(edit rng) catch _ {}  // Many steps are out of order, and are refused.
+    auditor.read(room.latest(room.state.minutes.last_number() - before))
+  }
+
+  auditor.results
+}
+
+test "the minutes of any hearing pass an audit" (seed: u64) {
+  set_time_limit(120s)
+  _ = audit_random_hearing(seed)
+}
+
+test "random hearings get as far as results" {
+  expect List.filled_by(20, seed => audit_random_hearing(u64(seed))).sum() >= 40
 }
