@@ -4,6 +4,7 @@
 // it has ended, which can't. Every later change is made after that word has been recorded, so a
 // full disk never leaves an absent member counted toward the quorum.
 import tasks
+import server/listener
 import server/rules
 import ./attendance { Session }
 import ./board { Board }
@@ -48,6 +49,7 @@ pub fn record_all(board: Board) {
 pub fn keep_recording(board: Board) {
   while tasks.may_wait()
       and someone_left.wait_until(forever, () => Departures.first() is not none) {
+    if listener.is_stopping() { return }  // The next start finds everyone gone.
     record_all(board) catch e {
       Log.line("can't record a departure yet: {e}")
       _ = tasks.sleep(retry_delay)

@@ -436,6 +436,6 @@ test "the minutes of any hearing pass an audit" (seed: u64) {
   _ = audit_random_hearing(seed)
 }
 
-test "random hearings get as far as results" {
+test "random hearings get far enough to give the audit results to check" {
   expect List.filled_by(20, seed => audit_random_hearing(u64(seed))).sum() >= 40
 }

@@ -53,7 +53,7 @@ pub fn handle_connection(
   converse(edit connection, board, session, heard, "OK {name} {role.name}\n")
 }
 
-// `last_heard` is the number of the last line of the minutes that this client isn't to be sent.
+// The client is sent every line of the minutes after number `last_heard`.
 fn converse(
   edit connection: listener.Connection,
   board: Board,

@@ -1,0 +1,112 @@
+#!/usr/bin/env python3
+# Runs the built server over real sockets, on a board far larger than a real one: 101 members who
+# vote at once, 20,000 nearby parcels of the largest area, and a kill in the middle of the roll.
+# The test runner sets PROGRAM and PORT.
+import json
+import os
+import socket
+import subprocess
+
+PORT = int(os.environ["PORT"])
+MEMBERS = [f"member-{i}".ljust(64, "m") for i in range(101)]
+PARCELS = 20_000
+AREA = 10**12
+SIGNERS = 1_000  # Each owns four parcels, so together they have exactly a fifth.
+
+
+def token(name):
+    return f"{name}-0123456789abcdef"
+
+
+class Client:
+    def __init__(self, name):
+        self.socket = socket.create_connection(("127.0.0.1", PORT), timeout=30)
+        self.lines = self.socket.makefile("r")
+        assert self.ask(f"LOGIN {token(name)}")[-1].startswith(f"OK {name}")
+
+    def send(self, line):
+        self.socket.sendall(f"{line}\n".encode())
+
+    def reply(self):
+        """Returns the events and listings up to the next OK or ERR, and then that."""
+        lines = []
+        while not lines or not lines[-1].startswith(("OK", "ERR")):
+            line = self.lines.readline()
+            assert line, "the server closed the connection"
+            lines.append(line.rstrip("\n"))
+        return lines
+
+    def ask(self, line):
+        self.send(line)
+        return self.reply()
+
+    def do(self, line):
+        lines = self.ask(line)
+        assert lines[-1] == "OK", (line[:40], lines[-1])
+        return "\n".join(lines)
+
+
+def start_server():
+    tokens = ",".join(f"{name}:{token(name)}" for name in MEMBERS + ["clerk"])
+    server = subprocess.Popen(
+        [os.environ["PROGRAM"], "--listen", f"127.0.0.1:{PORT}", "--board", "board.json"],
+        env={**os.environ, "TOKENS": tokens},
+        stdout=subprocess.PIPE,
+        stderr=open("log", "a"),
+    )
+    assert server.stdout.readline().startswith(b"listening")
+    return server
+
+
+def vote_at_once(clients, choice):
+    for client in clients:
+        client.send(f"VOTE 1 {choice}")
+    return {" ".join(client.reply()[-1].split()[:2]) for client in clients}
+
+
+parcels = {
+    f"lot-{i}": {"area": AREA, "owners": [f"owner-{i // 4}", f"spouse-{i // 4}"]}
+    for i in range(PARCELS)
+}
+with open("board.json", "w") as file:
+    json.dump({
+        "members": MEMBERS,
+        "clerks": ["clerk"],
+        "quorum": 51,
+        "majority": "1/2",
+        "supermajority": "750000/1000000",
+        "protest_share": "200000/1000000",
+        "parcels": parcels,
+        "cases": {"big": {"title": "t" * 2000, "nearby": list(parcels)}},
+    }, file)
+
+server = start_server()
+try:
+    clerk = Client("clerk")
+    for i in range(SIGNERS - 1):
+        clerk.do(f"PROTEST big owner-{i}")
+    assert "protest big short" in clerk.do("PROTEST big spouse-0")
+    assert "protest big valid" in clerk.do(f"PROTEST big owner-{SIGNERS - 1}")
+
+    members = [Client(name) for name in MEMBERS]
+    members[0].do("CALL big")
+    assert members[1].ask("MOVE " + "w" * 2001)[-1].startswith("ERR bad_arguments")
+    members[1].do("MOVE " + "w" * 2000)
+    members[0].do("ROLL")
+    assert vote_at_once(members[:75], "aye") == {"OK"}
+
+    server.kill()
+    server.wait()
+    server = start_server()
+    members = [Client(name) for name in MEMBERS]
+    assert vote_at_once(members[:75], "aye") == {"ERR already_voted"}
+    assert vote_at_once(members[75:], "nay") == {"OK"}
+    assert "motion failed 75-26-0 needs>=750000/1000000" in members[0].do("CLOSE")
+    assert members[0].do("MINUTES").count("INFO") == 100
+
+    server.terminate()
+    assert server.wait(10) == 0
+    assert "can't" not in open("log").read()
+finally:
+    server.kill()
+    print(open("log").read())
