@@ -190,6 +190,14 @@ pub fn Proceeding.vote(
   number: Int,
   choice: Choice,
 ) {
+  // With a quorum, a member who hasn't recused can always cast their first ballot, and only that.
+  spec has_quorum = board.members.keys()
+      .count(name => { present.has(name) and not (old @recused).has(name) })
+    >= board.quorum
+  spec is_first = old @roll is some(open) and open.number == number and not open.ballots.has(member)
+  claim succeeds == (has_quorum and is_first and not (old @recused).has(member))
+  claim if succeeds { @roll is some(open) and open.ballots.get(member) == choice }
+
   @check_can_act(board, present, member)
   edit open = @roll else fail Refusal.no_roll
   if open.number != number { fail Refusal.no_roll }
@@ -242,6 +250,13 @@ pub fn Proceeding.close_roll(
       present.has(name) and not @recused.has(name) and result.roll.ballots.has(name)
     }) >= board.quorum
   }
+
+  // Nobody can hold up a vote once a quorum has answered and the time is up.
+  spec is_ripe = old @roll is some(open)
+    and now >= open.deadline
+    and board.members.keys().count(name => present.has(name) and open.ballots.has(name))
+      >= board.quorum
+  claim if is_ripe and not (old @recused).has(chair) { succeeds }
 
   // **The count.** The ballots are those that were cast, and only members who haven't recused
   // count.
