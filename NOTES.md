@@ -18,3 +18,17 @@ Each has the answer that the program gives today.
 5. A motion isn't voted on until its amendments are settled.
 6. A vote, a recusal or a decision that was acknowledged survives a crash, and a decision is final.
 7. People act only as themselves: members vote, the chair calls the roll, and the clerk files protests.
+
+## Other rules
+- Moving, amending, withdrawing, calling the roll, voting and closing need a quorum. Calling a case, recusing and filing a signature don't.
+- Nothing needs a second.
+- One amendment is proposed at a time, and each member may have ten on a motion. Nothing is amended or withdrawn while a roll call is open.
+- A ballot can't be changed. A member who doesn't answer in time is left out of the count, as if absent.
+- A recusal reopens the first amendment that the member voted on and all the later ones, and then cancels any open roll call. What the member moved stays before the board.
+- If everyone present has recused, the first of them presides, only to call another case.
+- A case with an open roll call can be set aside only if it has no quorum, or its time is up with too few answers. The roll resumes when the case is called again.
+- A signature is refused unless its owner has land near the case. A case with no nearby land can't be protested.
+- An edited board file applies at once to votes that haven't closed, and a former member's ballot isn't counted in them. Results stand. A case that's taken out of the file is set aside, and keeps its record.
+- A connection that doesn't sign in within a minute, or whose first line isn't a good `LOGIN`, is closed. One that has signed in may stay silent.
+- A line may have 4,096 bytes. Commands and choices can be in either case, but names have to match exactly.
+- While the record can't be written, nobody can sign in or act, but those who are signed in can still read.
