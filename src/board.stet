@@ -44,7 +44,11 @@ pub type Board {
 pub data BadBoard { problem: Text }
 
 pub fn from_json(text: [u8]) -> Board {
-  from_file(json.decode_strict<BoardFile>(text) catch e { fail BadBoard { problem: "{e}" } })
+  file = json.decode_strict<BoardFile>(text) catch e {
+    fail BadBoard { problem: "{e}".replace("\"", "") }  // The log would escape each quote.
+  }
+
+  from_file(file)
 }
 
 fn from_file(file: BoardFile) -> Board {

@@ -20,7 +20,8 @@ test "the quorum is one that the board can meet" {
 }
 
 test "a name is one word" {
-  expect problem_with(`"ed"`, each(`"e d"`, `""`, `"e,d"`, `"e\nd"`)).contains("must be 1 to 64")
+  expect problem_with(`"ed"`, each(`"e d"`, `""`, `"e,d"`, `"e\nd"`))
+    .starts_with("members[4]: must be 1 to 64")
 }
 
 test "a misspelled setting, or a case that's listed twice, is an error" {
