@@ -57,9 +57,26 @@ pub type Proceeding {
     }
   }
 
+  // Only voting adds a ballot, so a roll call begins with none.
+  claim every method except [vote] {
+    every name: Name {
+      @ballot(name) is none or @ballot(name) == (old self).ballot(name)
+    }
+  }
+
+  // A roll call isn't dropped so that everyone votes again. It's counted, or a recusal cancels it.
+  claim every method except [close_roll, recuse] {
+    if old @roll is not none { @roll is not none }
+  }
+
 pub Proceeding is store.Row
 
 pub fn Proceeding.new() -> Proceeding { Proceeding {} }
+
+// How a member has answered the open roll call.
+pub spec fn Proceeding.ballot(self, member: Name) -> Choice? {
+  if @roll is some(open) { open.ballots.get(member) } else { none }
+}
 
 fn Proceeding.check_undecided(self) {
   if @decision is not none { fail Refusal.decided }
@@ -77,6 +94,14 @@ pub fn Proceeding.recuse(edit self, member: Name) {
   // A member can always step aside, until the case is decided.
   claim succeeds == (old @decision is none and not (old @recused).has(member))
   claim if succeeds { @recused.has(member) }
+  claim every other: Name {
+    other == member or @recused.has(other) == (old @recused).has(other)
+  }
+
+  // The open roll call goes on, unless they have voted on an amendment.
+  spec has_voted = (old @settled).any(vote => vote.roll.ballots.has(member))
+  claim if succeeds { (@roll is none) == (old @roll is none or has_voted) }
+  claim if fails { identical(self, old self) }
 
   @check_undecided()
   if @recused.has(member) { fail Refusal.recused }
@@ -198,6 +223,13 @@ pub fn Proceeding.vote(
   claim succeeds == (has_quorum and is_first and not (old @recused).has(member))
   claim if succeeds { @roll is some(open) and open.ballots.get(member) == choice }
 
+  // It's cast in their name alone.
+  claim every other: Name {
+    other == member or @ballot(other) == (old self).ballot(other)
+  }
+
+  claim if fails { identical(self, old self) }
+
   @check_can_act(board, present, member)
   edit open = @roll else fail Refusal.no_roll
   if open.number != number { fail Refusal.no_roll }
@@ -276,7 +308,12 @@ pub fn Proceeding.close_roll(
       }
   }
 
+  // The roll call ends only by being counted, and its result is kept.
+  claim if succeeds { @roll is none } else { identical(self, old self) }
   claim if succeeds and is_motion { @decision is some(decision) and identical(decision, result) }
+  claim if succeeds and not is_motion {
+    @decision is none and identical(@settled, old @settled + [result])
+  }
 
   // Whatever the board's file says, nothing carries unless most of those who answered said aye.
   claim if succeeds and result.is_carried { 2 * ayes > answers }
