@@ -14,7 +14,13 @@ pub data Land { parcels: Map<Name, Parcel> }
 
 pub data Protest { signed_area: i128, total_area: i128, is_valid: Bool }
 
+pub spec fn Land.is_neighbor(self, name: Name) -> Bool {
+  any parcel in @parcels.values() { parcel.owners.has(name) }
+}
+
 pub fn Land.has_owner(self, name: Name) -> Bool {
+  claim result == @is_neighbor(name)
+
   @parcels.any((_, parcel) => parcel.owners.has(name))
 }
 
@@ -48,4 +54,20 @@ pub fn Land.weigh_protest(self, signers: Set<Name>, needed: Share) -> Protest {
   // A case with no land nearby can't be protested, though nothing is any share of nothing.
   is_valid = signed_area > 0 and signed_area * needed.denominator >= total_area * needed.numerator
   Protest { signed_area, total_area, is_valid }
+}
+
+// Signing never harms a protest: one that's valid stays so when more people sign.
+pub proof fn more_signers_never_hurt(land: Land, few: Set<Name>, more: Set<Name>, needed: Share) {
+  require every name in few { more.has(name) }
+  claim if land.is_protested(few, needed) { land.is_protested(more, needed) }
+}
+
+// A signature adds nothing if each of its owner's parcels has been signed for already.
+pub proof fn co_owner_adds_nothing(land: Land, few: Set<Name>, more: Set<Name>, co_owner: Name) {
+  require every name: Name { more.has(name) == (few.has(name) or name == co_owner) }
+  require every parcel in land.parcels.values() {
+    if parcel.owners.has(co_owner) { parcel.owners.any(owner => few.has(owner)) }
+  }
+
+  claim land.area_of(more) == land.area_of(few)
 }

@@ -69,6 +69,9 @@ pub type Proceeding {
     if old @roll is not none { @roll is not none }
   }
 
+  // **Signatures.** Only filing and retracting change who has signed.
+  claim every method except [add_signer, remove_signer] { identical(@signers, old @signers) }
+
 pub Proceeding is store.Row
 
 pub fn Proceeding.new() -> Proceeding { Proceeding {} }
@@ -119,12 +122,31 @@ pub fn Proceeding.recuse(edit self, member: Name) {
 // ## Protests
 
 pub fn Proceeding.add_signer(edit self, nearby: Land, owner: Name) {
+  // Until the case is decided, a neighbor's signature is always taken, and nobody else's is.
+  spec is_new = old @decision is none and not (old @signers).has(owner)
+  claim succeeds == (is_new and nearby.is_neighbor(owner))
+  claim if succeeds { @signers.has(owner) }
+  claim every other: Name {
+    other == owner or @signers.has(other) == (old @signers).has(other)
+  }
+
+  claim identical(self, Proceeding { ..old self, signers: @signers })
+
   @check_undecided()
   if not nearby.has_owner(owner) { fail Refusal.not_a_neighbor }
   if not @signers.add(owner) { fail Refusal.already_signed }
 }
 
 pub fn Proceeding.remove_signer(edit self, owner: Name) {
+  // Until then it can be taken back too, and the others stand.
+  claim succeeds == (old @decision is none and (old @signers).has(owner))
+  claim if succeeds { not @signers.has(owner) }
+  claim every other: Name {
+    other == owner or @signers.has(other) == (old @signers).has(other)
+  }
+
+  claim identical(self, Proceeding { ..old self, signers: @signers })
+
   @check_undecided()
   if not @signers.has(owner) { fail Refusal.not_signed }
   @signers.retain(signer => signer != owner)
