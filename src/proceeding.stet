@@ -69,6 +69,13 @@ pub type Proceeding {
     if old @roll is not none { @roll is not none }
   }
 
+  // **Time to answer.** Only resuming a roll call changes whom it waits for, or until when.
+  claim every method except [resume_roll] {
+    if old @roll is some(before) and @roll is some(after) {
+      after.deadline == before.deadline and identical(after.called, before.called)
+    }
+  }
+
   // **Signatures.** Only filing and retracting change who has signed.
   claim every method except [add_signer, remove_signer] { identical(@signers, old @signers) }
 
@@ -81,11 +88,22 @@ pub spec fn Proceeding.ballot(self, member: Name) -> Choice? {
   if @roll is some(open) { open.ballots.get(member) } else { none }
 }
 
+// The case is undecided, the member hasn't recused from it, and there's a quorum for it.
+pub spec fn Proceeding.can_act(self, board: Board, present: Set<Name>, member: Name) -> Bool {
+  @decision is none and not @recused.has(member) and @has_quorum(board, present)
+}
+
+pub spec fn Proceeding.has_quorum(self, board: Board, present: Set<Name>) -> Bool {
+  board.members.keys().count(name => present.has(name) and not @recused.has(name)) >= board.quorum
+}
+
 fn Proceeding.check_undecided(self) {
   if @decision is not none { fail Refusal.decided }
 }
 
 fn Proceeding.check_can_act(self, board: Board, present: Set<Name>, member: Name) {
+  claim succeeds == @can_act(board, present, member)
+
   @check_undecided()
   if @recused.has(member) { fail Refusal.recused }
   if not quorum.is_met(board, present, @recused) { fail Refusal.no_quorum }
@@ -208,6 +226,32 @@ pub fn Proceeding.withdraw(edit self, board: Board, present: Set<Name>, member: 
 
 // ## Roll calls
 
+// The open roll call waits, for the board's whole answer time, for every member who is sitting.
+pub spec fn Proceeding.gives_full_time(
+  self,
+  board: Board,
+  present: Set<Name>,
+  now: Moment,
+) -> Bool {
+  @roll is some(open) and open.deadline == now + board.answer_time and every name in board.members {
+    if present.has(name) and not @recused.has(name) { open.called.has(name) }
+  }
+}
+
+// A quorum of the members who are here have answered the open roll call.
+pub spec fn Proceeding.is_answered_by_quorum(self, board: Board, present: Set<Name>) -> Bool {
+  @roll is some(open)
+    and board.members.keys().count(name => present.has(name) and open.ballots.has(name))
+      >= board.quorum
+}
+
+// Every member who is here or was called has answered the open roll call, or has recused.
+pub spec fn Proceeding.has_every_answer(self, board: Board, present: Set<Name>) -> Bool {
+  @roll is some(open) and every name in board.members {
+    if present.has(name) or open.called.has(name) { open.ballots.has(name) or @recused.has(name) }
+  }
+}
+
 pub fn Proceeding.call_roll(
   edit self,
   board: Board,
@@ -216,6 +260,11 @@ pub fn Proceeding.call_roll(
   number: Int,
   now: Moment,
 ) {
+  spec is_ready = old @roll is none and old @motion is not none
+  claim succeeds == (is_ready and (old self).can_act(board, present, chair))
+  claim if succeeds { @roll is some(open) and open.number == number }
+  claim if succeeds { @gives_full_time(board, present, now) }
+
   @check_can_act(board, present, chair)
   if @roll is not none { fail Refusal.roll_open }
   if @motion is none { fail Refusal.no_motion }
@@ -224,6 +273,12 @@ pub fn Proceeding.call_roll(
 
 // After an interruption the ballots stand, and the other members get their full time again.
 pub fn Proceeding.resume_roll(edit self, board: Board, present: Set<Name>, now: Moment) {
+  claim if old @roll is some(before) {
+    @gives_full_time(board, present, now)
+      and @roll is some(after)
+      and every name in before.called { after.called.has(name) }
+  }
+
   sitting = quorum.sitting(board, present, @recused)
   if edit @roll is some(open) { open.resume(sitting, now + board.answer_time) }
 }
@@ -238,9 +293,7 @@ pub fn Proceeding.vote(
   choice: Choice,
 ) {
   // With a quorum, a member who hasn't recused can always cast their first ballot, and only that.
-  spec has_quorum = board.members.keys()
-      .count(name => { present.has(name) and not (old @recused).has(name) })
-    >= board.quorum
+  spec has_quorum = (old self).has_quorum(board, present)
   spec is_first = old @roll is some(open) and open.number == number and not open.ballots.has(member)
   claim succeeds == (has_quorum and is_first and not (old @recused).has(member))
   claim if succeeds { @roll is some(open) and open.ballots.get(member) == choice }
@@ -285,6 +338,12 @@ fn Proceeding.has_quorum_of_answers(self, board: Board, present: Set<Name>, open
 
 // A chair can set aside a vote that can't finish, but not one that's just going badly.
 pub fn Proceeding.can_be_set_aside(self, board: Board, present: Set<Name>, now: Moment) -> Bool {
+  claim if @roll is some(open) and @has_quorum(board, present) {
+    result == (now >= open.deadline and not @is_answered_by_quorum(board, present))
+  } else {
+    result
+  }
+
   open = @roll else return true
   if not quorum.is_met(board, present, @recused) { return true }
   now >= open.deadline and not @has_quorum_of_answers(board, present, open)
@@ -305,11 +364,13 @@ pub fn Proceeding.close_roll(
     }) >= board.quorum
   }
 
-  // Nobody can hold up a vote once a quorum has answered and the time is up.
-  spec is_ripe = old @roll is some(open)
-    and now >= open.deadline
-    and board.members.keys().count(name => present.has(name) and open.ballots.has(name))
-      >= board.quorum
+  // **Time to answer.** It isn't closed on a member who is awaited and still has time.
+  spec is_time_up = old @roll is some(open) and now >= open.deadline
+  spec is_over = is_time_up or (old self).has_every_answer(board, present)
+  claim if succeeds { is_over }
+
+  // After that, nobody can hold up a vote that a quorum has answered.
+  spec is_ripe = is_over and (old self).is_answered_by_quorum(board, present)
   claim if is_ripe and not (old @recused).has(chair) { succeeds }
 
   // **The count.** The ballots are those that were cast, and only members who haven't recused
