@@ -45,6 +45,24 @@ pub type Proceeding {
   claim @settled.size <= @amendments.size
   claim if @decision is not none { @settled.size == @amendments.size and @roll is none }
 
+  // **The words.** There's no vote without a motion. While a roll call is open, and when it
+  // decides the case, the motion and its amendments stay as they were put.
+  claim if @motion is none {
+    @amendments.is_empty() and @roll is none and @decision is none
+  }
+  claim every method {
+    if old @roll is not none and (@roll is not none or @decision is not none) {
+      @motion == old @motion
+        and @amendments == old @amendments
+        and identical(@settled, old @settled)
+    }
+  }
+
+  // **Finality.** Nothing changes a case that has been decided.
+  claim every method {
+    if old @decision is not none { identical(self, old self) }
+  }
+
   // **One vote each.** While a roll call is open, it's about the same question, and a ballot stays
   // as it was cast unless its member recuses.
   claim every method {
@@ -111,6 +129,15 @@ fn Proceeding.check_can_act(self, board: Board, present: Set<Name>, member: Name
 
 // ## Recusals
 
+// The votes on amendments are those of `earlier`, up to the first in which the member took part.
+pub spec fn Proceeding.reopens_for(self, earlier: Proceeding, member: Name) -> Bool {
+  kept = @settled.size
+  kept <= earlier.settled.size
+    and identical(@settled, earlier.settled[..kept])
+    and (every vote in @settled { not vote.roll.ballots.has(member) })
+    and (kept == earlier.settled.size or earlier.settled[kept].roll.ballots.has(member))
+}
+
 pub fn Proceeding.recuse(edit self, member: Name) {
   // A member can always step aside, until the case is decided.
   claim succeeds == (old @decision is none and not (old @recused).has(member))
@@ -118,6 +145,10 @@ pub fn Proceeding.recuse(edit self, member: Name) {
   claim every other: Name {
     other == member or @recused.has(other) == (old @recused).has(other)
   }
+
+  // Just the amendments from the first that they voted on are reopened, and none is lost.
+  claim if succeeds { @reopens_for(old self, member) }
+  claim @motion == old @motion and @amendments == old @amendments
 
   // The open roll call goes on, unless they have voted on an amendment.
   spec has_voted = (old @settled).any(vote => vote.roll.ballots.has(member))
@@ -180,23 +211,50 @@ pub fn Proceeding.question(self) -> Question {
 // The proposal that the question is about. The motion has the words of the last amendment that
 // carried.
 pub fn Proceeding.pending(self) -> Proposal? {
+  claim (result is none) == (@motion is none)
+  claim match @question() {
+    :amendment(number) => number == @settled.size + 1 and result == @amendments.get(number - 1)
+    :motion => @settled.size == @amendments.size and result == @amended_motion()
+  }
+
   if @amendments.get(@settled.size) is some(amendment) { return amendment }
   @amended_motion()
 }
 
 pub fn Proceeding.amended_motion(self) -> Proposal? {
+  claim result?.mover == @motion?.mover
+  claim if not @settled.any(vote => vote.is_carried) { result == @motion }
+  claim every index, vote in @settled {
+    if vote.is_carried
+        and (every later in index + 1..@settled.size { not @settled[later].is_carried }) {
+      result?.wording == @amendments[index].wording
+    }
+  }
+
   motion = try @motion
   last_carried = @settled.find_last_where(vote => vote.is_carried) else return motion
   Proposal { ..motion, wording: @amendments[last_carried].wording }
 }
 
 pub fn Proceeding.move(edit self, board: Board, present: Set<Name>, motion: Proposal) {
+  claim succeeds == (old @motion is none and (old self).can_act(board, present, motion.mover))
+  claim if succeeds { identical(self, Proceeding { ..old self, motion }) }
+
   @check_can_act(board, present, motion.mover)
   if @motion is not none { fail Refusal.motion_pending }
   @motion = motion
 }
 
 pub fn Proceeding.amend(edit self, board: Board, present: Set<Name>, amendment: Proposal) {
+  // With nothing else before the board, each member may propose ten.
+  spec is_in_order =
+    old @motion is not none and old @roll is none and old @settled.size == old @amendments.size
+  spec has_one_left = (old @amendments).count(earlier => earlier.mover == amendment.mover) < 10
+  claim succeeds
+    == (is_in_order and has_one_left and (old self).can_act(board, present, amendment.mover))
+  claim if succeeds { @amendments == old @amendments + [amendment] }
+  claim identical(self, Proceeding { ..old self, amendments: @amendments })
+
   @check_can_act(board, present, amendment.mover)
   if @roll is not none { fail Refusal.roll_open }
   if @motion is none { fail Refusal.no_motion }
@@ -208,8 +266,23 @@ pub fn Proceeding.amend(edit self, board: Board, present: Set<Name>, amendment: 
   @amendments.push(amendment)
 }
 
+// This is `earlier` without its pending amendment, or else without its motion and amendments.
+pub spec fn Proceeding.is_withdrawal_from(self, earlier: Proceeding) -> Bool {
+  if earlier.settled.size < earlier.amendments.size {
+    @amendments == earlier.amendments.without(earlier.settled.size)
+      and @motion == earlier.motion
+      and identical(@settled, earlier.settled)
+  } else {
+    @motion is none
+  }
+}
+
 // Withdraws the pending amendment, or else the motion along with its amendments.
 pub fn Proceeding.withdraw(edit self, board: Board, present: Set<Name>, member: Name) {
+  spec is_theirs = (old self).pending()?.mover == member
+  claim succeeds == (is_theirs and old @roll is none and (old self).can_act(board, present, member))
+  claim if succeeds { @is_withdrawal_from(old self) }
+
   @check_can_act(board, present, member)
   if @roll is not none { fail Refusal.roll_open }
   proposal = @pending() else fail Refusal.no_motion
