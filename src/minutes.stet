@@ -15,6 +15,11 @@ pub fn Minutes.add(edit self, at: Moment, text: Str) {
   @entries.insert(@last_number() + 1, Entry { at, text })
 }
 
+// Whether every entry of `before`, from earlier in the same change, is still here as it was.
+pub inline fn Minutes.keeps(self, before: Minutes) -> Bool {
+  @entries.all_old_rows(before.entries, _ => false)
+}
+
 // Returns the first `limit` entries after entry `number`, each as its number, time and text.
 pub fn Minutes.lines_after(self, number: Int, limit: Size) -> List<Text> {
   rows = @entries.all().after(number).limit(limit).to_list()

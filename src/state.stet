@@ -19,18 +19,36 @@ pub State is store.Tables
 pub const database = saved_state.Database<State>.new()
 
 pub State is saved_state.Stored {
-  // This runs after every change, and nothing is saved if a rule is broken.
+  // No change can break these, as `stet prove` shows. They also run after each one.
   fn rules(before: State, after: State, edit tx: saved_state.Tx) {
     recusals_stand = after.proceedings.all_changes(before.proceedings, (_, earlier, later) => {
       was = earlier else return true
       later is some(now) and now.recused.has_all(was.recused)
     })
 
-    tx.guard_rule("a recusal is never taken back", recusals_stand)
+    kept_recusals = tx.keeps_rule("a recusal is never taken back", recusals_stand)
+    proved require kept_recusals
 
     decisions_stand =
       after.proceedings.all_old_rows(before.proceedings, was => was.decision is none)
-    tx.guard_rule("a decided case never changes", decisions_stand)
+    kept_decisions = tx.keeps_rule("a decided case never changes", decisions_stand)
+    proved require kept_decisions
+
+    // The count never falls, and a roll call that begins takes the new count. Only the case on the
+    // floor can begin one, so two can't take it at once.
+    numbers_are_new = after.rolls_called >= before.rolls_called
+      and after.proceedings.all_changes(before.proceedings, (case, earlier, later) => {
+        number = later?.roll?.number else return true
+        number == earlier?.roll?.number
+          or (after.floor == case and before.rolls_called < number and number == after.rolls_called)
+      })
+
+    kept_numbers = tx.keeps_rule("no roll call's number is used again", numbers_are_new)
+    proved require kept_numbers
+
+    kept_minutes =
+      tx.keeps_rule("the minutes are only added to", after.minutes.keeps(before.minutes))
+    proved require kept_minutes
   }
 }
 
