@@ -11,7 +11,14 @@ pub Attendance is store.Tables
 
 pub fn Attendance.new() -> Attendance { Attendance {} }
 
-pub fn Attendance.present(self) -> Set<Name> { Set.of(@session_ids.all().keys()) }
+// The id of the session that a person is signed in on.
+pub spec fn Attendance.session_of(self, name: Name) -> Text? { @session_ids.row(name) }
+
+pub fn Attendance.present(self) -> Set<Name> {
+  claim every name: Name { result.has(name) == (@session_of(name) is not none) }
+
+  Set.of(@session_ids.all().keys())
+}
 
 pub fn Attendance.is_current(self, session: Session) -> Bool {
   @session_ids.get(session.name) == session.id

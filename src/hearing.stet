@@ -2,6 +2,7 @@
 // waits, and the draft is discarded if an action is refused.
 import ./attendance { Session }
 import ./board { Board }
+import ./order { Act }
 import ./proceeding { Proceeding, Proposal }
 import ./protocol { Command }
 import ./quorum
@@ -33,6 +34,10 @@ pub fn sign_out(edit state: State, board: Board, session: Session, now: Moment) 
 }
 
 pub fn run(edit state: State, board: Board, session: Session, command: Command, now: Moment) {
+  spec present = (old state).attendance.present()
+  spec act = Act { board, session, command, now, before: old state, present }
+  claim if succeeds { act.is_authorized() }
+
   if not state.attendance.is_current(session) { fail Refusal.replaced }
   check_authority(state, board, session.name, command)
   record(edit state, board, now, draft => carry_out(edit draft, board, session.name, command, now))

@@ -16,5 +16,10 @@ pub fn is_met(board: Board, present: Set<Name>, recused: Set<Name>) -> Bool {
 // The chair presides, or else the first member who is sitting. If everyone here has recused, one
 // of them does, so that the board can go on to another case.
 pub fn presiding(board: Board, present: Set<Name>, recused: Set<Name>) -> Name? {
+  spec members = board.members.keys()
+  claim result
+    == (members.first_where(name => present.has(name) and not recused.has(name))
+      else members.first_where(name => present.has(name)))
+
   sitting(board, present, recused).first() else sitting(board, present, Set()).first()
 }
