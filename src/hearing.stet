@@ -37,10 +37,11 @@ pub fn run(edit state: State, board: Board, session: Session, command: Command, 
   spec present = (old state).attendance.present()
   spec act = Act { board, session, command, now, before: old state, present }
   claim if succeeds { act.is_authorized() }
+  claim if succeeds { act.leads_to(state) }
 
   if not state.attendance.is_current(session) { fail Refusal.replaced }
   check_authority(state, board, session.name, command)
-  record(edit state, board, now, draft => carry_out(edit draft, board, session.name, command, now))
+  record(edit state, board, now, draft => carry_out(edit draft, board, session, command, now))
 }
 
 // Runs an action and enters the lines that it returns. Every action comes through here, so this is
@@ -57,6 +58,18 @@ fn record<E>(
 
   quorum_after = report.quorum_line(state, board)
   if quorum_after != quorum_before { lines.push(quorum_after) }
+  follow_up(edit state, board, now, roll_before, lines)
+}
+
+// Suspends or resumes the roll call, if the action has done that, and enters all the lines.
+fn follow_up(
+  edit state: State,
+  board: Board,
+  now: Moment,
+  roll_before: Int?,
+  take lines: List<Text>,
+) {
+  claim order.keeps_business(old state, state)
 
   roll_after = running_roll(state, board)
   if roll_after != roll_before {
@@ -97,11 +110,15 @@ fn check_authority(state: State, board: Board, name: Name, command: Command) {
 fn carry_out(
   edit state: State,
   board: Board,
-  name: Name,
+  session: Session,
   command: Command,
   now: Moment,
 ) -> List<Text> {
-  present = state.attendance.present()
+  spec here = (old state).attendance.present()
+  spec act = Act { board, session, command, now, before: old state, present: here }
+  claim if succeeds { act.leads_to(state) }
+
+  (name, present) = (session.name, state.attendance.present())
   match command {
     :call(case) => call(edit state, board, case, now)
     :recuse(case) =>

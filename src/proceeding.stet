@@ -106,6 +106,18 @@ pub spec fn Proceeding.ballot(self, member: Name) -> Choice? {
   if @roll is some(open) { open.ballots.get(member) } else { none }
 }
 
+// Nothing differs but whom the open roll call waits for, and until when.
+pub spec fn Proceeding.is_same_business(self, earlier: Proceeding) -> Bool {
+  identical(@recused, earlier.recused)
+    and identical(@signers, earlier.signers)
+    and @motion == earlier.motion
+    and @amendments == earlier.amendments
+    and identical(@settled, earlier.settled)
+    and identical(@decision, earlier.decision)
+    and @roll?.number == earlier.roll?.number
+    and identical(@roll?.ballots, earlier.roll?.ballots)
+}
+
 // The case is undecided, the member hasn't recused from it, and there's a quorum for it.
 pub spec fn Proceeding.can_act(self, board: Board, present: Set<Name>, member: Name) -> Bool {
   @decision is none and not @recused.has(member) and @has_quorum(board, present)
