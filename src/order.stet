@@ -2,7 +2,7 @@
 // runs. It reads the stored rows for itself, so that it doesn't share the code's mistakes.
 import ./attendance { Session }
 import ./board { Board }
-import ./proceeding { Proceeding }
+import ./proceeding { Proceeding, Proposal }
 import ./protocol { Command }
 import ./state { State }
 import ./words { Name }
@@ -61,16 +61,18 @@ pub spec fn Act.case(self) -> Name? {
 // The command has changed its own case as the rules below say, and no other case at all.
 pub spec fn Act.leads_to(self, after: State) -> Bool {
   case = @case() else return false
-  @changes(row_of(@before, case), row_of(after, case)) and every other: Name {
+  @changes(case, row_of(@before, case), row_of(after, case)) and every other: Name {
     other == case or row_of(after, other).is_same_business(row_of(@before, other))
   }
 }
 
-pub spec fn Act.changes(self, earlier: Proceeding, later: Proceeding) -> Bool {
+spec fn Act.changes(self, case: Name, earlier: Proceeding, later: Proceeding) -> Bool {
   @keeps_recusals(earlier, later)
     and @keeps_signers(earlier, later)
     and @keeps_roll(earlier, later)
     and @keeps_ballots(earlier, later)
+    and @keeps_words(earlier, later)
+    and @keeps_results(case, earlier, later)
 }
 
 // Members recuse only themselves.
@@ -114,5 +116,38 @@ spec fn Act.keeps_ballots(self, earlier: Proceeding, later: Proceeding) -> Bool 
       :recuse(_) if name == @session.name => later.ballot(name) is none
       else => later.ballot(name) == earlier.ballot(name)
     }
+  }
+}
+
+// A motion or an amendment has its sender's name and words, and stays until it's withdrawn.
+spec fn Act.keeps_words(self, earlier: Proceeding, later: Proceeding) -> Bool {
+  match @command {
+    :move(wording) =>
+      later.motion == Proposal { mover: @session.name, wording } and later.amendments.is_empty()
+    :amend(wording) => later.motion == earlier.motion
+      and later.amendments == earlier.amendments + [Proposal { mover: @session.name, wording }]
+    :withdraw => later.is_withdrawal_from(earlier)
+    else => later.motion == earlier.motion and later.amendments == earlier.amendments
+  }
+}
+
+// Only CLOSE settles an amendment or decides a case, and it weighs the protest by the land that's
+// near that case. A result is lost only to a recusal, or with a motion that's withdrawn.
+spec fn Act.keeps_results(self, case: Name, earlier: Proceeding, later: Proceeding) -> Bool {
+  match @command {
+    :close_roll => {
+      is_motion = earlier.settled.size == earlier.amendments.size
+      outcome = (if is_motion { later.decision } else { later.settled.last() }) else return false
+      @board.cases.get(case) is some(listed)
+        and earlier.is_counted_as(outcome, @board, listed.nearby)
+        and if is_motion {
+          identical(later.settled, earlier.settled)
+        } else {
+          identical(later.settled, earlier.settled + [outcome]) and later.decision is none
+        }
+    }
+    :recuse(_) => later.reopens_for(earlier, @session.name) and later.decision is none
+    :withdraw => later.is_withdrawal_from(earlier) and later.decision is none
+    else => identical(later.settled, earlier.settled) and later.decision is none
   }
 }

@@ -434,6 +434,19 @@ pub fn Proceeding.can_be_set_aside(self, board: Board, present: Set<Name>, now: 
   now >= open.deadline and not @has_quorum_of_answers(board, present, open)
 }
 
+// The outcome is that of the open roll call, by the threshold that applies to its question.
+pub spec fn Proceeding.is_counted_as(self, outcome: Outcome, board: Board, nearby: Land) -> Bool {
+  open = @roll else return false
+  is_raised =
+    @settled.size == @amendments.size and nearby.is_protested(@signers, board.protest_share)
+  answers = board.members.keys().count(name => open.ballots.has(name))
+  identical(outcome.roll, open)
+    and outcome.names_voters(board)
+    and outcome.threshold
+      == (if is_raised { :at_least(board.supermajority) } else { :more_than(board.majority) })
+    and outcome.is_carried == outcome.threshold.is_reached(outcome.ayes.size, answers)
+}
+
 pub fn Proceeding.close_roll(
   edit self,
   board: Board,
@@ -475,6 +488,8 @@ pub fn Proceeding.close_roll(
         ayes * board.majority.denominator > answers * board.majority.numerator
       }
   }
+
+  claim if succeeds { (old self).is_counted_as(result, board, nearby) }
 
   // The roll call ends only by being counted, and its result is kept.
   claim if succeeds { @roll is none } else { identical(self, old self) }

@@ -28,6 +28,14 @@ pub data Outcome {
   is_carried: Bool,
 }
 
+// Each member is listed under the answer that they gave, and nobody else is listed.
+pub spec fn Outcome.names_voters(self, board: Board) -> Bool {
+  members = board.members.keys()
+  @ayes == members.filter(name => @roll.ballots.get(name) == :aye)
+    and @nays == members.filter(name => @roll.ballots.get(name) == :nay)
+    and @abstentions == members.filter(name => @roll.ballots.get(name) == :abstain)
+}
+
 pub fn Roll.new(number: Int, sitting: [Name], deadline: Moment) -> Roll {
   Roll { number, called: Set.of(sitting), deadline }
 }
@@ -57,7 +65,8 @@ pub fn Roll.voters(self, board: Board, choice: Choice) -> List<Name> {
 }
 
 pub fn Roll.count(self, board: Board, threshold: Threshold) -> Outcome {
-  claim identical(result.roll, self)
+  claim identical(result.roll, self) and result.threshold == threshold
+  claim result.names_voters(board)
   claim result.is_carried == threshold.is_reached(
     board.members.keys().count(name => @ballots.get(name) == :aye),
     board.members.keys().count(name => @ballots.has(name)),
