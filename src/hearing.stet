@@ -12,6 +12,8 @@ import ./state { State }
 import ./words { Name }
 
 pub fn start(edit state: State, board: Board, now: Moment) {
+  claim order.has_listed_floor(board, state)
+
   state.minutes.add(now, "started")
   if state.floor is some(case) and not board.cases.has(case) {
     state.minutes.add(now, "dropped {case}")
@@ -36,8 +38,13 @@ pub fn sign_out(edit state: State, board: Board, session: Session, now: Moment) 
 pub fn run(edit state: State, board: Board, session: Session, command: Command, now: Moment) {
   spec present = (old state).attendance.present()
   spec act = Act { board, session, command, now, before: old state, present }
-  claim if succeeds { act.is_authorized() }
+  claim if succeeds { act.is_authorized() and act.is_in_order() }
   claim if succeeds { act.leads_to(state) }
+
+  // Nothing else is ever a reason to refuse it.
+  spec has_listed_floor = order.has_listed_floor(board, old state)
+  claim if has_listed_floor and act.is_authorized() and act.is_in_order() { succeeds }
+  claim if has_listed_floor and succeeds { order.has_listed_floor(board, state) }
 
   if not state.attendance.is_current(session) { fail Refusal.replaced }
   check_authority(state, board, session.name, command)
@@ -70,6 +77,7 @@ fn follow_up(
   take lines: List<Text>,
 ) {
   claim order.keeps_business(old state, state)
+  claim if order.has_listed_floor(board, old state) { succeeds }
 
   roll_after = running_roll(state, board)
   if roll_after != roll_before {
@@ -116,6 +124,7 @@ fn carry_out(
 ) -> List<Text> {
   spec here = (old state).attendance.present()
   spec act = Act { board, session, command, now, before: old state, present: here }
+  claim succeeds == act.is_in_order()
   claim if succeeds { act.leads_to(state) }
 
   (name, present) = (session.name, state.attendance.present())

@@ -17,6 +17,14 @@ pub spec data Act {
   present: Set<Name>,
 }
 
+// The case that the command names, or else the one that's being heard.
+spec fn Act.case(self) -> Name? {
+  match @command {
+    :call(case) | :recuse(case) | :protest(case, _) | :retract(case, _) => case
+    else => @before.floor
+  }
+}
+
 spec fn row_of(state: State, case: Name) -> Proceeding {
   state.proceedings.row(case) else Proceeding.new()
 }
@@ -48,22 +56,57 @@ spec fn Act.presiding(self) -> Name? {
     else members.first_where(name => @present.has(name))
 }
 
-// ## What a command does
+// ## When a command is in order
 
-// The case that the command names, or else the one that's being heard.
-pub spec fn Act.case(self) -> Name? {
-  match @command {
-    :call(case) | :recuse(case) | :protest(case, _) | :retract(case, _) => case
-    else => @before.floor
+// The case that's being heard is on the docket. Each start sees to that, and nothing undoes it.
+pub spec fn has_listed_floor(board: Board, state: State) -> Bool {
+  case = state.floor else return true
+  board.cases.has(case)
+}
+
+// All that a command needs, apart from its sender's role.
+pub spec fn Act.is_in_order(self) -> Bool {
+  case = @case() else return false
+  listed = @board.cases.get(case) else return false
+  (record, name) = (row_of(@before, case), @session.name)
+  can_act = record.can_act(@board, @present, name)
+  record.decision is none and match @command {
+    :call(_) => @can_leave_floor()
+    :recuse(_) => not record.recused.has(name)
+    :protest(_, owner) => listed.nearby.is_neighbor(owner) and not record.signers.has(owner)
+    :retract(_, owner) => record.signers.has(owner)
+    :move(_) => can_act and record.motion is none
+    :amend(_) => can_act and record.takes_amendment_from(name)
+    :withdraw => can_act and record.roll is none and record.pending_mover() == name
+    :call_roll => can_act and record.motion is not none and record.roll is none
+    :vote(number, _) => can_act and record.roll?.number == number and record.ballot(name) is none
+    :close_roll => can_act
+      and record.is_answered_by_quorum(@board, @present)
+      and (record.is_time_up(@now) or record.has_every_answer(@board, @present))
   }
 }
+
+// A roll call is set aside only if it has no quorum, or its time is up with too few answers.
+spec fn Act.can_leave_floor(self) -> Bool {
+  case = @before.floor else return true
+  record = row_of(@before, case)
+  record.roll is none
+    or not record.has_quorum(@board, @present)
+    or (record.is_time_up(@now) and not record.is_answered_by_quorum(@board, @present))
+}
+
+// ## What a command does
 
 // The command has changed its own case as the rules below say, and no other case at all.
 pub spec fn Act.leads_to(self, after: State) -> Bool {
   case = @case() else return false
-  @changes(case, row_of(@before, case), row_of(after, case)) and every other: Name {
-    other == case or row_of(after, other).is_same_business(row_of(@before, other))
-  }
+  is_decided = row_of(after, case).decision is not none
+  after.floor
+      == (if @command is :call(_) { case } else if is_decided { none } else { @before.floor })
+    and @changes(case, row_of(@before, case), row_of(after, case))
+    and every other: Name {
+      other == case or row_of(after, other).is_same_business(row_of(@before, other))
+    }
 }
 
 spec fn Act.changes(self, case: Name, earlier: Proceeding, later: Proceeding) -> Bool {

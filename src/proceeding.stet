@@ -257,13 +257,17 @@ pub fn Proceeding.move(edit self, board: Board, present: Set<Name>, motion: Prop
   @motion = motion
 }
 
+// With nothing but the motion before the board, each member may propose ten.
+pub spec fn Proceeding.takes_amendment_from(self, member: Name) -> Bool {
+  @motion is not none
+    and @roll is none
+    and @settled.size == @amendments.size
+    and @amendments.count(earlier => earlier.mover == member) < 10
+}
+
 pub fn Proceeding.amend(edit self, board: Board, present: Set<Name>, amendment: Proposal) {
-  // With nothing else before the board, each member may propose ten.
-  spec is_in_order =
-    old @motion is not none and old @roll is none and old @settled.size == old @amendments.size
-  spec has_one_left = (old @amendments).count(earlier => earlier.mover == amendment.mover) < 10
-  claim succeeds
-    == (is_in_order and has_one_left and (old self).can_act(board, present, amendment.mover))
+  spec can_act = (old self).can_act(board, present, amendment.mover)
+  claim succeeds == (can_act and (old self).takes_amendment_from(amendment.mover))
   claim if succeeds { @amendments == old @amendments + [amendment] }
   claim identical(self, Proceeding { ..old self, amendments: @amendments })
 
@@ -276,6 +280,10 @@ pub fn Proceeding.amend(edit self, board: Board, present: Set<Name>, amendment: 
   }
 
   @amendments.push(amendment)
+}
+
+pub spec fn Proceeding.pending_mover(self) -> Name? {
+  if @settled.size < @amendments.size { @amendments[@settled.size].mover } else { @motion?.mover }
 }
 
 // This is `earlier` without its pending amendment, or else without its motion and amendments.
@@ -291,7 +299,7 @@ pub spec fn Proceeding.is_withdrawal_from(self, earlier: Proceeding) -> Bool {
 
 // Withdraws the pending amendment, or else the motion along with its amendments.
 pub fn Proceeding.withdraw(edit self, board: Board, present: Set<Name>, member: Name) {
-  spec is_theirs = (old self).pending()?.mover == member
+  spec is_theirs = (old self).pending_mover() == member
   claim succeeds == (is_theirs and old @roll is none and (old self).can_act(board, present, member))
   claim if succeeds { @is_withdrawal_from(old self) }
 
@@ -321,6 +329,10 @@ pub spec fn Proceeding.gives_full_time(
   @roll is some(open) and open.deadline == now + board.answer_time and every name in board.members {
     if present.has(name) and not @recused.has(name) { open.called.has(name) }
   }
+}
+
+pub spec fn Proceeding.is_time_up(self, now: Moment) -> Bool {
+  @roll is some(open) and now >= open.deadline
 }
 
 // A quorum of the members who are here have answered the open roll call.
@@ -462,14 +474,11 @@ pub fn Proceeding.close_roll(
     }) >= board.quorum
   }
 
-  // **Time to answer.** It isn't closed on a member who is awaited and still has time.
-  spec is_time_up = old @roll is some(open) and now >= open.deadline
-  spec is_over = is_time_up or (old self).has_every_answer(board, present)
-  claim if succeeds { is_over }
-
-  // After that, nobody can hold up a vote that a quorum has answered.
+  // **Time to answer.** It isn't closed on a member who is awaited and still has time. After that,
+  // nobody can hold up a vote that a quorum has answered.
+  spec is_over = (old self).is_time_up(now) or (old self).has_every_answer(board, present)
   spec is_ripe = is_over and (old self).is_answered_by_quorum(board, present)
-  claim if is_ripe and not (old @recused).has(chair) { succeeds }
+  claim succeeds == (is_ripe and not (old @recused).has(chair))
 
   // **The count.** The ballots are those that were cast, and only members who haven't recused
   // count.
