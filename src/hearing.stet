@@ -40,6 +40,9 @@ pub fn run(edit state: State, board: Board, session: Session, command: Command, 
   spec act = Act { board, session, command, now, before: old state, present }
   claim if succeeds { act.is_authorized() and act.is_in_order() }
   claim if succeeds { act.leads_to(state) }
+  claim if succeeds { identical(state.attendance, old state.attendance) }
+  spec ran = order.running_roll(board, old state)
+  claim if succeeds { order.keeps_time(board, old state, state, ran, now) }
 
   // Nothing else is ever a reason to refuse it.
   spec has_listed_floor = order.has_listed_floor(board, old state)
@@ -77,6 +80,7 @@ fn follow_up(
   take lines: List<Text>,
 ) {
   claim order.keeps_business(old state, state)
+  claim order.keeps_time(board, old state, state, roll_before, now)
   claim if order.has_listed_floor(board, old state) { succeeds }
 
   roll_after = running_roll(state, board)
@@ -90,6 +94,8 @@ fn follow_up(
 
 // The number of the roll call that members can answer now.
 fn running_roll(state: State, board: Board) -> Int? {
+  claim result == order.running_roll(board, state)
+
   current = state.current()
   has_quorum = quorum.is_met(board, state.attendance.present(), current.recused)
   if has_quorum { current.roll?.number } else { none }
@@ -125,6 +131,7 @@ fn carry_out(
   spec here = (old state).attendance.present()
   spec act = Act { board, session, command, now, before: old state, present: here }
   claim succeeds == act.is_in_order()
+  claim if succeeds { act.keeps_time(state) }
   claim if succeeds { act.leads_to(state) }
 
   (name, present) = (session.name, state.attendance.present())

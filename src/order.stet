@@ -194,3 +194,37 @@ spec fn Act.keeps_results(self, case: Name, earlier: Proceeding, later: Proceedi
     else => identical(later.settled, earlier.settled) and later.decision is none
   }
 }
+
+// ## Time to answer
+
+// The number of the roll call that members can answer: it's on the floor, and has a quorum.
+pub spec fn running_roll(board: Board, state: State) -> Int? {
+  case = state.floor else return none
+  record = row_of(state, case)
+  if record.has_quorum(board, state.attendance.present()) { record.roll?.number } else { none }
+}
+
+// A roll call that begins to run, for the first time or again, gives its members their whole time.
+// Nothing else cuts that time short, or draws it out. `ran` is the one that was running before.
+pub spec fn keeps_time(board: Board, before: State, after: State, ran: Int?, now: Moment) -> Bool {
+  runs = running_roll(board, after)
+  every case: Name {
+    if after.floor == case and runs is not none and runs != ran {
+      row_of(after, case)
+        .gives_full_time(row_of(before, case), board, after.attendance.present(), now)
+    } else {
+      row_of(after, case).has_same_timing(row_of(before, case))
+    }
+  }
+}
+
+// The same for a command alone, before the roll call that it lets go on has been resumed.
+pub spec fn Act.keeps_time(self, after: State) -> Bool {
+  every case: Name {
+    if @command is :call_roll and @before.floor == case {
+      row_of(after, case).gives_full_time(row_of(@before, case), @board, @present, @now)
+    } else {
+      row_of(after, case).has_same_timing(row_of(@before, case))
+    }
+  }
+}

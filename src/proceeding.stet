@@ -89,9 +89,7 @@ pub type Proceeding {
 
   // **Time to answer.** Only resuming a roll call changes whom it waits for, or until when.
   claim every method except [resume_roll] {
-    if old @roll is some(before) and @roll is some(after) {
-      after.deadline == before.deadline and identical(after.called, before.called)
-    }
+    if old @roll is not none { @has_same_timing(old self) }
   }
 
   // **Signatures.** Only filing and retracting change who has signed.
@@ -319,16 +317,27 @@ pub fn Proceeding.withdraw(edit self, board: Board, present: Set<Name>, member: 
 
 // ## Roll calls
 
-// The open roll call waits, for the board's whole answer time, for every member who is sitting.
+// The open roll call waits, for the board's whole answer time, for the members who are sitting and
+// any whom it had called in `earlier`.
 pub spec fn Proceeding.gives_full_time(
   self,
+  earlier: Proceeding,
   board: Board,
   present: Set<Name>,
   now: Moment,
 ) -> Bool {
-  @roll is some(open) and open.deadline == now + board.answer_time and every name in board.members {
-    if present.has(name) and not @recused.has(name) { open.called.has(name) }
+  open = @roll else return false
+  open.deadline == now + board.answer_time and every name: Name {
+    open.called.has(name)
+      == ((earlier.roll is some(was) and was.called.has(name))
+        or (board.members.has(name) and present.has(name) and not @recused.has(name)))
   }
+}
+
+// If a roll call is open, it waits for the same members as in `earlier`, and just as long.
+pub spec fn Proceeding.has_same_timing(self, earlier: Proceeding) -> Bool {
+  open = @roll else return true
+  earlier.roll is some(was) and open.deadline == was.deadline and identical(open.called, was.called)
 }
 
 pub spec fn Proceeding.is_time_up(self, now: Moment) -> Bool {
@@ -360,7 +369,7 @@ pub fn Proceeding.call_roll(
   spec is_ready = old @roll is none and old @motion is not none
   claim succeeds == (is_ready and (old self).can_act(board, present, chair))
   claim if succeeds { @roll is some(open) and open.number == number }
-  claim if succeeds { @gives_full_time(board, present, now) }
+  claim if succeeds { @gives_full_time(old self, board, present, now) }
 
   @check_can_act(board, present, chair)
   if @roll is not none { fail Refusal.roll_open }
@@ -370,11 +379,7 @@ pub fn Proceeding.call_roll(
 
 // After an interruption the ballots stand, and the other members get their full time again.
 pub fn Proceeding.resume_roll(edit self, board: Board, present: Set<Name>, now: Moment) {
-  claim if old @roll is some(before) {
-    @gives_full_time(board, present, now)
-      and @roll is some(after)
-      and every name in before.called { after.called.has(name) }
-  }
+  claim if old @roll is not none { @gives_full_time(old self, board, present, now) }
 
   sitting = quorum.sitting(board, present, @recused)
   if edit @roll is some(open) { open.resume(sitting, now + board.answer_time) }
