@@ -12,7 +12,9 @@ import ./state { State }
 import ./words { Name }
 
 pub fn start(edit state: State, board: Board, now: Moment) {
-  claim order.has_listed_floor(board, state)
+  // A start changes no case, and takes one off the floor only if it's no longer on the docket.
+  claim state.floor == if order.has_listed_floor(board, old state) { old state.floor } else { none }
+  claim identical(state, State { ..old state, minutes: state.minutes, floor: state.floor })
 
   state.minutes.add(now, "started")
   if state.floor is some(case) and not board.cases.has(case) {
@@ -22,6 +24,13 @@ pub fn start(edit state: State, board: Board, now: Moment) {
 }
 
 pub fn sign_in(edit state: State, board: Board, session: Session, now: Moment) {
+  // It replaces that person's session, and does no business, so reconnecting earns nothing.
+  claim if order.has_listed_floor(board, old state) { succeeds }
+  claim if succeeds { order.is_arrival(old state, state, session) }
+  claim if succeeds { order.keeps_business(old state, state) }
+  spec ran = order.running_roll(board, old state)
+  claim if succeeds { order.keeps_time(board, old state, state, ran, now) }
+
   record(edit state, board, now, draft => {
     verb = if draft.attendance.present().has(session.name) { "reconnected" } else { "joined" }
     draft.attendance.enter(session)
@@ -30,6 +39,12 @@ pub fn sign_in(edit state: State, board: Board, session: Session, now: Moment) {
 }
 
 pub fn sign_out(edit state: State, board: Board, session: Session, now: Moment) {
+  claim if order.has_listed_floor(board, old state) { succeeds }
+  claim if succeeds { order.is_departure(old state, state, session) }
+  claim if succeeds { order.keeps_business(old state, state) }
+  spec ran = order.running_roll(board, old state)
+  claim if succeeds { order.keeps_time(board, old state, state, ran, now) }
+
   record(edit state, board, now, draft => {
     if draft.attendance.leave(session) { ["left {session.name}"] } else { [] }
   })
@@ -81,6 +96,7 @@ fn follow_up(
 ) {
   claim order.keeps_business(old state, state)
   claim order.keeps_time(board, old state, state, roll_before, now)
+  claim identical(state.attendance, old state.attendance)
   claim if order.has_listed_floor(board, old state) { succeeds }
 
   roll_after = running_roll(state, board)

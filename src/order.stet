@@ -36,6 +36,25 @@ pub spec fn keeps_business(before: State, after: State) -> Bool {
     and every case: Name { row_of(after, case).is_same_business(row_of(before, case)) }
 }
 
+// ## Who is present
+
+// The person is now here on this session, and everyone else is as they were.
+pub spec fn is_arrival(before: State, after: State, session: Session) -> Bool {
+  every name: Name {
+    after.attendance.session_of(name)
+      == if name == session.name { session.id } else { before.attendance.session_of(name) }
+  }
+}
+
+// The person has gone, unless they had signed in again on another session, and nobody else has.
+pub spec fn is_departure(before: State, after: State, session: Session) -> Bool {
+  every name: Name {
+    was = before.attendance.session_of(name)
+    after.attendance.session_of(name)
+      == if name == session.name and was == session.id { none } else { was }
+  }
+}
+
 // ## Who may do what
 
 // The sender is signed in, on this connection, and has the role that the command takes.
