@@ -5,3 +5,15 @@ limits src/main.stet
   may listen on $--listen
   may read $BACKUP_SENT, $--board
   may edit $--data, data
+
+  // The claims on who may do what are in src/hearing, so no other module may act on a case.
+  only src/hearing may use src/proceeding.Proceeding.move, src/proceeding.Proceeding.amend
+  only src/hearing may use src/proceeding.Proceeding.withdraw, src/proceeding.Proceeding.recuse
+  only src/hearing may use src/proceeding.Proceeding.call_roll, src/proceeding.Proceeding.vote
+  only src/hearing may use src/proceeding.Proceeding.resume_roll
+  only src/hearing may use src/proceeding.Proceeding.close_roll
+  only src/hearing may use src/proceeding.Proceeding.add_signer
+  only src/hearing may use src/proceeding.Proceeding.remove_signer
+
+  // The store's rules are proved for every change.
+  nobody may use saved_state.Tx.skip_proof

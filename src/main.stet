@@ -12,11 +12,19 @@ import server/config
 import server/listener
 import server/rules
 import server/saved_state
+import ./attendance
 import ./board { BadBoard, Board }
 import ./departures { Departures }
 import ./hearing
 import ./state { database }
 import ./talk
+
+// So that nothing goes round the claims in talk.stet and hearing.stet, only a connection signs in
+// or gives a command, and only a command does business on a case.
+claim never uses hearing.sign_in except [talk.handle_connection]
+claim never uses hearing.run except [talk.handle_connection]
+claim never uses hearing.update except [hearing.run]
+claim never uses attendance.Attendance.enter except [hearing.sign_in]
 
 data Options is cli.Cli {
   listen: net.Address,  // where clients connect

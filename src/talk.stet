@@ -7,6 +7,7 @@ import server/auth_throttle
 import server/config
 import server/listener
 import server/rules
+import server/saved_state
 import ./attendance { Session }
 import ./board { Board, Role }
 import ./departures { Visit }
@@ -30,6 +31,18 @@ pub fn handle_connection(
   board: Board,
   tokens: config.Tokens,
 ) {
+  // A connection acts only as the person whose token it gave, and before this board.
+  claim before hearing.sign_in(_, used, session, _) {
+    identical(used, board) and any identify(_, _, _, _) returned person { person.0 == session.name }
+  }
+
+  claim before hearing.run(_, used, session, _, _) {
+    identical(used, board) and any identify(_, _, _, _) returned person { person.0 == session.name }
+  }
+
+  // Nothing is read for a stranger, so nothing that they're told can depend on the record.
+  claim before saved_state.Database.state { identify returned _ }
+
   connection.mark_idle()  // A shutdown doesn't wait for a connection that is between requests.
   first_line = connection.read_line(max_line_size)
 
@@ -61,6 +74,8 @@ fn converse(
   last_heard: Size,
   greeting: Text,
 ) {
+  claim before hearing.run(_, used, sender, _, _) { identical(used, board) and sender == session }
+
   var heard = last_heard, reply = greeting
   loop {
     // Events come before the reply, so a client that has its reply has seen what its command did.
@@ -90,6 +105,18 @@ fn converse(
 
 // Returns none if the client has asked to quit.
 fn respond(line: [u8], board: Board, session: Session) -> Text? {
+  // The command that runs is the one in the line. It isn't acknowledged until it has been saved.
+  claim before hearing.run(_, used, sender, command, _) {
+    identical(used, board) and sender == session and protocol.parse(line) returned :command(command)
+  }
+
+  claim if succeeds {
+    after protocol.parse(_) returned :command(_) { change returned _ }
+  }
+
+  // Those who are known to have left are signed out first, so they don't make up its quorum.
+  claim before hearing.run { departures.record_all returned _ }
+
   match protocol.parse(line) {
     :quit => none
     :query(query) => tagged("INFO", look_up(database.state(), board, query)) + "OK\n"
@@ -119,6 +146,18 @@ fn send_events(edit connection: listener.Connection, edit heard: Size) {
 }
 
 fn identify(socket: net.ConnId, line: [u8], board: Board, tokens: config.Tokens) -> (Name, Role) {
+  claim if succeeds {
+    any auth_throttle.verify_token_text(_, _, _) returned outcome {
+      outcome is :valid(holder) and holder == result.0
+    }
+  }
+
+  claim before auth_throttle.verify_token_text(_, token, known) {
+    protocol.parse_login(line) == token and identical(known, tokens)
+  }
+
+  claim if succeeds { board.members.has(result.0) or board.clerks.has(result.0) }
+
   token = protocol.parse_login(line) else fail Refusal.denied
   match auth_throttle.verify_token_text(socket, token, tokens) {
     :valid(holder) => {
@@ -136,6 +175,10 @@ fn change<T: Copy + Owned>(
   board: Board,
   apply: pure fn(edit State, Moment) -> T fails Refusal uses nothing,
 ) -> T fails Refusal {
+  claim if succeeds {
+    saved_state.Database.change returned _ and saved_state.Database.change never failed
+  }
+
   departures.record_all(board) catch _ { fail Refusal.not_saved }
   database.change(
     rules.no_caller(),
