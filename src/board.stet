@@ -52,6 +52,35 @@ pub fn from_json(text: [u8]) -> Board {
 }
 
 fn from_file(file: BoardFile) -> Board {
+  // The board has the file's people, in its order, and its numbers.
+  claim if succeeds {
+    result.members.keys() == file.members and result.clerks.keys() == file.clerks
+  }
+
+  claim if succeeds {
+    result.quorum == file.quorum
+      and result.majority == file.majority
+      and result.supermajority == file.supermajority
+      and result.protest_share == file.protest_share
+      and result.answer_time == Duration.from_seconds(file.answer_seconds)
+  }
+
+  // It has the file's cases, each with its own land.
+  claim if succeeds {
+    every id: Name {
+      if file.cases.get(id) is some(listed) {
+        result.cases.get(id) is some(case) and is_land_of(case.nearby, listed.nearby, file.parcels)
+      } else {
+        not result.cases.has(id)
+      }
+    }
+  }
+
+  // Whoever files the protests has no vote.
+  claim if succeeds {
+    every name in result.clerks { not result.members.has(name) }
+  }
+
   check_distinct(file.members + file.clerks, "members and clerks")
   if file.clerks.is_empty() { fail BadBoard { problem: "there has to be a clerk" } }
   if not (1 <= file.quorum <= file.members.size) {
@@ -83,7 +112,20 @@ fn from_file(file: BoardFile) -> Board {
   }
 }
 
+// The land has just the parcels that are named, each with the area and owners that the file gives.
+spec fn is_land_of(land: Land, nearby: [Name], all_parcels: Map<Name, Parcel>) -> Bool {
+  every name: Name {
+    if nearby.has(name) {
+      land.parcels.has(name) and land.parcels.get(name) == all_parcels.get(name)
+    } else {
+      not land.parcels.has(name)
+    }
+  }
+}
+
 fn nearby_land(case: Name, nearby: [Name], all_parcels: Map<Name, Parcel>) -> Land {
+  claim if succeeds { is_land_of(result, nearby, all_parcels) }
+
   check_distinct(nearby, "the land near {case}")
   var parcels = Map<Name, Parcel>()
   for name in nearby {
@@ -95,6 +137,12 @@ fn nearby_land(case: Name, nearby: [Name], all_parcels: Map<Name, Parcel>) -> La
 }
 
 fn check_distinct(names: [Name], place: Str) {
+  claim if succeeds {
+    every i in 0..names.size {
+      every j in 0..i { names[i] != names[j] }
+    }
+  }
+
   var seen = Set<Name>()
   for name in names {
     if not seen.add(name) {
