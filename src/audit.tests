@@ -1,14 +1,36 @@
-// An auditor who has only the minutes and the spec, and checks each quorum and result in them. It
-// knows the example's board by heart, and calls none of the server's code.
+// An auditor who has only the minutes and the spec. It checks each quorum, question and result in
+// them word for word, which the proofs don't. It knows the example's board by heart, and calls none
+// of the server's code.
 
 const members: List<Text> = ["ann", "bo", "cy", "di", "ed"]
 
+type Amendment { mover: Text, words: Text, verdict: Text = "pending", voters: List<Text> = [] }
+
 type CaseNotes {
-  recused: Set<Text> = Set(),
-  signers: Set<Text> = Set(),
-  amendment_voters: Map<Text, List<Text>> = Map(),  // For each amendment that stands settled.
-  unsettled: Int = 0,
-  is_decided: Bool = false,
+  recused: List<Text> = [],
+  signers: List<Text> = [],
+  motion: (Text, Text)? = none,  // Its mover and its first words.
+  amendments: List<Amendment> = [],
+  roll: Text? = none,  // The number of its open roll call.
+  called: Set<Text> = Set(),
+  result: Text? = none,  // The line that decided it.
+}
+
+fn CaseNotes.settled(self) -> Int { @amendments.count(each => each.verdict != "pending") }
+
+fn CaseNotes.motion_words(self) -> Text {
+  var words = @motion?.1 else ""
+  for each in @amendments {
+    if each.verdict == "carried" { words = each.words }
+  }
+
+  words
+}
+
+// The label and the words of what has to be settled next.
+fn CaseNotes.question(self) -> (Text, Text) {
+  next = @amendments.get(@settled()) else return ("motion", @motion_words())
+  ("amendment-{@settled() + 1}", next.words)
 }
 
 pub type Auditor {
@@ -17,87 +39,243 @@ pub type Auditor {
   cases: Map<Text, CaseNotes> =
     Map.of_pairs([("", CaseNotes {}), ("Z-1", CaseNotes {}), ("Z-2", CaseNotes {})]),
   ballots: Map<(Text, Text), Text> = Map(),  // By roll call and member.
-  announced_sitting: Text = "sitting=0",
+  rolls: Int = 0,
   pub readonly results: Int = 0,
 }
 
 pub fn Auditor.new() -> Auditor { Auditor {} }
 
-// Reads the lines that one action added.
+// Reads the lines that one action added. The first says what was done, and the rest follow from it.
 pub fn Auditor.read(edit self, lines: [Text]) {
-  for line in lines { @read_line(line) }
+  first = lines.first() else return
+  if first == "started" {
+    @present = Set()
+    return
+  }
 
-  expect @announced_sitting == "sitting={@sitting().size}"
+  (quorum_before, roll_before) = (@quorum_line(), @running_roll())
+  var expected = @read_line(first)
+  if @quorum_line() != quorum_before { expected.push(@quorum_line()) }
+  if @running_roll() != roll_before {
+    sitting = @sitting()
+    if @running_roll() is not none { @notes(@floor).called.extend(sitting) }
+    expected.append(@roll_lines(@floor))
+  }
+
+  expect lines == expected
   for _, case in @cases {
-    for _, voters in case.amendment_voters { expect not voters.any(name => case.recused.has(name)) }
+    for each in case.amendments { expect not each.voters.any(name => case.recused.has(name)) }
   }
 }
 
-fn Auditor.read_line(edit self, line: Str) {
-  match line.words().list()[..] {
-    ["started"] => {
-      @present = Set()
-      @announced_sitting = "sitting=0"
+// Returns the lines that the action should have, before those on the quorum and the roll call.
+fn Auditor.read_line(edit self, line: Str) -> List<Text> {
+  words = line.words().list()
+  match words[..] {
+    ["joined", name] => expect @present.add(name)
+    ["reconnected", name] => expect @present.has(name)
+    ["left", name] => expect @present.swap_remove(name)
+    ["called", case, ..] => {
+      @floor = case
+      return ["called {case} {title(case)}"]
     }
-    ["joined", name] => _ = @present.add(name)
-    ["left", name] => _ = @present.swap_remove(name)
-    ["called", case, ..] => @floor = case
-    ["recused", case, name] => _ = @notes(case).recused.add(name)
-    ["signed", case, owner] => _ = @notes(case).signers.add(owner)
-    ["retracted", case, owner] => _ = @notes(case).signers.swap_remove(owner)
-    ["proposed", case, ..] => @notes(case).unsettled += 1
-    ["withdrawn", case, "motion"] => @notes(case).amendment_voters = Map()
-    ["withdrawn", case, _] => @notes(case).unsettled -= 1
-    ["reopened", case, amendment] => {
-      _ = @notes(case).amendment_voters.swap_remove(amendment)
-      @notes(case).unsettled += 1
+    ["recused", case, name] => return [line] + @recuse(case, name)
+    ["signed", case, owner] => {
+      @notes(case).signers.push(owner)
+      return [line, @protest_line(case)]
     }
-    ["quorum", standing, sitting, ..] => {
-      expect (standing == "met") == (@sitting().size >= 3)
-      @announced_sitting = sitting
+    ["retracted", case, owner] => {
+      @notes(case).signers.retain(signer => signer != owner)
+      return [line, @protest_line(case)]
+    }
+    ["moved", case, mover, ..] => {
+      expect case == @floor and @sitting().has(mover) and @cases[case].motion is none
+      @notes(case).motion = (copy mover, words[3..].join(" "))
+    }
+    ["proposed", case, label, mover, ..] => {
+      @notes(case).amendments.push(Amendment { mover, words: words[4..].join(" ") })
+      expect case == @floor and @sitting().has(mover) and label == @cases[case].question().0
+    }
+    ["withdrawn", case, label] => {
+      expect case == @floor and label == @cases[case].question().0
+      edit notes = @notes(case)
+      if label == "motion" {
+        notes.motion = none
+        notes.amendments = []
+      } else {
+        _ = notes.amendments.remove(notes.settled())
+      }
+    }
+    ["question", ..] => {
+      expect @cases[@floor].roll is none
+      @rolls += 1
+      @notes(@floor).roll = "{@rolls}"
+      @notes(@floor).called = Set()
+      return []
     }
     ["voted", roll, name, choice] => {
-      expect @sitting().has(name) and not @ballots.has((roll, name))
+      expect @running_roll() == roll and @sitting().has(name) and not @ballots.has((roll, name))
       @ballots[(roll, name)] = choice
     }
-    ["result", roll, case, question, verdict, count, ..] =>
-      @check_result(roll, case, question, verdict, count)
-    else => {}
+    ["result", ..] => return [@close()]
+    else => panic("nobody could have done this: {line}")
   }
+
+  [line]
 }
 
 fn Auditor.notes(edit self, case: Str) -> edit CaseNotes { @cases[case] }
+
+fn Auditor.recuse(edit self, case: Str, name: Str) -> List<Text> {
+  edit notes = @notes(case)
+  expect notes.result is none
+  notes.recused.push(name)
+  first = notes.amendments.find_where(each => each.voters.has(name)) else return []
+
+  var lines = List<Text>()
+  for index in first..notes.settled() {
+    notes.amendments[index].verdict = "pending"
+    notes.amendments[index].voters = []
+    lines.push("reopened {case} amendment-{index + 1}")
+  }
+
+  if notes.roll.take() is some(roll) { lines.push("roll {roll} canceled") }
+  lines
+}
+
+// Counts the roll call on the floor, and returns the line that should announce its result.
+fn Auditor.close(edit self) -> Text {
+  case = copy @floor
+  roll = @running_roll() else panic("no roll call is running")
+  expect @cases[case].result is none
+  voters = members.filter(name => @answer(case, name) is not none)
+  expect voters.count(name => @present.has(name)) >= 3
+
+  (ayes, nays) = (@voters(case, "aye").size, @voters(case, "nay").size)
+  has_enough = if @is_raised(case) { 4 * ayes >= 3 * voters.size } else { 2 * ayes > voters.size }
+  verdict = if has_enough { "carried" } else { "failed" }
+  label = @cases[case].question().0
+  count = "{ayes}-{nays}-{voters.size - ayes - nays}"
+  line = "result {roll} {case} {label} {verdict} {count} {@tally(case)}"
+
+  @results += 1
+  if label == "motion" { @floor = "" }
+  edit notes = @notes(case)
+  notes.roll = none
+  if label == "motion" {
+    notes.result = line
+  } else {
+    index = notes.settled()
+    notes.amendments[index].verdict = verdict
+    notes.amendments[index].voters = voters
+  }
+
+  line
+}
+
+// ## Where things stand
 
 fn Auditor.sitting(self) -> List<Text> {
   members.filter(name => @present.has(name) and not @cases[@floor].recused.has(name))
 }
 
-fn Auditor.check_result(edit self, roll: Str, case: Str, question: Str, verdict: Str, count: Str) {
-  expect case == @floor and not @cases[case].is_decided
-  voters = members.filter(name => @ballots.has((roll, name)) and not @cases[case].recused.has(name))
-  expect voters.count(name => @present.has(name)) >= 3
+fn Auditor.running_roll(self) -> Text? {
+  if @sitting().size >= 3 { @cases[@floor].roll } else { none }
+}
 
-  ayes = voters.count(name => @ballots[(roll, name)] == "aye")
-  nays = voters.count(name => @ballots[(roll, name)] == "nay")
-  expect count == "{ayes}-{nays}-{voters.size - ayes - nays}"
+// How a member's answer to the case's open roll call counts.
+fn Auditor.answer(self, case: Str, name: Str) -> Text? {
+  if @cases[case].recused.has(name) { none } else { @ballots.get((try @cases[case].roll, name)) }
+}
 
-  is_raised = question == "motion" and is_protested(case, @cases[case].signers)
-  has_enough = if is_raised { 4 * ayes >= 3 * voters.size } else { 2 * ayes > voters.size }
-  expect (verdict == "carried") == has_enough
+fn Auditor.voters(self, case: Str, choice: Str) -> List<Text> {
+  members.filter(name => @answer(case, name) == choice)
+}
 
-  @results += 1
-  if question == "motion" {
-    expect @cases[case].unsettled == 0
-    @notes(case).is_decided = true
-    @floor = ""
-  } else {
-    @notes(case).unsettled -= 1
-    @notes(case).amendment_voters[question] = voters
-  }
+fn Auditor.is_raised(self, case: Str) -> Bool {
+  @cases[case].question().0 == "motion" and is_protested(case, @cases[case].signers)
 }
 
 // Worked out by hand from the example's parcels.
-fn is_protested(case: Str, signers: Set<Text>) -> Bool {
+fn is_protested(case: Str, signers: [Text]) -> Bool {
   if case == "Z-2" { return signers.has("raj") or signers.has("tom") }
   signers.has("city") or (signers.has("raj") and (signers.has("lee") or signers.has("pat")))
+}
+
+// ## How it should read
+
+fn title(case: Str) -> Str {
+  if case == "Z-1" {
+    "Rezone 12 Elm Street for apartments"
+  } else {
+    "Allow a boatyard at 3 Mill Lane"
+  }
+}
+
+fn listed(names: [Text]) -> Text {
+  if names.is_empty() { "-" } else { names.join(",") }
+}
+
+fn Auditor.quorum_line(self) -> Text {
+  sitting = @sitting()
+  presiding = sitting.first() else members.first_where(name => @present.has(name)) else "-"
+  standing = if sitting.size >= 3 { "met" } else { "lacking" }
+  "quorum {standing} sitting={sitting.size} needed=3 presiding={presiding}"
+}
+
+fn Auditor.protest_line(self, case: Str) -> Text {
+  signers = @cases[case].signers
+  parcels: List<(Int, List<Text>)> = if case == "Z-1" {
+    [(1500, ["lee", "pat"]), (500, ["raj"]), (499, ["sue"]), (7501, ["city"])]
+  } else {
+    [(9000, ["raj"]), (4000, ["tom"])]
+  }
+
+  signed = parcels.sum(((area, owners)) => if owners.any(it => signers.has(it)) { area } else { 0 })
+  standing = if is_protested(case, signers) { "valid" } else { "short" }
+  "protest {case} {standing} area={signed}/{parcels.sum(parcel => parcel.0)} needs>=1/5"
+}
+
+fn Auditor.tally(self, case: Str) -> Text {
+  needs = if @is_raised(case) { "needs>=3/4" } else { "needs>1/2" }
+  needs
+    + ["aye", "nay", "abstain"].map(choice => " {choice}={listed(@voters(case, choice))}").join("")
+}
+
+fn Auditor.roll_lines(self, case: Str) -> List<Text> {
+  notes = @cases[case]
+  roll = notes.roll else return []
+  (label, words) = notes.question()
+  stage = if @running_roll() == roll { "open" } else { "suspended" }
+  awaited = members
+    .filter(name => @present.has(name) or notes.called.has(name))
+    .filter(name => not notes.recused.has(name) and @answer(case, name) is none)
+  [
+    "question {roll} {case} {label} {words}",
+    "roll {roll} {stage} {@tally(case)} awaited={listed(awaited)}",
+  ]
+}
+
+// What `STATUS case` should say.
+pub fn Auditor.status(self, case: Str) -> List<Text> {
+  notes = @cases[case]
+  stage = match notes.result {
+    some(line) => if line.contains(" carried ") { "carried" } else { "failed" }
+    none => if @floor == case { "hearing" } else { "waiting" }
+  }
+
+  var lines: List<Text> = [
+    "case {case} {stage} {title(case)}",
+    "recused {listed(notes.recused)}",
+    "signers {listed(notes.signers)}",
+    @protest_line(case),
+  ]
+  if notes.motion is some((mover, _)) { lines.push("motion {mover} {notes.motion_words()}") }
+  for index, each in notes.amendments {
+    lines.push("amendment-{index + 1} {each.verdict} {each.mover} {each.words}")
+  }
+
+  lines.append(@roll_lines(case))
+  if notes.result is some(line) { lines.push(line) }
+  lines
 }

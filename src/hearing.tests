@@ -394,7 +394,7 @@ fn Room.take_random_step(edit self, edit rng: random.Rng) {
   presiding = quorum.presiding(@board, @state.attendance.present(), @state.current().recused)
   chair = pick(edit rng, [presiding else member, presiding else member, member])
   case = pick(edit rng, ["Z-1", "Z-2"])
-  owner = pick(edit rng, ["lee", "pat", "raj", "sue", "tom"])
+  owner = pick(edit rng, ["lee", "pat", "raj", "sue", "tom", "city"])
   choice = pick(edit rng, ["aye", "aye", "aye", "nay", "abstain"])
   roll = @state.rolls_called - rng.below(8) / 7
   match rng.below(200) {
@@ -409,8 +409,8 @@ fn Room.take_random_step(edit self, edit rng: random.Rng) {
     40..=47 => @say("kim", "PROTEST {case} {owner}")
     48..=53 => @say("kim", "RETRACT {case} {owner}")
     54..=63 => @say(chair, "CALL {case}")
-    64..=73 => @say(member, "MOVE Approve it")
-    74..=81 => @say(member, "AMEND Approve half")
+    64..=73 => @say(member, "MOVE Approve {rng.below(99)} floors")
+    74..=81 => @say(member, "AMEND Approve {rng.below(99)} units")
     82..=85 => @say(member, "WITHDRAW")
     86..=100 => @say(chair, "ROLL")
     101..=120 => @say(chair, "CLOSE")
@@ -425,7 +425,12 @@ fn audit_random_hearing(seed: u64) -> Int {
   for _ in 0..600 {
     before = room.state.minutes.last_number()
     room.take_random_step(edit rng) catch _ {}  // Many steps are out of order, and are refused.
-    auditor.read(room.latest(room.state.minutes.last_number() - before))
+    lines = room.latest(room.state.minutes.last_number() - before)
+    if lines.is_empty() { continue }
+    auditor.read(lines)
+    for case in ["Z-1", "Z-2"] {
+      expect report.case_status(room.state, room.board, case) == auditor.status(case)
+    }
   }
 
   auditor.results
