@@ -18,6 +18,12 @@ fn with_server(scenario: fn()) {
   )
 }
 
+// Everyone's connection is dropped, as it may have been already, and they sign in again.
+fn reconnect(names: [Str]) {
+  for name in names { close(name) }
+  sign_in(names)
+}
+
 // ## Connecting
 
 test "a token says who someone is" {
@@ -214,13 +220,176 @@ test "whatever fails, a ballot that was acknowledged is kept, and sending it aga
     begin_vote(["ann", "bo", "cy"])
     reply = simulate(() => send("bo", "VOTE 1 nay"))
 
-    for name in ["kim", "ann", "bo", "cy"] { close(name) }
-    sign_in(["kim", "ann", "bo", "cy"])
+    reconnect(["kim", "ann", "bo", "cy"])
     again = send("bo", "VOTE 1 nay")
     expect again == "ERR already_voted" or (again == "OK" and reply != "OK")
     vote("aye", ["ann", "cy"])
     expect send("ann", "CLOSE") == "OK"
     expect result().contains(" carried 2-1-0 ")
+  })
+}
+
+test "whatever fails, a recusal that anyone heard of is kept, and strikes the ballot with it" {
+  with_server(() => {
+    begin_vote(["ann", "bo", "cy", "di"])
+    vote("aye", ["ann", "bo", "cy"])
+    vote("nay", ["di"])
+    _ = events("kim")
+    (reply, heard) = simulate(() => (send("bo", "RECUSE Z-1"), events("kim")))
+
+    reconnect(["kim", "ann", "bo", "cy", "di"])
+    has_recused = status("kim").has("recused bo")
+    expect has_recused or (reply != "OK" and not heard.has("recused Z-1 bo"))
+    expect not (has_recused and reply == "ERR not_saved")
+    expect send("ann", "CLOSE") == "OK"
+    expect result().contains(if has_recused { " aye=ann,cy " } else { " aye=ann,bo,cy " })
+  })
+}
+
+test "whatever fails, a decision that anyone heard of is kept, and is made only once" {
+  with_server(() => {
+    begin_vote(["ann", "bo", "cy"])
+    vote("aye", ["ann", "bo"])
+    vote("nay", ["cy"])
+    _ = events("kim")
+    (reply, heard) = simulate(() => (send("ann", "CLOSE"), events("kim")))
+
+    reconnect(["kim", "ann", "bo", "cy"])
+    is_decided = result() != "none"
+    expect is_decided or (reply != "OK" and not heard.any(line => line.starts_with("result ")))
+    expect not (is_decided and reply == "ERR not_saved")
+    expect send("ann", "CLOSE") == if is_decided { "ERR no_case" } else { "OK" }
+    expect result()
+      == "INFO result 1 Z-1 motion carried 2-1-0 needs>1/2 aye=ann,bo nay=cy abstain=-"
+    expect exchange("kim", "MINUTES").count(line => line.contains(" result 1 ")) == 1
+  })
+}
+
+test "nobody hears of a ballot, or can look it up, until it's on disk" {
+  with_server(() => {
+    begin_vote(["ann", "bo", "cy"])
+    _ = (events("kim"), events("bo"))
+    set_disk_fault(:slow(3s))
+    expect write_bytes("bo", "VOTE 1 nay\n", 1s).bytes() == ""
+    expect not exchange("kim", "STATUS")
+      .any(line => line.contains("nay=bo") or line.contains("voted"))
+    wait(10s)
+    expect events("bo") == ["voted 1 bo nay", "OK"]
+    expect events("kim") == ["voted 1 bo nay"]
+  })
+}
+
+test "after a power failure, a protest and an amendment stand, and roll numbers go on" {
+  with_server(() => {
+    sign_in(["kim", "ann", "bo", "cy"])
+    expect send("kim", "PROTEST Z-1 city") == "OK"
+    for line in ["CALL Z-1", "MOVE Approve it", "AMEND Two floors", "ROLL"] {
+      expect send("ann", line) == "OK"
+    }
+
+    vote("aye", ["ann", "bo", "cy"])
+    expect send("ann", "CLOSE") == "OK"
+    power_loss()
+    start([])
+    reconnect(["ann", "bo", "cy"])
+    expect send("ann", "ROLL") == "OK"
+    expect status("ann").last_items(2) == [
+      "question 2 Z-1 motion Two floors",
+      "roll 2 open needs>=3/4 aye=- nay=- abstain=- awaited=ann,bo,cy",
+    ]
+    expect send("bo", "VOTE 1 aye") == "ERR no_roll"
+  })
+}
+
+test "while the disk is full, nothing is done, but those who are signed in can read" {
+  with_server(() => {
+    begin_vote(["ann", "bo", "cy"])
+    before = status("kim")
+    set_disk_fault(:full)
+    expect send("bo", each("VOTE 1 aye", "RECUSE Z-1")) == "ERR not_saved"
+    expect status("kim") == before
+    expect send("bo", each("DOCKET", "MINUTES")) == "OK"
+  })
+}
+
+// ## An edited board file
+
+// Restarts the server once `from` has been replaced by `to` in the board's file.
+fn restart_with(from: Str, to: Str) {
+  expect example_board.contains(from)
+  write_file("board.json", example_board.replace(from, to))
+  start([])
+}
+
+test "a roll call waits by the real clock, for as long as the board's file says" {
+  with_server(() => {
+    restart_with(`"quorum": 3`, `"quorum": 3, "answer_seconds": 300`)
+    wait(1h)
+    begin_vote(["ann", "bo", "cy", "di"])
+    vote("aye", ["ann", "bo", "cy"])
+    wait(295s)
+    expect send("ann", "CLOSE") == "ERR waiting"
+    wait(5s)
+    expect send("ann", "CLOSE") == "OK"
+  })
+}
+
+test "a roll call that may wait forever is still saved and read back" {
+  with_server(() => {
+    restart_with(`"quorum": 3`, `"quorum": 3, "answer_seconds": 9223372036854775807`)
+    begin_vote(["ann", "bo", "cy", "di"])
+    vote("aye", ["ann", "bo", "cy"])
+    power_loss()
+    start([])
+    reconnect(["ann", "bo", "cy"])
+    expect send("ann", "CLOSE") == "ERR waiting"
+  })
+}
+
+test "a member who has lost their seat can't sign in, and their ballot isn't counted" {
+  with_server(() => {
+    begin_vote(["ann", "bo", "cy", "di", "ed"])
+    vote("aye", ["ann", "bo", "ed"])
+    vote("nay", ["cy", "di"])
+    restart_with(`, "ed"`, "")
+    reconnect(["kim", "ann", "bo", "cy", "di"])
+    expect send("ed-again", "LOGIN {token_of("ed")}") == "ERR denied"
+    expect send("ann", "CLOSE") == "OK"
+    expect result().contains(" failed 2-2-0 ")
+  })
+}
+
+test "land that has changed hands no longer counts for the protest of its old owner" {
+  with_server(() => {
+    begin_vote(["ann", "bo", "cy"])
+    expect send("kim", "PROTEST Z-1 city") == "OK"
+    vote("aye", ["ann", "bo"])
+    vote("nay", ["cy"])
+    restart_with(`["city"]`, `["tom"]`)
+    reconnect(["kim", "ann", "bo", "cy"])
+    expect send("ann", "CLOSE") == "OK"
+    expect result().contains(" carried 2-1-0 needs>1/2 ")
+  })
+}
+
+test "a case that's taken out of the file keeps its record, and goes on once it's back" {
+  with_server(() => {
+    begin_vote(["ann", "bo", "cy"])
+    vote("nay", ["bo"])
+    restart_with("Z-1", "Z-3")
+    reconnect(["ann", "bo", "cy"])
+    expect send("ann", "VOTE 1 aye") == "ERR no_case"
+    expect send("ann", "STATUS Z-1") == "ERR no_such_case"
+    expect exchange("ann", "DOCKET") == [
+      "INFO case Z-3 waiting Rezone 12 Elm Street for apartments",
+      "INFO case Z-2 waiting Allow a boatyard at 3 Mill Lane",
+      "OK",
+    ]
+
+    restart_with("Z-1", "Z-1")
+    reconnect(["ann", "bo", "cy"])
+    expect send("ann", "CALL Z-1") == "OK"
+    expect status("ann").last() == "roll 1 open needs>1/2 aye=- nay=bo abstain=- awaited=ann,cy"
   })
 }
 
