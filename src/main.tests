@@ -53,6 +53,43 @@ test "a slip of the keyboard doesn't cost a member their connection" {
   })
 }
 
+test "a line may have 4,096 bytes, and no more" {
+  with_server(() => {
+    sign_in(["ann"])
+    expect send("ann", "DOCKET".pad_end(4_096)) == "OK"
+    expect send("ann", "DOCKET".pad_end(4_097)) == "ERR too_long"
+    expect exchange("x", "LOGIN {token_of("bo")}".pad_end(4_097)) == ["BYE too_long"]
+  })
+}
+
+test "a connection that doesn't sign in within a minute is closed, having heard nothing" {
+  with_server(() => {
+    expect write_bytes("x", "", 1s).bytes() == ""
+    sign_in(["ann"])
+    expect not write_bytes("x", "", 55s).is_closed()
+    reply = write_bytes("x", "", 6s)
+    expect reply.bytes() == "BYE idle\n" and reply.is_closed()
+  })
+}
+
+test "a stranger can't keep a connection open by sending a byte now and then" {
+  with_server(() => {
+    for _ in 0..5 { expect not write_bytes("x", "L", 11s).is_closed() }
+    reply = write_bytes("x", "L", 11s)
+    expect reply.bytes() == "BYE idle\n" and reply.is_closed()
+  })
+}
+
+test "a member who stops partway through a line stays, and hears what happens meanwhile" {
+  with_server(() => {
+    sign_in(["ann"])
+    _ = write_bytes("ann", "CALL ", 5m)
+    sign_in(["kim"])
+    expect events("ann") == ["joined kim"]
+    expect send("ann", "Z-1") == "OK"
+  })
+}
+
 test "the server doesn't start with a board that can't work" {
   with_server(() => {
     write_file("board.json", example_board.replace(`"quorum": 3`, `"quorum": 6`))

@@ -3,6 +3,7 @@
 import codec
 import error
 import net
+import tasks
 import server/auth_throttle
 import server/config
 import server/listener
@@ -20,6 +21,7 @@ import ./words { Name }
 
 const max_line_size = 4_096
 const page_size = 100
+const sign_in_time = 1m
 
 pub const options: listener.Options = listener.Options {
   shutdown_timeout: 4s,
@@ -44,7 +46,9 @@ pub fn handle_connection(
   claim before saved_state.Database.state { identify returned _ }
 
   connection.mark_idle()  // A shutdown doesn't wait for a connection that is between requests.
-  first_line = connection.read_line(max_line_size)
+
+  // The idle timeout wouldn't do for this, since it starts again with each byte.
+  first_line = tasks.limit_waits(sign_in_time, () => connection.read_line(max_line_size))
 
   // A stranger may be speaking another protocol, so their later lines mustn't run as commands.
   (name, role) = identify(connection.socket, first_line, board, tokens) catch refusal {
