@@ -1,7 +1,8 @@
 // These tests run the real main on a simulated network, disk and clock.
 import tasks
 import server/scenarios {
-  checkpoint, close, power_loss, send_sigterm, set_disk_fault, start, wait, write_bytes, write_file,
+  checkpoint, close, count_files_containing, power_loss, send_sigterm, set_disk_fault, start, wait,
+  write_bytes, write_file,
 }
 import ./helpers {
   example_board, events, exchange, send, server_settings, sign_in, status, token_of,
@@ -40,6 +41,33 @@ test "a connection is closed unless it begins with the token of someone on the b
     reply = write_bytes("x", "{first_line}\nLOGIN {token_of("ann")}\n", 1s)
     expect reply.bytes() == "ERR denied begin with LOGIN and your token\n"
     expect reply.is_closed()
+  })
+}
+
+test "a token that's nearly right gets the same answer as any other" {
+  with_server(() => {
+    token = token_of("ann")
+    guess =
+      each(token[..token.size - 1], token + "0", token.upper_ascii(), "ann", "ann:{token}", "")
+    reply = write_bytes("x", "LOGIN {guess}\n", 1s)
+    expect reply.bytes() == "ERR denied begin with LOGIN and your token\n" and reply.is_closed()
+  })
+}
+
+test "a token is never repeated, logged or saved, even when it's sent by mistake" {
+  with_server(() => {
+    since = checkpoint()
+    secret = "0123456789abcdef"  // Every token ends with this.
+    sign_in(["kim", "ann"])
+    token = token_of("ann")
+    var seen = exchange("x", "LOGIN {token_of("stranger")}") + exchange("y", token)
+    for line in ["LOGIN {token}", token, "CALL {token}", "RECUSE {token}", "STATUS", "MINUTES"] {
+      seen.append(exchange("ann", line))
+    }
+
+    expect seen.last() == "OK" and not (seen + events("kim")).any(line => line.contains(secret))
+    expect not since.was_logged(secret)
+    expect count_files_containing(secret) == 0 and count_files_containing("joined ann") > 0
   })
 }
 
@@ -149,6 +177,32 @@ test "a member who signs in several times at once is present once, on one connec
     )
     expect status("kim") == ["present ann,kim", "quorum lacking sitting=1 needed=3 presiding=ann"]
     expect [0, 1, 2].count(i => status("ann-{i}").has("present ann,kim")) == 1
+  })
+}
+
+test "a connection that's replaced is told so, and its end doesn't sign the member out" {
+  with_server(() => {
+    sign_in(["kim", "ann"])
+    _ = events("kim")
+    expect send("ann-again", "LOGIN {token_of("ann")}") == "OK ann member"
+    expect events("ann") == ["reconnected ann", "BYE replaced"]
+    close("ann")
+    expect events("kim") == ["reconnected ann"]
+    expect send("ann-again", "CALL Z-1") == "OK"
+  })
+}
+
+test "a member who stops reading doesn't hold up the others, and is signed out" {
+  with_server(() => {
+    sign_in(["ann", "bo", "cy", "di"])
+    expect send("ann", "CALL Z-1") == "OK"
+    for _ in 0..50 {
+      for line in ["MOVE {"w".repeat(2_000)}", "WITHDRAW"] { expect send("ann", line) == "OK" }
+      for name in ["bo", "cy"] { _ = events(name) }
+    }
+
+    wait(2m)
+    expect status("ann").has("present ann,bo,cy")
   })
 }
 
@@ -444,5 +498,23 @@ test "the minutes survive a power failure, but nobody is present after it" {
       and started.ends_with(" started")
     expect exchange("kim", "MINUTES 5") == ["OK"]
     expect status("kim").has("present kim")
+  })
+}
+
+// The numbers of the lines that have this tag.
+fn numbers(tag: Str, lines: [Text]) -> List<Int> {
+  lines.filter_map(line => (try line.strip_prefix("{tag} ")).cut(' ').0.to_int())
+}
+
+test "in a burst, everyone gets each line of the minutes once and in order" {
+  with_server(() => {
+    sign_in(["ann", "kim"])  // The minutes now have four lines.
+    _ = events("ann")
+    sent = exchange("kim", "PROTEST Z-1 raj\nRETRACT Z-1 raj\n".repeat(60) + "DOCKET")
+    expected = List.filled_by(240, index => index + 5)
+    expect numbers("EVENT", sent) == expected
+    expect numbers("EVENT", exchange("ann", "DOCKET")) == expected
+    expect numbers("INFO", exchange("ann", "MINUTES 4")) == expected[..100]
+    expect numbers("INFO", exchange("ann", "MINUTES 204")) == expected[200..]
   })
 }

@@ -1,12 +1,41 @@
 expect parse("vote  7  AYE ") is :command(:vote(7, :aye))
 expect parse("MOVE Approve,  with a café") is :command(:move("Approve,  with a café"))
 
+// The proofs begin with the parsed command, so each one is spelled out here.
+test parse {
+  "CALL Z-1"           => :command(:call("Z-1"))
+  "RECUSE Z-1"         => :command(:recuse("Z-1"))
+  "MOVE Deny it"       => :command(:move("Deny it"))
+  "AMEND Two floors"   => :command(:amend("Two floors"))
+  "WITHDRAW"           => :command(:withdraw)
+  "ROLL"               => :command(:call_roll)
+  "VOTE 12 nay"        => :command(:vote(12, :nay))
+  "VOTE 12 abstain"    => :command(:vote(12, :abstain))
+  "CLOSE"              => :command(:close_roll)
+  "PROTEST Z-1 O'Neil" => :command(:protest("Z-1", "O'Neil"))
+  "RETRACT Z-1 O'Neil" => :command(:retract("Z-1", "O'Neil"))
+  "STATUS"             => :query(:status)
+  "status z-1"         => :query(:case_status("z-1"))
+  "DOCKET"             => :query(:docket)
+  "MINUTES"            => :query(:minutes(0))
+  "MINUTES 12"         => :query(:minutes(12))
+  "QUIT"               => :quit
+}
+
+test "a name may have 64 bytes and a motion 2,000, and no more" {
+  expect parse("CALL " + "n".repeat(64)) succeeds
+  expect parse("MOVE " + "é".repeat(1_000)) succeeds
+  expect parse(each("CALL " + "n".repeat(65), "MOVE x" + "é".repeat(1_000))) fails :bad_arguments
+}
+
 test "a malformed argument is refused" {
   line = each(
     "VOTE aye",
     "VOTE 1 yes",
     "VOTE -1 aye",
     "VOTE 99999999999999999999 aye",
+    "VOTE 1 aye bo",
+    "RECUSE Z-1 bo",
     "ROLL 1",
     "MOVE",
     "CALL a,b",
