@@ -35,6 +35,10 @@ pub unique type Visit { pub readonly session: Session } cleanup Departures.add(s
 pub fn Visit.new(session: Session) -> Visit { Visit { session } }
 
 pub fn record_all(board: Board) {
+  // It goes on until none is left, and forgets a session only after signing it out.
+  claim if succeeds { last Departures.first returned none }
+  claim before Departures.remove(session) { hearing.sign_out(session: session) returned _ }
+
   while Departures.first() is some(session) {
     database.change(rules.no_caller(), (state, tx) => {
       tx.allow_when_full()

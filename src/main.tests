@@ -1,5 +1,6 @@
 // These tests run the real main on a simulated network, disk and clock.
 import tasks
+import time
 import server/scenarios {
   checkpoint, close, count_files_containing, power_loss, send_sigterm, set_disk_fault, start, wait,
   write_bytes, write_file,
@@ -37,7 +38,13 @@ test "a token says who someone is" {
 
 test "a connection is closed unless it begins with the token of someone on the board" {
   with_server(() => {
-    first_line = each("LOGIN wrong", "LOGIN {token_of("stranger")}", "MINUTES", "HELLO")
+    first_line = each(
+      "LOGIN wrong",
+      "LOGIN {token_of("stranger")}",
+      "MINUTES",
+      "HELLO",
+      "HELLO {token_of("ann")}",
+    )
     reply = write_bytes("x", "{first_line}\nLOGIN {token_of("ann")}\n", 1s)
     expect reply.bytes() == "ERR denied begin with LOGIN and your token\n"
     expect reply.is_closed()
@@ -280,6 +287,28 @@ test "a member who left while the disk was full doesn't count toward the quorum"
   })
 }
 
+test "nor do several who left then, though one of them tried to sign in again first" {
+  with_server(() => {
+    begin_vote(["ann", "bo", "cy", "di"])
+    vote("aye", ["ann", "bo", "cy", "di"])
+    set_disk_fault(:full)
+    close("di")
+    expect send("cy-again", "LOGIN {token_of("cy")}") == "ERR not_saved"
+    close("cy")
+    set_disk_fault(:ok)
+    expect send("ann", "CLOSE") == "ERR no_quorum"
+    expect status("ann").has("present ann,bo,kim")
+  })
+}
+
+test "a ballot whose sync fails is called unconfirmed, since it may have been saved" {
+  with_server(() => {
+    begin_vote(["ann", "bo", "cy"])
+    set_disk_fault(:error)
+    expect send("bo", "VOTE 1 nay") == "ERR unconfirmed"
+  })
+}
+
 test "after a power failure, a vote resumes with its ballots and recusals" {
   with_server(() => {
     begin_vote(["ann", "bo", "cy", "di", "ed"])
@@ -516,5 +545,28 @@ test "in a burst, everyone gets each line of the minutes once and in order" {
     expect numbers("EVENT", exchange("ann", "DOCKET")) == expected
     expect numbers("INFO", exchange("ann", "MINUTES 4")) == expected[..100]
     expect numbers("INFO", exchange("ann", "MINUTES 204")) == expected[200..]
+  })
+}
+
+test "a client that's far behind gets all its events before its next reply" {
+  with_server(() => {
+    sign_in(["ann", "kim"])
+    _ = write_bytes("ann", "x".repeat(5_000), 1s)  // No events go out while this line is skipped.
+    _ = exchange("kim", "PROTEST Z-1 raj\nRETRACT Z-1 raj\n".repeat(60) + "DOCKET")
+    lines = exchange("ann", "")
+    expect numbers("EVENT", lines) == List.filled_by(240, index => index + 5)
+    expect lines.last() == "ERR too_long the line is too long"
+  })
+}
+
+test "a newcomer hears the minutes from their own arrival on, and each line has its time" {
+  with_server(() => {
+    started = Clock.now()
+    wait(1h)
+    expect numbers("EVENT", exchange("kim", "LOGIN {token_of("kim")}")) == [2]
+    times = exchange("kim", "MINUTES").filter_map(line => time.parse(try line.words().get(2)))
+    expect times is [first, second]
+      and started - 1s < first <= started
+      and started + 1h <= second < started + 1h + 1s
   })
 }

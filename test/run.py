@@ -106,6 +106,9 @@ try:
 
     server.terminate()
     assert server.wait(10) == 0
+    for folder, _, files in os.walk("data"):
+        for path in [folder] + [os.path.join(folder, name) for name in files]:
+            assert os.stat(path).st_mode & 0o077 == 0, f"other users can open {path}"
     assert "can't" not in open("log").read()
 finally:
     server.kill()
