@@ -112,8 +112,9 @@ fn follow_up(
 fn running_roll(state: State, board: Board) -> Int? {
   claim result == order.running_roll(board, state)
 
-  current = state.current()
-  has_quorum = quorum.is_met(board, state.attendance.present(), current.recused)
+  (current, present) = (state.current(), state.attendance.present())
+  has_quorum = quorum.is_met(board, present, current.recused)
+  prove has_quorum == current.has_quorum(board, present)  // This keeps the proof quick.
   if has_quorum { current.roll?.number } else { none }
 }
 

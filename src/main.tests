@@ -408,6 +408,9 @@ test "after a power failure, a protest and an amendment stand, and roll numbers 
     }
 
     vote("aye", ["ann", "bo", "cy"])
+
+    // This takes a number, in a draft that's dropped.
+    expect send("ann", "ROLL") == "ERR roll_open"
     expect send("ann", "CLOSE") == "OK"
     power_loss()
     start([])

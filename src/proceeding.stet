@@ -97,7 +97,11 @@ pub type Proceeding {
 
 pub Proceeding is store.Row
 
-pub fn Proceeding.new() -> Proceeding { Proceeding {} }
+pub fn Proceeding.new() -> Proceeding {
+  claim result.recused.is_empty() and result.signers.is_empty() and result.motion is none
+
+  Proceeding {}
+}
 
 // How a member has answered the open roll call.
 pub spec fn Proceeding.ballot(self, member: Name) -> Choice? {

@@ -10,6 +10,9 @@ pub fn sitting(board: Board, present: Set<Name>, recused: Set<Name>) -> List<Nam
 }
 
 pub fn is_met(board: Board, present: Set<Name>, recused: Set<Name>) -> Bool {
+  spec count = board.members.keys().count(name => present.has(name) and not recused.has(name))
+  claim result == (count >= board.quorum)
+
   sitting(board, present, recused).size >= board.quorum
 }
 

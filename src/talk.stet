@@ -42,8 +42,9 @@ pub fn handle_connection(
     identical(used, board) and any identify(_, _, _, _) returned person { person.0 == session.name }
   }
 
-  // Nothing is read for a stranger, so nothing that they're told can depend on the record.
+  // The record isn't read or changed for a stranger.
   claim before saved_state.Database.state { identify returned _ }
+  claim before saved_state.Database.change { identify returned _ }
 
   connection.mark_idle()  // A shutdown doesn't wait for a connection that is between requests.
 
