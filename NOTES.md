@@ -18,6 +18,7 @@ Each has the answer that the program gives today.
 5. A motion isn't voted on until its amendments are settled.
 6. A vote, a recusal or a decision that was acknowledged survives a crash, and a decision is final.
 7. People act only as themselves: members vote, the chair calls the roll, and the clerk files protests.
+8. No roll call's number is used again, and the minutes are only added to.
 
 ## Other rules
 - Moving, amending, withdrawing, calling the roll, voting and closing need a quorum. Calling a case, recusing and filing a signature don't.
@@ -27,6 +28,8 @@ Each has the answer that the program gives today.
 - A recusal reopens the first amendment that the member voted on and all the later ones, and then cancels any open roll call. What the member moved stays before the board.
 - If everyone present has recused, the first of them presides, only to call another case.
 - A case with an open roll call can be set aside only if it has no quorum, or its time is up with too few answers. The roll resumes when the case is called again.
+- Calling the case that's already being heard doesn't give its roll call more time. Nor does a member's arrival, unless it brings back the quorum.
+- A roll call's deadline goes by the machine's date and time, so setting the clock moves it.
 - A signature is refused unless its owner has land near the case. A case with no nearby land can't be protested.
 - An edited board file applies at once to votes that haven't closed, and a former member's ballot isn't counted in them. Results stand. A case that's taken out of the file is set aside, and keeps its record.
 - A connection that doesn't sign in within a minute, or whose first line isn't a good `LOGIN`, is closed. One that has signed in may stay silent.

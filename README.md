@@ -72,14 +72,32 @@ Here is a vote as the chair sees it, without the events' numbers and times. Bo, 
 NOTES.md has the finer rules, and the questions that the spec leaves open.
 
 ## What's proved
-These hold for one case's record (src/proceeding.stet), given the board and who is present.
-- A roll call closes only while a quorum is present that has answered and hasn't recused. With such a quorum, it can always be closed once its time is up.
-- No open roll call, settled amendment or decision holds the ballot of a member who has recused from the case, and a member can recuse until the case is decided.
-- With a quorum, the first ballot of a member who hasn't recused is always taken, and a second never is. While the roll is open, a ballot changes only by being struck for a recusal.
-- Whether a question carries is exactly as the ballots and thresholds say. The supermajority applies just to a motion whose signers own enough of the nearby land, with each parcel counted once.
-- Nothing carries unless more than half of those who answered said aye.
-- A motion is never decided while an amendment is unsettled.
+**For every command, sign-in and departure** (src/hearing.stet, in the terms of src/order.stet and src/proceeding.stet):
+- **Who acts.** Only a member moves, amends, withdraws, votes or recuses, and only in their own name. Only whoever presides calls a case or runs the roll, and only a clerk files or retracts a signature. A connection that has been replaced can do none of it.
+- **No false refusals.** The rules refuse a command exactly when it's out of order. So with a quorum a sitting member's first ballot is taken, and until a case is decided so is a recusal or a neighbor's signature.
+- **Quorum.** A roll call closes only while a quorum of members is signed in who have answered and haven't recused.
+- **Recusal.** No open roll call, settled amendment or decision holds the ballot of a member who has recused from the case. A recusal reopens just the amendments from the first that the member voted on.
+- **One vote each.** A roll call begins with no ballots. One is added only by its member's first `VOTE` on that roll call, and is removed only by their recusal. A roll call ends only when it's closed, or when a recusal reopens an amendment. Signing in or leaving changes no ballot, and nobody else's presence.
+- **Time to answer.** A roll call isn't closed while an awaited member still has time, nor set aside then unless it has no quorum. Once everyone has answered or the time is up, it can be closed if a quorum is here and has answered. Only beginning or resuming it sets its deadline.
+- **The count.** A result lists each member under the answer that they gave, and carries exactly as the thresholds say. Nothing carries unless more than half of those who answered said aye.
+- **Protests.** The supermajority applies just to a motion whose signers own enough of the land near that case, with each parcel counted once. Only filing and retracting change the signers, and one more signature never makes a valid protest invalid.
+- **Amendments.** A motion is never decided while an amendment is unsettled. It has the words of the last amendment that carried, and they don't change during its roll call or as it's decided.
 
-Two more rules are checked on every change, which isn't saved if it breaks one: a recusal is never taken back, and a decided case never changes.
+**For every change to the stored data,** including any that's added later (src/state.stet): a recusal is never taken back, a decided case never changes, no roll call's number is used again, and no line of the minutes is changed or removed. These four are also checked as each change is saved.
 
-The rest is only tested. That includes signing in, who may give which command, knowing who is present, reading the board's file, filing signatures, the wording of replies and minutes, and surviving crashes and a full disk. The tests also audit the minutes of random hearings against the spec, and run a board of 101 members and 20,000 parcels over real sockets.
+**For a connection** (src/talk.stet): it acts only under the name that the library gave for its token, and the record isn't read or changed for it before that. The command that runs is the one that was parsed from its line, after the departures that were known have been recorded.
+
+**For the board** (src/board.stet): it has the people, the order and the numbers that were decoded from its file, and each case has just the parcels that are listed for it. No clerk is a member.
+
+### Where the proofs stop
+They're about calls that don't panic, and they take Stet's store and its token check on trust. They begin with a parsed command and the time that they're given, and end with what's stored. A new kind of change would be held to the store's four rules, but would need its own claims for the rest.
+
+So these are only tested:
+- Parsing a line, decoding the board's file, and using the real clock.
+- Noticing that a connection has ended, and that nobody is present after a restart.
+- The words of replies, `STATUS` and the minutes, and that everyone gets each event once and in order. An auditor that shares no code with the server checks the minutes and each case's status in random hearings.
+- That a refused command changes nothing, and that a ballot, recusal or decision that was acknowledged survives a crash, a power loss or a failing disk.
+- That a wrong token is refused, that a stranger has only a minute, and that no token gets into a reply, the log or the data.
+- Size: a script runs a board of 101 members and 20,000 parcels over real sockets.
+
+Nothing tests `ERR try_later`, `BYE full`, running short of memory, or how soon TCP keepalive drops a dead link.
