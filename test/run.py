@@ -1,61 +1,15 @@
 #!/usr/bin/env python3
 # Runs the built server over real sockets, on a board far larger than a real one: 101 members who
 # vote at once, 20,000 nearby parcels of the largest area, and a kill in the middle of the roll.
-# The test runner sets PROGRAM and PORT.
 import json
 import os
-import socket
-import subprocess
 
-PORT = int(os.environ["PORT"])
+from harness import Client, start_server
+
 MEMBERS = [f"member-{i}".ljust(64, "m") for i in range(101)]
 PARCELS = 20_000
 AREA = 10**12
 SIGNERS = 1_000  # Each owns four parcels, so together they have exactly a fifth.
-
-
-def token(name):
-    return f"{name}-0123456789abcdef"
-
-
-class Client:
-    def __init__(self, name):
-        self.socket = socket.create_connection(("127.0.0.1", PORT), timeout=30)
-        self.lines = self.socket.makefile("r")
-        assert self.ask(f"LOGIN {token(name)}")[-1].startswith(f"OK {name}")
-
-    def send(self, line):
-        self.socket.sendall(f"{line}\n".encode())
-
-    def reply(self):
-        """Returns the events and listings up to the next OK or ERR, and then that."""
-        lines = []
-        while not lines or not lines[-1].startswith(("OK", "ERR")):
-            line = self.lines.readline()
-            assert line, "the server closed the connection"
-            lines.append(line.rstrip("\n"))
-        return lines
-
-    def ask(self, line):
-        self.send(line)
-        return self.reply()
-
-    def do(self, line):
-        lines = self.ask(line)
-        assert lines[-1] == "OK", (line[:40], lines[-1])
-        return "\n".join(lines)
-
-
-def start_server():
-    tokens = ",".join(f"{name}:{token(name)}" for name in MEMBERS + ["clerk"])
-    server = subprocess.Popen(
-        [os.environ["PROGRAM"], "--listen", f"127.0.0.1:{PORT}", "--board", "board.json"],
-        env={**os.environ, "TOKENS": tokens},
-        stdout=subprocess.PIPE,
-        stderr=open("log", "a"),
-    )
-    assert server.stdout.readline().startswith(b"listening")
-    return server
 
 
 def vote_at_once(clients, choice):
@@ -80,7 +34,7 @@ with open("board.json", "w") as file:
         "cases": {"big": {"title": "t" * 2000, "nearby": list(parcels)}},
     }, file)
 
-server = start_server()
+server = start_server(MEMBERS + ["clerk"])
 try:
     clerk = Client("clerk")
     for i in range(SIGNERS - 1):
@@ -97,7 +51,7 @@ try:
 
     server.kill()
     server.wait()
-    server = start_server()
+    server = start_server(MEMBERS + ["clerk"])
     members = [Client(name) for name in MEMBERS]
     assert vote_at_once(members[:75], "aye") == {"ERR already_voted"}
     assert vote_at_once(members[75:], "nay") == {"OK"}

@@ -1,0 +1,51 @@
+# What the scripts share. The test runner sets PROGRAM and PORT.
+import os
+import socket
+import subprocess
+
+PORT = int(os.environ["PORT"])
+
+
+def token(name):
+    return f"{name}-0123456789abcdef"
+
+
+class Client:
+    def __init__(self, name):
+        self.socket = socket.create_connection(("127.0.0.1", PORT), timeout=30)
+        self.lines = self.socket.makefile("r")
+        assert self.ask(f"LOGIN {token(name)}")[-1].startswith(f"OK {name}")
+
+    def send(self, line):
+        self.socket.sendall(f"{line}\n".encode())
+
+    def reply(self):
+        """Returns the events and listings up to the next OK or ERR, and then that."""
+        lines = []
+        while not lines or not lines[-1].startswith(("OK", "ERR")):
+            line = self.lines.readline()
+            assert line, "the server closed the connection"
+            lines.append(line.rstrip("\n"))
+        return lines
+
+    def ask(self, line):
+        self.send(line)
+        return self.reply()
+
+    def do(self, line):
+        lines = self.ask(line)
+        assert lines[-1] == "OK", (line[:40], lines[-1])
+        return "\n".join(lines)
+
+
+def start_server(people):
+    """Starts it on the board.json in this folder, with a token for each of these people."""
+    tokens = ",".join(f"{name}:{token(name)}" for name in people)
+    server = subprocess.Popen(
+        [os.environ["PROGRAM"], "--listen", f"127.0.0.1:{PORT}", "--board", "board.json"],
+        env={**os.environ, "TOKENS": tokens},
+        stdout=subprocess.PIPE,
+        stderr=open("log", "a"),
+    )
+    assert server.stdout.readline().startswith(b"listening")
+    return server
