@@ -495,6 +495,20 @@ test "land that has changed hands no longer counts for the protest of its old ow
   })
 }
 
+test "land that changes hands after a decision doesn't change the protest that it was made on" {
+  with_server(() => {
+    begin_vote(["ann", "bo", "cy"])
+    expect send("kim", "PROTEST Z-1 lee") == "OK"
+    vote("aye", ["ann", "bo"])
+    vote("nay", ["cy"])
+    expect send("ann", "CLOSE") == "OK"
+    restart_with(`["city"]`, `["lee"]`)
+    reconnect(["kim"])
+    expect result().contains(" carried 2-1-0 needs>1/2 ")
+    expect exchange("kim", "STATUS Z-1").has("INFO protest Z-1 short area=1500/10000 needs>=1/5")
+  })
+}
+
 test "a case that's taken out of the file keeps its record, and goes on once it's back" {
   with_server(() => {
     begin_vote(["ann", "bo", "cy"])
