@@ -444,3 +444,31 @@ test "the minutes of any hearing pass an audit" (seed: u64) {
 test "random hearings get far enough to give the audit results to check" {
   expect List.filled_by(20, seed => audit_random_hearing(u64(seed))).sum() >= 40
 }
+
+// The example's board with other people, rules and land. Only its cases' names and titles stay.
+fn random_board(edit rng: random.Rng) -> Board {
+  var file = copy example_board
+  file = file.replace(`"cy"`, pick(edit rng, [`"cy"`, `"flo"`, `"gus", "cy"`]))
+  file = file.replace(`"quorum": 3`, `"quorum": ` + pick(edit rng, ["1", "3", "5"]))
+  file = file.replace("1/2", pick(edit rng, ["1/2", "3/5"]))
+  file = file.replace("3/4", pick(edit rng, ["3/4", "2/3", "1/1"]))
+  file = file.replace("1/5", pick(edit rng, ["1/5", "1/100", "9/10"]))
+  file = file.replace("7501", pick(edit rng, ["7501", "1", "90000"]))
+  file = file.replace(`["raj"]`, pick(edit rng, [`["raj"]`, `["lee", "tom"]`, `["val"]`]))
+  file = file.replace(`"5-mill"]`, pick(edit rng, [`"5-mill"]`, `"5-mill", "10-elm"]`]))
+  boards.from_json(file)
+}
+
+test "a decided case reads the same, whatever becomes of the board" (seed: u64) {
+  set_time_limit(120s)
+  var room = Room { board: boards.from_json(example_board) }, rng = random.new(seed)
+  while room.state.proceeding("Z-1").decision is none {
+    room.take_random_step(edit rng) catch _ {}
+
+    // Recusals can leave a case without a quorum for good.
+    if room.state.proceeding("Z-1").recused.size > 2 { room.state = State {} }
+  }
+
+  as_decided = report.case_status(room.state, room.board, "Z-1")
+  expect report.case_status(room.state, random_board(edit rng), "Z-1") == as_decided
+}
