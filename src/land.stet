@@ -12,7 +12,7 @@ pub data Parcel { area: Area, owners: List<Name> }
 // The parcels are kept by name, so none is here twice.
 pub data Land { parcels: Map<Name, Parcel> }
 
-pub data Protest { signed_area: i128, total_area: i128, is_valid: Bool }
+pub data Protest { signed_area: i128, total_area: i128, needed: Share, is_valid: Bool }
 
 pub spec fn Land.is_neighbor(self, name: Name) -> Bool {
   any parcel in @parcels.values() { parcel.owners.has(name) }
@@ -37,9 +37,15 @@ pub spec fn Land.is_protested(self, signers: Set<Name>, needed: Share) -> Bool {
     and @area_of(signers) * needed.denominator >= @total_area() * needed.numerator
 }
 
+pub spec fn Land.is_weighed_as(self, protest: Protest, signers: Set<Name>, needed: Share) -> Bool {
+  protest.signed_area == @area_of(signers)
+    and protest.total_area == @total_area()
+    and protest.needed == needed
+    and protest.is_valid == @is_protested(signers, needed)
+}
+
 pub fn Land.weigh_protest(self, signers: Set<Name>, needed: Share) -> Protest {
-  claim result.signed_area == @area_of(signers) and result.total_area == @total_area()
-  claim result.is_valid == @is_protested(signers, needed)
+  claim @is_weighed_as(result, signers, needed)
 
   // However many people sign, they never speak for more land than there is.
   claim result.signed_area <= result.total_area
@@ -53,7 +59,7 @@ pub fn Land.weigh_protest(self, signers: Set<Name>, needed: Share) -> Protest {
 
   // A case with no land nearby can't be protested, though nothing is any share of nothing.
   is_valid = signed_area > 0 and signed_area * needed.denominator >= total_area * needed.numerator
-  Protest { signed_area, total_area, is_valid }
+  Protest { signed_area, total_area, needed, is_valid }
 }
 
 // Signing never harms a protest: one that's valid stays so when more people sign.

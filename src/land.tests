@@ -9,7 +9,7 @@ fn weigh(parcels: [(Area, List<Name>)], signers: [Name]) -> Protest {
 test "a parcel counts once, whether one of its owners signs or all of them" {
   signers: List<Name> = if each(true, false) { ["pat"] } else { ["lee", "pat"] }
   expect weigh([(15, ["lee", "pat", "pat"]), (85, ["city"])], signers)
-    == Protest { signed_area: 15, total_area: 100, is_valid: false }
+    == Protest { signed_area: 15, total_area: 100, needed: fifth, is_valid: false }
 }
 
 test "a signature counts for every nearby parcel that its signer owns" {

@@ -122,6 +122,7 @@ pub spec fn Act.leads_to(self, after: State) -> Bool {
   is_decided = row_of(after, case).decision is not none
   after.floor
       == (if @command is :call(_) { case } else if is_decided { none } else { @before.floor })
+    and after.rolls_called == @before.rolls_called + (if @command is :call_roll { 1 } else { 0 })
     and @changes(case, row_of(@before, case), row_of(after, case))
     and every other: Name {
       other == case or row_of(after, other).is_same_business(row_of(@before, other))

@@ -463,6 +463,8 @@ pub spec fn Proceeding.is_counted_as(self, outcome: Outcome, board: Board, nearb
   answers = board.members.keys().count(name => open.ballots.has(name))
   identical(outcome.roll, open)
     and outcome.names_voters(board)
+    and (outcome.protest is some(kept)
+      and nearby.is_weighed_as(kept, @signers, board.protest_share))
     and outcome.threshold
       == (if is_raised { :at_least(board.supermajority) } else { :more_than(board.majority) })
     and outcome.is_carried == outcome.threshold.is_reached(outcome.ayes.size, answers)
@@ -528,7 +530,8 @@ pub fn Proceeding.close_roll(
   prove ayes == board.members.keys().count(name => open.ballots.get(name) == :aye)
   prove answers == board.members.keys().count(name => open.ballots.has(name))
   prove answers >= 1
-  outcome = open.count(board, @threshold(board, nearby))
+  protest = nearby.weigh_protest(@signers, board.protest_share)
+  outcome = open.count(board, @threshold(board, nearby), protest)
   @roll = none
   match @question() {
     :amendment(_) => @settled.push(outcome)

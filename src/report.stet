@@ -1,5 +1,6 @@
 // Puts the state of the hearing into words, for STATUS and for the minutes.
 import ./board { Board }
+import ./land { Protest }
 import ./proceeding { Question }
 import ./quorum
 import ./roll { Outcome }
@@ -23,7 +24,10 @@ pub fn case_status(state: State, board: Board, id: Name) -> List<Text> {
     case_line(state, board, id),
     "recused {names(proceeding.recused.keys())}",
     "signers {names(proceeding.signers.keys())}",
-    protest_line(board, id, proceeding.signers),
+    match proceeding.decision {
+      some(decision) => final_protest_line(id, decision)
+      none => protest_line(board, id, proceeding.signers)
+    },
   ]
   if proceeding.amended_motion() is some(motion) {
     lines.push("motion {motion.mover} {motion.wording}")
@@ -49,10 +53,22 @@ fn case_line(state: State, board: Board, id: Name) -> Text {
 }
 
 pub fn protest_line(board: Board, case: Name, signers: Set<Name>) -> Text {
-  protest = board.case(case).nearby.weigh_protest(signers, board.protest_share)
-  standing = if protest.is_valid { "valid" } else { "short" }
+  weighed_line(case, board.case(case).nearby.weigh_protest(signers, board.protest_share))
+}
+
+// The protest that the case was decided on. The board's file may have changed since.
+fn final_protest_line(case: Name, decision: Outcome) -> Text {
+  if decision.protest is some(protest) { return weighed_line(case, protest) }
+  "protest {case} {validity(decision.threshold is :at_least(_))}"
+}
+
+fn weighed_line(case: Name, protest: Protest) -> Text {
   area = "{protest.signed_area}/{protest.total_area}"
-  "protest {case} {standing} area={area} needs>={board.protest_share}"
+  "protest {case} {validity(protest.is_valid)} area={area} needs>={protest.needed}"
+}
+
+fn validity(is_valid: Bool) -> Str {
+  if is_valid { "valid" } else { "short" }
 }
 
 // All that a member needs to answer a case's roll call, if it has one.

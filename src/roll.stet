@@ -3,6 +3,7 @@ must not panic
 
 import server/store
 import ./board { Board }
+import ./land { Protest }
 import ./refusal { Refusal }
 import ./share { Threshold }
 import ./words { Name }
@@ -18,7 +19,8 @@ pub type Roll {
 
 pub Roll is store.Row
 
-// How a roll call ended. It names the voters, so that it reads the same after the board changes.
+// How a roll call ended. It has the voters and the protest, so that it reads the same after the
+// board changes.
 pub data Outcome {
   roll: Roll,
   ayes: List<Name>,
@@ -26,6 +28,7 @@ pub data Outcome {
   abstentions: List<Name>,
   threshold: Threshold,
   is_carried: Bool,
+  protest: Protest? = none,  // As it stood then. Early builds didn't save it.
 }
 
 // Each member is listed under the answer that they gave, and nobody else is listed.
@@ -64,8 +67,8 @@ pub fn Roll.voters(self, board: Board, choice: Choice) -> List<Name> {
   board.members.keys().filter(name => @ballots.get(name) == choice)
 }
 
-pub fn Roll.count(self, board: Board, threshold: Threshold) -> Outcome {
-  claim identical(result.roll, self) and result.threshold == threshold
+pub fn Roll.count(self, board: Board, threshold: Threshold, protest: Protest) -> Outcome {
+  claim identical(result.roll, self) and result.threshold == threshold and result.protest == protest
   claim result.names_voters(board)
   claim result.is_carried == threshold.is_reached(
     board.members.keys().count(name => @ballots.get(name) == :aye),
@@ -81,5 +84,6 @@ pub fn Roll.count(self, board: Board, threshold: Threshold) -> Outcome {
     abstentions: @voters(board, :abstain),
     threshold,
     is_carried: ayes.size >= threshold.ayes_needed(answers),
+    protest,
   }
 }

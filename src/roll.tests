@@ -5,7 +5,8 @@ fn outcome_of(ballots: [(Str, Choice)]) -> Outcome {
   board = boards.from_json(example_board) catch _ { panic("the example is valid") }
   var roll = Roll(1, [], Moment.epoch())
   for (name, choice) in ballots { roll.cast(name, choice) }
-  roll.count(board, :more_than(board.majority))
+  no_protest = board.case("Z-1").nearby.weigh_protest(Set(), board.protest_share)
+  roll.count(board, :more_than(board.majority), no_protest)
 }
 
 test "an abstention doesn't help a motion" {
