@@ -11,8 +11,8 @@ def token(name):
 
 
 class Client:
-    def __init__(self, name):
-        self.socket = socket.create_connection(("127.0.0.1", PORT), timeout=30)
+    def __init__(self, name, port=PORT):
+        self.socket = socket.create_connection(("127.0.0.1", port), timeout=30)
         self.lines = self.socket.makefile("r")
         assert self.ask(f"LOGIN {token(name)}")[-1].startswith(f"OK {name}")
 
@@ -38,11 +38,12 @@ class Client:
         return "\n".join(lines)
 
 
-def start_server(people):
+def start_server(people, port=PORT, data="data"):
     """Starts it on the board.json in this folder, with a token for each of these people."""
     tokens = ",".join(f"{name}:{token(name)}" for name in people)
+    flags = ["--listen", f"127.0.0.1:{port}", "--board", "board.json", "--data", data]
     server = subprocess.Popen(
-        [os.environ["PROGRAM"], "--listen", f"127.0.0.1:{PORT}", "--board", "board.json"],
+        [os.environ["PROGRAM"], *flags],
         env={**os.environ, "TOKENS": tokens},
         stdout=subprocess.PIPE,
         stderr=open("log", "a"),
