@@ -33,5 +33,6 @@ Each has the answer that the program gives today.
 - A signature is refused unless its owner has land near the case. A case with no nearby land can't be protested.
 - An edited board file applies at once to votes that haven't closed, and a former member's ballot isn't counted in them. Results stand, and `STATUS` shows a decided case's protest as it was weighed for the decision (without its figures, if an early build decided it). A case that's taken out of the file is set aside, and keeps its record.
 - A connection that doesn't sign in within a minute, or whose first line isn't a good `LOGIN`, is closed. One that has signed in may stay silent.
+- Someone whose link dies is signed out after 30 to 60 seconds, and counts as present until then. So is a client that stops reading, once its buffer has been full for 30 seconds.
 - A line may have 4,096 bytes. Commands and choices can be in either case, but names have to match exactly.
 - While the record can't be written, nobody can sign in or act, but those who are signed in can still read.

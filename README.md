@@ -94,10 +94,10 @@ They're about calls that don't panic, and they take Stet's store and its token c
 
 So these are only tested:
 - Parsing a line, decoding the board's file, and using the real clock.
-- Noticing that a connection has ended, and that nobody is present after a restart.
+- Noticing that a connection has ended or its link has died, and that nobody is present after a restart.
 - The words of replies, `STATUS` and the minutes, and that everyone gets each event once and in order. An auditor that shares no code with the server checks the minutes and each case's status in random hearings.
 - That a refused command changes nothing, and that a ballot, recusal or decision that was acknowledged survives a crash, a power loss or a failing disk.
 - That a wrong token is refused, that a stranger has only a minute, and that no token gets into a reply, the log or the data.
 - Size: a script runs a board of 101 members and 20,000 parcels over real sockets.
 
-Nothing tests `ERR try_later`, `BYE full`, running short of memory, or how soon TCP keepalive drops a dead link.
+Nothing tests `ERR try_later`, `BYE full` or running short of memory.

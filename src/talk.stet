@@ -3,6 +3,7 @@
 import codec
 import error
 import net
+import sockets { OptionValue, SocketOption, Sockets }
 import tasks
 import server/auth_throttle
 import server/config
@@ -22,6 +23,15 @@ import ./words { Name }
 const max_line_size = 4_096
 const page_size = 100
 const sign_in_time = 1m
+
+// With these, the system ends a connection whose other end has acknowledged nothing for 30 seconds.
+// Keepalive isn't enough, since it stops while an event is on its way.
+const dead_link_options: List<(SocketOption, OptionValue)> = [
+  (:user_timeout, :time(30s)),
+  (:keepalive_idle, :time(10s)),
+  (:keepalive_interval, :time(5s)),
+  (:keepalive_probes, :number(4)),
+]
 
 pub const options: listener.Options = listener.Options {
   shutdown_timeout: 4s,
@@ -67,8 +77,17 @@ pub fn handle_connection(
     return connection.send(refusal_line(refusal))
   }
 
-  connection.idle_timeout = forever  // A member may only listen. TCP keepalive drops a dead one.
+  connection.idle_timeout = forever  // A member may only listen.
+  end_if_link_dies(connection.socket)
   converse(edit connection, board, session, heard, "OK {name} {role.name}\n")
+}
+
+fn end_if_link_dies(socket: net.Conn) {
+  for (option, value) in dead_link_options {
+    if Sockets.set_option(socket, option, value) is :failed(e) {
+      Log.line("can't set {option.name}, so a dead link may go unnoticed: {e}")
+    }
+  }
 }
 
 // The client is sent every line of the minutes after number `last_heard`.
