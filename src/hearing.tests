@@ -316,6 +316,25 @@ test "a recusal reopens the amendments from the first that the member voted on" 
   expect room.latest(2)[0] == "question 5 Z-1 amendment-2 Three floors"
 }
 
+test "when a reopened amendment is withdrawn, the minutes say that the later ones have moved up" {
+  var room = room_with(["ann", "bo", "cy", "di"])
+  room.ok("ann", "MOVE Approve it")
+  for wording in ["Two floors", "Three floors", "Nine floors"] {
+    _ = room.settle(wording, ["ann", "bo", "cy"], ["di"])
+  }
+
+  room.ok("di", "RECUSE Z-1")
+  room.ok("bo", "WITHDRAW")
+  expect room.latest(3) == [
+    "withdrawn Z-1 amendment-1",
+    "renumbered Z-1 amendment-2 amendment-1",
+    "renumbered Z-1 amendment-3 amendment-2",
+  ]
+
+  room.ok("ann", "ROLL")
+  expect room.latest(2)[0] == "question 4 Z-1 amendment-1 Three floors"
+}
+
 test "one member's amendments run out, and the others' don't" {
   var room = room_with(["ann", "bo", "cy"])
   room.ok("ann", "MOVE Approve it")
