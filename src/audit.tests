@@ -4,7 +4,13 @@
 
 const members: List<Text> = ["ann", "bo", "cy", "di", "ed"]
 
-type Amendment { mover: Text, words: Text, verdict: Text = "pending", voters: List<Text> = [] }
+type Amendment {
+  label: Text,  // What the minutes have said that it's called.
+  mover: Text,
+  words: Text,
+  verdict: Text = "pending",
+  voters: List<Text> = [],
+}
 
 type CaseNotes {
   recused: List<Text> = [],
@@ -30,7 +36,7 @@ fn CaseNotes.motion_words(self) -> Text {
 // The label and the words of what has to be settled next.
 fn CaseNotes.question(self) -> (Text, Text) {
   next = @amendments.get(@settled()) else return ("motion", @motion_words())
-  ("amendment-{@settled() + 1}", next.words)
+  (next.label, next.words)
 }
 
 pub type Auditor {
@@ -93,8 +99,9 @@ fn Auditor.read_line(edit self, line: Str) -> List<Text> {
       @notes(case).motion = (copy mover, words[3..].join(" "))
     }
     ["proposed", case, label, mover, ..] => {
-      @notes(case).amendments.push(Amendment { mover, words: words[4..].join(" ") })
+      @notes(case).amendments.push(Amendment { label, mover, words: words[4..].join(" ") })
       expect case == @floor and @sitting().has(mover) and label == @cases[case].question().0
+      expect label == "amendment-{@cases[case].amendments.size}"
     }
     ["withdrawn", case, label] => {
       expect case == @floor and label == @cases[case].question().0
@@ -136,7 +143,7 @@ fn Auditor.recuse(edit self, case: Str, name: Str) -> List<Text> {
   for index in first..notes.settled() {
     notes.amendments[index].verdict = "pending"
     notes.amendments[index].voters = []
-    lines.push("reopened {case} amendment-{index + 1}")
+    lines.push("reopened {case} {notes.amendments[index].label}")
   }
 
   if notes.roll.take() is some(roll) { lines.push("roll {roll} canceled") }
@@ -271,8 +278,8 @@ pub fn Auditor.status(self, case: Str) -> List<Text> {
     @protest_line(case),
   ]
   if notes.motion is some((mover, _)) { lines.push("motion {mover} {notes.motion_words()}") }
-  for index, each in notes.amendments {
-    lines.push("amendment-{index + 1} {each.verdict} {each.mover} {each.words}")
+  for each in notes.amendments {
+    lines.push("{each.label} {each.verdict} {each.mover} {each.words}")
   }
 
   lines.append(@roll_lines(case))

@@ -437,13 +437,39 @@ fn Room.take_random_step(edit self, edit rng: random.Rng) {
   }
 }
 
+// Takes a step in a hearing of Z-1 that piles up amendments, and then reopens and withdraws them.
+fn Room.take_amending_step(edit self, edit rng: random.Rng) {
+  member = pick(edit rng, ["ann", "bo", "cy", "di", "ed"])
+  (case, present) = (@state.current(), @state.attendance.present())
+  chair = quorum.presiding(@board, present, case.recused) else member
+  if not present.has(member) { return @join(member) }
+  if @state.floor is none { return @say(chair, "CALL Z-1") }
+
+  proposal = case.pending() else return @say(member, "MOVE Approve {rng.below(99)} floors")
+  if case.roll is some(open) {
+    voter = case.awaited(@board, present).first() else return @say(chair, "CLOSE")
+    return @say(voter, "VOTE {open.number} {pick(edit rng, ["aye", "nay"])}")
+  }
+
+  match (case.question(), rng.below(12)) {
+    (_, 0) => @say(member, "RECUSE Z-1")
+    (:motion, _) => @say(member, "AMEND Approve {rng.below(99)} units")
+    (_, 1..=4) => @say(proposal.mover, "WITHDRAW")
+    else => @say(chair, "ROLL")
+  }
+}
+
 // Returns the number of results that the auditor checked.
-fn audit_random_hearing(seed: u64) -> Int {
+fn audit_hearing(
+  seed: u64,
+  steps: Int,
+  take_step: fn(edit Room, edit random.Rng) fails Refusal,
+) -> Int {
   var room = Room { board: boards.from_json(example_board) }
   var auditor = Auditor(), rng = random.new(seed)
-  for _ in 0..600 {
+  for _ in 0..steps {
     before = room.state.minutes.last_number()
-    room.take_random_step(edit rng) catch _ {}  // Many steps are out of order, and are refused.
+    take_step(edit room, edit rng) catch _ {}  // Many steps are out of order, and are refused.
     lines = room.latest(room.state.minutes.last_number() - before)
     if lines.is_empty() { continue }
     auditor.read(lines)
@@ -455,9 +481,18 @@ fn audit_random_hearing(seed: u64) -> Int {
   auditor.results
 }
 
+fn audit_random_hearing(seed: u64) -> Int {
+  audit_hearing(seed, 600, (room, rng) => room.take_random_step(edit rng))
+}
+
 test "the minutes of any hearing pass an audit" (seed: u64) {
   set_time_limit(120s)
   _ = audit_random_hearing(seed)
+}
+
+test "so do those of a hearing with many amendments" (seed: u64) {
+  set_time_limit(120s)
+  _ = audit_hearing(seed, 150, (room, rng) => room.take_amending_step(edit rng))
 }
 
 test "random hearings get far enough to give the audit results to check" {
