@@ -26,6 +26,7 @@ Each has the answer that the program gives today.
 - One amendment is proposed at a time, and each member may have ten on a motion. Nothing is amended or withdrawn while a roll call is open.
 - A ballot can't be changed. A member who doesn't answer in time is left out of the count, as if absent.
 - A recusal reopens the first amendment that the member voted on and all the later ones, and then cancels any open roll call. What the member moved stays before the board.
+- A withdrawn amendment gives up its number. If reopened ones come after it, each moves up, with a line in the minutes such as `renumbered Z-1 amendment-2 amendment-1`.
 - If everyone present has recused, the first of them presides, only to call another case.
 - A case with an open roll call can be set aside only if it has no quorum, or its time is up with too few answers. The roll resumes when the case is called again.
 - Calling the case that's already being heard doesn't give its roll call more time. Nor does a member's arrival, unless it brings back the quorum.

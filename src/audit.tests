@@ -39,6 +39,18 @@ fn CaseNotes.question(self) -> (Text, Text) {
   (next.label, next.words)
 }
 
+// Each later amendment takes the name of the one before it. Returns the lines that say so.
+fn CaseNotes.withdraw_amendment(edit self, case: Str) -> List<Text> {
+  first = @settled()
+  var free_label = @amendments.remove(first).label, lines = List<Text>()
+  for edit each in @amendments[first..] {
+    lines.push("renumbered {case} {each.label} {free_label}")
+    swap(edit each.label, edit free_label)
+  }
+
+  lines
+}
+
 pub type Auditor {
   present: Set<Text> = Set(),
   floor: Text = "",
@@ -110,7 +122,7 @@ fn Auditor.read_line(edit self, line: Str) -> List<Text> {
         notes.motion = none
         notes.amendments = []
       } else {
-        _ = notes.amendments.remove(notes.settled())
+        return [line] + notes.withdraw_amendment(case)
       }
     }
     ["question", ..] => {

@@ -167,7 +167,7 @@ fn carry_out(
     :withdraw => update_current(edit state, board, (case, proceeding) => {
       question = proceeding.question()
       proceeding.withdraw(board, present, name)
-      ["withdrawn {case} {report.label(question)}"]
+      report.withdrawal_lines(case, question, proceeding.amendments.size)
     })
     :call_roll => {
       state.rolls_called += 1

@@ -94,6 +94,17 @@ pub fn result_line(case: Name, question: Question, outcome: Outcome) -> Text {
     + ballots(ayes, nays, abstentions)
 }
 
+// Amendments are numbered by position, so any that came after a withdrawn one have moved up.
+pub fn withdrawal_lines(case: Name, question: Question, amendments_left: Size) -> List<Text> {
+  var lines: List<Text> = ["withdrawn {case} {label(question)}"]
+  :amendment(withdrawn) = question else return lines
+  for number in withdrawn..=amendments_left {
+    lines.push("renumbered {case} {label(:amendment(number + 1))} {label(:amendment(number))}")
+  }
+
+  lines
+}
+
 pub fn label(question: Question) -> Text {
   match question {
     :motion => "motion"
