@@ -9,6 +9,12 @@ Each has the answer that the program gives today.
 - **When is it too late to protest?** When the vote on the motion closes. Until then a signature can be filed or taken back.
 - **Which votes does a protest raise?** The vote on the motion, whatever it says. An amendment always takes the usual majority.
 - **What if a member votes and then recuses?** Their ballot is struck from the open roll, and amendments that they voted on are voted on again. Once a case is decided, a recusal is refused.
+- **Does a roll call's time run while the record can't be written?** Yes. A member whose ballot got `ERR not_saved` can be closed out as soon as the disk has room, which can change the result. It could instead give them their whole time again, as a restart does.
+- **Is a member who arrives during a roll call waited for after dropping off?** No, even if a crash dropped them. Only those who were sitting when it began or resumed are. It could instead wait for everyone who has been here since.
+- **May a mover withdraw a motion that the board has amended?** Yes, and its amendments go with it. So a mover can undo one that carried by withdrawing and moving again, as often as they like. It could instead take the board's consent.
+- **Can the board go on without a chair who is connected but silent?** No. Nobody else can call a case or run the roll until the chair leaves or recuses. The next member could instead take over once the time is up.
+- **Should `MOVE`, `AMEND` and `WITHDRAW` name their case, as `VOTE` names its roll?** They don't, so one that arrives just after a `CALL` acts on the new case.
+- **Is there a limit on what one member or clerk may add to the minutes?** No, and the minutes are all kept in memory. Someone with a token and a script can fill it, and then nobody can sign in or act until there's more.
 
 ## Rules that must always hold
 1. Nothing passes without a quorum of members who are here and haven't recused.
@@ -36,4 +42,4 @@ Each has the answer that the program gives today.
 - A connection that doesn't sign in within a minute, or whose first line isn't a good `LOGIN`, is closed. One that has signed in may stay silent.
 - Someone whose link dies is signed out after 30 to 60 seconds, and counts as present until then. So is a client that stops reading, once its buffer has been full for 30 seconds.
 - A line may have 4,096 bytes. Commands and choices can be in either case, but names have to match exactly.
-- While the record can't be written, nobody can sign in or act, but those who are signed in can still read.
+- While the record can't be written, nobody can sign in or act, but those who are signed in can still read. Anyone who leaves meanwhile is listed as present until it can, and is signed out before anything else is done.

@@ -67,7 +67,7 @@ Here is a vote as the chair sees it, without the events' numbers and times. Bo, 
     result 1 Z-1 motion failed 2-1-0 needs>=3/4 aye=ann,bo nay=cy abstain=-
     OK
 
-**Interrupted votes.** A ballot stands if its member disconnects, but they stop counting toward the quorum. Without a quorum the roll call is suspended, and it resumes with its ballots when the quorum is back, even after a restart. It closes once everyone who is here or was called has answered, or `answer_seconds` after it last began or resumed. Either way, a quorum has to be here and have answered.
+**Interrupted votes.** A ballot stands if its member disconnects, but they stop counting toward the quorum. Without a quorum the roll call is suspended, and it resumes with its ballots when the quorum is back, even after a restart. It awaits the members who are here, and those who were here when it began or resumed. It can be closed once they have all answered, or `answer_seconds` after it last began or resumed. Either way, a quorum has to be here and have answered.
 
 NOTES.md has the finer rules, and the questions that the spec leaves open.
 
@@ -80,7 +80,7 @@ NOTES.md has the finer rules, and the questions that the spec leaves open.
 - **One vote each.** A roll call begins with no ballots. One is added only by its member's first `VOTE` on that roll call, and is removed only by their recusal. A roll call ends only when it's closed, or when a recusal reopens an amendment. Signing in or leaving changes no ballot, and nobody else's presence.
 - **Time to answer.** A roll call isn't closed while an awaited member still has time, nor set aside then unless it has no quorum. Once everyone has answered or the time is up, it can be closed if a quorum is here and has answered. Only beginning or resuming it sets its deadline.
 - **The count.** A result lists each member under the answer that they gave, and carries exactly as the thresholds say. Nothing carries unless more than half of those who answered said aye.
-- **Protests.** The supermajority applies just to a motion whose signers own enough of the land near that case, with each parcel counted once. Only filing and retracting change the signers, and one more signature never makes a valid protest invalid.
+- **Protests.** The supermajority applies just to a motion whose signers own enough of the land near that case, with each parcel counted once. A result keeps the protest as it was weighed then. Only filing and retracting change the signers, and one more signature never makes a valid protest invalid.
 - **Amendments.** A motion is never decided while an amendment is unsettled. It has the words of the last amendment that carried, and they don't change during its roll call or as it's decided.
 
 **For every change to the stored data,** including any that's added later (src/state.stet): a recusal is never taken back, a decided case never changes, no roll call's number is used again, and no line of the minutes is changed or removed. These four are also checked as each change is saved.
@@ -90,12 +90,12 @@ NOTES.md has the finer rules, and the questions that the spec leaves open.
 **For the board** (src/board.stet): it has the people, the order and the numbers that were decoded from its file, and each case has just the parcels that are listed for it. No clerk is a member.
 
 ### Where the proofs stop
-They're about calls that don't panic, and they take Stet's store and its token check on trust. They begin with a parsed command and the time that they're given, and end with what's stored. A new kind of change would be held to the store's four rules, but would need its own claims for the rest.
+They're about calls that don't panic, and they take Stet's store and its token check on trust. They begin with a parsed command and the time that they're given, and end with what's stored. So a member is "here" until the server notices that they've gone, and has "time" even while their ballot can't be saved. A new kind of change would be held to the store's four rules, but would need its own claims for the rest.
 
 So these are only tested:
 - Parsing a line, decoding the board's file, and using the real clock.
 - Noticing that a connection has ended or its link has died, and that nobody is present after a restart.
-- The words of replies, `STATUS` and the minutes, and that everyone gets each event once and in order. An auditor that shares no code with the server checks the minutes and each case's status in random hearings.
+- The words of replies, `STATUS` and the minutes, that a decided case reads the same after the board's file changes, and that everyone gets each event once and in order. An auditor that shares no code with the server checks the minutes and each case's status in random hearings.
 - That a refused command changes nothing, and that a ballot, recusal or decision that was acknowledged survives a crash, a power loss or a failing disk.
 - That a wrong token is refused, that a stranger has only a minute, and that no token gets into a reply, the log or the data.
 - Size: a script runs a board of 101 members and 20,000 parcels over real sockets.
