@@ -530,6 +530,91 @@ test "a case that's taken out of the file keeps its record, and goes on once it'
   })
 }
 
+// ## Outages
+
+const tied = "INFO result 1 Z-1 motion failed 2-2-0 needs>1/2 aye=ann,bo nay=cy,di abstain=-"
+const without_di = "INFO result 1 Z-1 motion carried 2-1-0 needs>1/2 aye=ann,bo nay=cy abstain=-"
+
+// Leaves roll 1, on Bo's motion, with two ayes and Cy's nay.
+fn begin_close_vote(members: [Str]) {
+  sign_in(["kim"])
+  sign_in(members)
+  for (name, line) in [("ann", "CALL Z-1"), ("bo", "MOVE Approve"), ("ann", "ROLL")] {
+    expect send(name, line) == "OK"
+  }
+
+  vote("aye", ["ann", "bo"])
+  vote("nay", ["cy"])
+}
+
+// The same, with two seconds for Di to answer.
+fn await_di() {
+  restart_with(`"quorum": 3`, `"quorum": 3, "answer_seconds": 2`)
+  begin_close_vote(["ann", "bo", "cy", "di"])
+}
+
+// The disk is full for three seconds, from the moment that `attempt` begins.
+fn with_outage(attempt: fn()) {
+  set_disk_fault(:full)
+  attempt()
+  wait(3s)
+  set_disk_fault(:ok)
+}
+
+// The lines of the minutes after Cy's nay, without their numbers and times.
+fn later_minutes() -> List<Text> {
+  entries = exchange("kim", "MINUTES").filter(line => line.starts_with("INFO "))
+  lines = entries.map(line => line.words().list()[3..].join(" "))
+  lines[(lines.find("voted 1 cy nay") else panic("Cy has voted")) + 1..]
+}
+
+test "a member whose ballot couldn't be saved is waited for once there's room" {
+  with_server(() => {
+    await_di()
+    with_outage(() => expect send("di", "VOTE 1 nay") == "ERR not_saved")
+    expect send("ann", "CLOSE") == "ERR waiting"
+    vote("nay", ["di"])
+    expect send("ann", "CLOSE") == "OK"
+    expect result() == tied
+    expect later_minutes()[..3] == ["roll 1 extended", "voted 1 di nay", tied.trim_prefix("INFO ")]
+  })
+}
+
+test "but only for the time to answer, which a refused CLOSE doesn't put off" {
+  with_server(() => {
+    await_di()
+    with_outage(() => expect send("di", "VOTE 1 nay") == "ERR not_saved")
+    expect send("ann", "CLOSE") == "ERR waiting"
+    wait(3s)
+    expect send("ann", "CLOSE") == "OK"
+    expect result() == without_di
+  })
+}
+
+test "a member whose sign-in couldn't be saved is waited for too" {
+  with_server(() => {
+    await_di()
+    close("di")
+    expect events("kim").has("left di")
+    with_outage(() => expect send("di", "LOGIN {token_of("di")}") == "ERR not_saved")
+    expect send("ann", "CLOSE") == "ERR waiting"
+    reconnect(["di"])
+    vote("nay", ["di"])
+    expect send("ann", "CLOSE") == "OK"
+    expect result() == tied
+  })
+}
+
+test "a roll call isn't extended unless a write has failed" {
+  with_server(() => {
+    await_di()
+    wait(3s)
+    expect send("ann", "CLOSE") == "OK"
+    expect result() == without_di
+    expect not later_minutes().any(line => line.contains("extended"))
+  })
+}
+
 // ## The record
 
 test "the minutes survive a power failure, but nobody is present after it" {
