@@ -1,4 +1,5 @@
 // These tests run the real main on a simulated network, disk and clock.
+import random
 import tasks
 import time
 import server/scenarios {
@@ -612,6 +613,64 @@ test "a roll call isn't extended unless a write has failed" {
     expect send("ann", "CLOSE") == "OK"
     expect result() == without_di
     expect not later_minutes().any(line => line.contains("extended"))
+  })
+}
+
+// Does one thing of any kind while the disk is full, and returns whether it needed a write.
+fn try_anything(edit rng: random.Rng) -> Bool {
+  match rng.below(7) {
+    0 => expect send("di", "VOTE 1 nay") == "ERR not_saved"
+    1 => expect send("di", "RECUSE Z-1") == "ERR not_saved"
+    2 => expect send("kim", "PROTEST Z-2 raj") == "ERR not_saved"
+    3 => {
+      expect send("bo-again", "LOGIN {token_of("bo")}") == "ERR not_saved"
+      close("bo-again")
+    }
+    4 => close("ed")
+    else => {
+      expect send("di", "STATUS") == "OK"
+      return false
+    }
+  }
+
+  true
+}
+
+// Di never gets a ballot in. Her time begins again when an outage ends, within the second or so
+// that the server takes to notice.
+test "whichever writes fail, and when, a member has the whole time after the last outage" (
+  seed: u64,
+) {
+  set_time_limit(120s)
+  with_server(() => {
+    var rng = random.new(seed), outages = 0
+    restart_with(`"quorum": 3`, `"quorum": 3, "answer_seconds": 10`)
+    begin_close_vote(["ann", "bo", "cy", "di", "ed"])
+    var not_before = Clock.now() + 9s, not_after = Clock.now() + 10s
+    for _ in 0..4 {
+      set_disk_fault(:full, optional: true)
+      var has_failed = false
+      for _ in 0..=rng.below(3) {
+        if try_anything(edit rng) { has_failed = true }
+        wait(1s * rng.below(8) + 100ms)
+      }
+
+      set_disk_fault(:ok)
+      if has_failed {
+        outages += 1
+        not_before = Clock.now() + 10s
+        not_after = not_before + 1.5s
+      }
+
+      wait(500ms * rng.below(26))
+      sent_at = Clock.now()
+      reply = send("ann", "CLOSE")
+      expect reply != "OK" or sent_at >= not_before
+      expect reply == "OK" or (reply == "ERR waiting" and sent_at < not_after)
+      expect later_minutes().count(line => line == "roll 1 extended") == outages
+      if reply == "OK" { break }
+      reconnect(["ed"])
+    }
   })
 }
 
