@@ -9,7 +9,6 @@ Each has the answer that the program gives today.
 - **When is it too late to protest?** When the vote on the motion closes. Until then a signature can be filed or taken back.
 - **Which votes does a protest raise?** The vote on the motion, whatever it says. An amendment always takes the usual majority.
 - **What if a member votes and then recuses?** Their ballot is struck from the open roll, and amendments that they voted on are voted on again. Once a case is decided, a recusal is refused.
-- **Does a roll call's time run while the record can't be written?** Yes. A member whose ballot got `ERR not_saved` can be closed out as soon as the disk has room, which can change the result. It could instead give them their whole time again, as a restart does.
 - **Is a member who arrives during a roll call waited for after dropping off?** No, even if a crash dropped them. Only those who were sitting when it began or resumed are. It could instead wait for everyone who has been here since.
 - **May a mover withdraw a motion that the board has amended?** Yes, and its amendments go with it. So a mover can undo one that carried by withdrawing and moving again, as often as they like. It could instead take the board's consent.
 - **Can the board go on without a chair who is connected but silent?** No. Nobody else can call a case or run the roll until the chair leaves or recuses. The next member could instead take over once the time is up.
@@ -25,6 +24,7 @@ Each has the answer that the program gives today.
 6. A vote, a recusal or a decision that was acknowledged survives a crash, and a decision is final.
 7. People act only as themselves: members vote, the chair calls the roll, and the clerk files protests.
 8. No roll call's number is used again, and the minutes are only added to.
+9. A member is never closed out of a roll call by time that ran while the server was failing to save.
 
 ## Other rules
 - Moving, amending, withdrawing, calling the roll, voting and closing need a quorum. Calling a case, recusing and filing a signature don't.
@@ -43,3 +43,5 @@ Each has the answer that the program gives today.
 - Someone whose link dies is signed out after 30 to 60 seconds, and counts as present until then. So is a client that stops reading, once its buffer has been full for 30 seconds.
 - A line may have 4,096 bytes. Commands and choices can be in either case, but names have to match exactly.
 - While the record can't be written, nobody can sign in or act, but those who are signed in can still read. Anyone who leaves meanwhile is listed as present until it can, and is signed out before anything else is done.
+- Once a write has failed, or while a departure can't be recorded, every command gets `ERR not_saved` until the record has caught up, even one that's out of order. The server tries again each second, and before each command or sign-in.
+- Any failed write extends the running roll call, even if its time was already up, or the write was for another case. A full disk that nothing tried to write to doesn't.

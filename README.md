@@ -69,6 +69,8 @@ Here is a vote as the chair sees it, without the events' numbers and times. Bo, 
 
 **Interrupted votes.** A ballot stands if its member disconnects, but they stop counting toward the quorum. Without a quorum the roll call is suspended, and it resumes with its ballots when the quorum is back, even after a restart. It awaits the members who are here, and those who were here when it began or resumed. It can be closed once they have all answered, or `answer_seconds` after it last began or resumed. Either way, a quorum has to be here and have answered.
 
+**Outages.** If any write of the record fails while a roll call is running, its ballots stand, and its members get the whole of `answer_seconds` again once the record can be written. The minutes then get one line, such as `roll 1 extended`, so send any refused `VOTE` again when you hear that. A roll call that has lost its quorum meanwhile gets its time when it resumes instead.
+
 NOTES.md has the finer rules, and the questions that the spec leaves open.
 
 ## What's proved

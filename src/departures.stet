@@ -4,15 +4,14 @@
 // it has ended, which can't. Every later change is made after that word has been recorded, so a
 // full disk never leaves an absent member counted toward the quorum.
 import tasks
-import server/listener
 import server/rules
 import ./attendance { Session }
 import ./board { Board }
 import ./hearing
 import ./state { database }
 
-const retry_delay = 1s
-const someone_left = tasks.Notify.new()
+// It's woken when there's something for the background task to record.
+pub const needs_recording = tasks.Notify.new()
 
 pub shared port Departures = Unrecorded { add, first, remove }
 
@@ -22,7 +21,7 @@ pub fn new() -> Unrecorded { Unrecorded {} }
 
 fn Unrecorded.add(edit self, session: Session) {
   @sessions.push_unique(session)
-  someone_left.wake_all()
+  needs_recording.wake_all()
 }
 
 fn Unrecorded.first(self) -> Session? { @sessions.first() }
@@ -46,17 +45,5 @@ pub fn record_all(board: Board) {
     })
 
     Departures.remove(session)
-  }
-}
-
-// Records each departure as it happens, so that the others hear of it at once.
-pub fn keep_recording(board: Board) {
-  while tasks.may_wait()
-      and someone_left.wait_until(forever, () => Departures.first() is not none) {
-    if listener.is_stopping() { return }  // The next start finds everyone gone.
-    record_all(board) catch e {
-      Log.line("can't record a departure yet: {e}")
-      _ = tasks.sleep(retry_delay)
-    }
   }
 }

@@ -50,6 +50,17 @@ pub fn sign_out(edit state: State, board: Board, session: Session, now: Moment) 
   })
 }
 
+// After an outage, the roll call that's running gives its members their whole time again.
+pub fn extend_roll(edit state: State, board: Board, now: Moment) {
+  claim order.keeps_business(old state, state)
+  claim order.keeps_time(board, old state, state, none, now)
+  claim identical(state.attendance, old state.attendance)
+
+  number = running_roll(state, board) else return
+  resume_roll(edit state, board, now)
+  state.minutes.add(now, "roll {number} extended")
+}
+
 pub fn run(edit state: State, board: Board, session: Session, command: Command, now: Moment) {
   spec present = (old state).attendance.present()
   spec act = Act { board, session, command, now, before: old state, present }

@@ -6,6 +6,7 @@
 import cli
 import io
 import net
+import semaphore
 import system
 import tasks
 import server/config
@@ -18,6 +19,7 @@ import ./departures { Departures }
 import ./hearing
 import ./state { database }
 import ./talk
+import ./writes { Turns, Writes }
 
 // So that nothing goes round the claims in talk.stet and hearing.stet, only a connection signs in
 // or gives a command, and only a command does business on a case.
@@ -26,10 +28,22 @@ claim never uses hearing.run except [talk.handle_connection]
 claim never uses hearing.update except [hearing.run]
 claim never uses attendance.Attendance.enter except [hearing.sign_in]
 
+// After the start, the store is changed only where a failure is noted, and only catching up after
+// one extends a roll call.
+claim never uses saved_state.Database.change except [open_hearing, talk.change, writes.catch_up]
+claim never uses hearing.extend_roll except [writes.catch_up]
+
 data Options is cli.Cli {
   listen: net.Address,  // where clients connect
   board: cli.File,      // the JSON file that describes the board
   data: cli.File?,      // the folder that holds the record (data by default)
+}
+
+fn open_hearing(the_board: Board) {
+  database.change(rules.no_caller(), (state, tx) => {
+    tx.allow_when_full()
+    hearing.start(edit state, the_board, tx.now)
+  })
 }
 
 fn serve(address: net.Address, the_board: Board, tokens: config.Tokens) {
@@ -40,7 +54,7 @@ fn serve(address: net.Address, the_board: Board, tokens: config.Tokens) {
     port => Console.line("listening on {address.line_with_port(port)}"),
     connection => talk.handle_connection(edit connection, the_board, tokens),
     talk.send_goodbye,
-    background: () => departures.keep_recording(the_board),
+    background: () => writes.keep_up(the_board),
   )
   if not has_listened { tasks.quit(1) }
 }
@@ -57,12 +71,10 @@ fn main() {
   tokens = config.tokens_from_env("TOKENS")
   data: Path = options.data?.path() else "data"
   with saved_state.Store = database.open_in(data, saved_state.Options {}),
-      Departures = departures.new() {
-    database.change(rules.no_caller(), (state, tx) => {
-      tx.allow_when_full()
-      hearing.start(edit state, the_board, tx.now)
-    })
-
+      Departures = departures.new(),
+      Turns = semaphore.Semaphore.new(1),
+      Writes = writes.new() {
+    open_hearing(the_board)
     database.upkeep().run(() => serve(options.listen, the_board, tokens))
   }
 }

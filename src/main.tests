@@ -616,8 +616,86 @@ test "a roll call isn't extended unless a write has failed" {
   })
 }
 
+test "everyone hears of an extension as soon as there's room, without having to ask" {
+  with_server(() => {
+    await_di()
+    _ = events("di")
+    with_outage(() => expect send("di", "VOTE 1 nay") == "ERR not_saved")
+    wait(1s)
+    expect events("di") == ["roll 1 extended"]
+  })
+}
+
+test "a roll call that loses its quorum in an outage has no extension, and resumes as usual" {
+  with_server(() => {
+    await_di()
+    with_outage(() => {
+      expect send("di", "VOTE 1 nay") == "ERR not_saved"
+      for name in ["cy", "di"] { close(name) }
+    })
+
+    expect send("ann", "CLOSE") == "ERR no_quorum"
+    wait(1m)
+    sign_in(["cy"])
+    expect send("ann", "CLOSE") == "ERR waiting"
+    expect not later_minutes().any(line => line.contains("extended"))
+  })
+}
+
+test "an outage before a roll call doesn't extend it" {
+  with_server(() => {
+    sign_in(["ann", "bo", "cy"])
+    for line in ["CALL Z-1", "MOVE Approve"] { expect send("ann", line) == "OK" }
+    with_outage(() => expect send("ann", "ROLL") == "ERR not_saved")
+    expect send("ann", "ROLL") == "OK"
+    wait(5s)
+    expect not exchange("ann", "MINUTES").any(line => line.contains("extended"))
+  })
+}
+
+test "a roll call isn't set aside for want of the answers that couldn't be saved" {
+  with_server(() => {
+    begin_vote(["ann", "bo", "cy"])
+    wait(58s)
+    with_outage(() => expect send("bo", "VOTE 1 aye") == "ERR not_saved")
+    expect send("ann", "CALL Z-2") == "ERR roll_open"
+  })
+}
+
+test "an outage has one line, however many act at once during it and after it" {
+  with_server(() => {
+    begin_close_vote(["ann", "bo", "cy", "di", "ed"])
+    lines = [("di", "VOTE 1 nay"), ("ed", "VOTE 1 nay"), ("kim", "PROTEST Z-2 raj")]
+    simulate(only: [], () => {
+      with_outage(() => {
+        expect tasks.map(lines, ((name, line)) => send(name, line)).all(it => it == "ERR not_saved")
+      })
+
+      expect tasks.map(lines, ((name, line)) => send(name, line)).all(it => it == "OK")
+    })
+
+    later = later_minutes()
+    expect later[0] == "roll 1 extended" and later.count(line => line.contains("extended")) == 1
+  })
+}
+
+test "whatever fails, a member whose ballot wasn't acknowledged still has time to send it again" {
+  with_server(() => {
+    await_di()
+    reply = simulate(() => {
+      answer = send("di", "VOTE 1 nay")
+      wait(3s)
+      answer
+    })
+
+    reconnect(["kim", "ann", "bo", "cy"])
+    closing = send("ann", "CLOSE")
+    expect (closing == "OK" and result() == tied) or (closing == "ERR waiting" and reply != "OK")
+  })
+}
+
 // Does one thing of any kind while the disk is full, and returns whether it needed a write.
-fn try_anything(edit rng: random.Rng) -> Bool {
+fn try_anything(edit rng: random.Rng, edit is_ed_here: Bool) -> Bool {
   match rng.below(7) {
     0 => expect send("di", "VOTE 1 nay") == "ERR not_saved"
     1 => expect send("di", "RECUSE Z-1") == "ERR not_saved"
@@ -626,7 +704,10 @@ fn try_anything(edit rng: random.Rng) -> Bool {
       expect send("bo-again", "LOGIN {token_of("bo")}") == "ERR not_saved"
       close("bo-again")
     }
-    4 => close("ed")
+    4 if is_ed_here => {
+      close("ed")
+      is_ed_here = false
+    }
     else => {
       expect send("di", "STATUS") == "OK"
       return false
@@ -649,9 +730,9 @@ test "whichever writes fail, and when, a member has the whole time after the las
     var not_before = Clock.now() + 9s, not_after = Clock.now() + 10s
     for _ in 0..4 {
       set_disk_fault(:full, optional: true)
-      var has_failed = false
+      var has_failed = false, is_ed_here = true
       for _ in 0..=rng.below(3) {
-        if try_anything(edit rng) { has_failed = true }
+        if try_anything(edit rng, edit is_ed_here) { has_failed = true }
         wait(1s * rng.below(8) + 100ms)
       }
 
@@ -669,7 +750,7 @@ test "whichever writes fail, and when, a member has the whole time after the las
       expect reply == "OK" or (reply == "ERR waiting" and sent_at < not_after)
       expect later_minutes().count(line => line == "roll 1 extended") == outages
       if reply == "OK" { break }
-      reconnect(["ed"])
+      if not is_ed_here { sign_in(["ed"]) }
     }
   })
 }

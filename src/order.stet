@@ -105,6 +105,11 @@ pub spec fn Act.is_in_order(self) -> Bool {
   }
 }
 
+// The time makes no difference to any other command.
+pub proof fn only_timed_commands_go_by_the_clock(act: Act, now: Moment) {
+  claim act.command.is_timed() or act.is_in_order() == Act { ..act, now }.is_in_order()
+}
+
 // A roll call is set aside only if it has no quorum, or its time is up with too few answers.
 spec fn Act.can_leave_floor(self) -> Bool {
   case = @before.floor else return true

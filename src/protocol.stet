@@ -19,6 +19,9 @@ pub type Command =
   | protest(case: Name, owner: Name)
   | retract(case: Name, owner: Name)
 
+// Whether the command can depend on a roll call's time being up.
+pub fn Command.is_timed(self) -> Bool { self is :close_roll | :call(_) }
+
 const verbs: List<Text> = [
   "STATUS", "DOCKET", "MINUTES", "QUIT", "CALL", "RECUSE", "MOVE", "AMEND", "WITHDRAW", "ROLL",
   "VOTE", "CLOSE", "PROTEST", "RETRACT",

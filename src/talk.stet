@@ -1,7 +1,6 @@
 // Handles one connection: it signs its owner in, answers their commands, and passes on each new
 // line of the minutes. Nobody hears of a change until it's on disk.
 import codec
-import error
 import net
 import sockets { OptionValue, SocketOption, Sockets }
 import tasks
@@ -19,6 +18,7 @@ import ./refusal { Refusal }
 import ./report
 import ./state { database, State }
 import ./words { Name }
+import ./writes
 
 const max_line_size = 4_096
 const page_size = 100
@@ -69,7 +69,7 @@ pub fn handle_connection(
   // The Visit comes first, since a sign-in that fails may still have taken effect.
   visit = Visit(Session { name, id: codec.hex(Random.bytes(16)) })
   session = visit.session
-  heard = change(board, (state, now) => {
+  heard = change(board, is_timed: false, (state, now) => {
     earlier = state.minutes.last_number()
     hearing.sign_in(edit state, board, session, now)
     earlier
@@ -141,11 +141,19 @@ fn respond(line: [u8], board: Board, session: Session) -> Text? {
   // Those who are known to have left are signed out first, so they don't make up its quorum.
   claim before hearing.run { departures.record_all returned _ }
 
+  // An outage is made up for first. A command that goes by the clock waits for the other writes.
+  claim before hearing.run(_, _, _, command, _) {
+    writes.catch_up returned _ and (not command.is_timed() or writes.wait_for_others returned _)
+  }
+
   match protocol.parse(line) {
     :quit => none
     :query(query) => tagged("INFO", look_up(database.state(), board, query)) + "OK\n"
     :command(command) => {
-      change(board, (state, now) => hearing.run(edit state, board, session, command, now))
+      change(board, command.is_timed(), (state, now) => {
+        hearing.run(edit state, board, session, command, now)
+      })
+
       "OK\n"
     }
   }
@@ -197,20 +205,16 @@ fn identify(socket: net.ConnId, line: [u8], board: Board, tokens: config.Tokens)
 // they're discarded.
 fn change<T: Copy + Owned>(
   board: Board,
+  is_timed: Bool,
   apply: pure fn(edit State, Moment) -> T fails Refusal uses nothing,
 ) -> T fails Refusal {
   claim if succeeds {
     saved_state.Database.change returned _ and saved_state.Database.change never failed
   }
 
-  departures.record_all(board) catch _ { fail Refusal.not_saved }
-  database.change(
-    rules.no_caller(),
-    (state, tx) => apply(edit state, tx.now),
-  ) catch error.Error(e) {
-    Log.line("can't save a change: {e}")
-    fail if e.had_no_effect() { Refusal.not_saved } else { Refusal.unconfirmed }
-  }
+  writes.in_turn(board, is_timed, () => {
+    database.change(rules.no_caller(), (state, tx) => apply(edit state, tx.now))
+  })
 }
 
 fn tagged(tag: Str, lines: [Text]) -> Text { lines.map(line => "{tag} {line}\n").join("") }
