@@ -297,6 +297,40 @@ test "a withdrawn motion takes its amendments with it" {
   expect room.status()[6..] == ["motion cy Deny it"]
 }
 
+// All five are here, and have voted on Cy's amendment of Bo's 80 units to 40.
+fn room_amended(ayes: [Str], nays: [Str]) -> Room {
+  var room = room_with(["ann", "bo", "cy", "di", "ed"])
+  room.ok("bo", "MOVE Approve 80 units")
+  room.ok("cy", "AMEND Approve 40 units")
+  room.ok("ann", "ROLL")
+  room.vote("aye", ayes)
+  room.vote("nay", nays)
+  _ = room.close()
+  room
+}
+
+test "a motion that the board has amended can't be withdrawn, though a pending amendment can" {
+  var room = room_amended(["ann", "cy", "di", "ed"], ["bo"])
+  expect room.say("bo", "WITHDRAW") fails refusal and refusal.name == "amended"
+  expect room.say("di", "WITHDRAW") fails :not_the_mover
+  proposer = each("di", "bo")
+  room.ok(proposer, "AMEND Approve 50 units")
+  room.ok(proposer, "WITHDRAW")
+  expect room.say("bo", "WITHDRAW") fails refusal and refusal.name == "amended"
+  expect room.status().has("motion bo Approve 40 units")
+}
+
+test "an amendment that failed leaves the motion with its mover" {
+  var room = room_amended(["cy"], ["ann", "bo", "di", "ed"])
+  expect room.say("bo", "WITHDRAW") succeeds
+}
+
+test "so does one that a recusal has reopened" {
+  var room = room_amended(["ann", "cy", "di", "ed"], ["bo"])
+  room.ok("ed", "RECUSE Z-1")
+  for name in ["cy", "bo"] { expect room.say(name, "WITHDRAW") succeeds }
+}
+
 test "a recusal reopens the amendments from the first that the member voted on" {
   var room = room_with(["ann", "bo", "cy"])
   room.ok("ann", "MOVE Approve it")
