@@ -119,6 +119,7 @@ fn Auditor.read_line(edit self, line: Str) -> List<Text> {
       expect case == @floor and label == @cases[case].question().0
       edit notes = @notes(case)
       if label == "motion" {
+        expect not notes.amendments.any(each => each.verdict == "carried")
         notes.motion = none
         notes.amendments = []
       } else {

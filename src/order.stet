@@ -141,6 +141,7 @@ spec fn Act.changes(self, case: Name, earlier: Proceeding, later: Proceeding) ->
     and @keeps_ballots(earlier, later)
     and @keeps_words(earlier, later)
     and @keeps_results(case, earlier, later)
+    and (@command is :recuse(_) or later.keeps_carried(earlier))
 }
 
 // Members recuse only themselves.

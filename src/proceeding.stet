@@ -58,6 +58,9 @@ pub type Proceeding {
     }
   }
 
+  // **The board's vote stands.** Only a recusal undoes an amendment that carried.
+  claim every method except [recuse] { @keeps_carried(old self) }
+
   // **Finality.** Nothing changes a case that has been decided.
   claim every method {
     if old @decision is not none { identical(self, old self) }
@@ -118,6 +121,17 @@ pub spec fn Proceeding.is_same_business(self, earlier: Proceeding) -> Bool {
     and identical(@decision, earlier.decision)
     and @roll?.number == earlier.roll?.number
     and identical(@roll?.ballots, earlier.roll?.ballots)
+}
+
+// Each amendment that stood as carried in `earlier` still does, and amends the same motion.
+pub spec fn Proceeding.keeps_carried(self, earlier: Proceeding) -> Bool {
+  every index, vote in earlier.settled {
+    if vote.is_carried {
+      identical(@settled.get(index), vote)
+        and @amendments.get(index) == earlier.amendments.get(index)
+        and @motion == earlier.motion
+    }
+  }
 }
 
 // The case is undecided, the member hasn't recused from it, and there's a quorum for it.
