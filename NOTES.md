@@ -10,7 +10,6 @@ Each has the answer that the program gives today.
 - **Which votes does a protest raise?** The vote on the motion, whatever it says. An amendment always takes the usual majority.
 - **What if a member votes and then recuses?** Their ballot is struck from the open roll, and amendments that they voted on are voted on again. Once a case is decided, a recusal is refused.
 - **Is a member who arrives during a roll call waited for after dropping off?** No, even if a crash dropped them. Only those who were sitting when it began or resumed are. It could instead wait for everyone who has been here since.
-- **May a mover withdraw a motion that the board has amended?** Yes, and its amendments go with it. So a mover can undo one that carried by withdrawing and moving again, as often as they like. It could instead take the board's consent.
 - **Can the board go on without a chair who is connected but silent?** No. Nobody else can call a case or run the roll until the chair leaves or recuses. The next member could instead take over once the time is up.
 - **Should `MOVE`, `AMEND` and `WITHDRAW` name their case, as `VOTE` names its roll?** They don't, so one that arrives just after a `CALL` acts on the new case.
 - **Is there a limit on what one member or clerk may add to the minutes?** No, and the minutes are all kept in memory. Someone with a token and a script can fill it, and then nobody can sign in or act until there's more.
@@ -25,6 +24,7 @@ Each has the answer that the program gives today.
 7. People act only as themselves: members vote, the chair calls the roll, and the clerk files protests.
 8. No roll call's number is used again, and the minutes are only added to.
 9. A member is never closed out of a roll call by time that ran while the server was failing to save.
+10. No `WITHDRAW` removes an amendment that stands as carried.
 
 ## Other rules
 - Moving, amending, withdrawing, calling the roll, voting and closing need a quorum. Calling a case, recusing and filing a signature don't.
@@ -32,6 +32,7 @@ Each has the answer that the program gives today.
 - One amendment is proposed at a time, and each member may have ten on a motion. Nothing is amended or withdrawn while a roll call is open.
 - A ballot can't be changed. A member who doesn't answer in time is left out of the count, as if absent.
 - A recusal reopens the first amendment that the member voted on and all the later ones, and then cancels any open roll call. What the member moved stays before the board.
+- An amendment that failed, or that a recusal has reopened, doesn't stand as carried. `ERR amended` comes only if no other refusal applies. A withdrawn motion takes its failed amendments with it.
 - A withdrawn amendment gives up its number. If reopened ones come after it, each moves up, with a line in the minutes such as `renumbered Z-1 amendment-2 amendment-1`.
 - If everyone present has recused, the first of them presides, only to call another case.
 - A case with an open roll call can be set aside only if it has no quorum, or its time is up with too few answers. The roll resumes when the case is called again.

@@ -33,7 +33,7 @@ A name is up to 64 ASCII letters, digits and `-_.'`. A title or a motion is up t
 | `CALL case` | presiding | Begins or returns to a case, and sets aside the one being heard |
 | `MOVE words` | member | Makes the case's motion |
 | `AMEND words` | member | Proposes a whole new wording for the motion |
-| `WITHDRAW` | its mover | Withdraws the pending amendment, or else the motion |
+| `WITHDRAW` | its mover | Withdraws the pending amendment, or else the motion, unless an amendment to it stands as carried |
 | `ROLL` | presiding | Calls the roll on the pending amendment, or else the motion |
 | `VOTE roll aye\|nay\|abstain` | member | Answers the roll call with that number, once |
 | `CLOSE` | presiding | Counts the roll. The vote on the motion decides the case, either way |
@@ -83,7 +83,7 @@ NOTES.md has the finer rules, and the questions that the spec leaves open.
 - **Time to answer.** A roll call isn't closed while an awaited member still has time, nor set aside then unless it has no quorum. Once everyone has answered or the time is up, it can be closed if a quorum is here and has answered. Only beginning or resuming it sets its deadline.
 - **The count.** A result lists each member under the answer that they gave, and carries exactly as the thresholds say. Nothing carries unless more than half of those who answered said aye.
 - **Protests.** The supermajority applies just to a motion whose signers own enough of the land near that case, with each parcel counted once. A result keeps the protest as it was weighed then. Only filing and retracting change the signers, and one more signature never makes a valid protest invalid.
-- **Amendments.** A motion is never decided while an amendment is unsettled. It has the words of the last amendment that carried, and they don't change during its roll call or as it's decided.
+- **Amendments.** A motion is never decided while an amendment is unsettled. It has the words of the last amendment that carried, and they don't change during its roll call or as it's decided. Only a recusal undoes an amendment that carried, so no `WITHDRAW` removes one or its motion.
 
 **For every change to the stored data,** including any that's added later (src/state.stet): a recusal is never taken back, a decided case never changes, no roll call's number is used again, and no line of the minutes is changed or removed. These four are also checked as each change is saved.
 

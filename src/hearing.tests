@@ -288,10 +288,10 @@ test "amendments are settled one at a time, and the motion takes the words of th
   expect room.say("bo", "VOTE 3 aye") fails :no_roll
 }
 
-test "a withdrawn motion takes its amendments with it" {
+test "a withdrawn motion takes its failed amendments with it" {
   var room = room_with(["ann", "bo", "cy"])
   room.ok("ann", "MOVE Approve it")
-  _ = room.settle("Two floors", ["ann", "bo", "cy"], [])
+  _ = room.settle("Two floors", [], ["ann", "bo", "cy"])
   room.ok("ann", "WITHDRAW")
   room.ok("cy", "MOVE Deny it")
   expect room.status()[6..] == ["motion cy Deny it"]
@@ -311,13 +311,23 @@ fn room_amended(ayes: [Str], nays: [Str]) -> Room {
 
 test "a motion that the board has amended can't be withdrawn, though a pending amendment can" {
   var room = room_amended(["ann", "cy", "di", "ed"], ["bo"])
-  expect room.say("bo", "WITHDRAW") fails refusal and refusal.name == "amended"
+  expect room.say("bo", "WITHDRAW") fails :amended
   expect room.say("di", "WITHDRAW") fails :not_the_mover
   proposer = each("di", "bo")
   room.ok(proposer, "AMEND Approve 50 units")
   room.ok(proposer, "WITHDRAW")
-  expect room.say("bo", "WITHDRAW") fails refusal and refusal.name == "amended"
+  expect room.say("bo", "WITHDRAW") fails :amended
   expect room.status().has("motion bo Approve 40 units")
+}
+
+test "a later amendment that fails doesn't give it back, and the other refusals come first" {
+  var room = room_amended(["ann", "cy", "di", "ed"], ["bo"])
+  _ = room.settle("Approve 80 units", ["bo"], ["ann", "cy", "di", "ed"])
+  expect room.say("bo", "WITHDRAW") fails :amended
+  room.ok("ann", "ROLL")
+  expect room.say("bo", "WITHDRAW") fails :roll_open
+  for name in ["cy", "di", "ed"] { room.leave(name) }
+  expect room.say("bo", "WITHDRAW") fails :no_quorum
 }
 
 test "an amendment that failed leaves the motion with its mover" {

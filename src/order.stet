@@ -96,7 +96,7 @@ pub spec fn Act.is_in_order(self) -> Bool {
     :retract(_, owner) => record.signers.has(owner)
     :move(_) => can_act and record.motion is none
     :amend(_) => can_act and record.takes_amendment_from(name)
-    :withdraw => can_act and record.roll is none and record.pending_mover() == name
+    :withdraw => can_act and record.roll is none and record.may_withdraw(name)
     :call_roll => can_act and record.motion is not none and record.roll is none
     :vote(number, _) => can_act and record.roll?.number == number and record.ballot(name) is none
     :close_roll => can_act

@@ -298,8 +298,13 @@ pub fn Proceeding.amend(edit self, board: Board, present: Set<Name>, amendment: 
   @amendments.push(amendment)
 }
 
-pub spec fn Proceeding.pending_mover(self) -> Name? {
-  if @settled.size < @amendments.size { @amendments[@settled.size].mover } else { @motion?.mover }
+// What's pending is the member's own. A motion is the board's while an amendment stands as carried.
+pub spec fn Proceeding.may_withdraw(self, member: Name) -> Bool {
+  if @settled.size < @amendments.size {
+    @amendments[@settled.size].mover == member
+  } else {
+    @motion?.mover == member and every vote in @settled { not vote.is_carried }
+  }
 }
 
 // This is `earlier` without its pending amendment, or else without its motion and amendments.
@@ -313,9 +318,9 @@ pub spec fn Proceeding.is_withdrawal_from(self, earlier: Proceeding) -> Bool {
   }
 }
 
-// Withdraws the pending amendment, or else the motion along with its amendments.
+// Withdraws the pending amendment, or else the motion along with the amendments that failed.
 pub fn Proceeding.withdraw(edit self, board: Board, present: Set<Name>, member: Name) {
-  spec is_theirs = (old self).pending_mover() == member
+  spec is_theirs = (old self).may_withdraw(member)
   claim succeeds == (is_theirs and old @roll is none and (old self).can_act(board, present, member))
   claim if succeeds { @is_withdrawal_from(old self) }
 
@@ -326,6 +331,7 @@ pub fn Proceeding.withdraw(edit self, board: Board, present: Set<Name>, member: 
   match @question() {
     :amendment(number) => _ = @amendments.remove(number - 1)
     :motion => {
+      if @settled.any(vote => vote.is_carried) { fail Refusal.amended }
       @motion = none
       @amendments.clear()
       @settled.clear()

@@ -20,6 +20,7 @@ pub table Refusal     | explanation: Str {
   amendment_pending   | "an amendment has to be settled first"
   too_many_amendments | "you have used up your amendments to this motion"
   not_the_mover       | "only its mover can withdraw it"
+  amended             | "the board has amended the motion, so it can't be withdrawn"
   roll_open           | "a roll call is under way"
   no_roll             | "that roll call isn't open"
   waiting             | "some members have yet to answer"
