@@ -251,6 +251,50 @@ test "a suspended roll call waits while another case is heard" {
   expect room.say("bo", "VOTE 1 aye") fails :already_voted
 }
 
+fn Room.awaited(self) -> Text {
+  line = @status().last() else panic("a status is never empty")
+  line.cut_text("awaited=").1 else panic("no roll call is open")
+}
+
+test "a latecomer who drops off is waited for, but gets no more time" {
+  var room = room_voting(["ann", "bo", "cy"])
+  room.vote("aye", ["ann", "bo", "cy"])
+  room.now += 59s
+  room.join("di")
+  room.leave("di")
+  expect room.say("ann", "CLOSE") fails :waiting
+  room.now += 1s
+  expect room.close().contains("carried 3-0-0")
+}
+
+test "so is one who came and went while the roll call was suspended, unless they have recused" {
+  var room = room_voting(["ann", "bo", "cy"])
+  room.vote("aye", ["ann", "bo", "cy"])
+  for name in ["bo", "cy"] { room.leave(name) }
+  room.join("di")
+  room.leave("di")
+  room.join("ed")
+  room.ok("ed", "RECUSE Z-1")
+  room.join("ed")
+  for name in ["bo", "cy"] { room.join(name) }
+  expect room.awaited() == "di"
+  expect room.say("ann", "CLOSE") fails :waiting
+}
+
+test "so is one who was here when the case was called again, but not one who missed it" {
+  var room = room_voting(["ann", "bo", "cy"])
+  room.vote("aye", ["ann", "bo", "cy"])
+  for name in ["bo", "cy"] { room.leave(name) }
+  room.ok("ann", "CALL Z-2")
+  room.join("ed")
+  room.leave("ed")
+  room.join("di")
+  room.ok("ann", "CALL Z-1")
+  room.leave("di")
+  for name in ["bo", "cy"] { room.join(name) }
+  expect room.awaited() == "di"
+}
+
 // ## Amendments
 
 // Has Bo propose an amendment, and the members vote on it.

@@ -3,8 +3,8 @@ import random
 import tasks
 import time
 import server/scenarios {
-  checkpoint, close, count_files_containing, power_loss, send_sigterm, set_disk_fault, start, wait,
-  write_bytes, write_file,
+  checkpoint, close, count_files_containing, kill, power_loss, send_sigterm, set_disk_fault, start,
+  wait, write_bytes, write_file,
 }
 import ./helpers {
   example_board, events, exchange, send, server_settings, sign_in, status, token_of,
@@ -752,6 +752,28 @@ test "whichever writes fail, and when, a member has the whole time after the las
       if reply == "OK" { break }
       if not is_ed_here { sign_in(["ed"]) }
     }
+  })
+}
+
+// ## Latecomers
+
+test "a latecomer is waited for after dropping off, and after a restart" {
+  with_server(() => {
+    begin_close_vote(["ann", "bo", "cy"])
+    sign_in(["di"])
+    close("di")
+    expect events("kim").has("left di")
+    expect status("ann").last() == "roll 1 open needs>1/2 aye=ann,bo nay=cy abstain=- awaited=di"
+    expect send("ann", "CLOSE") == "ERR waiting"
+
+    kill()
+    start([])
+    reconnect(["kim", "ann", "bo", "cy"])
+    expect send("ann", "CLOSE") == "ERR waiting"
+    sign_in(["di"])
+    vote("nay", ["di"])
+    expect send("ann", "CLOSE") == "OK"
+    expect result() == tied
   })
 }
 
