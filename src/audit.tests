@@ -18,7 +18,7 @@ type CaseNotes {
   motion: (Text, Text)? = none,  // Its mover and its first words.
   amendments: List<Amendment> = [],
   roll: Text? = none,  // The number of its open roll call.
-  called: Set<Text> = Set(),
+  have_sat: Set<Text> = Set(),  // On this case, since that roll call began.
   result: Text? = none,  // The line that decided it.
 }
 
@@ -74,11 +74,9 @@ pub fn Auditor.read(edit self, lines: [Text]) {
   (quorum_before, roll_before) = (@quorum_line(), @running_roll())
   var expected = @read_line(first)
   if @quorum_line() != quorum_before { expected.push(@quorum_line()) }
-  if @running_roll() != roll_before {
-    sitting = @sitting()
-    if @running_roll() is not none { @notes(@floor).called.extend(sitting) }
-    expected.append(@roll_lines(@floor))
-  }
+  sitting = @sitting()
+  @notes(@floor).have_sat.extend(sitting)
+  if @running_roll() != roll_before { expected.append(@roll_lines(@floor)) }
 
   expect lines == expected
   for _, case in @cases {
@@ -130,7 +128,7 @@ fn Auditor.read_line(edit self, line: Str) -> List<Text> {
       expect @cases[@floor].roll is none
       @rolls += 1
       @notes(@floor).roll = "{@rolls}"
-      @notes(@floor).called = Set()
+      @notes(@floor).have_sat = Set()
       return []
     }
     ["voted", roll, name, choice] => {
@@ -268,7 +266,7 @@ fn Auditor.roll_lines(self, case: Str) -> List<Text> {
   (label, words) = notes.question()
   stage = if @running_roll() == roll { "open" } else { "suspended" }
   awaited = members
-    .filter(name => @present.has(name) or notes.called.has(name))
+    .filter(name => @present.has(name) or notes.have_sat.has(name))
     .filter(name => not notes.recused.has(name) and @answer(case, name) is none)
   [
     "question {roll} {case} {label} {words}",

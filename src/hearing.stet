@@ -30,6 +30,7 @@ pub fn sign_in(edit state: State, board: Board, session: Session, now: Moment) {
   claim if succeeds { order.keeps_business(old state, state) }
   spec ran = order.running_roll(board, old state)
   claim if succeeds { order.keeps_time(board, old state, state, ran, now) }
+  claim if succeeds { order.lists_everyone_sitting(board, state) }
 
   record(edit state, board, now, draft => {
     verb = if draft.attendance.present().has(session.name) { "reconnected" } else { "joined" }
@@ -44,6 +45,7 @@ pub fn sign_out(edit state: State, board: Board, session: Session, now: Moment) 
   claim if succeeds { order.keeps_business(old state, state) }
   spec ran = order.running_roll(board, old state)
   claim if succeeds { order.keeps_time(board, old state, state, ran, now) }
+  claim if succeeds { order.lists_everyone_sitting(board, state) }
 
   record(edit state, board, now, draft => {
     if draft.attendance.leave(session) { ["left {session.name}"] } else { [] }
@@ -69,6 +71,7 @@ pub fn run(edit state: State, board: Board, session: Session, command: Command, 
   claim if succeeds { identical(state.attendance, old state.attendance) }
   spec ran = order.running_roll(board, old state)
   claim if succeeds { order.keeps_time(board, old state, state, ran, now) }
+  claim if succeeds { order.lists_everyone_sitting(board, state) }
 
   // Nothing else is ever a reason to refuse it.
   spec has_listed_floor = order.has_listed_floor(board, old state)

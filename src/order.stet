@@ -230,6 +230,16 @@ pub spec fn running_roll(board: Board, state: State) -> Int? {
   if record.has_quorum(board, state.attendance.present()) { record.roll?.number } else { none }
 }
 
+// If the case that's being heard has an open roll call, each member who is sitting is on its list.
+pub spec fn lists_everyone_sitting(board: Board, state: State) -> Bool {
+  case = state.floor else return true
+  (record, present) = (row_of(state, case), state.attendance.present())
+  open = record.roll else return true
+  every name in board.members {
+    if present.has(name) and not record.recused.has(name) { open.called.has(name) }
+  }
+}
+
 // A roll call that begins to run, for the first time or again, gives its members their whole time.
 // Nothing else cuts that time short, or draws it out. `ran` is the one that was running before.
 pub spec fn keeps_time(board: Board, before: State, after: State, ran: Int?, now: Moment) -> Bool {

@@ -95,6 +95,11 @@ pub type Proceeding {
     if old @roll is not none { @has_same_timing(old self) }
   }
 
+  // Nobody is taken off its list, so a member who has sat is awaited even if they drop off.
+  claim every method {
+    if old @roll is some(before) and @roll is some(after) { after.called.has_all(before.called) }
+  }
+
   // **Signatures.** Only filing and retracting change who has signed.
   claim every method except [add_signer, remove_signer] { identical(@signers, old @signers) }
 
