@@ -9,7 +9,6 @@ Each has the answer that the program gives today.
 - **When is it too late to protest?** When the vote on the motion closes. Until then a signature can be filed or taken back.
 - **Which votes does a protest raise?** The vote on the motion, whatever it says. An amendment always takes the usual majority.
 - **What if a member votes and then recuses?** Their ballot is struck from the open roll, and amendments that they voted on are voted on again. Once a case is decided, a recusal is refused.
-- **Is a member who arrives during a roll call waited for after dropping off?** No, even if a crash dropped them. Only those who were sitting when it began or resumed are. It could instead wait for everyone who has been here since.
 - **Can the board go on without a chair who is connected but silent?** No. Nobody else can call a case or run the roll until the chair leaves or recuses. The next member could instead take over once the time is up.
 - **Should `MOVE`, `AMEND` and `WITHDRAW` name their case, as `VOTE` names its roll?** They don't, so one that arrives just after a `CALL` acts on the new case.
 - **Is there a limit on what one member or clerk may add to the minutes?** No, and the minutes are all kept in memory. Someone with a token and a script can fill it, and then nobody can sign in or act until there's more.
@@ -25,6 +24,7 @@ Each has the answer that the program gives today.
 8. No roll call's number is used again, and the minutes are only added to.
 9. A member is never closed out of a roll call by time that ran while the server was failing to save.
 10. No `WITHDRAW` removes an amendment that stands as carried.
+11. A member who has sat during a roll call is awaited until they answer, they recuse or its time is up.
 
 ## Other rules
 - Moving, amending, withdrawing, calling the roll, voting and closing need a quorum. Calling a case, recusing and filing a signature don't.

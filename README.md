@@ -67,7 +67,7 @@ Here is a vote as the chair sees it, without the events' numbers and times. Bo, 
     result 1 Z-1 motion failed 2-1-0 needs>=3/4 aye=ann,bo nay=cy abstain=-
     OK
 
-**Interrupted votes.** A ballot stands if its member disconnects, but they stop counting toward the quorum. Without a quorum the roll call is suspended, and it resumes with its ballots when the quorum is back, even after a restart. It awaits the members who are here, and those who were here when it began or resumed. It can be closed once they have all answered, or `answer_seconds` after it last began or resumed. Either way, a quorum has to be here and have answered.
+**Interrupted votes.** A ballot stands if its member disconnects, but they stop counting toward the quorum. Without a quorum the roll call is suspended, and it resumes with its ballots when the quorum is back, even after a restart. It awaits every member who hasn't recused and has been here at any time while it was open and its case was being heard, even after a drop or a restart. It can be closed once they have all answered, or `answer_seconds` after it last began or resumed. Either way, a quorum has to be here and have answered.
 
 **Outages.** If any write of the record fails while a roll call is running, its ballots stand, and its members get the whole of `answer_seconds` again once the record can be written. The minutes then get one line, such as `roll 1 extended`, so send any refused `VOTE` again when you hear that. A roll call that has lost its quorum meanwhile gets its time when it resumes instead.
 
@@ -80,7 +80,8 @@ NOTES.md has the finer rules, and the questions that the spec leaves open.
 - **Quorum.** A roll call closes only while a quorum of members is signed in who have answered and haven't recused.
 - **Recusal.** No open roll call, settled amendment or decision holds the ballot of a member who has recused from the case. A recusal reopens just the amendments from the first that the member voted on.
 - **One vote each.** A roll call begins with no ballots. One is added only by its member's first `VOTE` on that roll call, and is removed only by their recusal. A roll call ends only when it's closed, or when a recusal reopens an amendment. Signing in or leaving changes no ballot, and nobody else's presence.
-- **Time to answer.** A roll call isn't closed while an awaited member still has time, nor set aside then unless it has no quorum. Once everyone has answered or the time is up, it can be closed if a quorum is here and has answered. Only beginning or resuming it sets its deadline.
+- **Time to answer.** A roll call isn't closed while an awaited member still has time, nor set aside then unless it has no quorum. Once everyone has answered or the time is up, it can be closed if a quorum is here and has answered. Only beginning, resuming or extending it sets its deadline, and each gives the whole time.
+- **Who is awaited.** A member who sits on a case while it's being heard goes on its open roll call's list, and nobody else does. No name is taken off, so they're awaited until they answer, they recuse or the time is up.
 - **The count.** A result lists each member under the answer that they gave, and carries exactly as the thresholds say. Nothing carries unless more than half of those who answered said aye.
 - **Protests.** The supermajority applies just to a motion whose signers own enough of the land near that case, with each parcel counted once. A result keeps the protest as it was weighed then. Only filing and retracting change the signers, and one more signature never makes a valid protest invalid.
 - **Amendments.** A motion is never decided while an amendment is unsettled. It has the words of the last amendment that carried, and they don't change during its roll call or as it's decided. Only a recusal undoes an amendment that carried, so no `WITHDRAW` removes one or its motion.

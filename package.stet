@@ -11,6 +11,7 @@ limits src/main.stet
   only src/hearing may use src/proceeding.Proceeding.withdraw, src/proceeding.Proceeding.recuse
   only src/hearing may use src/proceeding.Proceeding.call_roll, src/proceeding.Proceeding.vote
   only src/hearing may use src/proceeding.Proceeding.resume_roll
+  only src/hearing may use src/proceeding.Proceeding.await_latecomers
   only src/hearing may use src/proceeding.Proceeding.close_roll
   only src/hearing may use src/proceeding.Proceeding.add_signer
   only src/hearing may use src/proceeding.Proceeding.remove_signer

@@ -17,9 +17,9 @@ type CaseNotes {
   signers: List<Text> = [],
   motion: (Text, Text)? = none,  // Its mover and its first words.
   amendments: List<Amendment> = [],
-  roll: Text? = none,  // The number of its open roll call.
+  roll: Text? = none,           // The number of its open roll call.
   have_sat: Set<Text> = Set(),  // On this case, since that roll call began.
-  result: Text? = none,  // The line that decided it.
+  result: Text? = none,         // The line that decided it.
 }
 
 fn CaseNotes.settled(self) -> Int { @amendments.count(each => each.verdict != "pending") }

@@ -55,7 +55,13 @@ pub fn sign_out(edit state: State, board: Board, session: Session, now: Moment) 
 // After an outage, the roll call that's running gives its members their whole time again.
 pub fn extend_roll(edit state: State, board: Board, now: Moment) {
   claim order.keeps_business(old state, state)
-  claim order.keeps_time(board, old state, state, none, now)
+  spec is_running = order.running_roll(board, old state) is not none
+  claim if is_running {
+    order.keeps_time(board, old state, state, none, now)
+  } else {
+    identical(state, old state)
+  }
+
   claim identical(state.attendance, old state.attendance)
 
   number = running_roll(state, board) else return
@@ -100,7 +106,8 @@ fn record<E>(
   follow_up(edit state, board, now, roll_before, lines)
 }
 
-// Suspends or resumes the roll call, if the action has done that, and enters all the lines.
+// Suspends or resumes the roll call, or adds to those whom it awaits, as the action requires. Then
+// it enters all the lines.
 fn follow_up(
   edit state: State,
   board: Board,
@@ -110,13 +117,19 @@ fn follow_up(
 ) {
   claim order.keeps_business(old state, state)
   claim order.keeps_time(board, old state, state, roll_before, now)
+  claim order.lists_everyone_sitting(board, state)
   claim identical(state.attendance, old state.attendance)
   claim if order.has_listed_floor(board, old state) { succeeds }
 
   roll_after = running_roll(state, board)
-  if roll_after != roll_before {
-    if roll_after is not none { resume_roll(edit state, board, now) }
-    if state.floor is some(case) { lines.append(report.roll_lines(state, board, case)) }
+  if roll_after != roll_before and roll_after is not none {
+    resume_roll(edit state, board, now)
+  } else {
+    await_latecomers(edit state, board)
+  }
+
+  if roll_after != roll_before and state.floor is some(case) {
+    lines.append(report.roll_lines(state, board, case))
   }
 
   for line in lines { state.minutes.add(now, line) }
@@ -136,6 +149,15 @@ fn resume_roll(edit state: State, board: Board, now: Moment) {
   case = state.floor else panic("a roll call runs only on the case that's being heard")
   present = state.attendance.present()
   _ = state.proceedings.update(case, proceeding => proceeding.resume_roll(board, present, now))
+}
+
+// The case's row is written only if it has changed, since it can be large.
+fn await_latecomers(edit state: State, board: Board) {
+  case = state.floor else return
+  present = state.attendance.present()
+  if state.current().has_latecomers(board, present) {
+    _ = state.proceedings.update(case, proceeding => proceeding.await_latecomers(board, present))
+  }
 }
 
 fn check_authority(state: State, board: Board, name: Name, command: Command) {

@@ -241,15 +241,18 @@ pub spec fn lists_everyone_sitting(board: Board, state: State) -> Bool {
 }
 
 // A roll call that begins to run, for the first time or again, gives its members their whole time.
-// Nothing else cuts that time short, or draws it out. `ran` is the one that was running before.
+// Nothing else cuts that time short, or draws it out. Only sitting on the case while it's heard
+// puts a member on its list. `ran` is the one that was running before.
 pub spec fn keeps_time(board: Board, before: State, after: State, ran: Int?, now: Moment) -> Bool {
-  runs = running_roll(board, after)
+  (runs, present) = (running_roll(board, after), after.attendance.present())
   every case: Name {
-    if after.floor == case and runs is not none and runs != ran {
-      row_of(after, case)
-        .gives_full_time(row_of(before, case), board, after.attendance.present(), now)
+    (earlier, later) = (row_of(before, case), row_of(after, case))
+    if after.floor != case {
+      later.has_same_timing(earlier)
+    } else if runs is not none and runs != ran {
+      later.gives_full_time(earlier, board, present, now)
     } else {
-      row_of(after, case).has_same_timing(row_of(before, case))
+      later.gives_remaining_time(earlier, board, present)
     }
   }
 }

@@ -90,8 +90,8 @@ pub type Proceeding {
     if old @roll is not none { @roll is not none }
   }
 
-  // **Time to answer.** Only resuming a roll call changes whom it waits for, or until when.
-  claim every method except [resume_roll] {
+  // **Time to answer.** Only these two change whom a roll call waits for, or until when.
+  claim every method except [resume_roll, await_latecomers] {
     if old @roll is not none { @has_same_timing(old self) }
   }
 
@@ -346,8 +346,23 @@ pub fn Proceeding.withdraw(edit self, board: Board, present: Set<Name>, member: 
 
 // ## Roll calls
 
-// The open roll call waits, for the board's whole answer time, for the members who are sitting and
-// any whom it had called in `earlier`.
+// The open roll call waits for the members who are sitting, and any whom it had called in
+// `earlier`.
+spec fn Proceeding.calls_sitting(
+  self,
+  earlier: Proceeding,
+  board: Board,
+  present: Set<Name>,
+) -> Bool {
+  open = @roll else return false
+  every name: Name {
+    open.called.has(name)
+      == ((earlier.roll is some(was) and was.called.has(name))
+        or (board.members.has(name) and present.has(name) and not @recused.has(name)))
+  }
+}
+
+// It waits for them for the board's whole answer time.
 pub spec fn Proceeding.gives_full_time(
   self,
   earlier: Proceeding,
@@ -355,12 +370,18 @@ pub spec fn Proceeding.gives_full_time(
   present: Set<Name>,
   now: Moment,
 ) -> Bool {
-  open = @roll else return false
-  open.deadline == now + board.answer_time and every name: Name {
-    open.called.has(name)
-      == ((earlier.roll is some(was) and was.called.has(name))
-        or (board.members.has(name) and present.has(name) and not @recused.has(name)))
-  }
+  @roll?.deadline == now + board.answer_time and @calls_sitting(earlier, board, present)
+}
+
+// If a roll call is open, it waits for them, but no longer than it did in `earlier`.
+pub spec fn Proceeding.gives_remaining_time(
+  self,
+  earlier: Proceeding,
+  board: Board,
+  present: Set<Name>,
+) -> Bool {
+  @roll is none
+    or (@roll?.deadline == earlier.roll?.deadline and @calls_sitting(earlier, board, present))
 }
 
 // If a roll call is open, it waits for the same members as in `earlier`, and just as long.
@@ -412,6 +433,22 @@ pub fn Proceeding.resume_roll(edit self, board: Board, present: Set<Name>, now: 
 
   sitting = quorum.sitting(board, present, @recused)
   if edit @roll is some(open) { open.resume(sitting, now + board.answer_time) }
+}
+
+// Whether a member is sitting whom the open roll call hasn't called on yet.
+pub fn Proceeding.has_latecomers(self, board: Board, present: Set<Name>) -> Bool {
+  claim result or @gives_remaining_time(self, board, present)
+
+  open = @roll else return false
+  quorum.sitting(board, present, @recused).any(name => not open.called.has(name))
+}
+
+// From now on they're awaited even if they drop off, but they get no more time than the others.
+pub fn Proceeding.await_latecomers(edit self, board: Board, present: Set<Name>) {
+  claim @gives_remaining_time(old self, board, present)
+
+  sitting = quorum.sitting(board, present, @recused)
+  if edit @roll is some(open) { open.call_on(sitting) }
 }
 
 // A ballot names its roll call, so one that's late or sent again can't land on the next question.

@@ -13,7 +13,7 @@ pub type Choice = aye | nay | abstain
 pub type Roll {
   pub readonly number: Int,  // No two roll calls have the same one.
   pub readonly ballots: Map<Name, Choice> = Map(),
-  pub readonly called: Set<Name>,  // Everyone who was sitting when it began or resumed.
+  pub readonly called: Set<Name>,  // Every member who has sat during it.
   pub readonly deadline: Moment,   // Until then, it can't close without their answers.
 }
 
@@ -43,8 +43,10 @@ pub fn Roll.new(number: Int, sitting: [Name], deadline: Moment) -> Roll {
   Roll { number, called: Set.of(sitting), deadline }
 }
 
+pub fn Roll.call_on(edit self, sitting: [Name]) { @called.extend(sitting) }
+
 pub fn Roll.resume(edit self, sitting: [Name], deadline: Moment) {
-  @called.extend(sitting)
+  @call_on(sitting)
   @deadline = deadline
 }
 
