@@ -1,17 +1,7 @@
 # Notes
 
 ## Open questions about the spec
-Each has the answer that the program gives today.
-
-- **A share of which votes?** Of all who answer the roll, so an abstention helps the quorum but weighs as a nay. Otherwise one aye among four abstentions would override a valid protest.
-- **Do separate protests add up?** Yes. All the signatures on a case make one protest.
-- **Does one co-owner speak for a parcel?** Yes. One signature brings in the parcel's whole area, and more add nothing.
-- **When is it too late to protest?** When the vote on the motion closes. Until then a signature can be filed or taken back.
-- **Which votes does a protest raise?** The vote on the motion, whatever it says. An amendment always takes the usual majority.
-- **What if a member votes and then recuses?** Their ballot is struck from the open roll, and amendments that they voted on are voted on again. Once a case is decided, a recusal is refused.
-- **Can the board go on without a chair who is connected but silent?** No. Nobody else can call a case or run the roll until the chair leaves or recuses. The next member could instead take over once the time is up.
-- **Should `MOVE`, `AMEND` and `WITHDRAW` name their case, as `VOTE` names its roll?** They don't, so one that arrives just after a `CALL` acts on the new case.
-- **Is there a limit on what one member or clerk may add to the minutes?** No, and the minutes are all kept in memory. Someone with a token and a script can fill it, and then nobody can sign in or act until there's more.
+None.
 
 ## Rules that must always hold
 1. Nothing passes without a quorum of members who are here and haven't recused.
@@ -29,8 +19,11 @@ Each has the answer that the program gives today.
 ## Other rules
 - Moving, amending, withdrawing, calling the roll, voting and closing need a quorum. Calling a case, recusing and filing a signature don't.
 - Nothing needs a second.
+- `MOVE`, `AMEND` and `WITHDRAW` act on the case being heard, so one that arrives just after a `CALL` acts on the new case.
+- A share is of all who answer the roll, so an abstention helps the quorum but weighs as a nay.
 - One amendment is proposed at a time, and each member may have ten on a motion. Nothing is amended or withdrawn while a roll call is open.
 - A ballot can't be changed. A member who doesn't answer in time is left out of the count, as if absent.
+- A member who votes and then recuses has their ballot struck from the open roll. Once a case is decided, a recusal is refused.
 - A recusal reopens the first amendment that the member voted on and all the later ones, and then cancels any open roll call. What the member moved stays before the board.
 - An amendment that failed, or that a recusal has reopened, doesn't stand as carried. `ERR amended` comes only if no other refusal applies. A withdrawn motion takes its failed amendments with it.
 - A withdrawn amendment gives up its number. If reopened ones come after it, each moves up, with a line in the minutes such as `renumbered Z-1 amendment-2 amendment-1`.
@@ -38,6 +31,9 @@ Each has the answer that the program gives today.
 - A case with an open roll call can be set aside only if it has no quorum, or its time is up with too few answers. The roll resumes when the case is called again.
 - Calling the case that's already being heard doesn't give its roll call more time. Nor does a member's arrival, unless it brings back the quorum.
 - A roll call's deadline goes by the machine's date and time, so setting the clock moves it.
+- All the signatures on a case make one protest. One co-owner's signature brings in a parcel's whole area, and more add nothing.
+- A signature can be filed or taken back until the vote on the motion closes.
+- A valid protest raises the vote on the motion, whatever it says. An amendment always takes the usual majority.
 - A signature is refused unless its owner has land near the case. A case with no nearby land can't be protested.
 - An edited board file applies at once to votes that haven't closed, and a former member's ballot isn't counted in them. Results stand, and `STATUS` shows a decided case's protest as it was weighed for the decision (without its figures, if an early build decided it). A case that's taken out of the file is set aside, and keeps its record.
 - A connection that doesn't sign in within a minute, or whose first line isn't a good `LOGIN`, is closed. One that has signed in may stay silent.

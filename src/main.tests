@@ -334,6 +334,20 @@ test "after a power failure, a vote resumes with its ballots and recusals" {
   })
 }
 
+test "a restart is the way past a chair who is connected but silent" {
+  with_server(() => {
+    begin_vote(["ann", "bo", "cy", "di"])
+    vote("aye", ["bo", "cy", "di"])
+    wait(5m)
+    expect send("bo", "CLOSE") == "ERR not_presiding"
+    start([])
+    reconnect(["kim", "bo", "cy", "di"])
+    wait(1m)
+    expect send("bo", "CLOSE") == "OK"
+    expect result().contains(" carried 3-0-0 ")
+  })
+}
+
 // This runs many times, each with a different fault inside `simulate`: a crash, a power loss, a
 // full disk or a failed sync.
 test "whatever fails, a ballot that was acknowledged is kept, and sending it again is harmless" {
