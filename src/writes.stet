@@ -19,9 +19,22 @@ const write_ended = tasks.Notify.new()
 // A write waits here for its turn to begin, in the order of arrival.
 pub shared port Turns = semaphore.Semaphore
 
-pub shared port Writes = Progress { begin, end, is_idle, note_failure, forget_failure, has_failed }
+pub shared port Writes = Progress {
+  begin,
+  end,
+  is_idle,
+  note_failure,
+  forget_failure,
+  has_failed,
+  note_failed_try,
+  failed_tries,
+}
 
-pub type Progress { under_way: Int = 0, is_interrupted: Bool = false }
+pub type Progress {
+  under_way: Int = 0,
+  is_interrupted: Bool = false,  // A write has failed, and that hasn't been made up for.
+  tries: Int = 0,                // How many tries to catch up have ever failed.
+}
 
 pub fn new() -> Progress { Progress {} }
 
@@ -43,6 +56,13 @@ fn Progress.forget_failure(edit self) { @is_interrupted = false }
 
 fn Progress.has_failed(self) -> Bool { @is_interrupted }
 
+fn Progress.note_failed_try(edit self) {
+  @tries += 1
+  @note_failure()
+}
+
+fn Progress.failed_tries(self) -> Int { @tries }
+
 // A write that has had its turn, and hasn't ended.
 unique type UnderWay {} cleanup Writes.end()
 
@@ -54,23 +74,31 @@ pub fn in_turn<T: Copy + Owned>(
   is_timed: Bool,
   write: fn() -> T fails Refusal | error.Error,
 ) -> T fails Refusal {
-  {
-    if is_timed {
-      return semaphore.with_permit(Turns, () => {
-        wait_for_others()
-        catch_up(board)
-        attempt(write)
-      })
-    }
-
-    _under_way = semaphore.with_permit(Turns, () => {
+  if is_timed {
+    return take_turn(() => {
+      wait_for_others()
       catch_up(board)
-      Writes.begin()
-      UnderWay {}
+      attempt(write)
     })
+  }
 
-    attempt(write)
-  } catch tasks.CancelReason(_) {
+  _under_way = take_turn(() => {
+    catch_up(board)
+    Writes.begin()
+    UnderWay {}
+  })
+
+  attempt(write)
+}
+
+// A try to catch up is slow when it fails, so those in line are refused together. It takes two,
+// since the first may have begun before they came, and before there was room.
+fn take_turn<T: Owned>(work: fn() -> T fails Refusal) -> T fails Refusal {
+  tries_before = Writes.failed_tries()
+  semaphore.with_permit(Turns, () => {
+    if Writes.has_failed() and Writes.failed_tries() - tries_before >= 2 { fail Refusal.not_saved }
+    work()
+  }) catch tasks.CancelReason(_) {
     fail Refusal.not_saved
   }
 }
@@ -99,7 +127,7 @@ fn catch_up(board: Board) {
       departures.record_all(board)
     }
   } catch e {
-    Writes.note_failure()
+    Writes.note_failed_try()
     Log.line("can't bring the record up to date yet: {e}")
     fail Refusal.not_saved
   }
@@ -116,7 +144,7 @@ fn extend_roll(board: Board) {
 pub fn keep_up(board: Board) {
   while tasks.may_wait() and departures.needs_recording.wait_until(forever, is_behind) {
     if listener.is_stopping() { return }  // The next start finds everyone gone.
-    semaphore.with_permit(Turns, () => catch_up(board)) catch _ { _ = tasks.sleep(retry_delay) }
+    take_turn(() => catch_up(board)) catch _ { _ = tasks.sleep(retry_delay) }
   }
 }
 

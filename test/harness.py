@@ -38,6 +38,12 @@ class Client:
         return "\n".join(lines)
 
 
+def vote_at_once(clients, choice):
+    for client in clients:
+        client.send(f"VOTE 1 {choice}")
+    return {" ".join(client.reply()[-1].split()[:2]) for client in clients}
+
+
 def start_server(people, port=PORT, data="data"):
     """Starts it on the board.json in this folder, with a token for each of these people."""
     tokens = ",".join(f"{name}:{token(name)}" for name in people)

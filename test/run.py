@@ -4,19 +4,12 @@
 import json
 import os
 
-from harness import Client, start_server
+from harness import Client, start_server, vote_at_once
 
 MEMBERS = [f"member-{i}".ljust(64, "m") for i in range(101)]
 PARCELS = 20_000
 AREA = 10**12
 SIGNERS = 1_000  # Each owns four parcels, so together they have exactly a fifth.
-
-
-def vote_at_once(clients, choice):
-    for client in clients:
-        client.send(f"VOTE 1 {choice}")
-    return {" ".join(client.reply()[-1].split()[:2]) for client in clients}
-
 
 parcels = {
     f"lot-{i}": {"area": AREA, "owners": [f"owner-{i // 4}", f"spouse-{i // 4}"]}
