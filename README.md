@@ -97,11 +97,12 @@ NOTES.md has the finer rules.
 **For the board** (src/board.stet): it has the people, the order and the numbers that were decoded from its file, and each case has just the parcels that are listed for it. No clerk is a member.
 
 ### Where the proofs stop
-They're about calls that don't panic, and they take Stet's store and its token check on trust. They begin with a parsed command and the time that they're given, and end with what's stored. So a member is "here" until the server notices that they've gone, and has "time" even while their ballot can't be saved. A new kind of change would be held to the store's four rules, but would need its own claims for the rest.
+They're about calls that don't panic, and they take Stet's store and its token check on trust. They begin with a parsed command and the time that they're given, and end with what's stored. So a member is "here" until the server notices that they've gone. An extension is proved to give the running roll call its whole time and to do no business, but that an outage gets one is only tested. A new kind of change would be held to the store's four rules, but would need its own claims for the rest.
 
 So these are only tested:
 - Parsing a line, decoding the board's file, and using the real clock.
 - Noticing that a connection has ended or its link has died, and that nobody is present after a restart.
+- That any failed write is noticed, even one that's under way at a `CLOSE`, and that the roll call is then extended once, when the record can be written. Scenes draw outages of every kind of write, and a script fails the built server's.
 - The words of replies, `STATUS` and the minutes, that a decided case reads the same after the board's file changes, and that everyone gets each event once and in order. An auditor that shares no code with the server checks the minutes and each case's status in random hearings.
 - That a refused command changes nothing, and that a ballot, recusal or decision that was acknowledged survives a crash, a power loss or a failing disk.
 - That a wrong token is refused, that a stranger has only a minute, and that no token gets into a reply, the log or the data.
