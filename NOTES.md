@@ -1,13 +1,14 @@
 # Notes
 
 ## Open questions about the spec
-None.
+1. **Which refusal comes first while a continuance is pending?** The ticket gives `MOVE` and `AMEND` `ERR continuance_pending`, and also puts the older refusals first. For now the older ones win. So `MOVE` gets `ERR motion_pending` if there's a motion, and `AMEND` gets `ERR no_motion`, `ERR amendment_pending` or `ERR roll_open` where those apply.
+2. **Which board counts a continuance again, if the file has been edited since it carried?** For now it's the board that voted, with its members, quorum and majority, since results stand. So a change of members never brings a hearing forward.
 
 ## Rules that must always hold
 1. Nothing passes without a quorum of members who are here and haven't recused.
 2. A recused member's vote never counts on that case.
 3. Nobody votes twice on a roll call, however often they reconnect.
-4. A motion needs the supermajority exactly when its protest is valid, and each parcel counts once however many of its owners sign.
+4. A motion to approve, or an old one with no kind, needs the supermajority exactly when its protest is valid. Nothing else ever does. Each parcel counts once however many of its owners sign.
 5. A motion isn't voted on until its amendments are settled.
 6. A vote, a recusal or a decision that was acknowledged survives a crash, and a decision is final.
 7. People act only as themselves: members vote, the chair calls the roll, and the clerk files protests.
@@ -15,25 +16,34 @@ None.
 9. A member is never closed out of a roll call by time that ran while the server was failing to save.
 10. No `WITHDRAW` removes an amendment that stands as carried.
 11. A member who has sat during a roll call is awaited until they answer, they recuse or its time is up.
+12. A case is never heard before the time of a continuance that stands.
+13. A case is approved only by a motion to approve that carried, with the supermajority if its protest was valid.
+14. A continuance never stands on the ballot of a member who has recused.
 
 ## Other rules
-- Moving, amending, withdrawing, calling the roll, voting and closing need a quorum. Calling a case, recusing and filing a signature don't.
+- Moving, amending, continuing, withdrawing, calling the roll, voting and closing need a quorum. Calling a case, recusing and filing a signature don't.
 - Nothing needs a second.
-- `MOVE`, `AMEND` and `WITHDRAW` act on the case being heard, so one that arrives just after a `CALL` acts on the new case.
+- `MOVE`, `AMEND`, `CONTINUE` and `WITHDRAW` act on the case being heard, so one that arrives just after a `CALL` acts on the new case.
 - A share is of all who answer the roll, so an abstention helps the quorum but weighs as a nay.
 - One amendment is proposed at a time, and each member may have ten on a motion. Nothing is amended or withdrawn while a roll call is open.
 - A ballot can't be changed. A member who doesn't answer in time is left out of the count, as if absent.
 - A member who votes and then recuses has their ballot struck from the open roll. Once a case is decided, a recusal is refused.
-- A recusal reopens the first amendment that the member voted on and all the later ones, and then cancels any open roll call. What the member moved stays before the board.
+- A recusal reopens the first amendment that the member voted on and all the later ones, and then cancels any open roll call, even one on a continuance. What the member moved stays before the board.
 - An amendment that failed, or that a recusal has reopened, doesn't stand as carried. `ERR amended` comes only if no other refusal applies. A withdrawn motion takes its failed amendments with it.
 - A withdrawn amendment gives up its number. If reopened ones come after it, each moves up, with a line in the minutes such as `renumbered Z-1 amendment-2 amendment-1`.
 - If everyone present has recused, the first of them presides, only to call another case.
 - A case with an open roll call can be set aside only if it has no quorum, or its time is up with too few answers. The roll resumes when the case is called again.
 - Calling the case that's already being heard doesn't give its roll call more time. Nor does a member's arrival, unless it brings back the quorum.
-- A roll call's deadline goes by the machine's date and time, so setting the clock moves it.
+- A roll call's deadline and a continuance's time go by the machine's date and time, so setting the clock moves them.
 - All the signatures on a case make one protest. One co-owner's signature brings in a parcel's whole area, and more add nothing.
-- A signature can be filed or taken back until the vote on the motion closes.
-- A valid protest raises the vote on the motion, whatever it says. An amendment always takes the usual majority.
+- A signature can be filed or taken back until the case is decided.
+- An amendment always takes the usual majority.
+- A motion to deny that fails takes even its carried amendments with it. A later recusal doesn't bring it back, nor a continuance that failed.
+- Of the newer refusals, `ERR continuance_pending` comes first, then `ERR wrong_kind` or `ERR bad_time`, and then `ERR too_many_motions`. A refused motion isn't one of a member's three, and nor is an amendment or an old motion with no kind.
+- A continuance's time is checked only when it's moved, and may be exactly 366 times 24 hours ahead. If it has passed when the vote closes, the case reads `continued` and can be called at once.
+- A continuance that's pending stays so while its case is set aside.
+- When a continuance is counted again, an abstention is a ballot, and it doesn't matter who is here. It can lapse even after its time has come, and one that has lapsed never comes back.
+- The vote on an old motion with no kind gets no `decided` line.
 - A signature is refused unless its owner has land near the case. A case with no nearby land can't be protested.
 - An edited board file applies at once to votes that haven't closed, and a former member's ballot isn't counted in them. Results stand, and `STATUS` shows a decided case's protest as it was weighed for the decision (without its figures, if an early build decided it). A case that's taken out of the file is set aside, and keeps its record.
 - A connection that doesn't sign in within a minute, or whose first line isn't a good `LOGIN`, is closed. One that has signed in may stay silent.
