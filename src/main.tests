@@ -848,3 +848,62 @@ test "a newcomer hears the minutes from their own arrival on, and each line has 
       and started + 1h <= second < started + 1h + 1s
   })
 }
+
+// ## Old records
+
+// The last build before motions had kinds saved this. City has signed against Z-1, and Bo has moved
+// "Grant it". Z-2's motion carried on roll 1. On a case Z-3, with Z-2's land, Raj has signed and Bo
+// has moved "Deny it".
+const old_record = embed "../test/old_record/"
+
+const everyone: [Str] = ["kim", "ann", "bo", "cy", "di", "ed"]
+
+fn with_old_record(scenario: fn()) {
+  paths = old_record.map(((name, _)) => "data/{name}")
+  var files: List<(Str, [u8])> = [("board.json", example_board.bytes)]
+  for index, (_, contents) in old_record { files.push((paths[index], contents)) }
+  scenarios.run(
+    main,
+    settings: server_settings().map(setting => setting[..]),
+    files: files,
+    scenario,
+  )
+}
+
+// Ann, Bo and Cy vote aye, and Di and Ed nay. Returns the minutes from the result on.
+fn vote_three_to_two(roll: Int) -> List<Text> {
+  expect send("ann", "ROLL") == "OK"
+  for name in ["ann", "bo", "cy"] { expect send(name, "VOTE {roll} aye") == "OK" }
+  for name in ["di", "ed"] { expect send(name, "VOTE {roll} nay") == "OK" }
+  _ = events("kim")
+  expect send("ann", "CLOSE") == "OK"
+  events("kim")
+}
+
+test "an old motion is decided as it would have been, and its case reads carried or failed" {
+  with_old_record(() => {
+    sign_in(everyone)
+    expect send("ann", "CALL Z-1") == "OK"
+    expect vote_three_to_two(2)
+      == ["result 2 Z-1 motion failed 3-2-0 needs>=3/4 aye=ann,bo,cy nay=di,ed abstain=-"]
+    expect exchange("kim", "DOCKET") == [
+      "INFO case Z-1 failed Rezone 12 Elm Street for apartments",
+      "INFO case Z-2 carried Allow a boatyard at 3 Mill Lane",
+      "OK",
+    ]
+    expect send("ann", "CALL Z-1") == "ERR decided"
+  })
+}
+
+test "that's so even if it begins with Deny, and it can be amended to anything" {
+  with_old_record(() => {
+    restart_with("Z-2", "Z-3")
+    sign_in(everyone)
+    expect send("ann", "CALL Z-3") == "OK"
+    expect send("cy", each("AMEND Table it", "AMEND Approve it", "AMEND Deny it all")) == "OK"
+    expect vote_three_to_two(2)[0].contains(" amendment-1 carried 3-2-0 needs>1/2 ")
+    expect vote_three_to_two(3)
+      == ["result 3 Z-3 motion failed 3-2-0 needs>=3/4 aye=ann,bo,cy nay=di,ed abstain=-"]
+    expect exchange("kim", "DOCKET").has("INFO case Z-3 failed Allow a boatyard at 3 Mill Lane")
+  })
+}
