@@ -193,11 +193,11 @@ fn carry_out(
     :recuse(case) =>
       update(edit state, board, case, proceeding => recuse(edit proceeding, case, name))
     :move(wording) => update_current(edit state, board, (case, proceeding) => {
-      proceeding.move(board, present, Proposal { mover: name, wording })
+      proceeding.move(board, present, Proposal(name, wording))
       ["moved {case} {name} {wording}"]
     })
     :amend(wording) => update_current(edit state, board, (case, proceeding) => {
-      proceeding.amend(board, present, Proposal { mover: name, wording })
+      proceeding.amend(board, present, Proposal(name, wording))
       ["proposed {case} {report.label(proceeding.question())} {name} {wording}"]
     })
     :withdraw => update_current(edit state, board, (case, proceeding) => {

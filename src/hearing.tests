@@ -308,34 +308,35 @@ fn Room.settle(edit self, wording: Str, ayes: [Str], nays: [Str]) -> Text {
 
 test "amendments are settled one at a time, and the motion takes the words of the last that carried" {
   var room = room_with(["ann", "bo", "cy"])
-  expect room.say("bo", "AMEND Two floors") fails :no_motion
+  expect room.say("bo", "AMEND Approve 2 floors") fails :no_motion
   room.ok("ann", "MOVE Approve it")
-  expect room.settle("Two floors", ["ann", "bo"], ["cy"]).contains("amendment-1 carried 2-1-0")
-  expect room.settle("Three floors", ["bo", "cy"], ["ann"]).contains("amendment-2 carried")
-  expect room.settle("Nine floors", ["bo"], ["ann", "cy"]).contains("amendment-3 failed")
+  expect room.settle("Approve 2 floors", ["ann", "bo"], ["cy"])
+    .contains("amendment-1 carried 2-1-0")
+  expect room.settle("Approve 3 floors", ["bo", "cy"], ["ann"]).contains("amendment-2 carried")
+  expect room.settle("Approve 9 floors", ["bo"], ["ann", "cy"]).contains("amendment-3 failed")
 
-  room.ok("cy", "AMEND No floors")
-  expect room.say("bo", "AMEND One floor") fails :amendment_pending
+  room.ok("cy", "AMEND Approve 0 floors")
+  expect room.say("bo", "AMEND Approve 1 floor") fails :amendment_pending
   expect room.say("ann", "WITHDRAW") fails :not_the_mover
   expect room.status()[6..] == [
-    "motion ann Three floors",
-    "amendment-1 carried bo Two floors",
-    "amendment-2 carried bo Three floors",
-    "amendment-3 failed bo Nine floors",
-    "amendment-4 pending cy No floors",
+    "motion ann Approve 3 floors",
+    "amendment-1 carried bo Approve 2 floors",
+    "amendment-2 carried bo Approve 3 floors",
+    "amendment-3 failed bo Approve 9 floors",
+    "amendment-4 pending cy Approve 0 floors",
   ]
 
   room.ok("cy", "WITHDRAW")
   room.ok("ann", "ROLL")
-  expect room.latest(2)[0] == "question 4 Z-1 motion Three floors"
-  expect room.say("bo", "AMEND One floor") fails :roll_open
+  expect room.latest(2)[0] == "question 4 Z-1 motion Approve 3 floors"
+  expect room.say("bo", "AMEND Approve 1 floor") fails :roll_open
   expect room.say("bo", "VOTE 3 aye") fails :no_roll
 }
 
 test "a withdrawn motion takes its failed amendments with it" {
   var room = room_with(["ann", "bo", "cy"])
   room.ok("ann", "MOVE Approve it")
-  _ = room.settle("Two floors", [], ["ann", "bo", "cy"])
+  _ = room.settle("Approve 2 floors", [], ["ann", "bo", "cy"])
   room.ok("ann", "WITHDRAW")
   room.ok("cy", "MOVE Deny it")
   expect room.status()[6..] == ["motion cy Deny it"]
@@ -388,26 +389,26 @@ test "so does one that a recusal has reopened" {
 test "a recusal reopens the amendments from the first that the member voted on" {
   var room = room_with(["ann", "bo", "cy"])
   room.ok("ann", "MOVE Approve it")
-  _ = room.settle("Two floors", ["ann", "bo", "cy"], [])
+  _ = room.settle("Approve 2 floors", ["ann", "bo", "cy"], [])
   room.join("di")
-  _ = room.settle("Three floors", ["ann", "bo", "di"], ["cy"])
+  _ = room.settle("Approve 3 floors", ["ann", "bo", "di"], ["cy"])
   room.leave("di")
-  _ = room.settle("Nine floors", ["bo", "cy"], ["ann"])
+  _ = room.settle("Approve 9 floors", ["bo", "cy"], ["ann"])
   room.ok("ann", "ROLL")
 
   room.join("di")
   room.ok("di", "RECUSE Z-1")
   expect room.latest(5)[..4]
     == ["recused Z-1 di", "reopened Z-1 amendment-2", "reopened Z-1 amendment-3", "roll 4 canceled"]
-  expect room.status().has("motion ann Two floors")
+  expect room.status().has("motion ann Approve 2 floors")
   room.ok("ann", "ROLL")
-  expect room.latest(2)[0] == "question 5 Z-1 amendment-2 Three floors"
+  expect room.latest(2)[0] == "question 5 Z-1 amendment-2 Approve 3 floors"
 }
 
 test "when a reopened amendment is withdrawn, the minutes say that the later ones have moved up" {
   var room = room_with(["ann", "bo", "cy", "di"])
   room.ok("ann", "MOVE Approve it")
-  for wording in ["Two floors", "Three floors", "Nine floors"] {
+  for wording in ["Approve 2 floors", "Approve 3 floors", "Approve 9 floors"] {
     _ = room.settle(wording, ["ann", "bo", "cy"], ["di"])
   }
 
@@ -420,15 +421,15 @@ test "when a reopened amendment is withdrawn, the minutes say that the later one
   ]
 
   room.ok("ann", "ROLL")
-  expect room.latest(2)[0] == "question 4 Z-1 amendment-1 Three floors"
+  expect room.latest(2)[0] == "question 4 Z-1 amendment-1 Approve 3 floors"
 }
 
 test "one member's amendments run out, and the others' don't" {
   var room = room_with(["ann", "bo", "cy"])
   room.ok("ann", "MOVE Approve it")
-  for _ in 0..10 { _ = room.settle("Later", ["bo"], ["ann", "cy"]) }
-  expect room.say("bo", "AMEND Later") fails :too_many_amendments
-  room.ok("cy", "AMEND Sooner")
+  for _ in 0..10 { _ = room.settle("Approve later", ["bo"], ["ann", "cy"]) }
+  expect room.say("bo", each("AMEND Approve later", "AMEND Deny it")) fails :too_many_amendments
+  room.ok("cy", "AMEND Approve sooner")
 }
 
 // ## Protests
@@ -482,13 +483,33 @@ test "under a protest, an amendment takes a majority and its motion the supermaj
   var room = room_with(["ann", "bo", "cy", "di", "ed"])
   room.sign(["city"])
   room.ok("ann", "MOVE Approve it")
-  expect room.settle("Two floors", ["ann", "bo", "cy"], ["di", "ed"])
+  expect room.settle("Approve 2 floors", ["ann", "bo", "cy"], ["di", "ed"])
     .contains("carried 3-2-0 needs>1/2")
   room.leave("ed")
   room.ok("ann", "ROLL")
   room.vote("aye", ["ann", "bo", "cy"])
   room.vote("abstain", ["di"])
   expect room.close().contains("motion carried 3-0-1 needs>=3/4")
+}
+
+// ## Approving and denying
+
+const all_five: [Str] = ["ann", "bo", "cy", "di", "ed"]
+
+test "a motion is to approve or to deny, and its amendments are of the same kind" {
+  var room = room_with(all_five)
+  expect room.say("bo", each("MOVE Table it", "MOVE Approved")) fails :wrong_kind
+  room.ok("bo", "MOVE Approve 80 units")
+  expect room.say("cy", "MOVE Table it") fails :motion_pending
+  expect room.say("cy", each("AMEND Deny it", "AMEND 40 units")) fails :wrong_kind
+  room.ok("cy", "AMEND APPROVE 40 units")
+  expect room.say("di", "AMEND Deny it") fails :amendment_pending
+}
+
+test "a motion to deny can't be amended into an approval" {
+  var room = room_with(all_five)
+  room.ok("bo", "MOVE Deny it")
+  expect room.say("cy", "AMEND Approve it") fails :wrong_kind
 }
 
 // ## Random hearings

@@ -205,7 +205,10 @@ test "a member who stops reading doesn't hold up the others, and is signed out" 
     sign_in(["ann", "bo", "cy", "di"])
     expect send("ann", "CALL Z-1") == "OK"
     for _ in 0..50 {
-      for line in ["MOVE {"w".repeat(2_000)}", "WITHDRAW"] { expect send("ann", line) == "OK" }
+      for line in ["MOVE Approve {"w".repeat(1_992)}", "WITHDRAW"] {
+        expect send("ann", line) == "OK"
+      }
+
       for name in ["bo", "cy"] { _ = events(name) }
     }
 
@@ -418,7 +421,7 @@ test "after a power failure, a protest and an amendment stand, and roll numbers 
   with_server(() => {
     sign_in(["kim", "ann", "bo", "cy"])
     expect send("kim", "PROTEST Z-1 city") == "OK"
-    for line in ["CALL Z-1", "MOVE Approve it", "AMEND Two floors", "ROLL"] {
+    for line in ["CALL Z-1", "MOVE Approve it", "AMEND Approve 2 floors", "ROLL"] {
       expect send("ann", line) == "OK"
     }
 
@@ -432,7 +435,7 @@ test "after a power failure, a protest and an amendment stand, and roll numbers 
     reconnect(["ann", "bo", "cy"])
     expect send("ann", "ROLL") == "OK"
     expect status("ann").last_items(2) == [
-      "question 2 Z-1 motion Two floors",
+      "question 2 Z-1 motion Approve 2 floors",
       "roll 2 open needs>=3/4 aye=- nay=- abstain=- awaited=ann,bo,cy",
     ]
     expect send("bo", "VOTE 1 aye") == "ERR no_roll"

@@ -2,10 +2,11 @@
 // runs. It reads the stored rows for itself, so that it doesn't share the code's mistakes.
 import ./attendance { Session }
 import ./board { Board }
+import ./kind
 import ./proceeding { Proceeding, Proposal }
 import ./protocol { Command }
 import ./state { State }
-import ./words { Name }
+import ./words { Name, Wording }
 
 // A command, who sent it and when, and all that was stored just before it.
 pub spec data Act {
@@ -23,6 +24,11 @@ spec fn Act.case(self) -> Name? {
     :call(case) | :recuse(case) | :protest(case, _) | :retract(case, _) => case
     else => @before.floor
   }
+}
+
+// The sender's motion or amendment in these words.
+spec fn Act.proposal(self, wording: Wording) -> Proposal {
+  Proposal { mover: @session.name, wording, kind: kind.of_wording(wording) }
 }
 
 spec fn row_of(state: State, case: Name) -> Proceeding {
@@ -94,8 +100,8 @@ pub spec fn Act.is_in_order(self) -> Bool {
     :recuse(_) => not record.recused.has(name)
     :protest(_, owner) => listed.nearby.is_neighbor(owner) and not record.signers.has(owner)
     :retract(_, owner) => record.signers.has(owner)
-    :move(_) => can_act and record.motion is none
-    :amend(_) => can_act and record.takes_amendment_from(name)
+    :move(wording) => can_act and record.takes_motion(@proposal(wording))
+    :amend(wording) => can_act and record.takes_amendment(@proposal(wording))
     :withdraw => can_act and record.roll is none and record.may_withdraw(name)
     :call_roll => can_act and record.motion is not none and record.roll is none
     :vote(number, _) => can_act and record.roll?.number == number and record.ballot(name) is none
@@ -191,10 +197,9 @@ spec fn Act.keeps_ballots(self, earlier: Proceeding, later: Proceeding) -> Bool 
 // A motion or an amendment has its sender's name and words, and stays until it's withdrawn.
 spec fn Act.keeps_words(self, earlier: Proceeding, later: Proceeding) -> Bool {
   match @command {
-    :move(wording) =>
-      later.motion == Proposal { mover: @session.name, wording } and later.amendments.is_empty()
+    :move(wording) => later.motion == @proposal(wording) and later.amendments.is_empty()
     :amend(wording) => later.motion == earlier.motion
-      and later.amendments == earlier.amendments + [Proposal { mover: @session.name, wording }]
+      and later.amendments == earlier.amendments + [@proposal(wording)]
     :withdraw => later.is_withdrawal_from(earlier)
     else => later.motion == earlier.motion and later.amendments == earlier.amendments
   }

@@ -4,6 +4,7 @@ must not panic
 
 import server/store
 import ./board { Board }
+import ./kind { Kind }
 import ./land { Land }
 import ./quorum
 import ./refusal { Refusal }
@@ -15,7 +16,15 @@ import ./words { Name, Wording }
 const max_amendments_each = 10
 
 // A motion, or an amendment, which gives the motion's whole new wording.
-pub data Proposal { mover: Name, wording: Wording }
+pub data Proposal {
+  mover: Name,
+  wording: Wording,
+  kind: Kind? = none,  // One that an early build saved has none, whatever its words are.
+}
+
+pub fn Proposal.new(mover: Name, wording: Wording) -> Proposal {
+  Proposal { mover, wording, kind: kind.of_wording(wording) }
+}
 
 // What a roll call decides. Amendments are numbered from 1.
 pub type Question = motion | amendment(number: Int)
@@ -255,7 +264,7 @@ pub fn Proceeding.pending(self) -> Proposal? {
 }
 
 pub fn Proceeding.amended_motion(self) -> Proposal? {
-  claim result?.mover == @motion?.mover
+  claim result?.mover == @motion?.mover and result?.kind == @motion?.kind
   claim if not @settled.any(vote => vote.is_carried) { result == @motion }
   claim every index, vote in @settled {
     if vote.is_carried
@@ -269,37 +278,47 @@ pub fn Proceeding.amended_motion(self) -> Proposal? {
   Proposal { ..motion, wording: @amendments[last_carried].wording }
 }
 
+// There's one motion at a time, which is to approve or to deny.
+pub spec fn Proceeding.takes_motion(self, motion: Proposal) -> Bool {
+  @motion is none and motion.kind is not none
+}
+
 pub fn Proceeding.move(edit self, board: Board, present: Set<Name>, motion: Proposal) {
-  claim succeeds == (old @motion is none and (old self).can_act(board, present, motion.mover))
+  spec can_act = (old self).can_act(board, present, motion.mover)
+  claim succeeds == (can_act and (old self).takes_motion(motion))
   claim if succeeds { identical(self, Proceeding { ..old self, motion }) }
 
   @check_can_act(board, present, motion.mover)
   if @motion is not none { fail Refusal.motion_pending }
+  if motion.kind is none { fail Refusal.wrong_kind }
   @motion = motion
 }
 
-// With nothing but the motion before the board, each member may propose ten.
-pub spec fn Proceeding.takes_amendment_from(self, member: Name) -> Bool {
-  @motion is not none
+// With nothing but the motion before the board, each member may propose ten. If the motion has a
+// kind, they have to be of that kind.
+pub spec fn Proceeding.takes_amendment(self, amendment: Proposal) -> Bool {
+  @motion is some(motion)
+    and (motion.kind is none or amendment.kind == motion.kind)
     and @roll is none
     and @settled.size == @amendments.size
-    and @amendments.count(earlier => earlier.mover == member) < 10
+    and @amendments.count(earlier => earlier.mover == amendment.mover) < 10
 }
 
 pub fn Proceeding.amend(edit self, board: Board, present: Set<Name>, amendment: Proposal) {
   spec can_act = (old self).can_act(board, present, amendment.mover)
-  claim succeeds == (can_act and (old self).takes_amendment_from(amendment.mover))
+  claim succeeds == (can_act and (old self).takes_amendment(amendment))
   claim if succeeds { @amendments == old @amendments + [amendment] }
   claim identical(self, Proceeding { ..old self, amendments: @amendments })
 
   @check_can_act(board, present, amendment.mover)
   if @roll is not none { fail Refusal.roll_open }
-  if @motion is none { fail Refusal.no_motion }
+  motion = @motion else fail Refusal.no_motion
   if @question() is not :motion { fail Refusal.amendment_pending }
   if @amendments.count(earlier => earlier.mover == amendment.mover) >= max_amendments_each {
     fail Refusal.too_many_amendments
   }
 
+  if motion.kind is not none and amendment.kind != motion.kind { fail Refusal.wrong_kind }
   @amendments.push(amendment)
 }
 

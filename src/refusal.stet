@@ -17,6 +17,7 @@ pub table Refusal     | explanation: Str {
   no_quorum           | "there's no quorum"
   no_motion           | "there's no motion"
   motion_pending      | "there's already a motion"
+  wrong_kind          | "a motion begins with approve or deny, and an amendment as its motion does"
   amendment_pending   | "an amendment has to be settled first"
   too_many_amendments | "you have used up your amendments to this motion"
   not_the_mover       | "only its mover can withdraw it"

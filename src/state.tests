@@ -12,7 +12,7 @@ fn with_recusal() -> Proceeding {
 fn voting(number: Int) -> Proceeding {
   the_board = board.from_json(example_board)
   var case = Proceeding.new()
-  case.move(the_board, the_board.members, Proposal { mover: "ann", wording: "Approve it" })
+  case.move(the_board, the_board.members, Proposal("ann", "Approve it"))
   case.call_roll(the_board, the_board.members, "ann", number, Moment.epoch())
   case
 }

@@ -37,8 +37,8 @@ try:
 
     members = [Client(name) for name in MEMBERS]
     members[0].do("CALL big")
-    assert members[1].ask("MOVE " + "w" * 2001)[-1].startswith("ERR bad_arguments")
-    members[1].do("MOVE " + "w" * 2000)
+    assert members[1].ask("MOVE " + "Approve ".ljust(2001, "w"))[-1].startswith("ERR bad_arguments")
+    members[1].do("MOVE " + "Approve ".ljust(2000, "w"))
     members[0].do("ROLL")
     assert vote_at_once(members[:75], "aye") == {"OK"}
 
