@@ -20,6 +20,7 @@ type CaseNotes {
   roll: Text? = none,           // The number of its open roll call.
   have_sat: Set<Text> = Set(),  // On this case, since that roll call began.
   result: Text? = none,         // The line that decided it.
+  ruling: Text? = none,
 }
 
 fn CaseNotes.settled(self) -> Int { @amendments.count(each => each.verdict != "pending") }
@@ -32,6 +33,8 @@ fn CaseNotes.motion_words(self) -> Text {
 
   words
 }
+
+fn CaseNotes.is_to(self, verb: Str) -> Bool { @motion_words().lower_ascii().starts_with(verb) }
 
 // The label and the words of what has to be settled next.
 fn CaseNotes.question(self) -> (Text, Text) {
@@ -107,11 +110,13 @@ fn Auditor.read_line(edit self, line: Str) -> List<Text> {
     ["moved", case, mover, ..] => {
       expect case == @floor and @sitting().has(mover) and @cases[case].motion is none
       @notes(case).motion = (copy mover, words[3..].join(" "))
+      expect @cases[case].is_to("approve") or @cases[case].is_to("deny")
     }
     ["proposed", case, label, mover, ..] => {
       @notes(case).amendments.push(Amendment { label, mover, words: words[4..].join(" ") })
       expect case == @floor and @sitting().has(mover) and label == @cases[case].question().0
       expect label == "amendment-{@cases[case].amendments.size}"
+      expect @cases[case].is_to(words[4].lower_ascii())
     }
     ["withdrawn", case, label] => {
       expect case == @floor and label == @cases[case].question().0
@@ -135,7 +140,7 @@ fn Auditor.read_line(edit self, line: Str) -> List<Text> {
       expect @running_roll() == roll and @sitting().has(name) and not @ballots.has((roll, name))
       @ballots[(roll, name)] = choice
     }
-    ["result", ..] => return [@close()]
+    ["result", ..] => return @close()
     else => panic("nobody could have done this: {line}")
   }
 
@@ -161,8 +166,8 @@ fn Auditor.recuse(edit self, case: Str, name: Str) -> List<Text> {
   lines
 }
 
-// Counts the roll call on the floor, and returns the line that should announce its result.
-fn Auditor.close(edit self) -> Text {
+// Counts the roll call on the floor, and returns the lines that should announce its result.
+fn Auditor.close(edit self) -> List<Text> {
   case = copy @floor
   roll = @running_roll() else panic("no roll call is running")
   expect @cases[case].result is none
@@ -177,18 +182,26 @@ fn Auditor.close(edit self) -> Text {
   line = "result {roll} {case} {label} {verdict} {count} {@tally(case)}"
 
   @results += 1
-  if label == "motion" { @floor = "" }
   edit notes = @notes(case)
   notes.roll = none
-  if label == "motion" {
-    notes.result = line
-  } else {
+  if label != "motion" {
     index = notes.settled()
     notes.amendments[index].verdict = verdict
     notes.amendments[index].voters = voters
+    return [line]
   }
 
-  line
+  if notes.is_to("deny") and not has_enough {
+    notes.motion = none
+    notes.amendments = []
+    return [line, "cleared {case} motion"]
+  }
+
+  ruling = if notes.is_to("approve") and has_enough { "approved" } else { "denied" }
+  notes.result = line
+  notes.ruling = ruling
+  @floor = ""
+  [line, "decided {case} {ruling}"]
 }
 
 // ## Where things stand
@@ -211,7 +224,8 @@ fn Auditor.voters(self, case: Str, choice: Str) -> List<Text> {
 }
 
 fn Auditor.is_raised(self, case: Str) -> Bool {
-  @cases[case].question().0 == "motion" and is_protested(case, @cases[case].signers)
+  notes = @cases[case]
+  notes.question().0 == "motion" and notes.is_to("approve") and is_protested(case, notes.signers)
 }
 
 // Worked out by hand from the example's parcels.
@@ -277,8 +291,8 @@ fn Auditor.roll_lines(self, case: Str) -> List<Text> {
 // What `STATUS case` should say.
 pub fn Auditor.status(self, case: Str) -> List<Text> {
   notes = @cases[case]
-  stage = match notes.result {
-    some(line) => if line.contains(" carried ") { "carried" } else { "failed" }
+  stage = match notes.ruling {
+    some(ruling) => ruling[..]
     none => if @floor == case { "hearing" } else { "waiting" }
   }
 

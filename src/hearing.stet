@@ -221,7 +221,7 @@ fn carry_out(
       lines = update_current(edit state, board, (case, proceeding) => {
         question = proceeding.question()
         outcome = proceeding.close_roll(board, board.case(case).nearby, present, name, now)
-        [report.result_line(case, question, outcome)]
+        report.closing_lines(case, question, outcome, proceeding)
       })
 
       if state.current().decision is not none { state.floor = none }

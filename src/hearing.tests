@@ -512,9 +512,74 @@ test "a motion to deny can't be amended into an approval" {
   expect room.say("cy", "AMEND Approve it") fails :wrong_kind
 }
 
+// Ann calls the roll and closes it. These members vote aye, and the rest of the five nay.
+fn Room.put(edit self, ayes: [Str]) -> Text {
+  @ok("ann", "ROLL")
+  @vote("aye", ayes)
+  @vote("nay", all_five.filter(name => not ayes.has(name)))
+  @close()
+}
+
+const three: [Str] = ["ann", "bo", "cy"]
+const three_to_two = "aye=ann,bo,cy nay=di,ed abstain=-"
+
+// What DOCKET and STATUS both call Z-1.
+fn Room.stage(self) -> Text {
+  line = report.docket(@state, @board)[0]
+  expect report.case_status(@state, @board, "Z-1")[0] == line
+  line.trim_prefix("case Z-1 ").trim_suffix(" Rezone 12 Elm Street for apartments")
+}
+
+test "a protest doesn't raise the vote on a motion to deny" {
+  var room = room_with(all_five)
+  room.sign(["city"])
+  room.ok("bo", "MOVE Deny the rezoning")
+  _ = room.put(three)
+  expect room.latest(2)
+    == ["result 1 Z-1 motion carried 3-2-0 needs>1/2 {three_to_two}", "decided Z-1 denied"]
+  expect room.stage() == "denied"
+  expect room.status().size == 2 and room.state.floor is none
+  expect report.case_status(room.state, room.board, "Z-1")[3].starts_with("protest Z-1 valid ")
+  expect room.say("ann", "CALL Z-1") fails :decided
+}
+
+test "a motion to approve decides the case either way" {
+  (is_protested, count, ruling) = each(
+    (true, "failed 3-2-0 needs>=3/4", "denied"),
+    (false, "carried 3-2-0 needs>1/2", "approved"),
+  )
+  var room = room_with(all_five)
+  if is_protested { room.sign(["city"]) }
+  room.ok("bo", "MOVE Approve the rezoning")
+  _ = room.put(three)
+  expect room.latest(2) == ["result 1 Z-1 motion {count} {three_to_two}", "decided Z-1 {ruling}"]
+  expect room.stage() == ruling
+  expect room.say("ann", "CALL Z-1") fails :decided
+}
+
+test "a motion to deny that fails is cleared with its amendments, and the hearing goes on" {
+  var room = room_with(all_five)
+  room.ok("bo", "MOVE Deny it")
+  room.ok("cy", "AMEND Deny it for the traffic")
+  expect room.put(three).contains(" amendment-1 carried 3-2-0 ")
+  _ = room.put(["bo"])
+  expect room.latest(2) == [
+    "result 2 Z-1 motion failed 1-4-0 needs>1/2 aye=bo nay=ann,cy,di,ed abstain=-",
+    "cleared Z-1 motion",
+  ]
+  expect room.stage() == "hearing"
+  expect room.status()[5..] == ["protest Z-1 short area=0/10000 needs>=1/5"]
+
+  room.ok("di", "MOVE approve, with a fence")
+  expect room.put(three).starts_with("result 3 Z-1 motion carried 3-2-0 ")
+  expect room.stage() == "approved"
+}
+
 // ## Random hearings
 
 fn pick(edit rng: random.Rng, choices: [Str]) -> Text { choices[rng.below(choices.size)] }
+
+fn pick_kind(edit rng: random.Rng) -> Text { pick(edit rng, ["Approve", "Approve", "Deny"]) }
 
 // Takes one step of any kind, though mostly the kinds that move a vote along.
 fn Room.take_random_step(edit self, edit rng: random.Rng) {
@@ -537,8 +602,8 @@ fn Room.take_random_step(edit self, edit rng: random.Rng) {
     40..=47 => @say("kim", "PROTEST {case} {owner}")
     48..=53 => @say("kim", "RETRACT {case} {owner}")
     54..=63 => @say(chair, "CALL {case}")
-    64..=73 => @say(member, "MOVE Approve {rng.below(99)} floors")
-    74..=81 => @say(member, "AMEND Approve {rng.below(99)} units")
+    64..=73 => @say(member, "MOVE {pick_kind(edit rng)} {rng.below(99)} floors")
+    74..=81 => @say(member, "AMEND {pick_kind(edit rng)} {rng.below(99)} units")
     82..=85 => @say(member, "WITHDRAW")
     86..=100 => @say(chair, "ROLL")
     101..=120 => @say(chair, "CLOSE")
@@ -554,7 +619,8 @@ fn Room.take_amending_step(edit self, edit rng: random.Rng) {
   if not present.has(member) { return @join(member) }
   if @state.floor is none { return @say(chair, "CALL Z-1") }
 
-  proposal = case.pending() else return @say(member, "MOVE Approve {rng.below(99)} floors")
+  kind = pick_kind(edit rng)
+  proposal = case.pending() else return @say(member, "MOVE {kind} {rng.below(99)} floors")
   if case.roll is some(open) {
     voter = case.awaited(@board, present).first() else return @say(chair, "CLOSE")
     return @say(voter, "VOTE {open.number} {pick(edit rng, ["aye", "nay"])}")
@@ -562,7 +628,7 @@ fn Room.take_amending_step(edit self, edit rng: random.Rng) {
 
   match (case.question(), rng.below(12)) {
     (_, 0) => @say(member, "RECUSE Z-1")
-    (:motion, _) => @say(member, "AMEND Approve {rng.below(99)} units")
+    (:motion, _) => @say(member, "AMEND {proposal.wording.cut(' ').0} {rng.below(99)} units")
     (_, 1..=4) => @say(proposal.mover, "WITHDRAW")
     else => @say(chair, "ROLL")
   }

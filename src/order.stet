@@ -147,7 +147,11 @@ spec fn Act.changes(self, case: Name, earlier: Proceeding, later: Proceeding) ->
     and @keeps_ballots(earlier, later)
     and @keeps_words(earlier, later)
     and @keeps_results(case, earlier, later)
-    and (@command is :recuse(_) or later.keeps_carried(earlier))
+    and (@command is :recuse(_) or @defeats_denial(earlier) or later.keeps_carried(earlier))
+}
+
+spec fn Act.defeats_denial(self, earlier: Proceeding) -> Bool {
+  @command is :close_roll and earlier.is_failing_denial(@board)
 }
 
 // Members recuse only themselves.
@@ -194,23 +198,26 @@ spec fn Act.keeps_ballots(self, earlier: Proceeding, later: Proceeding) -> Bool 
   }
 }
 
-// A motion or an amendment has its sender's name and words, and stays until it's withdrawn.
+// A motion or an amendment has its sender's name and words, and stays until it's withdrawn, or a
+// motion to deny fails.
 spec fn Act.keeps_words(self, earlier: Proceeding, later: Proceeding) -> Bool {
   match @command {
     :move(wording) => later.motion == @proposal(wording) and later.amendments.is_empty()
     :amend(wording) => later.motion == earlier.motion
       and later.amendments == earlier.amendments + [@proposal(wording)]
     :withdraw => later.is_withdrawal_from(earlier)
+    :close_roll if @defeats_denial(earlier) => later.motion is none and later.amendments.is_empty()
     else => later.motion == earlier.motion and later.amendments == earlier.amendments
   }
 }
 
 // Only CLOSE settles an amendment or decides a case, and it weighs the protest by the land that's
-// near that case. A result is lost only to a recusal, or with a motion that's withdrawn.
+// near that case. A result is lost only to a recusal, or with a motion that's withdrawn or cleared.
 spec fn Act.keeps_results(self, case: Name, earlier: Proceeding, later: Proceeding) -> Bool {
   match @command {
+    :close_roll if @defeats_denial(earlier) => later.settled.is_empty() and later.decision is none
     :close_roll => {
-      is_motion = earlier.settled.size == earlier.amendments.size
+      is_motion = earlier.is_on_motion()
       outcome = (if is_motion { later.decision } else { later.settled.last() }) else return false
       @board.cases.get(case) is some(listed)
         and earlier.is_counted_as(outcome, @board, listed.nearby)

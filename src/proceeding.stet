@@ -29,6 +29,9 @@ pub fn Proposal.new(mover: Name, wording: Wording) -> Proposal {
 // What a roll call decides. Amendments are numbered from 1.
 pub type Question = motion | amendment(number: Int)
 
+// What has become of the application.
+pub type Ruling = approved | denied
+
 pub type Proceeding {
   pub readonly recused: Set<Name> = Set(),
   pub readonly signers: Set<Name> = Set(),  // The owners who have signed a protest.
@@ -36,7 +39,7 @@ pub type Proceeding {
   pub readonly amendments: List<Proposal> = [],
   pub readonly settled: List<Outcome> = [],  // The votes on the first amendments, in order.
   pub readonly roll: Roll? = none,           // The roll call that has begun and hasn't closed.
-  pub readonly decision: Outcome? = none,    // The vote on the motion, which ends the case.
+  pub readonly decision: Outcome? = none,    // The vote on a motion that ended the case.
 }
   // **Recusal.** No vote on a case, open or closed, has the ballot of a member who has recused.
   claim if @roll is some(open) {
@@ -67,8 +70,12 @@ pub type Proceeding {
     }
   }
 
-  // **The board's vote stands.** Only a recusal undoes an amendment that carried.
-  claim every method except [recuse] { @keeps_carried(old self) }
+  // **The board's vote stands.** Only a recusal undoes an amendment that carried, or the defeat of
+  // the motion to deny that it amends.
+  claim every method except [recuse, close_roll] { @keeps_carried(old self) }
+
+  // **Rulings.** Only a roll call decides a case.
+  claim every method except [close_roll] { identical(@decision, old @decision) }
 
   // **Finality.** Nothing changes a case that has been decided.
   claim every method {
@@ -363,6 +370,18 @@ pub fn Proceeding.withdraw(edit self, board: Board, present: Set<Name>, member: 
   }
 }
 
+// It's none until the case is decided, and for good if the motion has no kind.
+pub fn Proceeding.ruling(self) -> Ruling? {
+  claim (result is none) == (@decision is none or @motion?.kind is none)
+  claim (result == :approved) == (@motion?.kind == :approve and @decision?.is_carried == true)
+
+  decision = try @decision
+  match try @motion?.kind {
+    :approve => if decision.is_carried { :approved } else { :denied }
+    :deny => :denied
+  }
+}
+
 // ## Roll calls
 
 // The open roll call waits for the members who are sitting, and any whom it had called in
@@ -500,7 +519,8 @@ pub fn Proceeding.vote(
 
 // What the question needs as things stand. A protest can change that until the roll closes.
 pub fn Proceeding.threshold(self, board: Board, nearby: Land) -> Threshold {
-  if @question() is :motion and nearby.weigh_protest(@signers, board.protest_share).is_valid {
+  could_approve = @question() is :motion and @motion?.kind != :deny
+  if could_approve and nearby.weigh_protest(@signers, board.protest_share).is_valid {
     :at_least(board.supermajority)
   } else {
     :more_than(board.majority)
@@ -536,11 +556,34 @@ pub fn Proceeding.can_be_set_aside(self, board: Board, present: Set<Name>, now: 
   now >= open.deadline and not @has_quorum_of_answers(board, present, open)
 }
 
+// The motion itself is what the board has to settle next.
+pub spec fn Proceeding.is_on_motion(self) -> Bool { @settled.size == @amendments.size }
+
+// A valid protest raises the vote on a motion to approve, and on one that has no kind.
+spec fn Proceeding.is_raised(self, board: Board, nearby: Land) -> Bool {
+  @is_on_motion()
+    and (@motion?.kind == :approve or @motion?.kind is none)
+    and nearby.is_protested(@signers, board.protest_share)
+}
+
+// The open roll call has the ayes for the usual majority.
+pub spec fn Proceeding.has_majority(self, board: Board) -> Bool {
+  open = @roll else return false
+  Threshold.more_than(board.majority).is_reached(
+    board.members.keys().count(name => open.ballots.get(name) == :aye),
+    board.members.keys().count(name => open.ballots.has(name)),
+  )
+}
+
+// The open roll call is on a motion to deny, which fails as the ballots stand.
+pub spec fn Proceeding.is_failing_denial(self, board: Board) -> Bool {
+  @is_on_motion() and @motion?.kind == :deny and not @has_majority(board)
+}
+
 // The outcome is that of the open roll call, by the threshold that applies to its question.
 pub spec fn Proceeding.is_counted_as(self, outcome: Outcome, board: Board, nearby: Land) -> Bool {
   open = @roll else return false
-  is_raised =
-    @settled.size == @amendments.size and nearby.is_protested(@signers, board.protest_share)
+  is_raised = @is_raised(board, nearby)
   answers = board.members.keys().count(name => open.ballots.has(name))
   identical(outcome.roll, open)
     and outcome.names_voters(board)
@@ -579,11 +622,13 @@ pub fn Proceeding.close_roll(
   spec ayes = voters.count(name => old @roll is some(open) and open.ballots.get(name) == :aye)
   spec answers = voters.count(name => old @roll is some(open) and open.ballots.has(name))
 
-  // **The threshold.** The supermajority applies exactly to a motion with a valid protest.
-  spec is_motion = old @settled.size == old @amendments.size
+  // **The threshold.** The supermajority applies exactly to a motion with a valid protest, unless
+  // it's to deny.
+  spec is_motion = (old self).is_on_motion()
+  spec is_denial = is_motion and old @motion?.kind == :deny
   claim if succeeds {
     result.is_carried
-      == if is_motion and nearby.is_protested(@signers, board.protest_share) {
+      == if is_motion and not is_denial and nearby.is_protested(@signers, board.protest_share) {
         ayes * board.supermajority.denominator >= answers * board.supermajority.numerator
       } else {
         ayes * board.majority.denominator > answers * board.majority.numerator
@@ -594,9 +639,26 @@ pub fn Proceeding.close_roll(
 
   // The roll call ends only by being counted, and its result is kept.
   claim if succeeds { @roll is none } else { identical(self, old self) }
-  claim if succeeds and is_motion { @decision is some(decision) and identical(decision, result) }
+  claim if succeeds and is_motion and (result.is_carried or not is_denial) {
+    @decision is some(decision) and identical(decision, result)
+  }
+
   claim if succeeds and not is_motion {
     @decision is none and identical(@settled, old @settled + [result])
+  }
+
+  // A motion to deny that fails decides nothing, and is cleared with its amendments.
+  claim if succeeds and is_denial and not result.is_carried { @motion is none }
+  claim @keeps_carried(old self) or (old self).is_failing_denial(board)
+
+  // Nobody's application is granted but by a vote to approve it, nor over the neighbors' valid
+  // protest by less than the supermajority.
+  claim if succeeds and @ruling() == :approved {
+    is_motion
+      and old @motion?.kind == :approve
+      and result.is_carried
+      and (not nearby.is_protested(@signers, board.protest_share)
+        or ayes * board.supermajority.denominator >= answers * board.supermajority.numerator)
   }
 
   // Whatever the board's file says, nothing carries unless most of those who answered said aye.
@@ -616,6 +678,11 @@ pub fn Proceeding.close_roll(
   @roll = none
   match @question() {
     :amendment(_) => @settled.push(outcome)
+    :motion if @motion?.kind == :deny and not outcome.is_carried => {
+      @motion = none
+      @amendments.clear()
+      @settled.clear()
+    }
     :motion => @decision = outcome
   }
 

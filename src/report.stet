@@ -1,7 +1,7 @@
 // Puts the state of the hearing into words, for STATUS and for the minutes.
 import ./board { Board }
 import ./land { Protest }
-import ./proceeding { Question }
+import ./proceeding { Proceeding, Question }
 import ./quorum
 import ./roll { Outcome }
 import ./share { Threshold }
@@ -44,8 +44,9 @@ pub fn case_status(state: State, board: Board, id: Name) -> List<Text> {
 }
 
 fn case_line(state: State, board: Board, id: Name) -> Text {
-  stage = match state.proceeding(id).decision {
-    some(decision) => verdict(decision)
+  proceeding = state.proceeding(id)
+  stage = match proceeding.decision {
+    some(decision) => proceeding.ruling()?.name else verdict(decision)
     none => if state.floor == id { "hearing" } else { "waiting" }
   }
 
@@ -87,7 +88,20 @@ pub fn roll_lines(state: State, board: Board, case: Name) -> List<Text> {
   ]
 }
 
-pub fn result_line(case: Name, question: Question, outcome: Outcome) -> Text {
+// A roll call's result, and what it has done to the case, which is now as `after` has it.
+pub fn closing_lines(
+  case: Name,
+  question: Question,
+  outcome: Outcome,
+  after: Proceeding,
+) -> List<Text> {
+  var lines: List<Text> = [result_line(case, question, outcome)]
+  if after.ruling() is some(ruling) { lines.push("decided {case} {ruling.name}") }
+  if question is :motion and after.motion is none { lines.push("cleared {case} motion") }
+  lines
+}
+
+fn result_line(case: Name, question: Question, outcome: Outcome) -> Text {
   Outcome { roll, ayes, nays, abstentions, threshold, .. } = outcome
   count = "{ayes.size}-{nays.size}-{abstentions.size}"
   "result {roll.number} {case} {label(question)} {verdict(outcome)} {count} {needs(threshold)} "
