@@ -575,6 +575,26 @@ test "a motion to deny that fails is cleared with its amendments, and the hearin
   expect room.stage() == "approved"
 }
 
+test "a member has three motions to deny on each case, whatever becomes of them" {
+  var room = room_with(all_five)
+  for _ in 0..3 {
+    room.ok("bo", "MOVE Deny it")
+    expect room.say("bo", "MOVE Deny it") fails :motion_pending
+    if each(true, false) { room.ok("bo", "WITHDRAW") } else { _ = room.put(["bo"]) }
+  }
+
+  expect room.say("bo", "MOVE DENY, please") fails :too_many_motions
+  for (name, line) in [("bo", "MOVE Approve it"), ("cy", "MOVE Deny it")] {
+    room.ok(name, line)
+    room.ok(name, "WITHDRAW")
+  }
+
+  room.ok("ann", "CALL Z-2")
+  room.ok("bo", "MOVE Deny it")
+  room.ok("ann", "CALL Z-1")
+  expect room.say("bo", "MOVE Deny it") fails :too_many_motions
+}
+
 // ## Random hearings
 
 fn pick(edit rng: random.Rng, choices: [Str]) -> Text { choices[rng.below(choices.size)] }

@@ -146,6 +146,7 @@ spec fn Act.changes(self, case: Name, earlier: Proceeding, later: Proceeding) ->
     and @keeps_roll(earlier, later)
     and @keeps_ballots(earlier, later)
     and @keeps_words(earlier, later)
+    and @keeps_counts(earlier, later)
     and @keeps_results(case, earlier, later)
     and (@command is :recuse(_) or @defeats_denial(earlier) or later.keeps_carried(earlier))
 }
@@ -209,6 +210,13 @@ spec fn Act.keeps_words(self, earlier: Proceeding, later: Proceeding) -> Bool {
     :close_roll if @defeats_denial(earlier) => later.motion is none and later.amendments.is_empty()
     else => later.motion == earlier.motion and later.amendments == earlier.amendments
   }
+}
+
+// A motion to deny counts against its sender from when it's made, and nothing else does.
+spec fn Act.keeps_counts(self, earlier: Proceeding, later: Proceeding) -> Bool {
+  is_denial = @command is :move(wording) and @proposal(wording).kind == :deny
+  later.denial_movers
+    == if is_denial { earlier.denial_movers + [@session.name] } else { earlier.denial_movers }
 }
 
 // Only CLOSE settles an amendment or decides a case, and it weighs the protest by the land that's

@@ -15,6 +15,9 @@ import ./words { Name, Wording }
 // So that one member can't put off a motion forever.
 const max_amendments_each = 10
 
+// Nor a case, by moving again and again to deny it.
+const max_motions_each = 3
+
 // A motion, or an amendment, which gives the motion's whole new wording.
 pub data Proposal {
   mover: Name,
@@ -37,9 +40,10 @@ pub type Proceeding {
   pub readonly signers: Set<Name> = Set(),  // The owners who have signed a protest.
   pub readonly motion: Proposal? = none,
   pub readonly amendments: List<Proposal> = [],
-  pub readonly settled: List<Outcome> = [],  // The votes on the first amendments, in order.
-  pub readonly roll: Roll? = none,           // The roll call that has begun and hasn't closed.
-  pub readonly decision: Outcome? = none,    // The vote on a motion that ended the case.
+  pub readonly settled: List<Outcome> = [],     // The votes on the first amendments, in order.
+  pub readonly roll: Roll? = none,              // The roll call that has begun and hasn't closed.
+  pub readonly decision: Outcome? = none,       // The vote on a motion that ended the case.
+  pub readonly denial_movers: List<Name> = [],  // A name for each motion to deny that was made.
 }
   // **Recusal.** No vote on a case, open or closed, has the ballot of a member who has recused.
   claim if @roll is some(open) {
@@ -116,6 +120,9 @@ pub type Proceeding {
     if old @roll is some(before) and @roll is some(after) { after.called.has_all(before.called) }
   }
 
+  // **No stalling.** A motion stays counted against its mover, whatever becomes of it.
+  claim every method except [move] { @denial_movers == old @denial_movers }
+
   // **Signatures.** Only filing and retracting change who has signed.
   claim every method except [add_signer, remove_signer] { identical(@signers, old @signers) }
 
@@ -123,6 +130,7 @@ pub Proceeding is store.Row
 
 pub fn Proceeding.new() -> Proceeding {
   claim result.recused.is_empty() and result.signers.is_empty() and result.motion is none
+  claim result.denial_movers.is_empty()
 
   Proceeding {}
 }
@@ -140,6 +148,7 @@ pub spec fn Proceeding.is_same_business(self, earlier: Proceeding) -> Bool {
     and @amendments == earlier.amendments
     and identical(@settled, earlier.settled)
     and identical(@decision, earlier.decision)
+    and @denial_movers == earlier.denial_movers
     and @roll?.number == earlier.roll?.number
     and identical(@roll?.ballots, earlier.roll?.ballots)
 }
@@ -285,20 +294,38 @@ pub fn Proceeding.amended_motion(self) -> Proposal? {
   Proposal { ..motion, wording: @amendments[last_carried].wording }
 }
 
-// There's one motion at a time, which is to approve or to deny.
+// There's one motion at a time, which is to approve or to deny. Each member has three to deny.
 pub spec fn Proceeding.takes_motion(self, motion: Proposal) -> Bool {
-  @motion is none and motion.kind is not none
+  @motion is none
+    and (motion.kind == :approve
+      or (motion.kind == :deny and @denial_movers.count(name => name == motion.mover) < 3))
 }
 
 pub fn Proceeding.move(edit self, board: Board, present: Set<Name>, motion: Proposal) {
   spec can_act = (old self).can_act(board, present, motion.mover)
   claim succeeds == (can_act and (old self).takes_motion(motion))
-  claim if succeeds { identical(self, Proceeding { ..old self, motion }) }
+  claim if succeeds {
+    identical(self, Proceeding { ..old self, motion, denial_movers: @denial_movers })
+  }
+
+  spec is_counted = motion.kind == :deny
+  claim @denial_movers
+    == if succeeds and is_counted {
+      old @denial_movers + [motion.mover]
+    } else {
+      old @denial_movers
+    }
 
   @check_can_act(board, present, motion.mover)
   if @motion is not none { fail Refusal.motion_pending }
   if motion.kind is none { fail Refusal.wrong_kind }
+  if motion.kind == :deny { use_up_motion(edit @denial_movers, motion.mover) }
   @motion = motion
+}
+
+fn use_up_motion(edit movers: List<Name>, member: Name) {
+  if movers.count(name => name == member) >= max_motions_each { fail Refusal.too_many_motions }
+  movers.push(member)
 }
 
 // With nothing but the motion before the board, each member may propose ten. If the motion has a

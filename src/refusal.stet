@@ -20,6 +20,7 @@ pub table Refusal     | explanation: Str {
   wrong_kind          | "a motion begins with approve or deny, and an amendment as its motion does"
   amendment_pending   | "an amendment has to be settled first"
   too_many_amendments | "you have used up your amendments to this motion"
+  too_many_motions    | "you have used up your motions of that kind on this case"
   not_the_mover       | "only its mover can withdraw it"
   amended             | "the board has amended the motion, so it can't be withdrawn"
   roll_open           | "a roll call is under way"
