@@ -10,6 +10,8 @@ limits src/main.stet
   only src/hearing may use src/proceeding.Proceeding.move, src/proceeding.Proceeding.amend
   only src/hearing may use src/proceeding.Proceeding.withdraw, src/proceeding.Proceeding.recuse
   only src/hearing may use src/proceeding.Proceeding.call_roll, src/proceeding.Proceeding.vote
+  only src/hearing may use src/proceeding.Proceeding.move_to_continue
+  only src/hearing may use src/proceeding.Proceeding.take_up
   only src/hearing may use src/proceeding.Proceeding.resume_roll
   only src/hearing may use src/proceeding.Proceeding.await_latecomers
   only src/hearing may use src/proceeding.Proceeding.close_roll

@@ -2,6 +2,7 @@
 // waits, and the draft is discarded if an action is refused.
 import ./attendance { Session }
 import ./board { Board }
+import ./continuance { Continuance }
 import ./order { Act }
 import ./proceeding { Proceeding, Proposal }
 import ./protocol { Command }
@@ -162,7 +163,7 @@ fn await_latecomers(edit state: State, board: Board) {
 
 fn check_authority(state: State, board: Board, name: Name, command: Command) {
   match command {
-    :recuse(_) | :move(_) | :amend(_) | :withdraw | :vote(_, _) => {
+    :recuse(_) | :move(_) | :amend(_) | :move_to_continue(_) | :withdraw | :vote(_, _) => {
       if not board.members.has(name) { fail Refusal.not_a_member }
     }
     :protest(_, _) | :retract(_, _) => if not board.clerks.has(name) { fail Refusal.not_a_clerk }
@@ -200,6 +201,10 @@ fn carry_out(
       proceeding.amend(board, present, Proposal(name, wording))
       ["proposed {case} {report.label(proceeding.question())} {name} {wording}"]
     })
+    :move_to_continue(until) => update_current(edit state, board, (case, proceeding) => {
+      proceeding.move_to_continue(board, present, Continuance { mover: name, until }, now)
+      ["proposed {case} continuance {name} {until}"]
+    })
     :withdraw => update_current(edit state, board, (case, proceeding) => {
       question = proceeding.question()
       proceeding.withdraw(board, present, name)
@@ -224,7 +229,8 @@ fn carry_out(
         report.closing_lines(case, question, outcome, proceeding)
       })
 
-      if state.current().decision is not none { state.floor = none }
+      closed = state.current()
+      if closed.decision is not none or closed.continued is not none { state.floor = none }
       lines
     }
     :protest(case, owner) => update(edit state, board, case, proceeding => {
@@ -244,6 +250,13 @@ fn call(edit state: State, board: Board, case: Name, now: Moment) -> List<Text> 
   if state.proceeding(case).decision is not none { fail Refusal.decided }
   if not state.current().can_be_set_aside(board, state.attendance.present(), now) {
     fail Refusal.roll_open
+  }
+
+  if state.proceeding(case).continued is not none {
+    _ = update(edit state, board, case, proceeding => {
+      proceeding.take_up(now)
+      []
+    })
   }
 
   state.floor = case

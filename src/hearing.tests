@@ -595,6 +595,91 @@ test "a member has three motions to deny on each case, whatever becomes of them"
   expect room.say("bo", "MOVE Deny it") fails :too_many_motions
 }
 
+// ## Continuing
+
+fn Room.continue_for(self, delay: Duration) -> Text { "CONTINUE {@now + delay}" }
+
+test "a continuance comes ahead of an amendment, which waits until the case is called again" {
+  var room = room_with(all_five)
+  room.ok("bo", "MOVE Approve 80 units")
+  room.ok("cy", "AMEND Approve 40 units")
+  room.ok("di", "CONTINUE 1970-03-10T19:00:00-05:00")
+  until = "1970-03-11T00:00:00.000Z"
+  expect room.latest(1) == ["proposed Z-1 continuance di {until}"]
+  expect room.status().last() == "continuance pending di {until}"
+  expect room.say("cy", "WITHDRAW") fails :not_the_mover
+  expect room.say("ed", room.continue_for(1h)) fails :continuance_pending
+
+  _ = room.put(three)
+  expect room.latest(2)
+    == ["result 1 Z-1 continuance carried 3-2-0 needs>1/2 {three_to_two}", "continued Z-1 {until}"]
+  expect room.stage() == "continued"
+  expect report.case_status(room.state, room.board, "Z-1").last() == "continued Z-1 {until}"
+  expect room.say("ann", each("ROLL", "MOVE Deny it", room.continue_for(1h))) fails :no_case
+
+  room.now += 24h * 69 - 1us
+  expect room.say("ann", "CALL Z-1") fails :continued
+  room.now += 1us
+  expect room.stage() == "continued"
+  room.ok("ann", "CALL Z-1")
+  expect room.stage() == "hearing"
+  room.ok("ann", "ROLL")
+  expect room.latest(2)[0] == "question 2 Z-1 amendment-1 Approve 40 units"
+}
+
+test "nothing is moved or amended while one is pending, though the older refusals come first" {
+  var room = room_with(all_five)
+  room.ok("di", room.continue_for(1h))
+  expect room.say("bo", each("MOVE Deny it", "MOVE x")) fails :continuance_pending
+  expect room.say("bo", "AMEND Deny it") fails :no_motion
+  room.ok("di", "WITHDRAW")
+  expect room.latest(1) == ["withdrawn Z-1 continuance"]
+
+  room.ok("bo", "MOVE Deny it")
+  room.ok("di", room.continue_for(1h))
+  expect room.say("cy", each("AMEND Deny it all", "AMEND x")) fails :continuance_pending
+  expect room.say("cy", "MOVE Approve it") fails :motion_pending
+  room.ok("ann", "ROLL")
+  expect room.say(
+    "di",
+    each("AMEND Deny it all", "WITHDRAW", room.continue_for(1h)),
+  ) fails :roll_open
+}
+
+test "a sitting member moves one, with a quorum, to a time within the next 366 days" {
+  var room = room_with(["ann", "bo", "cy", "di"])
+  room.ok("di", "RECUSE Z-1")
+  expect room.say("di", room.continue_for(1h)) fails :recused
+  expect room.say("kim", room.continue_for(1h)) fails :not_a_member
+  too_soon_or_late = each(-1h, 0s, 24h * 366 + 1us, 24h * 400)
+  expect room.say("bo", room.continue_for(too_soon_or_late)) fails :bad_time
+  room.ok("bo", room.continue_for(each(1us, 24h * 366)))
+  room.leave("cy")
+  expect room.say("bo", room.continue_for(too_soon_or_late)) fails :no_quorum
+}
+
+test "if it fails or is withdrawn, business goes on where it was" {
+  var room = room_amended(three, ["di", "ed"])
+  before = room.status()
+  room.ok("ed", room.continue_for(1h))
+  if each(true, false) {
+    room.ok("ed", "WITHDRAW")
+  } else {
+    expect room.put(["ed"]).starts_with("result 2 Z-1 continuance failed 1-4-0 needs>1/2 ")
+  }
+
+  expect room.status() == before
+}
+
+test "one whose time has passed by the close lets the case be called at once" {
+  var room = room_with(all_five)
+  room.ok("di", room.continue_for(5s))
+  room.now += 1m
+  _ = room.put(three)
+  expect room.stage() == "continued"
+  room.ok("ann", "CALL Z-1")
+}
+
 // ## Random hearings
 
 fn pick(edit rng: random.Rng, choices: [Str]) -> Text { choices[rng.below(choices.size)] }

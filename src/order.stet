@@ -2,6 +2,7 @@
 // runs. It reads the stored rows for itself, so that it doesn't share the code's mistakes.
 import ./attendance { Session }
 import ./board { Board }
+import ./continuance { Continuance }
 import ./kind
 import ./proceeding { Proceeding, Proposal }
 import ./protocol { Command }
@@ -66,7 +67,8 @@ pub spec fn is_departure(before: State, after: State, session: Session) -> Bool 
 // The sender is signed in, on this connection, and has the role that the command takes.
 pub spec fn Act.is_authorized(self) -> Bool {
   @before.attendance.session_of(@session.name) == @session.id and match @command {
-    :recuse(_) | :move(_) | :amend(_) | :withdraw | :vote(_, _) => @board.members.has(@session.name)
+    :recuse(_) | :move(_) | :amend(_) | :move_to_continue(_) | :withdraw | :vote(_, _) =>
+      @board.members.has(@session.name)
     :protest(_, _) | :retract(_, _) => @board.clerks.has(@session.name)
     :call(_) | :call_roll | :close_roll => @presiding() == @session.name
   }
@@ -96,14 +98,18 @@ pub spec fn Act.is_in_order(self) -> Bool {
   (record, name) = (row_of(@before, case), @session.name)
   can_act = record.can_act(@board, @present, name)
   record.decision is none and match @command {
-    :call(_) => @can_leave_floor()
+    :call(_) => @can_leave_floor() and not record.is_put_off(@now)
     :recuse(_) => not record.recused.has(name)
     :protest(_, owner) => listed.nearby.is_neighbor(owner) and not record.signers.has(owner)
     :retract(_, owner) => record.signers.has(owner)
     :move(wording) => can_act and record.takes_motion(@proposal(wording))
     :amend(wording) => can_act and record.takes_amendment(@proposal(wording))
+    :move_to_continue(until) =>
+      can_act and record.takes_continuance(Continuance { mover: name, until }, @now)
     :withdraw => can_act and record.roll is none and record.may_withdraw(name)
-    :call_roll => can_act and record.motion is not none and record.roll is none
+    :call_roll => can_act
+      and record.roll is none
+      and (record.motion is not none or record.continuance is not none)
     :vote(number, _) => can_act and record.roll?.number == number and record.ballot(name) is none
     :close_roll => can_act
       and record.is_answered_by_quorum(@board, @present)
@@ -130,11 +136,11 @@ spec fn Act.can_leave_floor(self) -> Bool {
 // The command has changed its own case as the rules below say, and no other case at all.
 pub spec fn Act.leads_to(self, after: State) -> Bool {
   case = @case() else return false
-  is_decided = row_of(after, case).decision is not none
-  after.floor
-      == (if @command is :call(_) { case } else if is_decided { none } else { @before.floor })
+  later = row_of(after, case)
+  is_over = later.decision is not none or (@command is :close_roll and later.continued is not none)
+  after.floor == (if @command is :call(_) { case } else if is_over { none } else { @before.floor })
     and after.rolls_called == @before.rolls_called + (if @command is :call_roll { 1 } else { 0 })
-    and @changes(case, row_of(@before, case), row_of(after, case))
+    and @changes(case, row_of(@before, case), later)
     and every other: Name {
       other == case or row_of(after, other).is_same_business(row_of(@before, other))
     }
@@ -146,6 +152,7 @@ spec fn Act.changes(self, case: Name, earlier: Proceeding, later: Proceeding) ->
     and @keeps_roll(earlier, later)
     and @keeps_ballots(earlier, later)
     and @keeps_words(earlier, later)
+    and @keeps_continuance(earlier, later)
     and @keeps_counts(earlier, later)
     and @keeps_results(case, earlier, later)
     and (@command is :recuse(_) or @defeats_denial(earlier) or later.keeps_carried(earlier))
@@ -212,6 +219,22 @@ spec fn Act.keeps_words(self, earlier: Proceeding, later: Proceeding) -> Bool {
   }
 }
 
+// A continuance has its sender's name and time, and is pending until it's withdrawn or voted on. If
+// it carries, it stands until the case is called.
+spec fn Act.keeps_continuance(self, earlier: Proceeding, later: Proceeding) -> Bool {
+  pending: Continuance? = match @command {
+    :move_to_continue(until) => Continuance { mover: @session.name, until }
+    :withdraw | :close_roll => none
+    else => earlier.continuance
+  }
+
+  later.continuance == pending and match @command {
+    :close_roll => later.is_continued_by_roll(earlier, @board)
+    :call(_) => later.continued is none
+    else => later.continued == earlier.continued
+  }
+}
+
 // A motion to deny counts against its sender from when it's made, and nothing else does.
 spec fn Act.keeps_counts(self, earlier: Proceeding, later: Proceeding) -> Bool {
   is_denial = @command is :move(wording) and @proposal(wording).kind == :deny
@@ -224,7 +247,7 @@ spec fn Act.keeps_counts(self, earlier: Proceeding, later: Proceeding) -> Bool {
 spec fn Act.keeps_results(self, case: Name, earlier: Proceeding, later: Proceeding) -> Bool {
   match @command {
     :close_roll if @defeats_denial(earlier) => later.settled.is_empty() and later.decision is none
-    :close_roll => {
+    :close_roll if earlier.continuance is none => {
       is_motion = earlier.is_on_motion()
       outcome = (if is_motion { later.decision } else { later.settled.last() }) else return false
       @board.cases.get(case) is some(listed)

@@ -4,6 +4,7 @@ must not panic
 
 import server/store
 import ./board { Board }
+import ./continuance { Continuance, Continued }
 import ./kind { Kind }
 import ./land { Land }
 import ./quorum
@@ -30,7 +31,7 @@ pub fn Proposal.new(mover: Name, wording: Wording) -> Proposal {
 }
 
 // What a roll call decides. Amendments are numbered from 1.
-pub type Question = motion | amendment(number: Int)
+pub type Question = motion | amendment(number: Int) | continuance(until: Moment)
 
 // What has become of the application.
 pub type Ruling = approved | denied
@@ -40,9 +41,11 @@ pub type Proceeding {
   pub readonly signers: Set<Name> = Set(),  // The owners who have signed a protest.
   pub readonly motion: Proposal? = none,
   pub readonly amendments: List<Proposal> = [],
-  pub readonly settled: List<Outcome> = [],     // The votes on the first amendments, in order.
-  pub readonly roll: Roll? = none,              // The roll call that has begun and hasn't closed.
-  pub readonly decision: Outcome? = none,       // The vote on a motion that ended the case.
+  pub readonly settled: List<Outcome> = [],  // The votes on the first amendments, in order.
+  pub readonly roll: Roll? = none,  // The roll call that has begun and hasn't closed.
+  pub readonly decision: Outcome? = none,  // The vote on a motion that ended the case.
+  pub readonly continuance: Continuance? = none,  // It has been moved, and not yet settled.
+  pub readonly continued: Continued? = none,  // It stands, and the case hasn't been called since.
   pub readonly denial_movers: List<Name> = [],  // A name for each motion to deny that was made.
 }
   // **Recusal.** No vote on a case, open or closed, has the ballot of a member who has recused.
@@ -61,10 +64,10 @@ pub type Proceeding {
   claim @settled.size <= @amendments.size
   claim if @decision is not none { @settled.size == @amendments.size and @roll is none }
 
-  // **The words.** There's no vote without a motion. While a roll call is open, and when it
-  // decides the case, the motion and its amendments stay as they were put.
+  // **The words.** There's no vote without a motion or a continuance. While a roll call is open,
+  // and when it decides the case, the motion and its amendments stay as they were put.
   claim if @motion is none {
-    @amendments.is_empty() and @roll is none and @decision is none
+    @amendments.is_empty() and (@roll is none or @continuance is not none) and @decision is none
   }
   claim every method {
     if old @roll is not none and (@roll is not none or @decision is not none) {
@@ -80,6 +83,19 @@ pub type Proceeding {
 
   // **Rulings.** Only a roll call decides a case.
   claim every method except [close_roll] { identical(@decision, old @decision) }
+
+  // **Continuances.** While one stands, only signatures and recusals are taken, until the case is
+  // taken up. Only a roll call makes one stand.
+  claim if @continued is not none { @roll is none and @continuance is none and @decision is none }
+  claim if @decision is not none { @continuance is none }
+  claim every method except [recuse, take_up] {
+    if old @continued is not none {
+      identical(self, Proceeding { ..old self, signers: @signers })
+    }
+  }
+  claim every method except [close_roll] {
+    if old @continued is none { @continued is none }
+  }
 
   // **Finality.** Nothing changes a case that has been decided.
   claim every method {
@@ -130,7 +146,7 @@ pub Proceeding is store.Row
 
 pub fn Proceeding.new() -> Proceeding {
   claim result.recused.is_empty() and result.signers.is_empty() and result.motion is none
-  claim result.denial_movers.is_empty()
+  claim result.denial_movers.is_empty() and result.continuance is none and result.continued is none
 
   Proceeding {}
 }
@@ -148,6 +164,8 @@ pub spec fn Proceeding.is_same_business(self, earlier: Proceeding) -> Bool {
     and @amendments == earlier.amendments
     and identical(@settled, earlier.settled)
     and identical(@decision, earlier.decision)
+    and @continuance == earlier.continuance
+    and @continued == earlier.continued
     and @denial_movers == earlier.denial_movers
     and @roll?.number == earlier.roll?.number
     and identical(@roll?.ballots, earlier.roll?.ballots)
@@ -164,9 +182,13 @@ pub spec fn Proceeding.keeps_carried(self, earlier: Proceeding) -> Bool {
   }
 }
 
-// The case is undecided, the member hasn't recused from it, and there's a quorum for it.
+// The case is neither decided nor continued, the member hasn't recused from it, and there's a
+// quorum for it.
 pub spec fn Proceeding.can_act(self, board: Board, present: Set<Name>, member: Name) -> Bool {
-  @decision is none and not @recused.has(member) and @has_quorum(board, present)
+  @decision is none
+    and @continued is none
+    and not @recused.has(member)
+    and @has_quorum(board, present)
 }
 
 pub spec fn Proceeding.has_quorum(self, board: Board, present: Set<Name>) -> Bool {
@@ -183,6 +205,7 @@ fn Proceeding.check_can_act(self, board: Board, present: Set<Name>, member: Name
   @check_undecided()
   if @recused.has(member) { fail Refusal.recused }
   if not quorum.is_met(board, present, @recused) { fail Refusal.no_quorum }
+  if @continued is not none { fail Refusal.continued }
 }
 
 // ## Recusals
@@ -207,6 +230,7 @@ pub fn Proceeding.recuse(edit self, member: Name) {
   // Just the amendments from the first that they voted on are reopened, and none is lost.
   claim if succeeds { @reopens_for(old self, member) }
   claim @motion == old @motion and @amendments == old @amendments
+  claim @continuance == old @continuance
 
   // The open roll call goes on, unless they have voted on an amendment.
   spec has_voted = (old @settled).any(vote => vote.roll.ballots.has(member))
@@ -263,16 +287,18 @@ pub fn Proceeding.remove_signer(edit self, owner: Name) {
 
 // The question that the board has to settle next.
 pub fn Proceeding.question(self) -> Question {
+  if @continuance is some(moved) { return :continuance(moved.until) }
   if @settled.size < @amendments.size { :amendment(@settled.size + 1) } else { :motion }
 }
 
-// The proposal that the question is about. The motion has the words of the last amendment that
-// carried.
+// The proposal that's to be settled next, after any continuance. The motion has the words of the
+// last amendment that carried.
 pub fn Proceeding.pending(self) -> Proposal? {
   claim (result is none) == (@motion is none)
   claim match @question() {
     :amendment(number) => number == @settled.size + 1 and result == @amendments.get(number - 1)
     :motion => @settled.size == @amendments.size and result == @amended_motion()
+    :continuance(until) => @continuance?.until == until
   }
 
   if @amendments.get(@settled.size) is some(amendment) { return amendment }
@@ -297,6 +323,7 @@ pub fn Proceeding.amended_motion(self) -> Proposal? {
 // There's one motion at a time, which is to approve or to deny. Each member has three to deny.
 pub spec fn Proceeding.takes_motion(self, motion: Proposal) -> Bool {
   @motion is none
+    and @continuance is none
     and (motion.kind == :approve
       or (motion.kind == :deny and @denial_movers.count(name => name == motion.mover) < 3))
 }
@@ -318,6 +345,7 @@ pub fn Proceeding.move(edit self, board: Board, present: Set<Name>, motion: Prop
 
   @check_can_act(board, present, motion.mover)
   if @motion is not none { fail Refusal.motion_pending }
+  if @continuance is not none { fail Refusal.continuance_pending }
   if motion.kind is none { fail Refusal.wrong_kind }
   if motion.kind == :deny { use_up_motion(edit @denial_movers, motion.mover) }
   @motion = motion
@@ -334,6 +362,7 @@ pub spec fn Proceeding.takes_amendment(self, amendment: Proposal) -> Bool {
   @motion is some(motion)
     and (motion.kind is none or amendment.kind == motion.kind)
     and @roll is none
+    and @continuance is none
     and @settled.size == @amendments.size
     and @amendments.count(earlier => earlier.mover == amendment.mover) < 10
 }
@@ -347,27 +376,35 @@ pub fn Proceeding.amend(edit self, board: Board, present: Set<Name>, amendment: 
   @check_can_act(board, present, amendment.mover)
   if @roll is not none { fail Refusal.roll_open }
   motion = @motion else fail Refusal.no_motion
-  if @question() is not :motion { fail Refusal.amendment_pending }
+  if @settled.size < @amendments.size { fail Refusal.amendment_pending }
   if @amendments.count(earlier => earlier.mover == amendment.mover) >= max_amendments_each {
     fail Refusal.too_many_amendments
   }
 
+  if @continuance is not none { fail Refusal.continuance_pending }
   if motion.kind is not none and amendment.kind != motion.kind { fail Refusal.wrong_kind }
   @amendments.push(amendment)
 }
 
 // What's pending is the member's own. A motion is the board's while an amendment stands as carried.
 pub spec fn Proceeding.may_withdraw(self, member: Name) -> Bool {
-  if @settled.size < @amendments.size {
+  if @continuance is some(moved) {
+    moved.mover == member
+  } else if @settled.size < @amendments.size {
     @amendments[@settled.size].mover == member
   } else {
     @motion?.mover == member and every vote in @settled { not vote.is_carried }
   }
 }
 
-// This is `earlier` without its pending amendment, or else without its motion and amendments.
+// This is `earlier` without its pending continuance, or else its pending amendment, or else its
+// motion and amendments.
 pub spec fn Proceeding.is_withdrawal_from(self, earlier: Proceeding) -> Bool {
-  if earlier.settled.size < earlier.amendments.size {
+  if earlier.continuance is not none {
+    @amendments == earlier.amendments
+      and @motion == earlier.motion
+      and identical(@settled, earlier.settled)
+  } else if earlier.settled.size < earlier.amendments.size {
     @amendments == earlier.amendments.without(earlier.settled.size)
       and @motion == earlier.motion
       and identical(@settled, earlier.settled)
@@ -376,17 +413,18 @@ pub spec fn Proceeding.is_withdrawal_from(self, earlier: Proceeding) -> Bool {
   }
 }
 
-// Withdraws the pending amendment, or else the motion along with the amendments that failed.
+// Withdraws what the question is about. A motion goes along with the amendments that failed.
 pub fn Proceeding.withdraw(edit self, board: Board, present: Set<Name>, member: Name) {
   spec is_theirs = (old self).may_withdraw(member)
   claim succeeds == (is_theirs and old @roll is none and (old self).can_act(board, present, member))
-  claim if succeeds { @is_withdrawal_from(old self) }
+  claim if succeeds { @is_withdrawal_from(old self) and @continuance is none }
 
   @check_can_act(board, present, member)
   if @roll is not none { fail Refusal.roll_open }
-  proposal = @pending() else fail Refusal.no_motion
-  if proposal.mover != member { fail Refusal.not_the_mover }
+  mover = @continuance?.mover else @pending()?.mover else fail Refusal.no_motion
+  if mover != member { fail Refusal.not_the_mover }
   match @question() {
+    :continuance(_) => @continuance = none
     :amendment(number) => _ = @amendments.remove(number - 1)
     :motion => {
       if @settled.any(vote => vote.is_carried) { fail Refusal.amended }
@@ -407,6 +445,49 @@ pub fn Proceeding.ruling(self) -> Ruling? {
     :approve => if decision.is_carried { :approved } else { :denied }
     :deny => :denied
   }
+}
+
+// ## Continuances
+
+// There's one at a time, which may be moved over a motion or an amendment but not a roll call.
+pub spec fn Proceeding.takes_continuance(self, moved: Continuance, now: Moment) -> Bool {
+  @roll is none and @continuance is none and moved.is_timely(now)
+}
+
+pub fn Proceeding.move_to_continue(
+  edit self,
+  board: Board,
+  present: Set<Name>,
+  moved: Continuance,
+  now: Moment,
+) {
+  spec can_act = (old self).can_act(board, present, moved.mover)
+  claim succeeds == (can_act and (old self).takes_continuance(moved, now))
+  claim if succeeds {
+    identical(self, Proceeding { ..old self, continuance: moved })
+  }
+
+  @check_can_act(board, present, moved.mover)
+  if @roll is not none { fail Refusal.roll_open }
+  if @continuance is not none { fail Refusal.continuance_pending }
+  if not moved.is_timely(now) { fail Refusal.bad_time }
+  @continuance = moved
+}
+
+pub spec fn Proceeding.is_put_off(self, now: Moment) -> Bool {
+  @continued is some(standing) and now < standing.until
+}
+
+// Once a continuance's time has come, the case is taken up where it stood.
+pub fn Proceeding.take_up(edit self, now: Moment) {
+  claim fails == (old self).is_put_off(now)
+  claim identical(
+    self,
+    if succeeds { Proceeding { ..old self, continued: none } } else { old self },
+  )
+
+  if @continued is some(standing) and now < standing.until { fail Refusal.continued }
+  @continued = none
 }
 
 // ## Roll calls
@@ -481,14 +562,14 @@ pub fn Proceeding.call_roll(
   number: Int,
   now: Moment,
 ) {
-  spec is_ready = old @roll is none and old @motion is not none
+  spec is_ready = old @roll is none and (old @motion is not none or old @continuance is not none)
   claim succeeds == (is_ready and (old self).can_act(board, present, chair))
   claim if succeeds { @roll is some(open) and open.number == number }
   claim if succeeds { @gives_full_time(old self, board, present, now) }
 
   @check_can_act(board, present, chair)
   if @roll is not none { fail Refusal.roll_open }
-  if @motion is none { fail Refusal.no_motion }
+  if @motion is none and @continuance is none { fail Refusal.no_motion }
   @roll = Roll(number, quorum.sitting(board, present, @recused), now + board.answer_time)
 }
 
@@ -584,7 +665,9 @@ pub fn Proceeding.can_be_set_aside(self, board: Board, present: Set<Name>, now: 
 }
 
 // The motion itself is what the board has to settle next.
-pub spec fn Proceeding.is_on_motion(self) -> Bool { @settled.size == @amendments.size }
+pub spec fn Proceeding.is_on_motion(self) -> Bool {
+  @continuance is none and @settled.size == @amendments.size
+}
 
 // A valid protest raises the vote on a motion to approve, and on one that has no kind.
 spec fn Proceeding.is_raised(self, board: Board, nearby: Land) -> Bool {
@@ -605,6 +688,16 @@ pub spec fn Proceeding.has_majority(self, board: Board) -> Bool {
 // The open roll call is on a motion to deny, which fails as the ballots stand.
 pub spec fn Proceeding.is_failing_denial(self, board: Board) -> Bool {
   @is_on_motion() and @motion?.kind == :deny and not @has_majority(board)
+}
+
+// The case is continued just if the roll call that was open in `earlier` was on a continuance, and
+// had the usual majority.
+pub spec fn Proceeding.is_continued_by_roll(self, earlier: Proceeding, board: Board) -> Bool {
+  if earlier.continuance is some(moved) and earlier.has_majority(board) {
+    @continued is some(standing) and standing.until == moved.until
+  } else {
+    @continued is none
+  }
 }
 
 // The outcome is that of the open roll call, by the threshold that applies to its question.
@@ -670,8 +763,14 @@ pub fn Proceeding.close_roll(
     @decision is some(decision) and identical(decision, result)
   }
 
-  claim if succeeds and not is_motion {
+  claim if succeeds and not is_motion and old @continuance is none {
     @decision is none and identical(@settled, old @settled + [result])
+  }
+
+  // A continuance stands if it carries. Either way, the motion and its amendments are as they were.
+  claim if succeeds { @is_continued_by_roll(old self, board) }
+  claim if succeeds and old @continuance is not none {
+    identical(self, Proceeding { ..old self, roll: none, continuance: none, continued: @continued })
   }
 
   // A motion to deny that fails decides nothing, and is cleared with its amendments.
@@ -704,6 +803,10 @@ pub fn Proceeding.close_roll(
   outcome = open.count(board, @threshold(board, nearby), protest)
   @roll = none
   match @question() {
+    :continuance(until) => {
+      @continuance = none
+      if outcome.is_carried { @continued = Continued { until } }
+    }
     :amendment(_) => @settled.push(outcome)
     :motion if @motion?.kind == :deny and not outcome.is_carried => {
       @motion = none

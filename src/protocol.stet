@@ -1,4 +1,5 @@
 // Parses a line into a request. README.md lists the commands.
+import time
 import ./refusal { Refusal }
 import ./roll { Choice }
 import ./words { Name, Wording }
@@ -12,6 +13,7 @@ pub type Command =
   | recuse(case: Name)
   | move(wording: Wording)
   | amend(wording: Wording)
+  | move_to_continue(until: Moment)
   | withdraw
   | call_roll
   | vote(roll: Int, choice: Choice)
@@ -19,12 +21,12 @@ pub type Command =
   | protest(case: Name, owner: Name)
   | retract(case: Name, owner: Name)
 
-// Whether the command can depend on a roll call's time being up.
-pub fn Command.is_timed(self) -> Bool { self is :close_roll | :call(_) }
+// Whether the command can depend on the clock, as on a roll call's time being up.
+pub fn Command.is_timed(self) -> Bool { self is :close_roll | :call(_) | :move_to_continue(_) }
 
 const verbs: List<Text> = [
   "STATUS", "DOCKET", "MINUTES", "QUIT", "CALL", "RECUSE", "MOVE", "AMEND", "WITHDRAW", "ROLL",
-  "VOTE", "CLOSE", "PROTEST", "RETRACT",
+  "VOTE", "CLOSE", "PROTEST", "RETRACT", "CONTINUE",
 ]
 
 // Returns the token in a connection's first line.
@@ -48,6 +50,7 @@ pub fn parse(line: [u8]) -> Request {
     ("RECUSE", [case]) => :command(:recuse(parse_name(case)))
     ("MOVE", _) => :command(:move(parse_wording(rest)))
     ("AMEND", _) => :command(:amend(parse_wording(rest)))
+    ("CONTINUE", [until]) => :command(:move_to_continue(parse_time(until)))
     ("WITHDRAW", []) => :command(:withdraw)
     ("ROLL", []) => :command(:call_roll)
     ("VOTE", [roll, choice]) => :command(:vote(parse_number(roll), parse_choice(choice)))
@@ -68,6 +71,8 @@ fn parse_number(word: Str) -> Int { word.parse_digits(10) else fail Refusal.bad_
 fn parse_name(word: Str) -> Name { Name.of(word) else fail Refusal.bad_arguments }
 
 fn parse_wording(text: Str) -> Wording { Wording.of(text) else fail Refusal.bad_arguments }
+
+fn parse_time(word: Str) -> Moment { time.parse(word) else fail Refusal.bad_arguments }
 
 fn parse_choice(word: Str) -> Choice {
   Choice.from_name(word.lower_ascii()) else fail Refusal.bad_arguments

@@ -22,6 +22,11 @@ test parse {
   "QUIT"               => :quit
 }
 
+test "a continuance's time is read in its zone" {
+  line = each("CONTINUE 2027-03-10T19:00:00-05:00", "continue 2027-03-11T00:00:00Z")
+  expect parse(line) == :command(:move_to_continue(Moment.from_seconds(1_804_723_200)))
+}
+
 test "a name may have 64 bytes and a motion 2,000, and no more" {
   expect parse("CALL " + "n".repeat(64)) succeeds
   expect parse("MOVE " + "é".repeat(1_000)) succeeds
@@ -39,6 +44,12 @@ test "a malformed argument is refused" {
     "ROLL 1",
     "MOVE",
     "CALL a,b",
+    "CONTINUE",
+    "CONTINUE March",
+    "CONTINUE 2027-03-10",
+    "CONTINUE 2027-03-10T19:00:00",
+    "CONTINUE 2027-02-30T19:00:00Z",
+    "CONTINUE 2027-03-10T19:00:00Z sharp",
   )
   expect parse(line) fails :bad_arguments
 }

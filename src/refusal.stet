@@ -21,6 +21,9 @@ pub table Refusal     | explanation: Str {
   amendment_pending   | "an amendment has to be settled first"
   too_many_amendments | "you have used up your amendments to this motion"
   too_many_motions    | "you have used up your motions of that kind on this case"
+  continuance_pending | "a motion to continue has to be settled first"
+  bad_time            | "the time has to be in the future, and within 366 days"
+  continued           | "the case has been continued to a later time"
   not_the_mover       | "only its mover can withdraw it"
   amended             | "the board has amended the motion, so it can't be withdrawn"
   roll_open           | "a roll call is under way"

@@ -1,5 +1,6 @@
 // Puts the state of the hearing into words, for STATUS and for the minutes.
 import ./board { Board }
+import ./continuance { Continued }
 import ./land { Protest }
 import ./proceeding { Proceeding, Question }
 import ./quorum
@@ -38,6 +39,11 @@ pub fn case_status(state: State, board: Board, id: Name) -> List<Text> {
     lines.push("{label(:amendment(index + 1))} {stage} {amendment.mover} {amendment.wording}")
   }
 
+  if proceeding.continuance is some(moved) {
+    lines.push("continuance pending {moved.mover} {moved.until}")
+  }
+
+  if proceeding.continued is some(standing) { lines.push(continued_line(id, standing)) }
   lines.append(roll_lines(state, board, id))
   if proceeding.decision is some(vote) { lines.push(result_line(id, :motion, vote)) }
   lines
@@ -47,11 +53,14 @@ fn case_line(state: State, board: Board, id: Name) -> Text {
   proceeding = state.proceeding(id)
   stage = match proceeding.decision {
     some(decision) => proceeding.ruling()?.name else verdict(decision)
+    none if proceeding.continued is not none => "continued"
     none => if state.floor == id { "hearing" } else { "waiting" }
   }
 
   "case {id} {stage} {board.case(id).title}"
 }
+
+fn continued_line(case: Name, standing: Continued) -> Text { "continued {case} {standing.until}" }
 
 pub fn protest_line(board: Board, case: Name, signers: Set<Name>) -> Text {
   weighed_line(case, board.case(case).nearby.weigh_protest(signers, board.protest_share))
@@ -76,14 +85,18 @@ fn validity(is_valid: Bool) -> Str {
 pub fn roll_lines(state: State, board: Board, case: Name) -> List<Text> {
   (proceeding, present) = (state.proceeding(case), state.attendance.present())
   open = proceeding.roll else return []
-  proposal = proceeding.pending() else panic("a roll is called only on a motion")
+  wording = match proceeding.question() {
+    :continuance(until) => "{until}"
+    :motion | :amendment(_) => proceeding.pending()?.wording else panic("a roll has a question")
+  }
+
   is_running = state.floor == case and quorum.is_met(board, present, proceeding.recused)
   stage = if is_running { "open" } else { "suspended" }
   threshold = proceeding.threshold(board, board.case(case).nearby)
   so_far = ballots(open.voters(board, :aye), open.voters(board, :nay), open.voters(board, :abstain))
   awaited = names(proceeding.awaited(board, present))
   [
-    "question {open.number} {case} {label(proceeding.question())} {proposal.wording}",
+    "question {open.number} {case} {label(proceeding.question())} {wording}",
     "roll {open.number} {stage} {needs(threshold)} {so_far} awaited={awaited}",
   ]
 }
@@ -98,6 +111,7 @@ pub fn closing_lines(
   var lines: List<Text> = [result_line(case, question, outcome)]
   if after.ruling() is some(ruling) { lines.push("decided {case} {ruling.name}") }
   if question is :motion and after.motion is none { lines.push("cleared {case} motion") }
+  if after.continued is some(standing) { lines.push(continued_line(case, standing)) }
   lines
 }
 
@@ -123,6 +137,7 @@ pub fn label(question: Question) -> Text {
   match question {
     :motion => "motion"
     :amendment(number) => "amendment-{number}"
+    :continuance(_) => "continuance"
   }
 }
 
