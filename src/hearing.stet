@@ -265,6 +265,7 @@ fn call(edit state: State, board: Board, case: Name, now: Moment) -> List<Text> 
 
 fn recuse(edit proceeding: Proceeding, case: Name, member: Name) -> List<Text> {
   (settled_before, roll_before) = (proceeding.settled.size, proceeding.roll?.number)
+  was_continued = proceeding.continued is not none
   proceeding.recuse(member)
 
   var lines: List<Text> = ["recused {case} {member}"]
@@ -276,6 +277,7 @@ fn recuse(edit proceeding: Proceeding, case: Name, member: Name) -> List<Text> {
     lines.push("roll {number} canceled")
   }
 
+  if was_continued and proceeding.continued is none { lines.push("lapsed {case}") }
   lines
 }
 

@@ -680,6 +680,83 @@ test "one whose time has passed by the close lets the case be called at once" {
   room.ok("ann", "CALL Z-1")
 }
 
+// Z-1 has been continued for an hour, over a valid protest and with no motion made.
+fn room_continued(ayes: [Str]) -> Room {
+  var room = room_with(all_five)
+  room.sign(["city"])
+  room.ok("di", room.continue_for(1h))
+  expect room.put(ayes).contains(" continuance carried {ayes.size}-{5 - ayes.size}-0 needs>1/2 ")
+  room
+}
+
+fn Room.expect_to_stand(edit self, recusing: Str) {
+  @ok(recusing, "RECUSE Z-1")
+  expect @latest(1) == ["recused Z-1 {recusing}"]
+  expect @say("ann", "CALL Z-1") fails :continued
+}
+
+fn Room.expect_to_lapse(edit self, recusing: Str) {
+  @ok(recusing, "RECUSE Z-1")
+  expect @latest(2) == ["recused Z-1 {recusing}", "lapsed Z-1"]
+  expect @stage() == "waiting"
+  @ok("ann", "CALL Z-1")
+}
+
+test "a continuance is counted again after each recusal, and lapses when it no longer carries" {
+  var room = room_continued(three)
+  for name in ["ed", "cy"] { room.expect_to_stand(name) }
+  room.expect_to_lapse("bo")
+}
+
+test "it lapses on a tie, even once its time has come" {
+  var room = room_continued(three)
+  room.now += each(0s, 2h)
+  room.expect_to_lapse("cy")
+}
+
+test "it lapses without a quorum of ballots, though they're all ayes" {
+  var room = room_continued(all_five)
+  for name in ["ed", "di"] { room.expect_to_stand(name) }
+  room.expect_to_lapse("cy")
+}
+
+test "an abstention is one of those ballots, and it doesn't matter who is here" {
+  var room = room_with(["ann", "bo", "cy"])
+  for line in [room.continue_for(1h), "ROLL"] { room.ok("ann", line) }
+  room.vote("aye", ["ann", "bo"])
+  room.vote("abstain", ["cy"])
+  _ = room.close()
+  room.leave("bo")
+  room.join("di")
+  room.expect_to_stand("di")
+  for name in ["bo", "ed"] { room.join(name) }
+  room.expect_to_lapse("cy")
+}
+
+test "it's counted again by the board that voted, whatever the file says now" {
+  var room = room_continued(three)
+  (from, to) = each((`"bo"`, `"flo"`), (`"quorum": 3`, `"quorum": 5`), ("1/2", "2/3"))
+  room.board = boards.from_json(example_board.replace(from, to))
+  for name in ["ed", "cy"] { room.expect_to_stand(name) }
+}
+
+test "once the case has been called again, there's nothing to lapse" {
+  var room = room_continued(three)
+  room.now += 1h
+  room.ok("ann", "CALL Z-1")
+  room.ok("cy", "RECUSE Z-1")
+  expect room.latest(2) == ["recused Z-1 cy", "quorum met sitting=4 needed=3 presiding=ann"]
+}
+
+test "a recusal that reopens an amendment cancels a continuance's roll call, like any other" {
+  var room = room_amended(three, ["di", "ed"])
+  for line in [room.continue_for(1h), "ROLL"] { room.ok("ann", line) }
+  room.ok("ed", "RECUSE Z-1")
+  expect room.latest(4)[..3] == ["recused Z-1 ed", "reopened Z-1 amendment-1", "roll 2 canceled"]
+  room.ok("ann", "ROLL")
+  expect room.latest(2)[0] == "question 3 Z-1 continuance 1970-01-01T01:00:00.000Z"
+}
+
 // ## Random hearings
 
 fn pick(edit rng: random.Rng, choices: [Str]) -> Text { choices[rng.below(choices.size)] }

@@ -220,7 +220,7 @@ spec fn Act.keeps_words(self, earlier: Proceeding, later: Proceeding) -> Bool {
 }
 
 // A continuance has its sender's name and time, and is pending until it's withdrawn or voted on. If
-// it carries, it stands until the case is called.
+// it carries, it stands until the case is called, or a recusal leaves it without the votes.
 spec fn Act.keeps_continuance(self, earlier: Proceeding, later: Proceeding) -> Bool {
   pending: Continuance? = match @command {
     :move_to_continue(until) => Continuance { mover: @session.name, until }
@@ -231,6 +231,7 @@ spec fn Act.keeps_continuance(self, earlier: Proceeding, later: Proceeding) -> B
   later.continuance == pending and match @command {
     :close_roll => later.is_continued_by_roll(earlier, @board)
     :call(_) => later.continued is none
+    :recuse(_) => later.recounts_for(earlier, @session.name)
     else => later.continued == earlier.continued
   }
 }

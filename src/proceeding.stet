@@ -60,6 +60,13 @@ pub type Proceeding {
     every name in @recused { not last.roll.ballots.has(name) }
   }
 
+  // A continuance stands only on the ballots of the others, which make a quorum and carry it.
+  claim if @continued is some(standing) {
+    standing.stands() and every name in @recused {
+      not standing.voters.has(name) and not standing.ayes.has(name)
+    }
+  }
+
   // **Amendments first.** A decided motion has no amendment left to settle.
   claim @settled.size <= @amendments.size
   claim if @decision is not none { @settled.size == @amendments.size and @roll is none }
@@ -219,6 +226,12 @@ pub spec fn Proceeding.reopens_for(self, earlier: Proceeding, member: Name) -> B
     and (kept == earlier.settled.size or earlier.settled[kept].roll.ballots.has(member))
 }
 
+// A continuance that stood in `earlier` has been counted again without the member.
+pub spec fn Proceeding.recounts_for(self, earlier: Proceeding, member: Name) -> Bool {
+  was = earlier.continued else return @continued is none
+  continuance.is_recount(was, @continued, member)
+}
+
 pub fn Proceeding.recuse(edit self, member: Name) {
   // A member can always step aside, until the case is decided.
   claim succeeds == (old @decision is none and not (old @recused).has(member))
@@ -232,6 +245,12 @@ pub fn Proceeding.recuse(edit self, member: Name) {
   claim @motion == old @motion and @amendments == old @amendments
   claim @continuance == old @continuance
 
+  // A continuance lapses just if it needed their ballot, so never for someone who didn't vote.
+  claim if succeeds { @recounts_for(old self, member) }
+  claim if old @continued is some(was) and not was.voters.has(member) and not was.ayes.has(member) {
+    @continued == was
+  }
+
   // The open roll call goes on, unless they have voted on an amendment.
   spec has_voted = (old @settled).any(vote => vote.roll.ballots.has(member))
   claim if succeeds { (@roll is none) == (old @roll is none or has_voted) }
@@ -240,6 +259,7 @@ pub fn Proceeding.recuse(edit self, member: Name) {
   @check_undecided()
   if @recused.has(member) { fail Refusal.recused }
   if edit @roll is some(open) { open.strike(member) }
+  if @continued is some(standing) { @continued = standing.without(member) }
 
   // The first amendment that they voted on is voted on again, and so is all that came after it.
   if @settled.find_where(vote => vote.roll.ballots.has(member)) is some(first) {
@@ -694,7 +714,10 @@ pub spec fn Proceeding.is_failing_denial(self, board: Board) -> Bool {
 // had the usual majority.
 pub spec fn Proceeding.is_continued_by_roll(self, earlier: Proceeding, board: Board) -> Bool {
   if earlier.continuance is some(moved) and earlier.has_majority(board) {
-    @continued is some(standing) and standing.until == moved.until
+    @continued is some(standing)
+      and standing.until == moved.until
+      and earlier.roll is some(open)
+      and standing.is_count_of(open, board)
   } else {
     @continued is none
   }
@@ -805,7 +828,7 @@ pub fn Proceeding.close_roll(
   match @question() {
     :continuance(until) => {
       @continuance = none
-      if outcome.is_carried { @continued = Continued { until } }
+      if outcome.is_carried { @continued = Continued(until, outcome.roll, board) }
     }
     :amendment(_) => @settled.push(outcome)
     :motion if @motion?.kind == :deny and not outcome.is_carried => {
