@@ -680,6 +680,37 @@ test "one whose time has passed by the close lets the case be called at once" {
   room.ok("ann", "CALL Z-1")
 }
 
+test "a member has three motions to continue, apart from their three to deny" {
+  var room = room_with(all_five)
+  for _ in 0..3 {
+    expect room.say("di", room.continue_for(-1h)) fails :bad_time
+    room.ok("di", room.continue_for(1h))
+    room.ok("di", "WITHDRAW")
+  }
+
+  expect room.say("di", room.continue_for(1h)) fails :too_many_motions
+  room.ok("di", "MOVE Deny it")
+  room.ok("ed", room.continue_for(1h))
+  expect room.put(["ed"]).contains(" continuance failed 1-4-0 ")
+  room.ok("ann", "ROLL")
+  expect room.latest(2)[0] == "question 2 Z-1 motion Deny it"
+  expect room.say(each("ed", "di"), room.continue_for(1h)) fails :roll_open
+}
+
+test "those that fail or carry count too, but only on their own case" {
+  var room = room_with(all_five)
+  for round in 0..3 {
+    room.ok("di", room.continue_for(1h))
+    _ = if round == 1 { room.put(["di"]) } else { room.put(three) }
+    room.now += 1h
+    room.ok("ann", "CALL Z-1")
+  }
+
+  expect room.say("di", room.continue_for(1h)) fails :too_many_motions
+  room.ok("ann", "CALL Z-2")
+  room.ok("di", room.continue_for(1h))
+}
+
 // Z-1 has been continued for an hour, over a valid protest and with no motion made.
 fn room_continued(ayes: [Str]) -> Room {
   var room = room_with(all_five)

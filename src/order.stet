@@ -236,11 +236,17 @@ spec fn Act.keeps_continuance(self, earlier: Proceeding, later: Proceeding) -> B
   }
 }
 
-// A motion to deny counts against its sender from when it's made, and nothing else does.
+// A motion to deny or to continue counts against its sender once it's made, and nothing else does.
 spec fn Act.keeps_counts(self, earlier: Proceeding, later: Proceeding) -> Bool {
   is_denial = @command is :move(wording) and @proposal(wording).kind == :deny
-  later.denial_movers
-    == if is_denial { earlier.denial_movers + [@session.name] } else { earlier.denial_movers }
+  (denials, continuances) = (earlier.denial_movers, earlier.continuance_movers)
+  later.denial_movers == (if is_denial { denials + [@session.name] } else { denials })
+    and later.continuance_movers
+      == if @command is :move_to_continue(_) {
+        continuances + [@session.name]
+      } else {
+        continuances
+      }
 }
 
 // Only CLOSE settles an amendment or decides a case, and it weighs the protest by the land that's

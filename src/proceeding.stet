@@ -16,7 +16,7 @@ import ./words { Name, Wording }
 // So that one member can't put off a motion forever.
 const max_amendments_each = 10
 
-// Nor a case, by moving again and again to deny it.
+// Nor a case, by moving again and again to deny it or to continue it.
 const max_motions_each = 3
 
 // A motion, or an amendment, which gives the motion's whole new wording.
@@ -47,6 +47,7 @@ pub type Proceeding {
   pub readonly continuance: Continuance? = none,  // It has been moved, and not yet settled.
   pub readonly continued: Continued? = none,  // It stands, and the case hasn't been called since.
   pub readonly denial_movers: List<Name> = [],  // A name for each motion to deny that was made.
+  pub readonly continuance_movers: List<Name> = [],  // And for each to continue.
 }
   // **Recusal.** No vote on a case, open or closed, has the ballot of a member who has recused.
   claim if @roll is some(open) {
@@ -145,6 +146,7 @@ pub type Proceeding {
 
   // **No stalling.** A motion stays counted against its mover, whatever becomes of it.
   claim every method except [move] { @denial_movers == old @denial_movers }
+  claim every method except [move_to_continue] { @continuance_movers == old @continuance_movers }
 
   // **Signatures.** Only filing and retracting change who has signed.
   claim every method except [add_signer, remove_signer] { identical(@signers, old @signers) }
@@ -153,7 +155,8 @@ pub Proceeding is store.Row
 
 pub fn Proceeding.new() -> Proceeding {
   claim result.recused.is_empty() and result.signers.is_empty() and result.motion is none
-  claim result.denial_movers.is_empty() and result.continuance is none and result.continued is none
+  claim result.continuance is none and result.continued is none
+  claim result.denial_movers.is_empty() and result.continuance_movers.is_empty()
 
   Proceeding {}
 }
@@ -174,6 +177,7 @@ pub spec fn Proceeding.is_same_business(self, earlier: Proceeding) -> Bool {
     and @continuance == earlier.continuance
     and @continued == earlier.continued
     and @denial_movers == earlier.denial_movers
+    and @continuance_movers == earlier.continuance_movers
     and @roll?.number == earlier.roll?.number
     and identical(@roll?.ballots, earlier.roll?.ballots)
 }
@@ -470,8 +474,12 @@ pub fn Proceeding.ruling(self) -> Ruling? {
 // ## Continuances
 
 // There's one at a time, which may be moved over a motion or an amendment but not a roll call.
+// Each member has three.
 pub spec fn Proceeding.takes_continuance(self, moved: Continuance, now: Moment) -> Bool {
-  @roll is none and @continuance is none and moved.is_timely(now)
+  @roll is none
+    and @continuance is none
+    and moved.is_timely(now)
+    and @continuance_movers.count(name => name == moved.mover) < 3
 }
 
 pub fn Proceeding.move_to_continue(
@@ -484,13 +492,21 @@ pub fn Proceeding.move_to_continue(
   spec can_act = (old self).can_act(board, present, moved.mover)
   claim succeeds == (can_act and (old self).takes_continuance(moved, now))
   claim if succeeds {
-    identical(self, Proceeding { ..old self, continuance: moved })
+    identical(self, Proceeding {
+      ..old self,
+      continuance: moved,
+      continuance_movers: @continuance_movers,
+    })
   }
+
+  claim @continuance_movers
+    == if succeeds { old @continuance_movers + [moved.mover] } else { old @continuance_movers }
 
   @check_can_act(board, present, moved.mover)
   if @roll is not none { fail Refusal.roll_open }
   if @continuance is not none { fail Refusal.continuance_pending }
   if not moved.is_timely(now) { fail Refusal.bad_time }
+  use_up_motion(edit @continuance_movers, moved.mover)
   @continuance = moved
 }
 
