@@ -1,6 +1,7 @@
 // An auditor who has only the minutes and the spec. It checks each quorum, question and result in
 // them word for word, which the proofs don't. It knows the example's board by heart, and calls none
 // of the server's code.
+import time
 
 const members: List<Text> = ["ann", "bo", "cy", "di", "ed"]
 
@@ -12,6 +13,9 @@ type Amendment {
   voters: List<Text> = [],
 }
 
+// A continuance that carried.
+type PutOff { until: Text, voters: List<Text>, ayes: List<Text> }
+
 type CaseNotes {
   recused: List<Text> = [],
   signers: List<Text> = [],
@@ -21,6 +25,9 @@ type CaseNotes {
   have_sat: Set<Text> = Set(),  // On this case, since that roll call began.
   result: Text? = none,         // The line that decided it.
   ruling: Text? = none,
+  continuance: (Text, Text)? = none,  // Its mover and its time.
+  put_off: PutOff? = none,
+  stalls: Map<(Text, Text), Int> = Map(),  // Motions to deny or to continue, by kind and mover.
 }
 
 fn CaseNotes.settled(self) -> Int { @amendments.count(each => each.verdict != "pending") }
@@ -38,9 +45,24 @@ fn CaseNotes.is_to(self, verb: Str) -> Bool { @motion_words().lower_ascii().star
 
 // The label and the words of what has to be settled next.
 fn CaseNotes.question(self) -> (Text, Text) {
+  if @continuance is some((_, until)) { return ("continuance", until) }
   next = @amendments.get(@settled()) else return ("motion", @motion_words())
   (next.label, next.words)
 }
+
+fn CaseNotes.count_stall(edit self, kind: Text, mover: Text) {
+  @stalls.increment((kind, mover))
+  expect @stalls[(kind, mover)] <= 3
+}
+
+// Counts a continuance by the ballots of those who haven't recused.
+fn CaseNotes.has_lapsed(self) -> Bool {
+  put_off = @put_off else return false
+  voters = put_off.voters.count(name => not @recused.has(name))
+  voters < 3 or 2 * put_off.ayes.count(name => not @recused.has(name)) <= voters
+}
+
+fn time_of(text: Str) -> Moment { time.parse(text) else panic("{text} isn't a time") }
 
 // Each later amendment takes the name of the one before it. Returns the lines that say so.
 fn CaseNotes.withdraw_amendment(edit self, case: Str) -> List<Text> {
@@ -62,12 +84,14 @@ pub type Auditor {
   ballots: Map<(Text, Text), Text> = Map(),  // By roll call and member.
   rolls: Int = 0,
   pub readonly results: Int = 0,
+  pub readonly lapses: Int = 0,
+  pub readonly returns: Int = 0,  // Calls of a case that had been continued.
 }
 
 pub fn Auditor.new() -> Auditor { Auditor {} }
 
 // Reads the lines that one action added. The first says what was done, and the rest follow from it.
-pub fn Auditor.read(edit self, lines: [Text]) {
+pub fn Auditor.read(edit self, lines: [Text], now: Moment) {
   first = lines.first() else return
   if first == "started" {
     @present = Set()
@@ -75,7 +99,7 @@ pub fn Auditor.read(edit self, lines: [Text]) {
   }
 
   (quorum_before, roll_before) = (@quorum_line(), @running_roll())
-  var expected = @read_line(first)
+  var expected = @read_line(first, now)
   if @quorum_line() != quorum_before { expected.push(@quorum_line()) }
   sitting = @sitting()
   @notes(@floor).have_sat.extend(sitting)
@@ -88,17 +112,28 @@ pub fn Auditor.read(edit self, lines: [Text]) {
 }
 
 // Returns the lines that the action should have, before those on the quorum and the roll call.
-fn Auditor.read_line(edit self, line: Str) -> List<Text> {
+fn Auditor.read_line(edit self, line: Str, now: Moment) -> List<Text> {
   words = line.words().list()
   match words[..] {
     ["joined", name] => expect @present.add(name)
     ["reconnected", name] => expect @present.has(name)
     ["left", name] => expect @present.swap_remove(name)
     ["called", case, ..] => {
+      if @notes(case).put_off.take() is some(put_off) {
+        expect now >= time_of(put_off.until)
+        @returns += 1
+      }
+
       @floor = case
       return ["called {case} {title(case)}"]
     }
-    ["recused", case, name] => return [line] + @recuse(case, name)
+    ["recused", case, name] => {
+      lines = [line] + @recuse(case, name)
+      if not @cases[case].has_lapsed() { return lines }
+      @notes(case).put_off = none
+      @lapses += 1
+      return lines + ["lapsed {case}"]
+    }
     ["signed", case, owner] => {
       @notes(case).signers.push(owner)
       return [line, @protest_line(case)]
@@ -111,6 +146,15 @@ fn Auditor.read_line(edit self, line: Str) -> List<Text> {
       expect case == @floor and @sitting().has(mover) and @cases[case].motion is none
       @notes(case).motion = (copy mover, words[3..].join(" "))
       expect @cases[case].is_to("approve") or @cases[case].is_to("deny")
+      expect @cases[case].continuance is none
+      if @cases[case].is_to("deny") { @notes(case).count_stall("deny", mover) }
+    }
+    ["proposed", case, "continuance", mover, until] => {
+      expect case == @floor and @sitting().has(mover) and now < time_of(until)
+      edit notes = @notes(case)
+      expect notes.continuance is none and notes.roll is none
+      notes.continuance = (copy mover, copy until)
+      notes.count_stall("continue", mover)
     }
     ["proposed", case, label, mover, ..] => {
       @notes(case).amendments.push(Amendment { label, mover, words: words[4..].join(" ") })
@@ -121,7 +165,9 @@ fn Auditor.read_line(edit self, line: Str) -> List<Text> {
     ["withdrawn", case, label] => {
       expect case == @floor and label == @cases[case].question().0
       edit notes = @notes(case)
-      if label == "motion" {
+      if label == "continuance" {
+        notes.continuance = none
+      } else if label == "motion" {
         expect not notes.amendments.any(each => each.verdict == "carried")
         notes.motion = none
         notes.amendments = []
@@ -174,7 +220,8 @@ fn Auditor.close(edit self) -> List<Text> {
   voters = members.filter(name => @answer(case, name) is not none)
   expect voters.count(name => @present.has(name)) >= 3
 
-  (ayes, nays) = (@voters(case, "aye").size, @voters(case, "nay").size)
+  in_favor = @voters(case, "aye")
+  (ayes, nays) = (in_favor.size, @voters(case, "nay").size)
   has_enough = if @is_raised(case) { 4 * ayes >= 3 * voters.size } else { 2 * ayes > voters.size }
   verdict = if has_enough { "carried" } else { "failed" }
   label = @cases[case].question().0
@@ -184,6 +231,13 @@ fn Auditor.close(edit self) -> List<Text> {
   @results += 1
   edit notes = @notes(case)
   notes.roll = none
+  if notes.continuance.take() is some((_, until)) {
+    if not has_enough { return [line] }
+    notes.put_off = PutOff { until, voters, ayes: in_favor }
+    @floor = ""
+    return [line, "continued {case} {until}"]
+  }
+
   if label != "motion" {
     index = notes.settled()
     notes.amendments[index].verdict = verdict
@@ -293,6 +347,7 @@ pub fn Auditor.status(self, case: Str) -> List<Text> {
   notes = @cases[case]
   stage = match notes.ruling {
     some(ruling) => ruling[..]
+    none if notes.put_off is not none => "continued"
     none => if @floor == case { "hearing" } else { "waiting" }
   }
 
@@ -307,6 +362,8 @@ pub fn Auditor.status(self, case: Str) -> List<Text> {
     lines.push("{each.label} {each.verdict} {each.mover} {each.words}")
   }
 
+  if notes.continuance is some((mover, until)) { lines.push("continuance pending {mover} {until}") }
+  if notes.put_off is some(put_off) { lines.push("continued {case} {put_off.until}") }
   lines.append(@roll_lines(case))
   if notes.result is some(line) { lines.push(line) }
   lines

@@ -820,6 +820,7 @@ fn Room.take_random_step(edit self, edit rng: random.Rng) {
     82..=85 => @say(member, "WITHDRAW")
     86..=100 => @say(chair, "ROLL")
     101..=120 => @say(chair, "CLOSE")
+    121..=123 => @say(member, @continue_for(1m * rng.below(4)))
     else => @say(member, "VOTE {max(roll, 0)} {choice}")
   }
 }
@@ -832,13 +833,13 @@ fn Room.take_amending_step(edit self, edit rng: random.Rng) {
   if not present.has(member) { return @join(member) }
   if @state.floor is none { return @say(chair, "CALL Z-1") }
 
-  kind = pick_kind(edit rng)
-  proposal = case.pending() else return @say(member, "MOVE {kind} {rng.below(99)} floors")
   if case.roll is some(open) {
     voter = case.awaited(@board, present).first() else return @say(chair, "CLOSE")
     return @say(voter, "VOTE {open.number} {pick(edit rng, ["aye", "nay"])}")
   }
 
+  kind = pick_kind(edit rng)
+  proposal = case.pending() else return @say(member, "MOVE {kind} {rng.below(99)} floors")
   match (case.question(), rng.below(12)) {
     (_, 0) => @say(member, "RECUSE Z-1")
     (:motion, _) => @say(member, "AMEND {proposal.wording.cut(' ').0} {rng.below(99)} units")
@@ -847,12 +848,27 @@ fn Room.take_amending_step(edit self, edit rng: random.Rng) {
   }
 }
 
-// Returns the number of results that the auditor checked.
+// Takes a step in a hearing of Z-1 that's continued again and again, with recusals in between.
+fn Room.take_continuing_step(edit self, edit rng: random.Rng) {
+  member = pick(edit rng, all_five)
+  case = @state.proceeding("Z-1")
+  if not @state.attendance.present().has(member) { return @join(member) }
+  if case.continued is not none and rng.below(2) == 0 {
+    return if rng.below(2) == 0 { @say(member, "RECUSE Z-1") } else { @now += 1m }
+  }
+
+  if @state.floor is none or case.roll is not none or rng.below(4) == 0 {
+    return @take_amending_step(edit rng)
+  }
+
+  @say(member, if case.continuance is none { @continue_for(2m) } else { "ROLL" })
+}
+
 fn audit_hearing(
   seed: u64,
   steps: Int,
   take_step: fn(edit Room, edit random.Rng) fails Refusal,
-) -> Int {
+) -> Auditor {
   var room = Room { board: boards.from_json(example_board) }
   var auditor = Auditor(), rng = random.new(seed)
   for _ in 0..steps {
@@ -860,17 +876,17 @@ fn audit_hearing(
     take_step(edit room, edit rng) catch _ {}  // Many steps are out of order, and are refused.
     lines = room.latest(room.state.minutes.last_number() - before)
     if lines.is_empty() { continue }
-    auditor.read(lines)
+    auditor.read(lines, room.now)
     for case in ["Z-1", "Z-2"] {
       expect report.case_status(room.state, room.board, case) == auditor.status(case)
     }
   }
 
-  auditor.results
+  auditor
 }
 
 fn audit_random_hearing(seed: u64) -> Int {
-  audit_hearing(seed, 600, (room, rng) => room.take_random_step(edit rng))
+  audit_hearing(seed, 600, (room, rng) => room.take_random_step(edit rng)).results
 }
 
 test "the minutes of any hearing pass an audit" (seed: u64) {
@@ -881,6 +897,20 @@ test "the minutes of any hearing pass an audit" (seed: u64) {
 test "so do those of a hearing with many amendments" (seed: u64) {
   set_time_limit(120s)
   _ = audit_hearing(seed, 150, (room, rng) => room.take_amending_step(edit rng))
+}
+
+fn audit_continued_hearing(seed: u64) -> Auditor {
+  audit_hearing(seed, 200, (room, rng) => room.take_continuing_step(edit rng))
+}
+
+test "and those of a hearing with many continuances" (seed: u64) {
+  set_time_limit(120s)
+  _ = audit_continued_hearing(seed)
+}
+
+test "some of those continuances lapse, and some run their time" {
+  audits = List.filled_by(20, seed => audit_continued_hearing(u64(seed)))
+  expect audits.sum(it => it.lapses) >= 5 and audits.sum(it => it.returns) >= 10
 }
 
 test "random hearings get far enough to give the audit results to check" {
