@@ -794,6 +794,124 @@ test "a latecomer is waited for after dropping off, and after a restart" {
   })
 }
 
+// ## Continuances
+
+const everyone: [Str] = ["kim", "ann", "bo", "cy", "di", "ed"]
+
+// Ann, Bo and Cy vote aye, and Di and Ed nay. Returns the minutes from the result on.
+fn vote_three_to_two(roll: Int) -> List<Text> {
+  expect send("ann", "ROLL") == "OK"
+  for name in ["ann", "bo", "cy"] { expect send(name, "VOTE {roll} aye") == "OK" }
+  for name in ["di", "ed"] { expect send(name, "VOTE {roll} nay") == "OK" }
+  _ = events("kim")
+  expect send("ann", "CLOSE") == "OK"
+  events("kim")
+}
+
+fn continue_for(name: Str, delay: Duration) -> Text { send(name, "CONTINUE {Clock.now() + delay}") }
+
+fn begin_hearing() {
+  sign_in(everyone)
+  expect send("ann", "CALL Z-1") == "OK"
+}
+
+fn stage() -> Text {
+  line = exchange("kim", "DOCKET").first_where(line => line.starts_with("INFO case Z-1 "))
+  line?.words().get(3) else "none"
+}
+
+test "a continued case isn't called early, even after a restart, and is taken up where it stood" {
+  with_server(() => {
+    begin_hearing()
+    expect send("bo", "MOVE Approve 80 units") == "OK"
+    expect send("cy", "AMEND Approve 40 units") == "OK"
+    until = Clock.now() + 1m
+    expect send("di", "CONTINUE {until}") == "OK"
+    expect vote_three_to_two(1) == [
+      "result 1 Z-1 continuance carried 3-2-0 needs>1/2 aye=ann,bo,cy nay=di,ed abstain=-",
+      "continued Z-1 {until}",
+    ]
+    expect send("ann", "CALL Z-1") == "ERR continued"
+
+    if each(true, false) { kill() } else { power_loss() }
+    start([])
+    reconnect(everyone)
+    expect stage() == "continued"
+      and exchange("kim", "STATUS Z-1").has("INFO continued Z-1 {until}")
+    expect send("kim", "PROTEST Z-1 city") == "OK"
+    wait(until - Clock.now() - 1s)
+    expect send("ann", "CALL Z-1") == "ERR continued"
+    wait(1s)
+    for line in ["CALL Z-1", "ROLL"] { expect send("ann", line) == "OK" }
+    expect status("ann").has("question 2 Z-1 amendment-1 Approve 40 units")
+  })
+}
+
+test "a continuance's ballots, and the motions that members have used up, outlast a restart" {
+  with_server(() => {
+    begin_hearing()
+    for _ in 0..3 {
+      for line in ["MOVE Deny it", "WITHDRAW"] { expect send("di", line) == "OK" }
+      expect continue_for("di", 1h) == "OK" and send("di", "WITHDRAW") == "OK"
+    }
+
+    expect continue_for("ed", 1h) == "OK"
+    _ = vote_three_to_two(1)
+    expect send("ed", "RECUSE Z-1") == "OK"
+    power_loss()
+    start([])
+    reconnect(everyone)
+    expect send("cy", "RECUSE Z-1") == "OK" and stage() == "continued"
+    expect send("bo", "RECUSE Z-1") == "OK" and stage() == "waiting"
+
+    restart_with(`"quorum": 3`, `"quorum": 2`)
+    reconnect(everyone)
+    expect send("ann", "CALL Z-1") == "OK"
+    expect send("di", "MOVE Deny it") == "ERR too_many_motions"
+    expect continue_for("di", 1h) == "ERR too_many_motions"
+  })
+}
+
+test "of several who move to continue at once, one gets the floor" {
+  with_server(() => {
+    begin_hearing()
+    replies = simulate(only: [], () => tasks.map(everyone[1..], name => continue_for(name, 1h)))
+    expect replies.count(it => it == "OK") == 1
+    expect replies.count(it => it == "ERR continuance_pending") == 4
+  })
+}
+
+test "a call that races a recusal gets the case early only once the continuance has lapsed" {
+  with_server(() => {
+    begin_hearing()
+    expect continue_for("di", 1h) == "OK"
+    _ = vote_three_to_two(1)
+    (recusal, calling) = simulate(
+      only: [],
+      () => tasks.all(() => send("bo", "RECUSE Z-1"), () => send("ann", "CALL Z-1")),
+    )
+    expect recusal == "OK" and events("kim")[..2] == ["recused Z-1 bo", "lapsed Z-1"]
+    expect (calling, stage()) is ("OK", "hearing") | ("ERR continued", "waiting")
+  })
+}
+
+test "whatever fails, a continuance that anyone heard of is kept" {
+  with_server(() => {
+    begin_hearing()
+    expect continue_for("di", 24h) == "OK" and send("ann", "ROLL") == "OK"
+    vote("aye", everyone[1..])
+    _ = events("kim")
+    (reply, heard) = simulate(() => (send("ann", "CLOSE"), events("kim")))
+
+    reconnect(everyone)
+    is_continued = stage() == "continued"
+    expect is_continued or (reply != "OK" and not heard.any(line => line.starts_with("continued ")))
+    expect not (is_continued and reply == "ERR not_saved")
+    expect send("ann", "CLOSE") == if is_continued { "ERR no_case" } else { "OK" }
+    expect send("ann", "CALL Z-1") == "ERR continued"
+  })
+}
+
 // ## The record
 
 test "the minutes survive a power failure, but nobody is present after it" {
@@ -859,8 +977,6 @@ test "a newcomer hears the minutes from their own arrival on, and each line has 
 // has moved "Deny it".
 const old_record = embed "../test/old_record/"
 
-const everyone: [Str] = ["kim", "ann", "bo", "cy", "di", "ed"]
-
 fn with_old_record(scenario: fn()) {
   paths = old_record.map(((name, _)) => "data/{name}")
   var files: List<(Str, [u8])> = [("board.json", example_board.bytes)]
@@ -871,16 +987,6 @@ fn with_old_record(scenario: fn()) {
     files: files,
     scenario,
   )
-}
-
-// Ann, Bo and Cy vote aye, and Di and Ed nay. Returns the minutes from the result on.
-fn vote_three_to_two(roll: Int) -> List<Text> {
-  expect send("ann", "ROLL") == "OK"
-  for name in ["ann", "bo", "cy"] { expect send(name, "VOTE {roll} aye") == "OK" }
-  for name in ["di", "ed"] { expect send(name, "VOTE {roll} nay") == "OK" }
-  _ = events("kim")
-  expect send("ann", "CLOSE") == "OK"
-  events("kim")
 }
 
 test "an old motion is decided as it would have been, and its case reads carried or failed" {
@@ -908,5 +1014,28 @@ test "that's so even if it begins with Deny, and it can be amended to anything" 
     expect vote_three_to_two(3)
       == ["result 3 Z-3 motion failed 3-2-0 needs>=3/4 aye=ann,bo,cy nay=di,ed abstain=-"]
     expect exchange("kim", "DOCKET").has("INFO case Z-3 failed Allow a boatyard at 3 Mill Lane")
+  })
+}
+
+test "an old motion can be continued, and has no kind when it's taken up" {
+  with_old_record(() => {
+    begin_hearing()
+    expect continue_for("di", 1m) == "OK"
+    expect vote_three_to_two(2)[0].contains(" continuance carried 3-2-0 needs>1/2 ")
+    expect send("ann", "CALL Z-1") == "ERR continued"
+    wait(1m)
+    expect send("ann", "CALL Z-1") == "OK"
+    expect vote_three_to_two(3)[0].contains(" motion failed 3-2-0 needs>=3/4 ")
+    expect stage() == "failed"
+  })
+}
+
+test "once an old motion is withdrawn, the next needs a kind" {
+  with_old_record(() => {
+    begin_hearing()
+    expect send("bo", "WITHDRAW") == "OK"
+    expect send("bo", "MOVE Grant it") == "ERR wrong_kind"
+    expect send("bo", "MOVE Deny it") == "OK"
+    expect vote_three_to_two(2)[1] == "decided Z-1 denied"
   })
 }
