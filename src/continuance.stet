@@ -29,6 +29,8 @@ pub data Continued {
 
 pub fn Continued.new(until: Moment, roll: Roll, board: Board) -> Continued {
   claim result.until == until and result.is_count_of(roll, board)
+  claim result.voters.size == board.members.keys().count(name => roll.ballots.has(name))
+  claim result.ayes.size == board.members.keys().count(name => roll.ballots.get(name) == :aye)
 
   Continued {
     until,

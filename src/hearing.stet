@@ -76,6 +76,7 @@ pub fn run(edit state: State, board: Board, session: Session, command: Command, 
   claim if succeeds { act.is_authorized() and act.is_in_order() }
   claim if succeeds { act.leads_to(state) }
   claim if succeeds { identical(state.attendance, old state.attendance) }
+  claim if succeeds { order.keeps_record(old state, state) }
   spec ran = order.running_roll(board, old state)
   claim if succeeds { order.keeps_time(board, old state, state, ran, now) }
   claim if succeeds { order.lists_everyone_sitting(board, state) }
@@ -119,6 +120,7 @@ fn follow_up(
   claim order.keeps_business(old state, state)
   claim order.keeps_time(board, old state, state, roll_before, now)
   claim order.lists_everyone_sitting(board, state)
+  claim order.keeps_record(old state, state)
   claim identical(state.attendance, old state.attendance)
   claim if order.has_listed_floor(board, old state) { succeeds }
 
@@ -184,9 +186,10 @@ fn carry_out(
 ) -> List<Text> {
   spec here = (old state).attendance.present()
   spec act = Act { board, session, command, now, before: old state, present: here }
-  claim succeeds == act.is_in_order()
+  claim succeeds == act.is_in_order() by { cases command }
   claim if succeeds { act.keeps_time(state) }
-  claim if succeeds { act.leads_to(state) }
+  claim if succeeds { act.leads_to(state) } by { cases command }
+  claim if succeeds { order.keeps_record(old state, state) }
 
   (name, present) = (session.name, state.attendance.present())
   match command {

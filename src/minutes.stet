@@ -20,6 +20,13 @@ pub inline fn Minutes.keeps(self, before: Minutes) -> Bool {
   @entries.all_old_rows(before.entries, _ => false)
 }
 
+// The same, as a claim says it.
+pub spec fn Minutes.extends(self, before: Minutes) -> Bool {
+  every number: Int {
+    if before.entries.row(number) is some(entry) { @entries.row(number) == entry }
+  }
+}
+
 // Returns the first `limit` entries after entry `number`, each as its number, time and text.
 pub fn Minutes.lines_after(self, number: Int, limit: Size) -> List<Text> {
   rows = @entries.all().after(number).limit(limit).to_list()

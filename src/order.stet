@@ -43,6 +43,13 @@ pub spec fn keeps_business(before: State, after: State) -> Bool {
     and every case: Name { row_of(after, case).is_same_business(row_of(before, case)) }
 }
 
+// No case's row is removed, and no line of the minutes is changed.
+pub spec fn keeps_record(before: State, after: State) -> Bool {
+  after.minutes.extends(before.minutes) and every case: Name {
+    before.proceedings.row(case) is none or after.proceedings.row(case) is not none
+  }
+}
+
 // ## Who is present
 
 // The person is now here on this session, and everyone else is as they were.
@@ -269,6 +276,29 @@ spec fn Act.keeps_results(self, case: Name, earlier: Proceeding, later: Proceedi
     :withdraw => later.is_withdrawal_from(earlier) and later.decision is none
     else => identical(later.settled, earlier.settled) and later.decision is none
   }
+}
+
+// ## Continuances
+
+// Whoever went home on a continuance misses nothing, whatever command is carried out.
+pub proof fn no_case_is_heard_early(act: Act, after: State, case: Name) {
+  require act.is_in_order(), act.leads_to(after)
+
+  // A case isn't on the floor while a continuance stands. A new or an old record has none at all.
+  claim if not is_heard_while_continued(act.before, case) {
+    not is_heard_while_continued(after, case)
+  }
+
+  // It stands until its time, unless the sender voted on it and has just recused.
+  claim if row_of(act.before, case).continued is some(was) and act.now < was.until {
+    row_of(after, case).continued?.until == was.until
+      or (act.command == :recuse(case)
+        and (was.voters.has(act.session.name) or was.ayes.has(act.session.name)))
+  }
+}
+
+pub spec fn is_heard_while_continued(state: State, case: Name) -> Bool {
+  state.floor == case and row_of(state, case).continued is not none
 }
 
 // ## Time to answer

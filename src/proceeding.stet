@@ -753,6 +753,34 @@ pub spec fn Proceeding.is_counted_as(self, outcome: Outcome, board: Board, nearb
     and outcome.is_carried == outcome.threshold.is_reached(outcome.ayes.size, answers)
 }
 
+// Returns the open roll call, if it can be closed now.
+fn Proceeding.roll_to_close(
+  self,
+  board: Board,
+  present: Set<Name>,
+  chair: Name,
+  now: Moment,
+) -> Roll {
+  spec is_over = @is_time_up(now) or @has_every_answer(board, present)
+  claim succeeds == (is_over and @is_answered_by_quorum(board, present) and not @recused.has(chair))
+  claim if succeeds { @roll is some(open) and identical(result, open) }
+  claim if succeeds {
+    board.members.keys().count(name => {
+      present.has(name) and not @recused.has(name) and result.ballots.has(name)
+    }) >= board.quorum
+  }
+
+  claim if succeeds {
+    board.members.keys().count(name => result.ballots.has(name)) >= board.quorum
+  }
+
+  @check_can_act(board, present, chair)
+  open = @roll else fail Refusal.no_roll
+  if now < open.deadline and not @awaited(board, present).is_empty() { fail Refusal.waiting }
+  if not @has_quorum_of_answers(board, present, open) { fail Refusal.too_few_answers }
+  open
+}
+
 pub fn Proceeding.close_roll(
   edit self,
   board: Board,
@@ -829,17 +857,16 @@ pub fn Proceeding.close_roll(
   // Whatever the board's file says, nothing carries unless most of those who answered said aye.
   claim if succeeds and result.is_carried { 2 * ayes > answers }
 
-  @check_can_act(board, present, chair)
-  open = @roll else fail Refusal.no_roll
-  if now < open.deadline and not @awaited(board, present).is_empty() { fail Refusal.waiting }
-  if not @has_quorum_of_answers(board, present, open) { fail Refusal.too_few_answers }
+  open = @roll_to_close(board, present, chair, now)
 
   // Nobody who has recused has a ballot, so counting every member's comes to the same.
   prove ayes == board.members.keys().count(name => open.ballots.get(name) == :aye)
   prove answers == board.members.keys().count(name => open.ballots.has(name))
+  prove answers >= board.quorum
   prove answers >= 1
   protest = nearby.weigh_protest(@signers, board.protest_share)
   outcome = open.count(board, @threshold(board, nearby), protest)
+  prove if not @is_raised(board, nearby) { outcome.is_carried == @has_majority(board) }
   @roll = none
   match @question() {
     :continuance(until) => {
