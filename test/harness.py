@@ -38,9 +38,9 @@ class Client:
         return "\n".join(lines)
 
 
-def vote_at_once(clients, choice):
+def vote_at_once(clients, choice, roll=1):
     for client in clients:
-        client.send(f"VOTE 1 {choice}")
+        client.send(f"VOTE {roll} {choice}")
     return {" ".join(client.reply()[-1].split()[:2]) for client in clients}
 
 

@@ -1,8 +1,10 @@
 #!/usr/bin/env python3
 # Runs the built server over real sockets, on a board far larger than a real one: 101 members who
 # vote at once, 20,000 nearby parcels of the largest area, and a kill in the middle of the roll.
+# On a second case they use up their motions, and recuse until a continuance lapses.
 import json
 import os
+from datetime import datetime, timedelta, timezone
 
 from harness import Client, start_server, vote_at_once
 
@@ -24,7 +26,7 @@ with open("board.json", "w") as file:
         "supermajority": "750000/1000000",
         "protest_share": "200000/1000000",
         "parcels": parcels,
-        "cases": {"big": {"title": "t" * 2000, "nearby": list(parcels)}},
+        "cases": {case: {"title": "t" * 2000, "nearby": list(parcels)} for case in ["big", "slow"]},
     }, file)
 
 server = start_server(MEMBERS + ["clerk"])
@@ -50,6 +52,29 @@ try:
     assert vote_at_once(members[75:], "nay") == {"OK"}
     assert "motion failed 75-26-0 needs>=750000/1000000" in members[0].do("CLOSE")
     assert members[0].do("MINUTES").count("INFO") == 100
+
+    chair = members[0]
+    chair.do("CALL slow")
+    until = datetime.now(timezone(timedelta(hours=-5))) + timedelta(days=366)
+    to_deny, to_continue = "MOVE " + "Deny ".ljust(2000, "w"), f"CONTINUE {until.isoformat()}"
+    for member in members[1:]:
+        for line in [to_deny, to_continue]:
+            for _ in range(3):
+                member.do(line)
+                member.do("WITHDRAW")
+            assert member.ask(line)[-1].startswith("ERR too_many_motions")
+        for listener in members:  # One that doesn't read its events is signed out.
+            listener.do("DOCKET")
+
+    for line in [to_deny, to_continue, "ROLL"]:
+        chair.do(line)
+    assert vote_at_once(members, "aye", roll=2) == {"OK"}
+    assert "continuance carried 101-0-0" in chair.do("CLOSE")
+    for member in members[51:]:
+        assert "lapsed" not in member.do("RECUSE slow")
+    assert chair.ask("CALL slow")[-1].startswith("ERR continued")
+    assert "lapsed slow" in members[50].do("RECUSE slow")
+    chair.do("CALL slow")
 
     server.terminate()
     assert server.wait(10) == 0
