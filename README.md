@@ -1,5 +1,5 @@
 # Zoning hearing server
-A TCP line server that runs a zoning board's motions, amendments and roll calls. It tracks the quorum as members come, go and recuse, and raises the votes that a motion needs once the neighbors' protest is valid. Everything is on disk before anyone hears of it, so a hearing carries on after a crash.
+A TCP line server that runs a zoning board's motions, amendments and roll calls. It tracks the quorum as members come, go and recuse, and raises the votes that an approval needs once the neighbors' protest is valid. The board approves a case, denies it or continues it to a later time. Everything is on disk before anyone hears of it, so a hearing carries on after a crash.
 
 ## Running it
 Build it with `stet build`. Give each member and clerk a random token of their own, and start it:
@@ -18,7 +18,7 @@ Connect with any line client, such as `nc 127.0.0.1 9000`. Nothing is encrypted,
 | `clerks` | They file protests, and don't vote |
 | `quorum` | The fewest members who can do business |
 | `majority` | A question carries with **more than** this share of ayes, such as `"1/2"` |
-| `supermajority` | A protested motion carries with **at least** this share |
+| `supermajority` | A protested motion to approve carries with **at least** this share |
 | `protest_share` | A protest is valid when its signers own **at least** this share of the nearby area |
 | `answer_seconds` | How long a roll call waits for members. It's 60 if left out |
 | `parcels` | Each one's `owners`, and its `area` as a whole number, in any one unit, up to 10^12 |
@@ -30,13 +30,14 @@ A name is up to 64 ASCII letters, digits and `-_.'`. A title or a motion is up t
 | Command | Who | What it does |
 |-|-|-|
 | `LOGIN token` | anyone | Has to come first. It replaces that person's earlier connection |
-| `CALL case` | presiding | Begins or returns to a case, and sets aside the one being heard |
-| `MOVE words` | member | Makes the case's motion |
-| `AMEND words` | member | Proposes a whole new wording for the motion |
-| `WITHDRAW` | its mover | Withdraws the pending amendment, or else the motion, unless an amendment to it stands as carried |
-| `ROLL` | presiding | Calls the roll on the pending amendment, or else the motion |
+| `CALL case` | presiding | Begins or returns to a case, and sets aside the one being heard. A continued case has to wait for its time |
+| `MOVE words` | member | Makes the case's motion, whose first word is `approve` or `deny` |
+| `AMEND words` | member | Proposes a whole new wording for the motion, of the same kind |
+| `CONTINUE time` | member | Moves to put off the case until a time in the next 366 days, given with its zone |
+| `WITHDRAW` | its mover | Withdraws the pending continuance, or else the pending amendment, or else the motion, unless an amendment to it stands as carried |
+| `ROLL` | presiding | Calls the roll on the pending continuance, or else the pending amendment, or else the motion |
 | `VOTE roll aye\|nay\|abstain` | member | Answers the roll call with that number, once |
-| `CLOSE` | presiding | Counts the roll. The vote on the motion decides the case, either way |
+| `CLOSE` | presiding | Counts the roll |
 | `RECUSE case` | member | Steps aside from a case for good, even before it's called |
 | `PROTEST case owner` | clerk | Files a neighbor's signature |
 | `RETRACT case owner` | clerk | Takes one back |
@@ -65,7 +66,38 @@ Here is a vote as the chair sees it, without the events' numbers and times. Bo, 
     OK
     > CLOSE
     result 1 Z-1 motion failed 2-1-0 needs>=3/4 aye=ann,bo nay=cy abstain=-
+    decided Z-1 denied
     OK
+
+**Approving and denying.** A motion to approve decides the case, which is `approved` if it carries and `denied` if it fails. A motion to deny takes the usual majority, even under a protest. Had Bo moved that, the same votes would have carried it:
+
+    moved Z-1 bo Deny the rezoning
+    ...
+    result 1 Z-1 motion carried 2-1-0 needs>1/2 aye=ann,bo nay=cy abstain=-
+    decided Z-1 denied
+
+One that fails decides nothing. It's cleared with its amendments (`cleared Z-1 motion`), and the hearing goes on.
+
+**Continuing.** A continuance comes ahead of any motion or amendment, and takes the usual majority. If it carries, they wait, and the case reads `continued` until it's called again. `STATUS Z-1` shows the time, in UTC.
+
+    > CONTINUE 2027-03-10T19:00:00-05:00
+    proposed Z-1 continuance ann 2027-03-11T00:00:00.000Z
+    OK
+    > ROLL
+    question 1 Z-1 continuance 2027-03-11T00:00:00.000Z
+    ...
+    > CLOSE
+    result 1 Z-1 continuance carried 2-1-0 needs>1/2 aye=ann,bo nay=cy abstain=-
+    continued Z-1 2027-03-11T00:00:00.000Z
+    OK
+    > CALL Z-1
+    ERR continued the case has been continued to a later time
+
+Signatures and recusals are still taken. If someone who voted on it recuses, it's counted again without their ballot. Unless the rest make a quorum and carry it, the minutes say `lapsed Z-1`, and the case can be called at once.
+
+On each case, a member may make three motions to deny and three to continue, whatever becomes of them.
+
+**Old records** still open. A motion that was saved before motions had kinds has none, whatever its words. It can be amended to anything, a valid protest raises its vote, and that vote leaves its case `carried` or `failed`. An older build can't open a record that this one has written to, so keep a copy from before the upgrade.
 
 **Interrupted votes.** A ballot stands if its member disconnects, but they stop counting toward the quorum. Without a quorum the roll call is suspended, and it resumes with its ballots when the quorum is back, even after a restart. It awaits every member who hasn't recused and has been here at any time while it was open and its case was being heard, even after a drop or a restart. It can be closed once they have all answered, or `answer_seconds` after it last began or resumed. Either way, a quorum has to be here and have answered.
 
@@ -79,16 +111,19 @@ NOTES.md has the finer rules.
 
 ## What's proved
 **For every command, sign-in and departure** (src/hearing.stet, in the terms of src/order.stet and src/proceeding.stet):
-- **Who acts.** Only a member moves, amends, withdraws, votes or recuses, and only in their own name. Only whoever presides calls a case or runs the roll, and only a clerk files or retracts a signature. A connection that has been replaced can do none of it.
+- **Who acts.** Only a member moves, amends, moves to continue, withdraws, votes or recuses, and only in their own name. Only whoever presides calls a case or runs the roll, and only a clerk files or retracts a signature. A connection that has been replaced can do none of it.
 - **No false refusals.** The rules refuse a command exactly when it's out of order. So with a quorum a sitting member's first ballot is taken, and until a case is decided so is a recusal or a neighbor's signature.
 - **Quorum.** A roll call closes only while a quorum of members is signed in who have answered and haven't recused.
-- **Recusal.** No open roll call, settled amendment or decision holds the ballot of a member who has recused from the case. A recusal reopens just the amendments from the first that the member voted on.
+- **Recusal.** No open roll call, settled amendment, standing continuance or decision holds the ballot of a member who has recused from the case. A recusal reopens just the amendments from the first that the member voted on.
 - **One vote each.** A roll call begins with no ballots. One is added only by its member's first `VOTE` on that roll call, and is removed only by their recusal. A roll call ends only when it's closed, or when a recusal reopens an amendment. Signing in or leaving changes no ballot, and nobody else's presence.
 - **Time to answer.** A roll call isn't closed while an awaited member still has time, nor set aside then unless it has no quorum. Once everyone has answered or the time is up, it can be closed if a quorum is here and has answered. Only beginning, resuming or extending it sets its deadline, and each gives the whole time.
 - **Who is awaited.** A member who sits on a case while it's being heard goes on its open roll call's list, and nobody else does. No name is taken off, so they're awaited until they answer, they recuse or the time is up.
 - **The count.** A result lists each member under the answer that they gave, and carries exactly as the thresholds say. Nothing carries unless more than half of those who answered said aye.
-- **Protests.** The supermajority applies just to a motion whose signers own enough of the land near that case, with each parcel counted once. A result keeps the protest as it was weighed then. Only filing and retracting change the signers, and one more signature never makes a valid protest invalid.
-- **Amendments.** A motion is never decided while an amendment is unsettled. It has the words of the last amendment that carried, and they don't change during its roll call or as it's decided. Only a recusal undoes an amendment that carried, so no `WITHDRAW` removes one or its motion.
+- **Protests.** The supermajority applies just to a motion to approve, or an old one with no kind, whose signers own enough of the land near that case, with each parcel counted once. A result keeps the protest as it was weighed then. Only filing and retracting change the signers, and one more signature never makes a valid protest invalid.
+- **Amendments.** A motion is never decided while an amendment is unsettled. It has the words of the last amendment that carried, and they don't change during its roll call or as it's decided. Only a recusal undoes an amendment that carried, or the failure of the motion to deny that it amends. So no `WITHDRAW` removes one or its motion.
+- **Approval.** A case is approved only by a motion to approve that carried, with the supermajority if its protest was valid. A motion to deny decides the case just if it carries, and is otherwise cleared. Every new motion has a kind, which its amendments share. Telling the kind from the words is only tested.
+- **Continuances.** One stands just when its roll call had the usual majority, and it leaves the motion and its amendments as they were. While it stands, the case isn't heard, and only signatures and recusals are taken. It ends only by a `CALL` at or after its time, or by the recusal of someone who voted on it, and then just if the other ballots don't make a quorum and carry it.
+- **No stalling.** Each motion to deny or to continue counts against its mover on that case for good, and a fourth of either kind is refused.
 
 **For every change to the stored data,** including any that's added later (src/state.stet): a recusal is never taken back, a decided case never changes, no roll call's number is used again, and no line of the minutes is changed or removed. These four are also checked as each change is saved.
 
@@ -100,11 +135,12 @@ NOTES.md has the finer rules.
 They're about calls that don't panic, and they take Stet's store and its token check on trust. They begin with a parsed command and the time that they're given, and end with what's stored. So a member is "here" until the server notices that they've gone. An extension is proved to give the running roll call its whole time and to do no business, but that an outage gets one is only tested. A new kind of change would be held to the store's four rules, but would need its own claims for the rest.
 
 So these are only tested:
-- Parsing a line, decoding the board's file, and using the real clock.
+- Parsing a line, with a continuance's time and a motion's first word, decoding the board's file, and using the real clock.
 - Noticing that a connection has ended or its link has died, and that nobody is present after a restart.
 - That any failed write is noticed, even one that's under way at a `CLOSE`, and that the roll call is then extended once, when the record can be written. Scenes draw outages of every kind of write, and a script fails the built server's.
-- The words of replies, `STATUS` and the minutes, that a decided case reads the same after the board's file changes, and that everyone gets each event once and in order. An auditor that shares no code with the server checks the minutes and each case's status in random hearings.
-- That a refused command changes nothing, and that a ballot, recusal or decision that was acknowledged survives a crash, a power loss or a failing disk.
+- That a record from the build before motions had kinds opens, and that its motions have none.
+- Which refusal a command gets, when it's out of order. The words of replies, `STATUS` and the minutes, that a decided case reads the same after the board's file changes, and that everyone gets each event once and in order. An auditor that shares no code with the server checks the minutes and each case's status in random hearings.
+- That a refused command changes nothing, and that a ballot, recusal, continuance or decision that was acknowledged survives a crash, a power loss or a failing disk.
 - That a wrong token is refused, that a stranger has only a minute, and that no token gets into a reply, the log or the data.
 - Size: a script runs a board of 101 members and 20,000 parcels over real sockets.
 
