@@ -186,7 +186,11 @@ fn carry_out(
 ) -> List<Text> {
   spec here = (old state).attendance.present()
   spec act = Act { board, session, command, now, before: old state, present: here }
-  claim succeeds == act.is_in_order() by { cases command }
+  claim succeeds == act.is_in_order() by {
+    cases succeeds
+    cases command
+  }
+
   claim if succeeds { act.keeps_time(state) }
   claim if succeeds { act.leads_to(state) } by { cases command }
   claim if succeeds { order.keeps_record(old state, state) }
