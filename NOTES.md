@@ -1,8 +1,7 @@
 # Notes
 
 ## Open questions about the spec
-1. **Which refusal comes first while a continuance is pending?** The ticket gives `MOVE` and `AMEND` `ERR continuance_pending`, and also puts the older refusals first. For now the older ones win. So `MOVE` gets `ERR motion_pending` if there's a motion, and `AMEND` gets `ERR no_motion`, `ERR amendment_pending` or `ERR roll_open` where those apply.
-2. **Which board counts a continuance again, if the file has been edited since it carried?** For now it's the board that voted, with its members, quorum and majority, since results stand. So a change of members never brings a hearing forward.
+None.
 
 ## Rules that must always hold
 1. Nothing passes without a quorum of members who are here and haven't recused.
@@ -19,6 +18,8 @@
 12. A case is never heard before the time of a continuance that stands.
 13. A case is approved only by a motion to approve that carried, with the supermajority if its protest was valid.
 14. A continuance never stands on the ballot of a member who has recused.
+15. A member whose signature is filed is recused from that case for good, and no crash keeps the one without the other.
+16. A signature recuses nobody but its signer, and from no other case.
 
 ## Other rules
 - Moving, amending, continuing, withdrawing, calling the roll, voting and closing need a quorum. Calling a case, recusing and filing a signature don't.
@@ -37,11 +38,15 @@
 - A roll call's deadline and a continuance's time go by the machine's date and time, so setting the clock moves them.
 - All the signatures on a case make one protest. One co-owner's signature brings in a parcel's whole area, and more add nothing.
 - A signature can be filed or taken back until the case is decided.
+- A signature recuses only as it's filed, and only if its owner is a member then. So an earlier one that's taken back and filed again does recuse them.
+- A recusal by signature does all that `RECUSE` does. Its lines in the minutes, such as `reopened` or `lapsed`, follow the `recused` line.
 - An amendment always takes the usual majority.
 - A motion to deny that fails takes even its carried amendments with it. A later recusal doesn't bring it back, nor a continuance that failed.
+- The older refusals come before `ERR continuance_pending`. So while a continuance is pending, `MOVE` gets `ERR motion_pending` if there's a motion, and `AMEND` gets `ERR no_motion`, `ERR amendment_pending` or `ERR roll_open` where those apply.
 - Of the newer refusals, `ERR continuance_pending` comes first, then `ERR wrong_kind` or `ERR bad_time`, and then `ERR too_many_motions`. A refused motion isn't one of a member's three, and nor is an amendment or an old motion with no kind.
 - A continuance's time is checked only when it's moved, and may be exactly 366 times 24 hours ahead. If it has passed when the vote closes, the case reads `continued` and can be called at once.
 - A continuance that's pending stays so while its case is set aside.
+- A continuance is counted again by the board that voted, with its members, quorum and majority, even if the board's file has been edited since.
 - When a continuance is counted again, an abstention is a ballot, and it doesn't matter who is here. It can lapse even after its time has come, and one that has lapsed never comes back.
 - The vote on an old motion with no kind gets no `decided` line.
 - A signature is refused unless its owner has land near the case. A case with no nearby land can't be protested.
