@@ -3,6 +3,13 @@ import server/scenarios { write_bytes }
 
 pub const example_board: Str = embed "../example/board.json"
 
+// The example's board, with land that Ed and Eve own near Z-1, and some of Ann's near Z-2.
+pub const oak_board: Text = example_board
+  .replace(`"parcels": {`, `"parcels": { "oak-1": { "area": 2500, "owners": ["ed", "eve"] },`)
+  .replace(`"parcels": {`, `"parcels": { "oak-2": { "area": 500, "owners": ["ann"] },`)
+  .replace(`"elm-park"]`, `"elm-park", "oak-1"]`)
+  .replace(`"5-mill"]`, `"5-mill", "oak-2"]`)
+
 const people: List<Text> = ["ann", "bo", "cy", "di", "ed", "kim", "stranger"]
 
 pub fn token_of(name: Str) -> Text { "{name}-0123456789abcdef" }

@@ -7,7 +7,7 @@ import server/scenarios {
   wait, write_bytes, write_file,
 }
 import ./helpers {
-  example_board, events, exchange, send, server_settings, sign_in, status, token_of,
+  example_board, events, exchange, oak_board, send, server_settings, sign_in, status, token_of,
 }
 
 with scenarios
@@ -977,10 +977,13 @@ test "a newcomer hears the minutes from their own arrival on, and each line has 
 // has moved "Deny it".
 const old_record = embed "../test/old_record/"
 
-fn with_old_record(scenario: fn()) {
-  paths = old_record.map(((name, _)) => "data/{name}")
-  var files: List<(Str, [u8])> = [("board.json", example_board.bytes)]
-  for index, (_, contents) in old_record { files.push((paths[index], contents)) }
+fn with_old_record(scenario: fn()) { with_files(example_board, old_record, scenario) }
+
+// Starts the server on this board, with these files in its data folder.
+fn with_files(board_file: Str, record: [(Str, [u8])], scenario: fn()) {
+  paths = record.map(((name, _)) => "data/{name}")
+  var files: List<(Str, [u8])> = [("board.json", board_file.bytes)]
+  for index, (_, contents) in record { files.push((paths[index], contents)) }
   scenarios.run(
     main,
     settings: server_settings().map(setting => setting[..]),
@@ -1037,5 +1040,19 @@ test "once an old motion is withdrawn, the next needs a kind" {
     expect send("bo", "MOVE Grant it") == "ERR wrong_kind"
     expect send("bo", "MOVE Deny it") == "OK"
     expect vote_three_to_two(2)[1] == "decided Z-1 denied"
+  })
+}
+
+// The last build before a signature recused its signer saved this, on `oak_board`. Kim has filed
+// Ed's signature against Z-1.
+const old_signature = embed "../test/old_signature/"
+
+test "a member's signature that an old build filed doesn't recuse them" {
+  with_files(oak_board, old_signature, () => {
+    sign_in(everyone)
+    expect exchange("kim", "STATUS Z-1").last_items(4)[..2] == ["INFO recused -", "INFO signers ed"]
+    expect send("kim", "PROTEST Z-1 ed") == "ERR already_signed"
+    expect send("ann", "CALL Z-1") == "OK"
+    expect status("kim").has("recused -")
   })
 }
