@@ -240,10 +240,8 @@ fn carry_out(
       if closed.decision is not none or closed.continued is not none { state.floor = none }
       lines
     }
-    :protest(case, owner) => update(edit state, board, case, proceeding => {
-      proceeding.add_signer(board.case(case).nearby, owner)
-      ["signed {case} {owner}", report.protest_line(board, case, proceeding.signers)]
-    })
+    :protest(case, owner) =>
+      update(edit state, board, case, proceeding => sign(edit proceeding, board, case, owner))
     :retract(case, owner) => update(edit state, board, case, proceeding => {
       proceeding.remove_signer(owner)
       ["retracted {case} {owner}", report.protest_line(board, case, proceeding.signers)]
@@ -268,6 +266,20 @@ fn call(edit state: State, board: Board, case: Name, now: Moment) -> List<Text> 
 
   state.floor = case
   ["called {case} {title}"]
+}
+
+// A member who signs has taken a side, so the same change recuses them.
+fn sign(edit proceeding: Proceeding, board: Board, case: Name, owner: Name) -> List<Text> {
+  proceeding.add_signer(board.case(case).nearby, owner)
+  var lines: List<Text> = [
+    "signed {case} {owner}",
+    report.protest_line(board, case, proceeding.signers),
+  ]
+  if board.members.has(owner) and not proceeding.recused.has(owner) {
+    lines.append(recuse(edit proceeding, case, owner))
+  }
+
+  lines
 }
 
 fn recuse(edit proceeding: Proceeding, case: Name, member: Name) -> List<Text> {

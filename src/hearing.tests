@@ -3,7 +3,7 @@ import random
 import ./audit { Auditor }
 import ./attendance
 import ./board as boards
-import ./helpers { example_board }
+import ./helpers { example_board, oak_board }
 import ./protocol
 
 type Room { board: Board, state: State = State {}, now: Moment = Moment.epoch() }
@@ -11,10 +11,15 @@ type Room { board: Board, state: State = State {}, now: Moment = Moment.epoch() 
 // The example's board, with its clerk and these members signed in. Ann is the chair, the quorum is
 // three, and case Z-1 has been called.
 fn room_with(members: [Str]) -> Room {
-  var room = Room { board: boards.from_json(example_board) }
+  var room = room_before_call(example_board, members)
+  room.ok(members[0], "CALL Z-1")
+  room
+}
+
+fn room_before_call(board_file: Str, members: [Str]) -> Room {
+  var room = Room { board: boards.from_json(board_file) }
   room.join("kim")
   for name in members { room.join(name) }
-  room.ok(members[0], "CALL Z-1")
   room
 }
 
@@ -786,6 +791,140 @@ test "a recusal that reopens an amendment cancels a continuance's roll call, lik
   expect room.latest(4)[..3] == ["recused Z-1 ed", "reopened Z-1 amendment-1", "roll 2 canceled"]
   room.ok("ann", "ROLL")
   expect room.latest(2)[0] == "question 3 Z-1 continuance 1970-01-01T01:00:00.000Z"
+}
+
+// ## Members who sign
+
+// The line of a case's status that lists who has recused.
+fn Room.recusals(self, case: Str) -> Text { report.case_status(@state, @board, case)[1] }
+
+fn Room.begin_vote(edit self) {
+  for (name, line) in [("ann", "CALL Z-1"), ("bo", "MOVE Approve it"), ("ann", "ROLL")] {
+    @ok(name, line)
+  }
+}
+
+const ed_signs: List<Text> = ["signed Z-1 ed", "protest Z-1 valid area=2500/12500 needs>=1/5"]
+
+test "a member who signs is recused from that case, and their land counts" {
+  var room = room_before_call(oak_board, all_five)
+  room.sign(["ed"])
+  expect room.latest(3) == ed_signs + ["recused Z-1 ed"]
+  expect (room.recusals("Z-1"), room.recusals("Z-2")) == ("recused ed", "recused -")
+
+  room.begin_vote()
+  expect room.awaited() == "ann,bo,cy,di"
+  expect room.say("ed", "VOTE 1 nay") fails :recused
+  room.vote("aye", three)
+  room.vote("nay", ["di"])
+  expect room.close()
+    == "result 1 Z-1 motion carried 3-1-0 needs>=3/4 aye=ann,bo,cy nay=di abstain=-"
+  expect room.stage() == "approved"
+}
+
+test "a co-owner's signature doesn't recuse a member" {
+  var room = room_before_call(oak_board, all_five)
+  room.sign(["eve"])
+  expect room.latest(1) == [ed_signs[1]] and room.recusals("Z-1") == "recused -"
+  room.begin_vote()
+  room.vote("aye", three)
+  room.vote("nay", ["di", "ed"])
+  expect room.close() == "result 1 Z-1 motion failed 3-2-0 needs>=3/4 {three_to_two}"
+  expect room.say("kim", "PROTEST Z-1 ed") fails :decided
+}
+
+test "a chair who signs no longer presides over that case, even if the protest is short" {
+  var room = room_before_call(oak_board, all_five)
+  room.ok("ann", "CALL Z-2")
+  room.ok("kim", "PROTEST Z-2 ann")
+  expect room.latest(4) == [
+    "signed Z-2 ann",
+    "protest Z-2 short area=500/13500 needs>=1/5",
+    "recused Z-2 ann",
+    "quorum met sitting=4 needed=3 presiding=bo",
+  ]
+  expect room.say("ann", "CALL Z-1") fails :not_presiding
+  room.ok("bo", "CALL Z-1")
+  expect room.status().has("quorum met sitting=5 needed=3 presiding=ann")
+  expect room.status().has("recused -")
+}
+
+test "a member's signature can cost the case its quorum" {
+  var room = room_before_call(oak_board, ["ann", "bo", "ed"])
+  room.ok("ann", "CALL Z-1")
+  room.sign(["ed"])
+  expect room.status().has("quorum lacking sitting=2 needed=3 presiding=ann")
+  expect room.say("bo", "MOVE Approve it") fails :no_quorum
+  room.join("cy")
+  room.ok("bo", "MOVE Approve it")
+}
+
+test "a refused signature recuses nobody, and a member who has recused can still sign" {
+  var room = room_before_call(oak_board, all_five)
+  expect room.say("kim", "PROTEST Z-2 ed") fails :not_a_neighbor
+  expect room.say("bo", "PROTEST Z-1 ed") fails :not_a_clerk
+  expect room.recusals(each("Z-1", "Z-2")) == "recused -"
+  room.ok("ed", "RECUSE Z-1")
+  room.sign(["ed"])
+  expect room.latest(3) == ["recused Z-1 ed"] + ed_signs
+}
+
+test "an owner is a member only if the name is exactly a member's" {
+  owner = each("Ed", "ed.", "kim")
+  var room = room_before_call(oak_board.replace("eve", owner), all_five)
+  room.sign([owner])
+  expect room.latest(1) == [ed_signs[1]] and room.recusals("Z-1") == "recused -"
+}
+
+test "a signature from before its owner was a member doesn't recuse them, unless it's filed again" {
+  var room = room_before_call(oak_board, all_five)
+  room.sign(["eve"])
+  room.board = boards.from_json(oak_board.replace(`"di", "ed"`, `"di", "ed", "eve"`))
+  start(edit room.state, room.board, room.now)
+  room.join("eve")
+  room.sign(["lee"])
+  expect room.say("kim", "PROTEST Z-1 eve") fails :already_signed
+  room.ok("kim", "RETRACT Z-1 eve")
+  expect room.recusals("Z-1") == "recused -"
+  room.sign(["eve"])
+  expect room.recusals("Z-1") == "recused eve"
+}
+
+test "a member's signature strikes the ballot that they have cast" {
+  var room = room_before_call(oak_board, all_five)
+  room.begin_vote()
+  room.vote("aye", three)
+  room.vote("nay", ["di", "ed"])
+  room.sign(["ed"])
+  expect room.close().contains(" carried 3-1-0 needs>=3/4 ")
+}
+
+test "it reopens an amendment that they voted on, and cancels the roll call" {
+  var room = room_amended(three, ["di", "ed"])
+  room.board = boards.from_json(oak_board)
+  room.ok("ann", "ROLL")
+  room.sign(["ed"])
+  expect room.latest(6)
+    == ed_signs + [
+      "recused Z-1 ed",
+      "reopened Z-1 amendment-1",
+      "roll 2 canceled",
+      "quorum met sitting=4 needed=3 presiding=ann",
+    ]
+}
+
+test "it has a continuance counted again, which lapses if it needed their ballot" {
+  is_needed = each(true, false)
+  var room = room_continued(if is_needed { ["ann", "bo", "ed"] } else { three })
+  room.board = boards.from_json(oak_board)
+  room.sign(["ed"])
+  if is_needed {
+    expect room.latest(2) == ["recused Z-1 ed", "lapsed Z-1"]
+    room.ok("ann", "CALL Z-1")
+  } else {
+    expect room.latest(1) == ["recused Z-1 ed"]
+    expect room.say("ann", "CALL Z-1") fails :continued
+  }
 }
 
 // ## Random hearings

@@ -912,6 +912,40 @@ test "whatever fails, a continuance that anyone heard of is kept" {
   })
 }
 
+// ## Members who sign
+
+fn with_oak_board(scenario: fn()) { with_files(oak_board, [], scenario) }
+
+// Who has recused from Z-1, who has signed against it, and how its protest stands.
+fn sides() -> List<Text> {
+  lines = exchange("kim", "STATUS Z-1").filter(line => line.starts_with("INFO "))
+  lines[1..4].map(line => copy line.trim_prefix("INFO "))
+}
+
+fn times_in_minutes(text: Str) -> Int {
+  exchange("kim", "MINUTES").count(line => line.starts_with("INFO ") and line.ends_with(" {text}"))
+}
+
+const valid_protest = "protest Z-1 valid area=2500/12500 needs>=1/5"
+const no_protest = "protest Z-1 short area=0/12500 needs>=1/5"
+
+test "a member who is away is recused by their signature, and stays so when it's taken back" {
+  with_oak_board(() => {
+    sign_in(everyone[..5])
+    expect send("kim", "PROTEST Z-1 ed") == "OK"
+    if each(true, false) { kill() } else { power_loss() }
+    start([])
+    reconnect(everyone[..5])
+    sign_in(["ed"])
+    expect sides() == ["recused ed", "signers ed", valid_protest]
+    expect send("kim", "RETRACT Z-1 ed") == "OK"
+    expect sides() == ["recused ed", "signers -", no_protest]
+    expect send("ed", "RECUSE Z-1") == "ERR recused"
+    expect send("kim", "PROTEST Z-1 ed") == "OK"
+    expect times_in_minutes("recused Z-1 ed") == 1
+  })
+}
+
 // ## The record
 
 test "the minutes survive a power failure, but nobody is present after it" {
