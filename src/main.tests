@@ -946,6 +946,56 @@ test "a member who is away is recused by their signature, and stays so when it's
   })
 }
 
+test "whatever fails, a member's signature and their recusal are kept or lost together" {
+  with_oak_board(() => {
+    begin_vote(everyone[1..])
+    vote("aye", ["ann", "bo", "cy"])
+    vote("nay", ["di", "ed"])
+    _ = events("kim")
+    (reply, heard) = simulate(() => (send("kim", "PROTEST Z-1 ed"), events("kim")))
+
+    reconnect(everyone)
+    is_kept = sides() == ["recused ed", "signers ed", valid_protest]
+    expect is_kept or sides() == ["recused -", "signers -", no_protest]
+    expect is_kept or (reply != "OK" and not heard.has("signed Z-1 ed"))
+    expect not (is_kept and reply == "ERR not_saved")
+    for line in ["signed Z-1 ed", "recused Z-1 ed"] {
+      expect times_in_minutes(line) == if is_kept { 1 } else { 0 }
+    }
+
+    expect send("ann", "CLOSE") == "OK"
+    expect result().contains(if is_kept { " 3-1-0 needs>=3/4 " } else { " 3-2-0 needs>1/2 " })
+  })
+}
+
+test "a signature that races its owner's ballot and the close never gives them both" {
+  with_oak_board(() => {
+    begin_vote(everyone[1..])
+    vote("aye", ["ann", "bo", "cy"])
+    vote("nay", ["di"])
+    lines = [("kim", "PROTEST Z-1 ed"), ("ed", "VOTE 1 nay"), ("ann", "CLOSE")]
+    replies = simulate(only: [], () => tasks.map(lines, ((name, line)) => send(name, line)))
+    if replies[2] == "ERR waiting" { expect send("ann", "CLOSE") == "OK" }
+    expect (replies[0], result().cut_text(" aye=").0) is (
+      "OK",
+      "INFO result 1 Z-1 motion carried 3-1-0 needs>=3/4",
+    ) | ("ERR decided", "INFO result 1 Z-1 motion carried 3-2-0 needs>1/2")
+  })
+}
+
+test "a member who recuses just as their signature is filed is recused once" {
+  with_oak_board(() => {
+    sign_in(everyone)
+    (signing, recusal) = simulate(
+      only: [],
+      () => tasks.all(() => send("kim", "PROTEST Z-1 ed"), () => send("ed", "RECUSE Z-1")),
+    )
+    expect signing == "OK" and recusal is "OK" | "ERR recused"
+    expect sides() == ["recused ed", "signers ed", valid_protest]
+    expect times_in_minutes("recused Z-1 ed") == 1
+  })
+}
+
 // ## The record
 
 test "the minutes survive a power failure, but nobody is present after it" {
