@@ -1,7 +1,13 @@
 // An auditor who has only the minutes and the spec. It checks each quorum, question and result in
-// them word for word, which the proofs don't. It knows the example's board by heart, and calls none
-// of the server's code.
+// them word for word, which the proofs don't. It knows its board by heart, and calls none of the
+// server's code.
 import time
+import ./helpers { example_board }
+
+// The example's board, except that every member shares Sue's land, and Ann shares Tom's too.
+pub const audited_board: Text = example_board
+  .replace(`["sue"]`, `["sue", "ann", "bo", "cy", "di", "ed"]`)
+  .replace(`["tom"]`, `["tom", "ann"]`)
 
 const members: List<Text> = ["ann", "bo", "cy", "di", "ed"]
 
@@ -86,6 +92,7 @@ pub type Auditor {
   pub readonly results: Int = 0,
   pub readonly lapses: Int = 0,
   pub readonly returns: Int = 0,  // Calls of a case that had been continued.
+  pub readonly signers_recused: Int = 0,
 }
 
 pub fn Auditor.new() -> Auditor { Auditor {} }
@@ -136,7 +143,10 @@ fn Auditor.read_line(edit self, line: Str, now: Moment) -> List<Text> {
     }
     ["signed", case, owner] => {
       @notes(case).signers.push(owner)
-      return [line, @protest_line(case)]
+      lines: List<Text> = [line, @protest_line(case)]
+      if not members.has(owner) or @cases[case].recused.has(owner) { return lines }
+      @signers_recused += 1
+      return lines + @read_line("recused {case} {owner}", now)
     }
     ["retracted", case, owner] => {
       @notes(case).signers.retain(signer => signer != owner)
@@ -282,9 +292,12 @@ fn Auditor.is_raised(self, case: Str) -> Bool {
   notes.question().0 == "motion" and notes.is_to("approve") and is_protested(case, notes.signers)
 }
 
-// Worked out by hand from the example's parcels.
+// Worked out by hand from the board's parcels.
 fn is_protested(case: Str, signers: [Text]) -> Bool {
-  if case == "Z-2" { return signers.has("raj") or signers.has("tom") }
+  if case == "Z-2" {
+    return signers.has("raj") or signers.has("tom") or signers.has("ann")
+  }
+
   signers.has("city") or (signers.has("raj") and (signers.has("lee") or signers.has("pat")))
 }
 
@@ -312,9 +325,9 @@ fn Auditor.quorum_line(self) -> Text {
 fn Auditor.protest_line(self, case: Str) -> Text {
   signers = @cases[case].signers
   parcels: List<(Int, List<Text>)> = if case == "Z-1" {
-    [(1500, ["lee", "pat"]), (500, ["raj"]), (499, ["sue"]), (7501, ["city"])]
+    [(1500, ["lee", "pat"]), (500, ["raj"]), (499, members + ["sue"]), (7501, ["city"])]
   } else {
-    [(9000, ["raj"]), (4000, ["tom"])]
+    [(9000, ["raj"]), (4000, ["tom", "ann"])]
   }
 
   signed = parcels.sum(((area, owners)) => if owners.any(it => signers.has(it)) { area } else { 0 })

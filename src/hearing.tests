@@ -1,6 +1,6 @@
 // These tests run the rules of order on a plain State, with no server.
 import random
-import ./audit { Auditor }
+import ./audit { audited_board, Auditor }
 import ./attendance
 import ./board as boards
 import ./helpers { example_board, oak_board }
@@ -933,6 +933,13 @@ fn pick(edit rng: random.Rng, choices: [Str]) -> Text { choices[rng.below(choice
 
 fn pick_kind(edit rng: random.Rng) -> Text { pick(edit rng, ["Approve", "Approve", "Deny"]) }
 
+// A member recuses, or the clerk files their signature.
+fn Room.step_aside(edit self, edit rng: random.Rng, member: Str, case: Str) {
+  if rng.below(2) == 0 { return @say(member, "RECUSE {case}") }
+  if not @state.attendance.present().has("kim") { return @join("kim") }
+  @say("kim", "PROTEST {case} {member}")
+}
+
 // Takes one step of any kind, though mostly the kinds that move a vote along.
 fn Room.take_random_step(edit self, edit rng: random.Rng) {
   member = pick(edit rng, ["ann", "bo", "cy", "di", "ed"])
@@ -947,12 +954,12 @@ fn Room.take_random_step(edit self, edit rng: random.Rng) {
       @state.attendance = attendance.Attendance.new()
       start(edit @state, @board, @now)
     }
-    1..=2 => @say(member, "RECUSE {case}")
+    1..=2 => @step_aside(edit rng, member, case)
     3..=8 => @leave(member)
     9..=34 => @join(pick(edit rng, [member, member, member, "kim"]))
     35..=39 => @now += 1m
     40..=47 => @say("kim", "PROTEST {case} {owner}")
-    48..=53 => @say("kim", "RETRACT {case} {owner}")
+    48..=53 => @say("kim", "RETRACT {case} {pick(edit rng, [owner, owner, member])}")
     54..=63 => @say(chair, "CALL {case}")
     64..=73 => @say(member, "MOVE {pick_kind(edit rng)} {rng.below(99)} floors")
     74..=81 => @say(member, "AMEND {pick_kind(edit rng)} {rng.below(99)} units")
@@ -980,7 +987,7 @@ fn Room.take_amending_step(edit self, edit rng: random.Rng) {
   kind = pick_kind(edit rng)
   proposal = case.pending() else return @say(member, "MOVE {kind} {rng.below(99)} floors")
   match (case.question(), rng.below(12)) {
-    (_, 0) => @say(member, "RECUSE Z-1")
+    (_, 0) => @step_aside(edit rng, member, "Z-1")
     (:motion, _) => @say(member, "AMEND {proposal.wording.cut(' ').0} {rng.below(99)} units")
     (_, 1..=4) => @say(proposal.mover, "WITHDRAW")
     else => @say(chair, "ROLL")
@@ -993,7 +1000,7 @@ fn Room.take_continuing_step(edit self, edit rng: random.Rng) {
   case = @state.proceeding("Z-1")
   if not @state.attendance.present().has(member) { return @join(member) }
   if case.continued is not none and rng.below(2) == 0 {
-    return if rng.below(2) == 0 { @say(member, "RECUSE Z-1") } else { @now += 1m }
+    return if rng.below(2) == 0 { @step_aside(edit rng, member, "Z-1") } else { @now += 1m }
   }
 
   if @state.floor is none or case.roll is not none or rng.below(4) == 0 {
@@ -1008,7 +1015,7 @@ fn audit_hearing(
   steps: Int,
   take_step: fn(edit Room, edit random.Rng) fails Refusal,
 ) -> Auditor {
-  var room = Room { board: boards.from_json(example_board) }
+  var room = Room { board: boards.from_json(audited_board) }
   var auditor = Auditor(), rng = random.new(seed)
   for _ in 0..steps {
     before = room.state.minutes.last_number()
@@ -1047,9 +1054,10 @@ test "and those of a hearing with many continuances" (seed: u64) {
   _ = audit_continued_hearing(seed)
 }
 
-test "some of those continuances lapse, and some run their time" {
+test "some of those continuances lapse, some run their time, and some members sign" {
   audits = List.filled_by(20, seed => audit_continued_hearing(u64(seed)))
   expect audits.sum(it => it.lapses) >= 5 and audits.sum(it => it.returns) >= 10
+  expect audits.sum(it => it.signers_recused) >= 10
 }
 
 test "random hearings get far enough to give the audit results to check" {
@@ -1072,7 +1080,7 @@ fn random_board(edit rng: random.Rng) -> Board {
 
 test "a decided case reads the same, whatever becomes of the board" (seed: u64) {
   set_time_limit(120s)
-  var room = Room { board: boards.from_json(example_board) }, rng = random.new(seed)
+  var room = Room { board: boards.from_json(audited_board) }, rng = random.new(seed)
   while room.state.proceeding("Z-1").decision is none {
     room.take_random_step(edit rng) catch _ {}
 
