@@ -1,7 +1,8 @@
 #!/usr/bin/env python3
 # Runs the built server over real sockets, on a board far larger than a real one: 101 members who
 # vote at once, 20,000 nearby parcels of the largest area, and a kill in the middle of the roll.
-# On a second case they use up their motions, and recuse until a continuance lapses.
+# On a second case they use up their motions, and recuse until a continuance lapses. On a third,
+# their signatures recuse them until one does.
 import json
 import os
 from datetime import datetime, timedelta, timezone
@@ -17,6 +18,8 @@ parcels = {
     f"lot-{i}": {"area": AREA, "owners": [f"owner-{i // 4}", f"spouse-{i // 4}"]}
     for i in range(PARCELS)
 }
+parcels[f"lot-{PARCELS - 1}"]["owners"] += MEMBERS
+cases = {case: {"title": "t" * 2000, "nearby": list(parcels)} for case in ["big", "slow", "near"]}
 with open("board.json", "w") as file:
     json.dump({
         "members": MEMBERS,
@@ -26,7 +29,7 @@ with open("board.json", "w") as file:
         "supermajority": "750000/1000000",
         "protest_share": "200000/1000000",
         "parcels": parcels,
-        "cases": {case: {"title": "t" * 2000, "nearby": list(parcels)} for case in ["big", "slow"]},
+        "cases": cases,
     }, file)
 
 server = start_server(MEMBERS + ["clerk"])
@@ -75,6 +78,17 @@ try:
     assert chair.ask("CALL slow")[-1].startswith("ERR continued")
     assert "lapsed slow" in members[50].do("RECUSE slow")
     chair.do("CALL slow")
+
+    for line in ["CALL near", to_continue, "ROLL"]:
+        chair.do(line)
+    assert vote_at_once(members, "aye", roll=3) == {"OK"}
+    assert "continuance carried 101-0-0" in chair.do("CLOSE")
+    clerk = Client("clerk")
+    for name in MEMBERS[51:]:
+        assert clerk.do(f"PROTEST near {name}").endswith(f" recused near {name}\nOK")
+    assert chair.ask("CALL near")[-1].startswith("ERR continued")
+    assert "lapsed near" in clerk.do(f"PROTEST near {MEMBERS[50]}")
+    chair.do("CALL near")
 
     server.terminate()
     assert server.wait(10) == 0
