@@ -162,18 +162,26 @@ spec fn Act.changes(self, case: Name, earlier: Proceeding, later: Proceeding) ->
     and @keeps_continuance(earlier, later)
     and @keeps_counts(earlier, later)
     and @keeps_results(case, earlier, later)
-    and (@command is :recuse(_) or @defeats_denial(earlier) or later.keeps_carried(earlier))
+    and (@recusing(earlier) is not none or @defeats_denial(earlier) or later.keeps_carried(earlier))
+}
+
+// Whom the command recuses: its sender, or a member whose signature it files, if they hadn't been.
+spec fn Act.recusing(self, earlier: Proceeding) -> Name? {
+  match @command {
+    :recuse(_) => @session.name
+    :protest(_, owner) if @board.members.has(owner) and not earlier.recused.has(owner) => owner
+    else => none
+  }
 }
 
 spec fn Act.defeats_denial(self, earlier: Proceeding) -> Bool {
   @command is :close_roll and earlier.is_failing_denial(@board)
 }
 
-// Members recuse only themselves.
+// Nobody else is recused, and no recusal is taken back.
 spec fn Act.keeps_recusals(self, earlier: Proceeding, later: Proceeding) -> Bool {
   every name: Name {
-    later.recused.has(name)
-      == (earlier.recused.has(name) or (@command is :recuse(_) and name == @session.name))
+    later.recused.has(name) == (earlier.recused.has(name) or @recusing(earlier) == name)
   }
 }
 
@@ -194,8 +202,9 @@ spec fn Act.keeps_roll(self, earlier: Proceeding, later: Proceeding) -> Bool {
   match @command {
     :call_roll => later.roll is some(open) and open.number == @before.rolls_called + 1
     :close_roll => later.roll is none
-    :recuse(_) if earlier.settled.any(vote => vote.roll.ballots.has(@session.name)) =>
-      later.roll is none
+    _
+      if @recusing(earlier) is some(member)
+        and earlier.settled.any(vote => vote.roll.ballots.has(member)) => later.roll is none
     else => later.roll?.number == earlier.roll?.number
   }
 }
@@ -207,7 +216,7 @@ spec fn Act.keeps_ballots(self, earlier: Proceeding, later: Proceeding) -> Bool 
     match @command {
       :vote(_, choice) if name == @session.name =>
         earlier.ballot(name) is none and later.ballot(name) == choice
-      :recuse(_) if name == @session.name => later.ballot(name) is none
+      _ if @recusing(earlier) == name => later.ballot(name) is none
       else => later.ballot(name) == earlier.ballot(name)
     }
   }
@@ -238,7 +247,7 @@ spec fn Act.keeps_continuance(self, earlier: Proceeding, later: Proceeding) -> B
   later.continuance == pending and match @command {
     :close_roll => later.is_continued_by_roll(earlier, @board)
     :call(_) => later.continued is none
-    :recuse(_) => later.recounts_for(earlier, @session.name)
+    _ if @recusing(earlier) is some(member) => later.recounts_for(earlier, member)
     else => later.continued == earlier.continued
   }
 }
@@ -272,9 +281,36 @@ spec fn Act.keeps_results(self, case: Name, earlier: Proceeding, later: Proceedi
           identical(later.settled, earlier.settled + [outcome]) and later.decision is none
         }
     }
-    :recuse(_) => later.reopens_for(earlier, @session.name) and later.decision is none
+    _ if @recusing(earlier) is some(member) =>
+      later.reopens_for(earlier, member) and later.decision is none
     :withdraw => later.is_withdrawal_from(earlier) and later.decision is none
     else => identical(later.settled, earlier.settled) and later.decision is none
+  }
+}
+
+// ## Members who sign
+
+// No member both protests a case and has a say in it. State's rules keep the recusal for good.
+pub proof fn signer_has_no_say(act: Act, after: State, case: Name, member: Name) {
+  require act.command == :protest(case, member), act.board.members.has(member), act.leads_to(after)
+
+  spec later = row_of(after, case)
+  claim later.signers.has(member) and later.recused.has(member)
+  claim later.ballot(member) is none and later.decision is none
+  claim every vote in later.settled { not vote.roll.ballots.has(member) }
+  claim if later.continued is some(standing) {
+    not standing.voters.has(member) and not standing.ayes.has(member)
+  }
+}
+
+// Nobody loses their seat on a case but by their own RECUSE, or their own signature against it.
+pub proof fn nobody_else_is_recused(act: Act, after: State, case: Name, name: Name) {
+  require act.leads_to(after)
+
+  claim if row_of(after, case).recused.has(name) {
+    row_of(act.before, case).recused.has(name)
+      or (act.command == :recuse(case) and act.session.name == name)
+      or (act.command == :protest(case, name) and act.board.members.has(name))
   }
 }
 
@@ -289,11 +325,15 @@ pub proof fn no_case_is_heard_early(act: Act, after: State, case: Name) {
     not is_heard_while_continued(after, case)
   }
 
-  // It stands until its time, unless the sender voted on it and has just recused.
+  // It stands until its time, unless a member who voted on it has just recused or signed.
   claim if row_of(act.before, case).continued is some(was) and act.now < was.until {
     row_of(after, case).continued?.until == was.until
       or (act.command == :recuse(case)
         and (was.voters.has(act.session.name) or was.ayes.has(act.session.name)))
+      or (act.command is :protest(protested, owner)
+        and protested == case
+        and act.board.members.has(owner)
+        and (was.voters.has(owner) or was.ayes.has(owner)))
   }
 }
 
