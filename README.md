@@ -39,8 +39,8 @@ A name is up to 64 ASCII letters, digits and `-_.'`. A title or a motion is up t
 | `VOTE roll aye\|nay\|abstain` | member | Answers the roll call with that number, once |
 | `CLOSE` | presiding | Counts the roll |
 | `RECUSE case` | member | Steps aside from a case for good, even before it's called |
-| `PROTEST case owner` | clerk | Files a neighbor's signature |
-| `RETRACT case owner` | clerk | Takes one back |
+| `PROTEST case owner` | clerk | Files a neighbor's signature. If they're a member, it recuses them from the case |
+| `RETRACT case owner` | clerk | Takes one back, but not a recusal |
 | `STATUS [case]`, `DOCKET` | anyone | Says where things stand |
 | `MINUTES [n]` | anyone | Lists the 100 lines of the minutes after line n |
 | `QUIT` | anyone | Leaves |
@@ -97,7 +97,19 @@ Signatures and recusals are still taken. If someone who voted on it recuses, it'
 
 On each case, a member may make three motions to deny and three to continue, whatever becomes of them.
 
-**Old records** still open. A motion that was saved before motions had kinds has none, whatever its words. It can be amended to anything, a valid protest raises its vote, and that vote leaves its case `carried` or `failed`. An older build can't open a record that this one has written to, so keep a copy from before the upgrade.
+**A member who signs** a protest is recused from that case for good, just as if they had sent `RECUSE`. They needn't be signed in, and the case needn't have been called. Had Ed owned land near Z-1:
+
+    > PROTEST Z-1 ed
+    signed Z-1 ed
+    protest Z-1 valid area=2500/12500 needs>=1/5
+    recused Z-1 ed
+    OK
+
+Their land counts like anyone's. `RETRACT` takes back the signature, but they stay recused. A member who has already recused can still sign, and isn't recused a second time.
+
+Nothing else recuses anybody: not owning nearby land, a co-owner's signature, or a `PROTEST` that's refused. Nor does a signature that was filed by a build from before this rule, or before its owner became a member. Owners and members are matched by name alone, exactly, so an owner who is a member's namesake needs another name in the board's file.
+
+**Old records** still open. A motion that was saved before motions had kinds has none, whatever its words. It can be amended to anything, a valid protest raises its vote, and that vote leaves its case `carried` or `failed`. A build from before then can't open a record that this one has written to, so keep a copy from before the upgrade.
 
 **Interrupted votes.** A ballot stands if its member disconnects, but they stop counting toward the quorum. Without a quorum the roll call is suspended, and it resumes with its ballots when the quorum is back, even after a restart. It awaits every member who hasn't recused and has been here at any time while it was open and its case was being heard, even after a drop or a restart. It can be closed once they have all answered, or `answer_seconds` after it last began or resumed. Either way, a quorum has to be here and have answered.
 
@@ -111,10 +123,11 @@ NOTES.md has the finer rules.
 
 ## What's proved
 **For every command, sign-in and departure** (src/hearing.stet, in the terms of src/order.stet and src/proceeding.stet):
-- **Who acts.** Only a member moves, amends, moves to continue, withdraws, votes or recuses, and only in their own name. Only whoever presides calls a case or runs the roll, and only a clerk files or retracts a signature. A connection that has been replaced can do none of it.
+- **Who acts.** Only a member moves, amends, moves to continue, withdraws, votes or sends `RECUSE`, and only in their own name. Only whoever presides calls a case or runs the roll, and only a clerk files or retracts a signature. A connection that has been replaced can do none of it.
 - **No false refusals.** The rules refuse a command exactly when it's out of order. So with a quorum a sitting member's first ballot is taken, and until a case is decided so is a recusal or a neighbor's signature.
 - **Quorum.** A roll call closes only while a quorum of members is signed in who have answered and haven't recused.
 - **Recusal.** No open roll call, settled amendment, standing continuance or decision holds the ballot of a member who has recused from the case. A recusal reopens just the amendments from the first that the member voted on.
+- **Members who sign.** The change that files a member's signature leaves them recused from that case. Nobody is recused but by their own `RECUSE`, or by their own signature on that case as it's filed.
 - **One vote each.** A roll call begins with no ballots. One is added only by its member's first `VOTE` on that roll call, and is removed only by their recusal. A roll call ends only when it's closed, or when a recusal reopens an amendment. Signing in or leaving changes no ballot, and nobody else's presence.
 - **Time to answer.** A roll call isn't closed while an awaited member still has time, nor set aside then unless it has no quorum. Once everyone has answered or the time is up, it can be closed if a quorum is here and has answered. Only beginning, resuming or extending it sets its deadline, and each gives the whole time.
 - **Who is awaited.** A member who sits on a case while it's being heard goes on its open roll call's list, and nobody else does. No name is taken off, so they're awaited until they answer, they recuse or the time is up.
@@ -138,9 +151,9 @@ So these are only tested:
 - Parsing a line, with a continuance's time and a motion's first word, decoding the board's file, and using the real clock.
 - Noticing that a connection has ended or its link has died, and that nobody is present after a restart.
 - That any failed write is noticed, even one that's under way at a `CLOSE`, and that the roll call is then extended once, when the record can be written. Scenes draw outages of every kind of write, and a script fails the built server's.
-- That a record from the build before motions had kinds opens, and that its motions have none.
+- That a record from the build before motions had kinds opens, and that its motions have none. Likewise that one from before signatures recused opens, with its signers still sitting.
 - Which refusal a command gets, when it's out of order. The words of replies, `STATUS` and the minutes, that a decided case reads the same after the board's file changes, and that everyone gets each event once and in order. An auditor that shares no code with the server checks the minutes and each case's status in random hearings.
-- That a refused command changes nothing, and that a ballot, recusal, continuance or decision that was acknowledged survives a crash, a power loss or a failing disk.
+- That a refused command changes nothing, and that a ballot, recusal, continuance or decision that was acknowledged survives a crash, a power loss or a failing disk, and that none of those keeps a member's signature without their recusal, or the recusal without the signature.
 - That a wrong token is refused, that a stranger has only a minute, and that no token gets into a reply, the log or the data.
 - Size: a script runs a board of 101 members and 20,000 parcels over real sockets.
 
