@@ -124,19 +124,19 @@ NOTES.md has the finer rules.
 ## What's proved
 **For every command, sign-in and departure** (src/hearing.stet, in the terms of src/order.stet and src/proceeding.stet):
 - **Who acts.** Only a member moves, amends, moves to continue, withdraws, votes or sends `RECUSE`, and only in their own name. Only whoever presides calls a case or runs the roll, and only a clerk files or retracts a signature. A connection that has been replaced can do none of it.
-- **No false refusals.** The rules refuse a command exactly when it's out of order. So with a quorum a sitting member's first ballot is taken, and until a case is decided so is a recusal or a neighbor's signature.
+- **No false refusals.** The rules refuse a command exactly when it's out of order. So a sitting member's first ballot is taken if there's a quorum. A recusal or a neighbor's signature is taken until the case is decided.
 - **Quorum.** A roll call closes only while a quorum of members is signed in who have answered and haven't recused.
-- **Recusal.** No open roll call, settled amendment, standing continuance or decision holds the ballot of a member who has recused from the case. A recusal reopens just the amendments from the first that the member voted on.
+- **Recusal.** No open roll call, settled amendment, standing continuance or decision holds the ballot of a member who has recused from the case. A recusal reopens the first amendment that the member voted on and all the later ones, and no others. It doesn't bring back a motion to deny or to continue that their ballot helped to defeat.
 - **Members who sign.** The change that files a member's signature leaves them recused from that case. Nobody is recused but by their own `RECUSE`, or by their own signature on that case as it's filed.
 - **One vote each.** A roll call begins with no ballots. One is added only by its member's first `VOTE` on that roll call, and is removed only by their recusal. A roll call ends only when it's closed, or when a recusal reopens an amendment. Signing in or leaving changes no ballot, and nobody else's presence.
-- **Time to answer.** A roll call isn't closed while an awaited member still has time, nor set aside then unless it has no quorum. Once everyone has answered or the time is up, it can be closed if a quorum is here and has answered. Only beginning, resuming or extending it sets its deadline, and each gives the whole time.
+- **Time to answer.** While an awaited member still has time, a roll call can't be closed, and can be set aside only if it has no quorum. Once everyone has answered or the time is up, it can be closed if a quorum is here and has answered. Its deadline is set only when it begins, resumes or is extended, and each of those gives the whole time.
 - **Who is awaited.** A member who sits on a case while it's being heard goes on its open roll call's list, and nobody else does. No name is taken off, so they're awaited until they answer, they recuse or the time is up.
 - **The count.** A result lists each member under the answer that they gave, and carries exactly as the thresholds say. Nothing carries unless more than half of those who answered said aye.
-- **Protests.** The supermajority applies just to a motion to approve, or an old one with no kind, whose signers own enough of the land near that case, with each parcel counted once. A result keeps the protest as it was weighed then. Only filing and retracting change the signers, and one more signature never makes a valid protest invalid.
-- **Amendments.** A motion is never decided while an amendment is unsettled. It has the words of the last amendment that carried, and they don't change during its roll call or as it's decided. Only a recusal undoes an amendment that carried, or the failure of the motion to deny that it amends. So no `WITHDRAW` removes one or its motion.
-- **Approval.** A case is approved only by a motion to approve that carried, with the supermajority if its protest was valid. A motion to deny decides the case just if it carries, and is otherwise cleared. Every new motion has a kind, which its amendments share. Telling the kind from the words is only tested.
-- **Continuances.** One stands just when its roll call had the usual majority, and it leaves the motion and its amendments as they were. While it stands, the case isn't heard, and only signatures and recusals are taken. It ends only by a `CALL` at or after its time, or by the recusal of someone who voted on it, and then just if the other ballots don't make a quorum and carry it.
-- **No stalling.** Each motion to deny or to continue counts against its mover on that case for good, and a fourth of either kind is refused.
+- **Protests.** A protest is valid exactly when its signers own enough of the land near that case, with each parcel counted once. A motion to approve, or an old one with no kind, then needs the supermajority, and nothing else ever does. A result keeps the protest as it stood when the roll closed. Only filing and retracting change the signers, and one more signature never makes a valid protest invalid.
+- **Amendments.** A motion is never decided while an amendment is unsettled. It has the words of the last amendment that carried, and they don't change during its roll call or as it's decided. An amendment that carried is undone only by a recusal, or when it amends a motion to deny and that motion fails. So no `WITHDRAW` removes it or its motion.
+- **Approval.** A case is approved only by a motion to approve that carried, with the supermajority if its protest was valid. A motion to deny decides the case if it carries, and is otherwise cleared. Every new motion has a kind, which its amendments share. Telling the kind from the words is only tested.
+- **Continuances.** A continuance takes the usual majority, and leaves the motion and its amendments as they were. While it stands, the case isn't heard, and only its signatures and recusals can change. It ends in only two ways: the case is called at or after its time, or someone who voted on it is recused and the other ballots aren't enough to make a quorum and carry it.
+- **Three motions each.** On each case, a member's fourth motion to deny is refused, and so is their fourth to continue, whatever became of the first three. That doesn't rule out stalling, since a motion to approve or an amendment can be withdrawn and made again without limit.
 
 **For every change to the stored data,** including any that's added later (src/state.stet): a recusal is never taken back, a decided case never changes, no roll call's number is used again, and no line of the minutes is changed or removed. These four are also checked as each change is saved.
 
@@ -147,7 +147,9 @@ NOTES.md has the finer rules.
 ### Where the proofs stop
 They're about calls that don't panic, and they take Stet's store and its token check on trust. They begin with a parsed command and the time that they're given, and end with what's stored. So a member is "here" until the server notices that they've gone. An extension is proved to give the running roll call its whole time and to do no business, but that an outage gets one is only tested. A new kind of change would be held to the store's four rules, but would need its own claims for the rest.
 
-So these are only tested:
+They also go by the names in the board's file as it is now, and nothing checks an edited file against the record. A member who is renamed is no longer recused. An owner who is renamed has to sign again, or their signature brings in no land.
+
+These are only tested:
 - Parsing a line, with a continuance's time and a motion's first word, decoding the board's file, and using the real clock.
 - Noticing that a connection has ended or its link has died, and that nobody is present after a restart.
 - That any failed write is noticed, even one that's under way at a `CLOSE`, and that the roll call is then extended once, when the record can be written. Scenes draw outages of every kind of write, and a script fails the built server's.
