@@ -10,7 +10,7 @@ pub const oak_board: Text = example_board
   .replace(`"elm-park"]`, `"elm-park", "oak-1"]`)
   .replace(`"5-mill"]`, `"5-mill", "oak-2"]`)
 
-const people: List<Text> = ["ann", "bo", "cy", "di", "ed", "kim", "stranger"]
+const people: List<Text> = ["ann", "bo", "cy", "di", "ed", "ed.jones", "kim", "stranger"]
 
 pub fn token_of(name: Str) -> Text { "{name}-0123456789abcdef" }
 

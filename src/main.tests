@@ -579,12 +579,14 @@ fn with_outage(attempt: fn()) {
   set_disk_fault(:ok)
 }
 
-// The lines of the minutes after Cy's nay, without their numbers and times.
-fn later_minutes() -> List<Text> {
+// The lines of the minutes after the last that reads so, without their numbers and times.
+fn minutes_after(text: Str) -> List<Text> {
   entries = exchange("kim", "MINUTES").filter(line => line.starts_with("INFO "))
   lines = entries.map(line => line.words().list()[3..].join(" "))
-  lines[(lines.find("voted 1 cy nay") else panic("Cy has voted")) + 1..]
+  lines[(lines.find_last_where(line => line == text) else panic("no line is {text}")) + 1..]
 }
+
+fn later_minutes() -> List<Text> { minutes_after("voted 1 cy nay") }
 
 test "a member whose ballot couldn't be saved is waited for once there's room" {
   with_server(() => {
@@ -993,6 +995,65 @@ test "a member who recuses just as their signature is filed is recused once" {
     expect signing == "OK" and recusal is "OK" | "ERR recused"
     expect sides() == ["recused ed", "signers ed", valid_protest]
     expect times_in_minutes("recused Z-1 ed") == 1
+  })
+}
+
+// ## Names that match nobody
+
+fn case_status(case: Str) -> List<Text> {
+  exchange("kim", "STATUS {case}").filter_map(line => line.strip_prefix("INFO ").map(it => copy it))
+}
+
+fn unmatched(lines: [Text]) -> List<Text> { lines.filter(line => line.contains("unmatched")) }
+
+test "a renamed owner's signature is reported, until it's filed under the new name" {
+  with_server(() => {
+    sign_in(everyone)
+    expect send("kim", "PROTEST Z-1 city") == "OK"
+    since = checkpoint()
+    restart_with(`"city"`, `"city-of-elm"`)
+    reconnect(everyone)
+    warning = "unmatched Z-1 signer city"
+    expect unmatched(since.log_lines()) == [warning]
+    expect minutes_after("started")[0] == warning
+    expect case_status("Z-1")[3..] == ["protest Z-1 short area=0/10000 needs>=1/5", warning]
+
+    for name in everyone { _ = events(name) }
+    called = "called Z-1 Rezone 12 Elm Street for apartments"
+    expect exchange("ann", "CALL Z-1") is [first, second, "OK"]
+      and first.ends_with(" {called}")
+      and second.ends_with(" {warning}")
+    for name in ["kim", "bo", "cy", "di", "ed"] { expect events(name) == [called, warning] }
+
+    for line in ["RETRACT Z-1 city", "PROTEST Z-1 city-of-elm"] { expect send("kim", line) == "OK" }
+    expect case_status("Z-1")[3..] == ["protest Z-1 valid area=7501/10000 needs>=1/5"]
+    start([])
+    reconnect(everyone)
+    expect unmatched(minutes_after("started")).is_empty()
+    expect unmatched(since.log_lines()) == [warning]
+  })
+}
+
+test "a renamed member's recusal is reported on each case that's undecided" {
+  with_server(() => {
+    sign_in(everyone)
+    for line in ["RECUSE Z-1", "RECUSE Z-2"] { expect send("ed", line) == "OK" }
+    for line in ["CALL Z-2", "MOVE Approve it", "ROLL"] { expect send("ann", line) == "OK" }
+    vote("aye", ["ann", "bo", "cy", "di"])
+    expect send("ann", "CLOSE") == "OK"
+    as_decided = case_status("Z-2")
+
+    since = checkpoint()
+    restart_with(`"ed"`, `"ed.jones"`)
+    reconnect(everyone[..5])
+    sign_in(["ed.jones"])
+    warning = "unmatched Z-1 recused ed"
+    expect unmatched(since.log_lines()) == [warning]
+    expect unmatched(minutes_after("started")) == [warning]
+    expect case_status("Z-2") == as_decided
+
+    expect send("ed.jones", "RECUSE Z-1") == "OK"
+    expect case_status("Z-1")[1] == "recused ed,ed.jones" and case_status("Z-1")[4..] == [warning]
   })
 }
 
