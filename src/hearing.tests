@@ -1091,3 +1091,100 @@ test "a decided case reads the same, whatever becomes of the board" (seed: u64) 
   as_decided = report.case_status(room.state, room.board, "Z-1")
   expect report.case_status(room.state, random_board(edit rng), "Z-1") == as_decided
 }
+
+// ## Edited names
+
+// The audited board, after some of its owners, members and cases have been renamed or removed.
+fn renamed_board(edit rng: random.Rng) -> Board {
+  edits = [
+    (`["city"]`, `["city-of-elm"]`),
+    (`["lee", "pat"]`, `["pat"]`),
+    (`500, "owners": ["raj"]`, `500, "owners": ["Raj"]`),  // He still has land near Z-2.
+    (`"11-elm", "14-elm"`, `"11-elm"`),
+    (`"members": ["ann", "bo"`, `"members": ["ann", "bo.smith"`),  // Bo is still an owner.
+    (`"ed"`, `"ed.jones"`),
+    (`"cy", "di"`, `"cy"`),
+    (`["kim"]`, `["kim", "di"]`),
+    ("Z-1", "Z-3"),
+    ("Z-2", "Z-1"),
+  ]
+  loop {
+    var file = copy audited_board
+    for (from, to) in edits {
+      if rng.below(4) == 0 { file = file.replace(from, to) }
+    }
+
+    return boards.from_json(file) catch _ { continue }  // A name may have come out twice.
+  }
+}
+
+// The lines that a case should have, worked out from the names that its STATUS lists.
+fn Room.warnings(self, case: Name) -> List<Text> {
+  status = report.case_status(@state, @board, case)
+  if status[0].words().get(2) is some("approved" | "denied") { return [] }
+  owners = @board.case(case).nearby.parcels.values().flat_map(parcel => copy parcel.owners)
+  var lines = List<Text>()
+  for (line, role, known) in [(2, "signer", owners), (1, "recused", @board.members.keys())] {
+    for name in (status[line].words().get(1) else "-").split(',') {
+      if name != "-" and not known.has(name) { lines.push("unmatched {case} {role} {name}") }
+    }
+  }
+
+  lines
+}
+
+// The warnings come from this position on, and there are no others.
+fn expect_warnings(lines: [Text], position: Size, warnings: [Text]) {
+  expect lines.filter(line => line.starts_with("unmatched ")) == warnings
+  expect lines[position..position + warnings.size] == warnings
+}
+
+// Returns the warnings that came as cases were called.
+fn hear_through_edits(seed: u64) -> List<Text> {
+  var room = Room { board: boards.from_json(audited_board) }, rng = random.new(seed)
+  var heard = List<Text>()
+  for _ in 0..300 {
+    before = room.state.minutes.last_number()
+    {
+      match rng.below(60) {
+        0..=1 => {
+          room.board = renamed_board(edit rng)
+          _ = start(edit room.state, room.board, room.now)
+        }
+        2 => room.step_aside(edit rng, pick(edit rng, all_five), pick(edit rng, ["Z-1", "Z-2"]))
+        else => room.take_random_step(edit rng)
+      }
+    } catch _ {}
+
+    lines = room.latest(room.state.minutes.last_number() - before)
+    match (lines.first() else continue).words().list() {
+      ["started"] => {
+        position = 1 + lines.count(line => line.starts_with("dropped "))
+        expect_warnings(lines, position, room.board.cases.keys().flat_map(it => room.warnings(it)))
+      }
+      ["called", case, ..] => {
+        expect_warnings(lines, 1, room.warnings(case))
+        heard.append(room.warnings(case))
+      }
+      else => expect_warnings(lines, 0, [])
+    }
+
+    for case, _ in room.board.cases {
+      expect_warnings(report.case_status(room.state, room.board, case), 4, room.warnings(case))
+    }
+  }
+
+  heard
+}
+
+test "however the file is edited, each start, call and STATUS says just who matches nobody" (
+  seed: u64,
+) {
+  set_time_limit(120s)
+  _ = hear_through_edits(seed)
+}
+
+test "those hearings call cases with unmatched signers, and with unmatched recusals" {
+  heard = List.filled_by(20, seed => hear_through_edits(u64(seed))).flat_map(lines => copy lines)
+  for role in [" signer ", " recused "] { expect heard.count(line => line.contains(role)) >= 10 }
+}
