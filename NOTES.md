@@ -20,6 +20,7 @@ None.
 14. A continuance never stands on the ballot of a member who has recused.
 15. A member whose signature is filed is recused from that case for good, and no crash keeps the one without the other.
 16. A signature recuses nobody but its signer, and from no other case.
+17. No undecided case is heard with a signature or a recusal that matches nobody, unless the minutes say so.
 
 ## Other rules
 - Moving, amending, continuing, withdrawing, calling the roll, voting and closing need a quorum. Calling a case, recusing and filing a signature don't.

@@ -109,6 +109,17 @@ Their land counts like anyone's. `RETRACT` takes back the signature, but they st
 
 Nothing else recuses anybody: not owning nearby land, a co-owner's signature, or a `PROTEST` that's refused. Nor does a signature that was filed by a build from before this rule, or before its owner became a member. Owners and members are matched by name alone, exactly, so an owner who is a member's namesake needs another name in the board's file.
 
+**Renamed people.** The server can't tell a rename from a sale or a new member, so a signature under an old name brings in no land, and a recusal under one binds nobody. It says so for each undecided case on the docket, in the log and the minutes at each start, in the minutes whenever the case is called, and in its `STATUS`:
+
+    unmatched Z-1 signer city
+    unmatched Z-1 recused ed
+
+Put each right before the case is decided. Going back to the old name in the board's file does that, and so does this:
+- **A signer** owns no land near the case. A clerk sends `RETRACT Z-1 city`, and if the owner was only renamed, `PROTEST Z-1 city-of-elm`.
+- **A recused name** isn't a member's. If the member was only renamed, they send `RECUSE Z-1` under the new name. The line stays until the case is decided, since a recusal is never taken back.
+
+Only a name that matches nobody is noticed. So nothing is said if an old name now belongs to someone else, or if a signer is renamed on one nearby parcel and not on another.
+
 **Old records** still open. A motion that was saved before motions had kinds has none, whatever its words. It can be amended to anything, a valid protest raises its vote, and that vote leaves its case `carried` or `failed`. A build from before then can't open a record that this one has written to, so keep a copy from before the upgrade.
 
 **Interrupted votes.** A ballot stands if its member disconnects, but they stop counting toward the quorum. Without a quorum the roll call is suspended, and it resumes with its ballots when the quorum is back, even after a restart. It awaits every member who hasn't recused and has been here at any time while it was open and its case was being heard, even after a drop or a restart. It can be closed once they have all answered, or `answer_seconds` after it last began or resumed. Either way, a quorum has to be here and have answered.

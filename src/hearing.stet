@@ -12,7 +12,8 @@ import ./report
 import ./state { State }
 import ./words { Name }
 
-pub fn start(edit state: State, board: Board, now: Moment) {
+// Returns the lines that the operator should see too.
+pub fn start(edit state: State, board: Board, now: Moment) -> List<Text> {
   // A start changes no case, and takes one off the floor only if it's no longer on the docket.
   claim state.floor == if order.has_listed_floor(board, old state) { old state.floor } else { none }
   claim identical(state, State { ..old state, minutes: state.minutes, floor: state.floor })
@@ -22,6 +23,14 @@ pub fn start(edit state: State, board: Board, now: Moment) {
     state.minutes.add(now, "dropped {case}")
     state.floor = none
   }
+
+  var warnings = List<Text>()
+  for case, _ in board.cases {
+    warnings.append(report.unmatched_lines(board, case, state.proceeding(case)))
+  }
+
+  for line in warnings { state.minutes.add(now, line) }
+  warnings
 }
 
 pub fn sign_in(edit state: State, board: Board, session: Session, now: Moment) {
@@ -265,7 +274,7 @@ fn call(edit state: State, board: Board, case: Name, now: Moment) -> List<Text> 
   }
 
   state.floor = case
-  ["called {case} {title}"]
+  ["called {case} {title}"] + report.unmatched_lines(board, case, state.proceeding(case))
 }
 
 // A member who signs has taken a side, so the same change recuses them.

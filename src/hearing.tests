@@ -93,7 +93,7 @@ test "a board whose members have all recused can go on to another case" {
 test "a case that has been taken out of the board's file leaves the floor" {
   var room = room_with(["ann"])
   room.board = boards.from_json(example_board.replace("Z-1", "Z-3"))
-  start(edit room.state, room.board, room.now)
+  _ = start(edit room.state, room.board, room.now)
   expect room.latest(1) == ["dropped Z-1"]
   expect room.state.floor is none
 }
@@ -880,7 +880,7 @@ test "a signature from before its owner was a member doesn't recuse them, unless
   var room = room_before_call(oak_board, all_five)
   room.sign(["eve"])
   room.board = boards.from_json(oak_board.replace(`"di", "ed"`, `"di", "ed", "eve"`))
-  start(edit room.state, room.board, room.now)
+  _ = start(edit room.state, room.board, room.now)
   room.join("eve")
   room.sign(["lee"])
   expect room.say("kim", "PROTEST Z-1 eve") fails :already_signed
@@ -952,7 +952,7 @@ fn Room.take_random_step(edit self, edit rng: random.Rng) {
   match rng.below(200) {
     0 => {
       @state.attendance = attendance.Attendance.new()
-      start(edit @state, @board, @now)
+      _ = start(edit @state, @board, @now)
     }
     1..=2 => @step_aside(edit rng, member, case)
     3..=8 => @leave(member)
@@ -1151,7 +1151,7 @@ fn hear_through_edits(seed: u64) -> List<Text> {
           room.board = renamed_board(edit rng)
           _ = start(edit room.state, room.board, room.now)
         }
-        2 => room.step_aside(edit rng, pick(edit rng, all_five), pick(edit rng, ["Z-1", "Z-2"]))
+        2..=3 => room.step_aside(edit rng, pick(edit rng, all_five), pick(edit rng, ["Z-1", "Z-2"]))
         else => room.take_random_step(edit rng)
       }
     } catch _ {}

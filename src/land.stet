@@ -24,6 +24,24 @@ pub fn Land.has_owner(self, name: Name) -> Bool {
   @parcels.any((_, parcel) => parcel.owners.has(name))
 }
 
+// The signers who own none of this land, in their order.
+pub fn Land.strangers(self, signers: Set<Name>) -> List<Name> {
+  claim result == signers.keys().filter(name => not @is_neighbor(name))
+
+  var neighbors = Set<Name>()
+  for _, parcel in @parcels {
+    invariant every name in signers {
+      neighbors.has(name)
+        == any id, seen in @parcels { not _rest.has(id) and seen.owners.has(name) }
+    }
+
+    neighbors.extend(parcel.owners.filter(owner => signers.has(owner)))
+  }
+
+  prove every name in signers.keys() { neighbors.has(name) == @is_neighbor(name) }
+  signers.keys().filter(name => not neighbors.has(name))
+}
+
 pub spec fn Land.total_area(self) -> Int { @parcels.values().sum(parcel => parcel.area) }
 
 // Each parcel counts once if any of its owners has signed.

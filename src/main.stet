@@ -9,6 +9,7 @@ import net
 import semaphore
 import system
 import tasks
+import unix { Stderr }
 import server/config
 import server/listener
 import server/rules
@@ -40,10 +41,13 @@ data Options is cli.Cli {
 }
 
 fn open_hearing(the_board: Board) {
-  database.change(rules.no_caller(), (state, tx) => {
+  warnings = database.change(rules.no_caller(), (state, tx) => {
     tx.allow_when_full()
     hearing.start(edit state, the_board, tx.now)
   })
+
+  // Log.line would put quotes around a name such as o'neil, and every Name is safe without them.
+  for line in warnings { _ = Stderr.write("{line}\n") }
 }
 
 fn serve(address: net.Address, the_board: Board, tokens: config.Tokens) {

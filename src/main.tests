@@ -1034,6 +1034,18 @@ test "a renamed owner's signature is reported, until it's filed under the new na
   })
 }
 
+test "the log has any name just as the minutes do" {
+  with_server(() => {
+    owner = each("o'neil", "n".repeat(64))
+    restart_with("city", owner)
+    sign_in(["kim"])
+    expect send("kim", "PROTEST Z-1 {owner}") == "OK"
+    since = checkpoint()
+    restart_with("city", "city")
+    expect unmatched(since.log_lines()) == ["unmatched Z-1 signer {owner}"]
+  })
+}
+
 test "a renamed member's recusal is reported on each case that's undecided" {
   with_server(() => {
     sign_in(everyone)

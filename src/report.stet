@@ -30,6 +30,7 @@ pub fn case_status(state: State, board: Board, id: Name) -> List<Text> {
       none => protest_line(board, id, proceeding.signers)
     },
   ]
+  lines.append(unmatched_lines(board, id, proceeding))
   if proceeding.amended_motion() is some(motion) {
     lines.push("motion {motion.mover} {motion.wording}")
   }
@@ -79,6 +80,16 @@ fn weighed_line(case: Name, protest: Protest) -> Text {
 
 fn validity(is_valid: Bool) -> Str {
   if is_valid { "valid" } else { "short" }
+}
+
+// The signatures and recusals that have no effect, since the board's file no longer has their
+// names.
+pub fn unmatched_lines(board: Board, case: Name, proceeding: Proceeding) -> List<Text> {
+  if proceeding.decision is not none { return [] }
+  signers = board.case(case).nearby.strangers(proceeding.signers)
+  recused = proceeding.recused.keys().filter(name => not board.members.has(name))
+  signers.map(name => "unmatched {case} signer {name}")
+    + recused.map(name => "unmatched {case} recused {name}")
 }
 
 // All that a member needs to answer a case's roll call, if it has one.
