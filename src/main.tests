@@ -527,6 +527,29 @@ test "land that changes hands after a decision doesn't change the protest that i
   })
 }
 
+test "a decided case keeps its title, and an undecided one follows the file" {
+  with_server(() => {
+    begin_vote(everyone[1..])
+    vote("aye", everyone[1..])
+    expect send("ann", "CLOSE") == "OK"
+    as_decided = case_status("Z-1")
+
+    edited = example_board
+      .replace("Rezone 12 Elm Street for apartments", "Allow a quarry at 12 Elm Street")
+      .replace("boatyard", "marina")
+    write_file("board.json", edited)
+    kill()
+    start([])
+    reconnect(everyone)
+    expect exchange("ed", "DOCKET") == [
+      "INFO case Z-1 approved Rezone 12 Elm Street for apartments",
+      "INFO case Z-2 waiting Allow a marina at 3 Mill Lane",
+      "OK",
+    ]
+    expect case_status("Z-1") == as_decided
+  })
+}
+
 test "a case that's taken out of the file keeps its record, and goes on once it's back" {
   with_server(() => {
     begin_vote(["ann", "bo", "cy"])
