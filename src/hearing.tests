@@ -1064,7 +1064,7 @@ test "random hearings get far enough to give the audit results to check" {
   expect List.filled_by(20, seed => audit_random_hearing(u64(seed))).sum() >= 40
 }
 
-// The example's board with other people, rules and land. Only its cases' names and titles stay.
+// The example's board with other people, rules, land and titles. Only its cases' names stay.
 fn random_board(edit rng: random.Rng) -> Board {
   var file = copy example_board
   file = file.replace(`"cy"`, pick(edit rng, [`"cy"`, `"flo"`, `"gus", "cy"`]))
@@ -1075,6 +1075,7 @@ fn random_board(edit rng: random.Rng) -> Board {
   file = file.replace("7501", pick(edit rng, ["7501", "1", "90000"]))
   file = file.replace(`["raj"]`, pick(edit rng, [`["raj"]`, `["lee", "tom"]`, `["val"]`]))
   file = file.replace(`"5-mill"]`, pick(edit rng, [`"5-mill"]`, `"5-mill", "10-elm"]`]))
+  file = file.replace("apartments", pick(edit rng, ["apartments", "a quarry", "flats"]))
   boards.from_json(file)
 }
 
@@ -1082,6 +1083,10 @@ test "a decided case reads the same, whatever becomes of the board" (seed: u64) 
   set_time_limit(120s)
   var room = Room { board: boards.from_json(audited_board) }, rng = random.new(seed)
   while room.state.proceeding("Z-1").decision is none {
+    // The title changes at every step, so only the one at the close will do.
+    title = "Rezone 12 Elm Street for {rng.below(1_000)} homes"
+    room.board =
+      boards.from_json(audited_board.replace("Rezone 12 Elm Street for apartments", title))
     room.take_random_step(edit rng) catch _ {}
 
     // Recusals can leave a case without a quorum for good.
@@ -1089,7 +1094,10 @@ test "a decided case reads the same, whatever becomes of the board" (seed: u64) 
   }
 
   as_decided = report.case_status(room.state, room.board, "Z-1")
-  expect report.case_status(room.state, random_board(edit rng), "Z-1") == as_decided
+  expect as_decided[0].ends_with(" {room.board.case("Z-1").title}")
+  edited = random_board(edit rng)
+  expect report.case_status(room.state, edited, "Z-1") == as_decided
+  expect report.docket(room.state, edited)[0] == as_decided[0]
 }
 
 // ## Edited names
