@@ -10,7 +10,7 @@ Build it with `stet build`. Give each member and clerk a random token of their o
 Connect with any line client, such as `nc 127.0.0.1 9000`. Nothing is encrypted, so across a network use a TLS or SSH tunnel.
 
 ## The board's file
-[example/board.json](example/board.json) is a whole one. It's read at each start, so to add a case, edit it and restart.
+[example/board.json](example/board.json) is a whole one. It's read at each start, so to add a case, edit it and restart. A decided case keeps the title that it had when the deciding roll closed.
 
 | Field | Meaning |
 |-|-|
@@ -120,7 +120,7 @@ Put each right before the case is decided. Going back to the old name in the boa
 
 Only a name that matches nobody is noticed. So nothing is said if an old name now belongs to someone else, or if a signer is renamed on one nearby parcel and not on another.
 
-**Old records** still open. A motion that was saved before motions had kinds has none, whatever its words. It can be amended to anything, a valid protest raises its vote, and that vote leaves its case `carried` or `failed`. A build from before then can't open a record that this one has written to, so keep a copy from before the upgrade.
+**Old records** still open. A motion that was saved before motions had kinds has none, whatever its words. It can be amended to anything, a valid protest raises its vote, and that vote leaves its case `carried` or `failed`. A case that was decided before titles were saved still takes its title from the board's file. A build from before either change can't open a record that this one has written to, so keep a copy from before the upgrade.
 
 **Interrupted votes.** A ballot stands if its member disconnects, but they stop counting toward the quorum. Without a quorum the roll call is suspended, and it resumes with its ballots when the quorum is back, even after a restart. It awaits every member who hasn't recused and has been here at any time while it was open and its case was being heard, even after a drop or a restart. It can be closed once they have all answered, or `answer_seconds` after it last began or resumed. Either way, a quorum has to be here and have answered.
 

@@ -241,7 +241,8 @@ fn carry_out(
     :close_roll => {
       lines = update_current(edit state, board, (case, proceeding) => {
         question = proceeding.question()
-        outcome = proceeding.close_roll(board, board.case(case).nearby, present, name, now)
+        listed = board.case(case)
+        outcome = proceeding.close_roll(board, listed.title, listed.nearby, present, name, now)
         report.closing_lines(case, question, outcome, proceeding)
       })
 

@@ -547,6 +547,10 @@ test "a decided case keeps its title, and an undecided one follows the file" {
       "OK",
     ]
     expect case_status("Z-1") == as_decided
+
+    restart_with("Z-1", "Z-3")
+    reconnect(["kim"])
+    expect send("kim", "STATUS Z-1") == "ERR no_such_case"
   })
 }
 
@@ -1197,6 +1201,24 @@ test "that's so even if it begins with Deny, and it can be amended to anything" 
     expect vote_three_to_two(3)
       == ["result 3 Z-3 motion failed 3-2-0 needs>=3/4 aye=ann,bo,cy nay=di,ed abstain=-"]
     expect exchange("kim", "DOCKET").has("INFO case Z-3 failed Allow a boatyard at 3 Mill Lane")
+  })
+}
+
+test "a case that an old build decided follows the file's title, and one decided since doesn't" {
+  with_old_record(() => {
+    begin_hearing()
+    _ = vote_three_to_two(2)
+    write_file(
+      "board.json",
+      example_board.replace("apartments", "flats").replace("boatyard", "marina"),
+    )
+    start([])
+    reconnect(["kim"])
+    expect exchange("kim", "DOCKET") == [
+      "INFO case Z-1 failed Rezone 12 Elm Street for apartments",
+      "INFO case Z-2 carried Allow a marina at 3 Mill Lane",
+      "OK",
+    ]
   })
 }
 

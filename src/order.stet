@@ -266,7 +266,8 @@ spec fn Act.keeps_counts(self, earlier: Proceeding, later: Proceeding) -> Bool {
 }
 
 // Only CLOSE settles an amendment or decides a case, and it weighs the protest by the land that's
-// near that case. A result is lost only to a recusal, or with a motion that's withdrawn or cleared.
+// near that case. A decision keeps the case's title. A result is lost only to a recusal, or with a
+// motion that's withdrawn or cleared.
 spec fn Act.keeps_results(self, case: Name, earlier: Proceeding, later: Proceeding) -> Bool {
   match @command {
     :close_roll if @defeats_denial(earlier) => later.settled.is_empty() and later.decision is none
@@ -276,7 +277,7 @@ spec fn Act.keeps_results(self, case: Name, earlier: Proceeding, later: Proceedi
       @board.cases.get(case) is some(listed)
         and earlier.is_counted_as(outcome, @board, listed.nearby)
         and if is_motion {
-          identical(later.settled, earlier.settled)
+          identical(later.settled, earlier.settled) and later.decided_title == listed.title
         } else {
           identical(later.settled, earlier.settled + [outcome]) and later.decision is none
         }

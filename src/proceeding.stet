@@ -48,6 +48,7 @@ pub type Proceeding {
   pub readonly continued: Continued? = none,  // It stands, and the case hasn't been called since.
   pub readonly denial_movers: List<Name> = [],  // A name for each motion to deny that was made.
   pub readonly continuance_movers: List<Name> = [],  // And for each to continue.
+  pub readonly decided_title: Wording? = none,  // At the decision. Early builds didn't save it.
 }
   // **Recusal.** No vote on a case, open or closed, has the ballot of a member who has recused.
   claim if @roll is some(open) {
@@ -91,6 +92,7 @@ pub type Proceeding {
 
   // **Rulings.** Only a roll call decides a case.
   claim every method except [close_roll] { identical(@decision, old @decision) }
+  claim if @decision is none { @decided_title is none }
 
   // **Continuances.** While one stands, only signatures and recusals are taken, until the case is
   // taken up. Only a roll call makes one stand.
@@ -174,6 +176,7 @@ pub spec fn Proceeding.is_same_business(self, earlier: Proceeding) -> Bool {
     and @amendments == earlier.amendments
     and identical(@settled, earlier.settled)
     and identical(@decision, earlier.decision)
+    and @decided_title == earlier.decided_title
     and @continuance == earlier.continuance
     and @continued == earlier.continued
     and @denial_movers == earlier.denial_movers
@@ -784,6 +787,7 @@ fn Proceeding.roll_to_close(
 pub fn Proceeding.close_roll(
   edit self,
   board: Board,
+  title: Wording,
   nearby: Land,
   present: Set<Name>,
   chair: Name,
@@ -827,7 +831,7 @@ pub fn Proceeding.close_roll(
   // The roll call ends only by being counted, and its result is kept.
   claim if succeeds { @roll is none } else { identical(self, old self) }
   claim if succeeds and is_motion and (result.is_carried or not is_denial) {
-    @decision is some(decision) and identical(decision, result)
+    @decision is some(decision) and identical(decision, result) and @decided_title == title
   }
 
   claim if succeeds and not is_motion and old @continuance is none {
@@ -879,7 +883,10 @@ pub fn Proceeding.close_roll(
       @amendments.clear()
       @settled.clear()
     }
-    :motion => @decision = outcome
+    :motion => {
+      @decision = outcome
+      @decided_title = title
+    }
   }
 
   outcome

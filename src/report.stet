@@ -50,7 +50,17 @@ pub fn case_status(state: State, board: Board, id: Name) -> List<Text> {
   lines
 }
 
+// No edit of the board's file changes what's said of a decided case, while it's on the docket.
+pub proof fn decided_case_reads_the_same(state: State, board: Board, edited: Board, id: Name) {
+  require state.proceeding(id).decided_title is not none
+  require board.cases.has(id), edited.cases.has(id)
+
+  claim case_line(state, board, id) == case_line(state, edited, id)
+  claim case_status(state, board, id) == case_status(state, edited, id)
+}
+
 fn case_line(state: State, board: Board, id: Name) -> Text {
+  listed = board.case(id)
   proceeding = state.proceeding(id)
   stage = match proceeding.decision {
     some(decision) => proceeding.ruling()?.name else verdict(decision)
@@ -58,7 +68,7 @@ fn case_line(state: State, board: Board, id: Name) -> Text {
     none => if state.floor == id { "hearing" } else { "waiting" }
   }
 
-  "case {id} {stage} {board.case(id).title}"
+  "case {id} {stage} {proceeding.decided_title else listed.title}"
 }
 
 fn continued_line(case: Name, standing: Continued) -> Text { "continued {case} {standing.until}" }

@@ -22,7 +22,8 @@ fn decided() -> Proceeding {
   (present, now) = (the_board.members, Moment.epoch())
   var case = voting(1)
   for name in present { case.vote(the_board, present, name, 1, :aye) }
-  _ = case.close_roll(the_board, the_board.case("Z-1").nearby, present, "ann", now)
+  listed = the_board.case("Z-1")
+  _ = case.close_roll(the_board, listed.title, listed.nearby, present, "ann", now)
   case
 }
 
