@@ -90,6 +90,31 @@ test "a board whose members have all recused can go on to another case" {
   expect room.latest(1) == ["quorum met sitting=5 needed=3 presiding=ann"]
 }
 
+test "a chair doesn't call a case from which she has recused" {
+  var room = room_before_call(example_board, all_five)
+  room.ok("ann", "RECUSE Z-2")
+  expect room.say(each("ann", "cy"), "CALL Z-2") fails :not_presiding
+  room.ok("ann", "CALL Z-1")
+  expect room.say("ann", "CALL Z-2") fails :not_presiding
+  room.ok("bo", "CALL Z-2")
+  expect room.status().has("quorum met sitting=4 needed=3 presiding=bo")
+  expect room.say("ann", "CALL Z-1") fails :not_presiding
+  room.ok("bo", "CALL Z-1")
+}
+
+test "if nobody here sits on both cases, the first who sits on the named one calls it" {
+  var room = room_before_call(example_board, ["ann", "bo"])
+  room.ok("ann", "RECUSE Z-2")
+  room.ok("bo", "RECUSE Z-1")
+  room.ok("ann", "CALL Z-1")
+  expect room.say("ann", "CALL Z-2") fails :not_presiding
+  room.ok("bo", "CALL Z-2")
+  room.ok("bo", "RECUSE Z-2")
+  expect room.say(each("ann", "bo"), "CALL Z-2") fails :not_presiding
+  expect room.say("bo", "CALL Z-1") fails :not_presiding
+  room.ok("ann", "CALL Z-1")
+}
+
 test "a case that has been taken out of the board's file leaves the floor" {
   var room = room_with(["ann"])
   room.board = boards.from_json(example_board.replace("Z-1", "Z-3"))
