@@ -77,17 +77,49 @@ pub spec fn Act.is_authorized(self) -> Bool {
     :recuse(_) | :move(_) | :amend(_) | :move_to_continue(_) | :withdraw | :vote(_, _) =>
       @board.members.has(@session.name)
     :protest(_, _) | :retract(_, _) => @board.clerks.has(@session.name)
-    :call(_) | :call_roll | :close_roll => @presiding() == @session.name
+    :call(case) => @caller(case) == @session.name
+    :call_roll | :close_roll => @presiding() == @session.name
   }
+}
+
+spec fn Act.recused_from_floor(self) -> Set<Name> {
+  if @before.floor is some(case) { row_of(@before, case).recused } else { Set() }
 }
 
 // The first member who is here and hasn't recused from the case that's being heard, or else the
 // first who is here.
 spec fn Act.presiding(self) -> Name? {
-  recused = if @before.floor is some(case) { row_of(@before, case).recused } else { Set() }
+  recused = @recused_from_floor()
   members = @board.members.keys()
   members.first_where(name => @present.has(name) and not recused.has(name))
     else members.first_where(name => @present.has(name))
+}
+
+// The first member who is here and has recused from neither the case that's being heard nor this
+// one, or else the first who is here and hasn't recused from this one.
+spec fn Act.caller(self, case: Name) -> Name? {
+  (from_floor, from_case) = (@recused_from_floor(), row_of(@before, case).recused)
+  members = @board.members.keys()
+  members.first_where(
+    name => @present.has(name) and not from_floor.has(name) and not from_case.has(name)
+  ) else members.first_where(name => @present.has(name) and not from_case.has(name))
+}
+
+// Whoever puts a case on the floor, by whatever command, hasn't recused from it.
+pub proof fn nobody_recused_calls_a_case(act: Act, after: State, case: Name) {
+  require act.is_authorized(), act.leads_to(after)
+
+  claim if act.command == :call(case) or (after.floor == case and act.before.floor != case) {
+    not row_of(act.before, case).recused.has(act.session.name)
+  }
+}
+
+// Nor can they hold it back: while any member is here who hasn't recused, one of those may call it.
+pub proof fn someone_else_may_call_it(act: Act, case: Name, member: Name) {
+  require act.board.members.has(member), act.present.has(member)
+  require not row_of(act.before, case).recused.has(member)
+
+  claim act.caller(case) is some(caller) and act.present.has(caller)
 }
 
 // ## When a command is in order
