@@ -21,6 +21,7 @@ None.
 15. A member whose signature is filed is recused from that case for good, and no crash keeps the one without the other.
 16. A signature recuses nobody but its signer, and from no other case.
 17. No undecided case is heard with a signature or a recusal that matches nobody, unless the minutes say so.
+18. Nobody calls a case from which they have recused.
 
 ## Other rules
 - Moving, amending, continuing, withdrawing, calling the roll, voting and closing need a quorum. Calling a case, recusing and filing a signature don't.
@@ -33,7 +34,8 @@ None.
 - A recusal reopens the first amendment that the member voted on and all the later ones, and then cancels any open roll call, even one on a continuance. What the member moved stays before the board.
 - An amendment that failed, or that a recusal has reopened, doesn't stand as carried. `ERR amended` comes only if no other refusal applies. A withdrawn motion takes its failed amendments with it.
 - A withdrawn amendment gives up its number. If reopened ones come after it, each moves up, with a line in the minutes such as `renumbered Z-1 amendment-2 amendment-1`.
-- If everyone present has recused, the first of them presides, only to call another case.
+- If everyone present has recused, the first of them presides in name only.
+- `CALL` checks its sender first, so someone who has recused from a case gets `ERR not_presiding` even if it's decided, continued or off the docket.
 - A case with an open roll call can be set aside only if it has no quorum, or its time is up with too few answers. The roll resumes when the case is called again.
 - Calling the case that's already being heard doesn't give its roll call more time. Nor does a member's arrival, unless it brings back the quorum.
 - A roll call's deadline and a continuance's time go by the machine's date and time, so setting the clock moves them.

@@ -30,7 +30,7 @@ A name is up to 64 ASCII letters, digits and `-_.'`. A title or a motion is up t
 | Command | Who | What it does |
 |-|-|-|
 | `LOGIN token` | anyone | Has to come first. It replaces that person's earlier connection |
-| `CALL case` | presiding | Begins or returns to a case, and sets aside the one being heard. A continued case has to wait for its time |
+| `CALL case` | see below | Begins or returns to a case, and sets aside the one being heard. A continued case has to wait for its time |
 | `MOVE words` | member | Makes the case's motion, whose first word is `approve` or `deny` |
 | `AMEND words` | member | Proposes a whole new wording for the motion, of the same kind |
 | `CONTINUE time` | member | Moves to put off the case until a time in the next 366 days, given with its zone |
@@ -44,6 +44,8 @@ A name is up to 64 ASCII letters, digits and `-_.'`. A title or a motion is up t
 | `STATUS [case]`, `DOCKET` | anyone | Says where things stand |
 | `MINUTES [n]` | anyone | Lists the 100 lines of the minutes after line n |
 | `QUIT` | anyone | Leaves |
+
+`CALL` belongs to the first member here who has recused from neither the case being heard nor the one that's named. If there's none, it belongs to the first here who hasn't recused from the named one. Anyone else gets `ERR not_presiding`.
 
 A reply is any number of `INFO` lines, and then `OK` or `ERR code explanation` (src/refusal.stet lists them). A refused command changes nothing, except that after `ERR unconfirmed` or a lost connection you should check `STATUS`. It's always safe to send a `VOTE` again. Each new line of the minutes goes to everyone as `EVENT number time text`. When the server ends a session, it says `BYE reason`.
 
@@ -134,7 +136,7 @@ NOTES.md has the finer rules.
 
 ## What's proved
 **For every command, sign-in and departure** (src/hearing.stet, in the terms of src/order.stet and src/proceeding.stet):
-- **Who acts.** Only a member moves, amends, moves to continue, withdraws, votes or sends `RECUSE`, and only in their own name. Only whoever presides calls a case or runs the roll, and only a clerk files or retracts a signature. A connection that has been replaced can do none of it.
+- **Who acts.** Only a member moves, amends, moves to continue, withdraws, votes or sends `RECUSE`, and only in their own name. Only whoever presides runs the roll, only the member whom `CALL` belongs to calls a case, and only a clerk files or retracts a signature. A connection that has been replaced can do none of it. Nobody calls a case from which they have recused.
 - **No false refusals.** The rules refuse a command exactly when it's out of order. So a sitting member's first ballot is taken if there's a quorum. A recusal or a neighbor's signature is taken until the case is decided.
 - **Quorum.** A roll call closes only while a quorum of members is signed in who have answered and haven't recused.
 - **Recusal.** No open roll call, settled amendment, standing continuance or decision holds the ballot of a member who has recused from the case. A recusal reopens the first amendment that the member voted on and all the later ones, and no others. It doesn't bring back a motion to deny or to continue that their ballot helped to defeat.

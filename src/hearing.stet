@@ -178,7 +178,12 @@ fn check_authority(state: State, board: Board, name: Name, command: Command) {
       if not board.members.has(name) { fail Refusal.not_a_member }
     }
     :protest(_, _) | :retract(_, _) => if not board.clerks.has(name) { fail Refusal.not_a_clerk }
-    :call(_) | :call_roll | :close_roll => {
+    :call(case) => {
+      (present, named) = (state.attendance.present(), state.proceeding(case))
+      caller = quorum.caller(board, present, state.current().recused, named.recused)
+      if caller != name { fail Refusal.not_presiding }
+    }
+    :call_roll | :close_roll => {
       presiding = quorum.presiding(board, state.attendance.present(), state.current().recused)
       if presiding != name { fail Refusal.not_presiding }
     }

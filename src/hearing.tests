@@ -965,6 +965,11 @@ fn Room.step_aside(edit self, edit rng: random.Rng, member: Str, case: Str) {
   @say("kim", "PROTEST {case} {member}")
 }
 
+fn Room.caller(self, case: Str) -> Name? {
+  (present, named) = (@state.attendance.present(), @state.proceeding(case))
+  quorum.caller(@board, present, @state.current().recused, named.recused)
+}
+
 // Takes one step of any kind, though mostly the kinds that move a vote along.
 fn Room.take_random_step(edit self, edit rng: random.Rng) {
   member = pick(edit rng, ["ann", "bo", "cy", "di", "ed"])
@@ -985,7 +990,7 @@ fn Room.take_random_step(edit self, edit rng: random.Rng) {
     35..=39 => @now += 1m
     40..=47 => @say("kim", "PROTEST {case} {owner}")
     48..=53 => @say("kim", "RETRACT {case} {pick(edit rng, [owner, owner, member])}")
-    54..=63 => @say(chair, "CALL {case}")
+    54..=63 => @say(pick(edit rng, [@caller(case) else member, chair]), "CALL {case}")
     64..=73 => @say(member, "MOVE {pick_kind(edit rng)} {rng.below(99)} floors")
     74..=81 => @say(member, "AMEND {pick_kind(edit rng)} {rng.below(99)} units")
     82..=85 => @say(member, "WITHDRAW")
@@ -1002,7 +1007,7 @@ fn Room.take_amending_step(edit self, edit rng: random.Rng) {
   (case, present) = (@state.current(), @state.attendance.present())
   chair = quorum.presiding(@board, present, case.recused) else member
   if not present.has(member) { return @join(member) }
-  if @state.floor is none { return @say(chair, "CALL Z-1") }
+  if @state.floor is none { return @say(@caller("Z-1") else member, "CALL Z-1") }
 
   if case.roll is some(open) {
     voter = case.awaited(@board, present).first() else return @say(chair, "CLOSE")
@@ -1178,13 +1183,15 @@ fn hear_through_edits(seed: u64) -> List<Text> {
   var heard = List<Text>()
   for _ in 0..300 {
     before = room.state.minutes.last_number()
+    (member, named) = (pick(edit rng, all_five), pick(edit rng, ["Z-1", "Z-2"]))
     {
       match rng.below(60) {
         0..=1 => {
           room.board = renamed_board(edit rng)
           _ = start(edit room.state, room.board, room.now)
         }
-        2..=3 => room.step_aside(edit rng, pick(edit rng, all_five), pick(edit rng, ["Z-1", "Z-2"]))
+        2..=3 => room.step_aside(edit rng, member, named)
+        4..=9 => room.say(room.caller(named) else member, "CALL {named}")
         else => room.take_random_step(edit rng)
       }
     } catch _ {}
