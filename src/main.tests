@@ -3,8 +3,8 @@ import random
 import tasks
 import time
 import server/scenarios {
-  checkpoint, close, count_files_containing, kill, power_loss, send_sigterm, set_disk_fault, start,
-  wait, write_bytes, write_file,
+  checkpoint, close, count_files_containing, kill, main_host, power_loss, send_sigterm,
+  set_disk_fault, start, wait, write_bytes, write_file,
 }
 import ./helpers {
   example_board, events, exchange, oak_board, send, server_settings, sign_in, status, token_of,
@@ -798,6 +798,50 @@ test "whichever writes fail, and when, a member has the whole time after the las
       if reply == "OK" { break }
       if not is_ed_here { sign_in(["ed"]) }
     }
+  })
+}
+
+// ## Pauses
+
+// The server's process is stopped for this long, from the moment that `meanwhile` begins. Returns
+// just before it wakes.
+fn with_pause(length: Duration, meanwhile: fn()) {
+  end = Clock.now() + length
+  main_host().pause(length)
+  meanwhile()
+  wait(end - Clock.now() - 10ms)
+}
+
+// Sends a line to the paused server.
+fn post(name: Str, line: Str) { expect write_bytes(name, "{line}\n", 1ms).bytes() == "" }
+
+// The last lines of the replies that have reached a connection, without their explanations.
+fn replies(name: Str) -> List<Text> {
+  ends = events(name).filter(line => line.starts_with("OK") or line.starts_with("ERR "))
+  ends.map(line => line.words().list().first_items(2).join(" "))
+}
+
+test "a ballot that was sent in time counts, though the server was paused until after a CLOSE" {
+  with_server(() => {
+    await_di()
+    for name in ["ann", "di"] { _ = write_bytes(name, "", 1ms) }  // They read their events first.
+    with_pause(3s, () => post("di", "STATUS\nVOTE 1 nay"))
+    post("ann", "CLOSE")
+    expect replies("di") == ["OK", "OK"]
+    if replies("ann") == ["ERR waiting"] { expect send("ann", "CLOSE") == "OK" }
+    expect result() == tied
+  })
+}
+
+test "a pause gives a roll call its time again, once" {
+  with_server(() => {
+    await_di()
+    with_pause(3s, () => {})
+    expect send("ann", "CLOSE") == "ERR waiting"
+    expect later_minutes() == ["roll 1 extended"]
+    wait(3s)
+    expect send("ann", "CLOSE") == "OK"
+    expect result() == without_di
   })
 }
 
