@@ -3,7 +3,7 @@ import random
 import tasks
 import time
 import server/scenarios {
-  checkpoint, close, count_files_containing, kill, main_host, power_loss, send_sigterm,
+  checkpoint, close, count_files_containing, kill, main_host, move_clock, power_loss, send_sigterm,
   set_disk_fault, start, wait, write_bytes, write_file,
 }
 import ./helpers {
@@ -842,6 +842,52 @@ test "a pause gives a roll call its time again, once" {
     wait(3s)
     expect send("ann", "CLOSE") == "OK"
     expect result() == without_di
+  })
+}
+
+// Stops the server for two seconds or more. If its whole machine sleeps, only the date shows that.
+fn pause_somehow(edit rng: random.Rng) {
+  length = 2s + [0s, 1ms * rng.below(1_000), 1s * rng.below(20)][rng.below(3)]
+  if rng.below(3) == 0 { return move_clock(length) }
+  main_host().pause(length)
+  wait(length)
+}
+
+fn server_time() -> Moment { Moment.from_ms(checkpoint().at) }
+
+// Di never answers. With Cy's ballot the roll could be closed, and without it, set aside.
+test "whenever the server is paused, a member has the whole time after the last pause" (seed: u64) {
+  set_time_limit(120s)
+  with_server(() => {
+    var rng = random.new(seed), pauses = 0
+    restart_with(`"quorum": 3`, `"quorum": 3, "answer_seconds": 10`)
+    begin_vote(["ann", "bo", "cy", "di"])
+    var not_before = server_time() + 9s, not_after = server_time() + 10s
+    can_close = rng.below(2) == 0
+    vote("aye", ["ann", "bo", "cy"][..if can_close { 3 } else { 2 }])
+    (line, refusal) = if can_close {
+      ("CLOSE", "ERR waiting")
+    } else {
+      ("CALL Z-2", "ERR roll_open")
+    }
+
+    for _ in 0..4 {
+      wait(1ms * rng.below(4_000))
+      if rng.below(4) > 0 {
+        pause_somehow(edit rng)
+        pauses += 1
+        not_before = server_time() + 10s
+        not_after = not_before + 1s
+      }
+
+      if rng.below(2) == 0 { wait(1ms * rng.below(13_000)) }
+      sent_at = server_time()
+      reply = send("ann", line)
+      expect reply != "OK" or sent_at >= not_before
+      expect reply == "OK" or (reply == refusal and sent_at < not_after)
+      expect times_in_minutes("roll 1 extended") == pauses
+      if reply == "OK" { break }
+    }
   })
 }
 

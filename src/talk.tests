@@ -1,0 +1,57 @@
+// A scene can pause the server only where it waits, but a real pause can come between any two
+// instructions. So these tests have one come before each reading of the clock in turn.
+import semaphore
+import system { FakeDisk }
+import ./board as boards
+import ./departures { Departures }
+import ./helpers { example_board }
+import ./writes { Turns, Writes }
+
+shared type PausingClock { readings_left: Int? = none, lost: Duration = 0s }
+
+fn PausingClock.pause_after(edit self, readings: Int) { @readings_left = readings }
+
+PausingClock is Clock {
+  forward monotonic, monotonic_micros
+
+  fn now(edit self) -> Moment {
+    if @readings_left == 0 { @lost += 2s }
+    @readings_left = @readings_left.map(left => left - 1)
+    Clock.now() + @lost
+  }
+}
+
+with Clock = PausingClock {},
+  Fs, Disk, FileInfo, FileControl = FakeDisk.new(),
+  Departures = departures.new(),
+  Turns = semaphore.Semaphore.new(1),
+  Writes = writes.new()
+
+fn say(board: Board, name: Str, line: Str) { _ = respond(line, board, Session { name, id: name }) }
+
+test "wherever a pause falls, a member who had time left isn't closed out or set aside" {
+  board = boards.from_json(example_board.replace(`"quorum": 3`, `"quorum": 3, "answer_seconds": 1`))
+  (voters, line, refusal) = each((3, "CLOSE", Refusal.waiting), (2, "CALL Z-2", Refusal.roll_open))
+  with saved_state.Store = database.open_in("data") {
+    database.upkeep().run(() => {
+      members = ["ann", "bo", "cy", "di"]
+      for name in members {
+        change(board, is_timed: false, (state, now) => {
+          hearing.sign_in(edit state, board, Session { name, id: name }, now)
+        })
+      }
+
+      for earlier in ["CALL Z-1", "MOVE Approve", "ROLL"] { say(board, "ann", earlier) }
+      for name in members[..voters] { say(board, name, "VOTE 1 aye") }
+
+      // It goes on until the pause would come after the command's last reading.
+      for readings in 0..100 {
+        Clock.pause_after(readings)
+        expect say(board, "ann", line) fails e and e == refusal
+        if Clock.readings_left is some(left) and left >= 0 { return }
+      }
+
+      panic("a command doesn't read the clock so often")
+    })
+  }
+}
