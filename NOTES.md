@@ -1,7 +1,7 @@
 # Notes
 
 ## Open questions about the spec
-None.
+- Should setting the machine's clock forward extend a roll call? A step of two seconds or more does, since the server can't tell it from a machine that has slept, and the other choice could close a member out.
 
 ## Rules that must always hold
 1. Nothing passes without a quorum of members who are here and haven't recused.
@@ -22,6 +22,7 @@ None.
 16. A signature recuses nobody but its signer, and from no other case.
 17. No undecided case is heard with a signature or a recusal that matches nobody, unless the minutes say so.
 18. Nobody calls a case from which they have recused.
+19. Nobody is closed out of a roll call by a pause of two seconds or more.
 
 ## Other rules
 - Moving, amending, continuing, withdrawing, calling the roll, voting and closing need a quorum. Calling a case, recusing and filing a signature don't.
@@ -38,7 +39,7 @@ None.
 - `CALL` checks its sender first, so someone who has recused from a case gets `ERR not_presiding` even if it's decided, continued or off the docket.
 - A case with an open roll call can be set aside only if it has no quorum, or its time is up with too few answers. The roll resumes when the case is called again.
 - Calling the case that's already being heard doesn't give its roll call more time. Nor does a member's arrival, unless it brings back the quorum.
-- A roll call's deadline and a continuance's time go by the machine's date and time, so setting the clock moves them.
+- A roll call's deadline and a continuance's time go by the machine's date and time, so setting the clock moves them. A step forward of two seconds or more counts as a pause.
 - All the signatures on a case make one protest. One co-owner's signature brings in a parcel's whole area, and more add nothing.
 - A signature can be filed or taken back until the case is decided.
 - A signature recuses only as it's filed, and only if its owner is a member then. So an earlier one that's taken back and filed again does recuse them.
@@ -59,4 +60,5 @@ None.
 - A line may have 4,096 bytes. Commands and choices can be in either case, but names have to match exactly.
 - While the record can't be written, nobody can sign in or act, but those who are signed in can still read. Anyone who leaves meanwhile is listed as present until it can, and is signed out before anything else is done.
 - Once a write has failed, or while a departure can't be recorded, every command gets `ERR not_saved` until the record has caught up, even one that's out of order. The server tries again each second, and before each command or sign-in.
-- Any failed write extends the running roll call, even if its time was already up, or the write was for another case. A full disk that nothing tried to write to doesn't.
+- Any pause of two seconds or more, and any failed write, extends the running roll call, even if its time was already up, or the write was for another case. A full disk that nothing tried to write to doesn't.
+- Whatever freezes the server counts as a pause, even its own upkeep of the record on a very slow disk. A write that's only slow doesn't.

@@ -128,6 +128,8 @@ Only a name that matches nobody is noticed. So nothing is said if an old name no
 
 **Outages.** If any write of the record fails while a roll call is running, its ballots stand, and its members get the whole of `answer_seconds` again once the record can be written. The minutes then get one line, such as `roll 1 extended`, so send any refused `VOTE` again when you hear that. A roll call that has lost its quorum meanwhile gets its time when it resumes instead.
 
+A pause of two seconds or more is an outage too, as when the server's process is stopped or its machine sleeps. A shorter one may go unnoticed, and then it comes out of the members' time. A server that's only idle extends nothing.
+
 **A silent chair.** Nobody takes over from a chair who is connected but silent. The way out is to restart the server, which signs everyone out and loses nothing. The others sign in again, and the first of them presides until the chair does too.
 
 **A limit.** Members and clerks are trusted not to flood the minutes. Nothing limits what one of them may add, and the minutes are all kept in memory. So someone with a token and a script can fill it, and then nobody can sign in or act until the server has more.

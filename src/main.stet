@@ -30,7 +30,7 @@ claim never uses hearing.update except [hearing.run]
 claim never uses attendance.Attendance.enter except [hearing.sign_in]
 
 // After the start, the store is changed only where a failure is noted, and only catching up after
-// one extends a roll call.
+// an outage extends a roll call.
 claim never uses saved_state.Database.change except [open_hearing, talk.change, writes.catch_up]
 claim never uses hearing.extend_roll except [writes.catch_up]
 
@@ -58,7 +58,7 @@ fn serve(address: net.Address, the_board: Board, tokens: config.Tokens) {
     port => Console.line("listening on {address.line_with_port(port)}"),
     connection => talk.handle_connection(edit connection, the_board, tokens),
     talk.send_goodbye,
-    background: () => writes.keep_up(the_board),
+    background: () => _ = tasks.all(() => writes.keep_up(the_board), writes.watch_for_pauses),
   )
   if not has_listened { tasks.quit(1) }
 }

@@ -845,6 +845,54 @@ test "a pause gives a roll call its time again, once" {
   })
 }
 
+test "everyone hears of that as the server wakes, without having to ask" {
+  with_server(() => {
+    await_di()
+    _ = events("di")
+    with_pause(2s, () => {})
+    expect events("di") == ["roll 1 extended"]
+  })
+}
+
+test "a pause while an extension is being saved gets another" {
+  with_server(() => {
+    await_di()
+    set_disk_fault(:slow(500ms))
+    with_pause(3s, () => {})
+    wait(300ms)
+    with_pause(3s, () => {})
+    expect send("ann", "CLOSE") == "ERR waiting"
+    expect later_minutes() == ["roll 1 extended", "roll 1 extended"]
+  })
+}
+
+test "a pause while the disk is full is part of the same outage" {
+  with_server(() => {
+    await_di()
+    with_outage(() => {
+      expect send("di", "VOTE 1 nay") == "ERR not_saved"
+      with_pause(3s, () => {})
+    })
+
+    expect send("ann", "CLOSE") == "ERR waiting"
+    expect later_minutes() == ["roll 1 extended"]
+  })
+}
+
+test "a pause before a roll call doesn't extend it, and nor does a slow write or a long silence" {
+  with_server(() => {
+    sign_in(["kim", "ann", "bo", "cy"])
+    for line in ["CALL Z-1", "MOVE Approve"] { expect send("ann", line) == "OK" }
+    with_pause(3s, () => {})
+    expect send("ann", "ROLL") == "OK"
+    set_disk_fault(:slow(3s))
+    vote("aye", ["bo"])
+    set_disk_fault(:ok)  // The store's upkeep would freeze the server for real.
+    wait(9m)
+    expect times_in_minutes("roll 1 extended") == 0
+  })
+}
+
 // Stops the server for two seconds or more. If its whole machine sleeps, only the date shows that.
 fn pause_somehow(edit rng: random.Rng) {
   length = 2s + [0s, 1ms * rng.below(1_000), 1s * rng.below(20)][rng.below(3)]

@@ -146,6 +146,13 @@ fn respond(line: [u8], board: Board, session: Session) -> Text? {
     writes.catch_up returned _ and (not command.is_timed() or writes.wait_for_others returned _)
   }
 
+  // Nor does it go by a time from after a pause that hasn't been made up for.
+  claim before hearing.run(_, _, _, command, _) {
+    not command.is_timed()
+      or (last writes.catch_up returned caught_up_at
+        and last writes.may_have_paused(caught_up_at) returned false)
+  }
+
   match protocol.parse(line) {
     :quit => none
     :query(query) => tagged("INFO", look_up(database.state(), board, query)) + "OK\n"
@@ -212,8 +219,17 @@ fn change<T: Copy + Owned>(
     saved_state.Database.change returned _ and saved_state.Database.change never failed
   }
 
-  writes.in_turn(board, is_timed, () => {
-    database.change(rules.no_caller(), (state, tx) => apply(edit state, tx.now))
+  if not is_timed {
+    return writes.in_turn(board, () => {
+      database.change(rules.no_caller(), (state, tx) => apply(edit state, tx.now))
+    })
+  }
+
+  writes.alone(board, caught_up_at => {
+    database.change(rules.no_caller(), (state, tx) => {
+      // `tx.now` has been read already, so no pause can come between this test and that time.
+      if writes.may_have_paused(caught_up_at) { none } else { some(apply(edit state, tx.now)) }
+    })
   })
 }
 

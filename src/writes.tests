@@ -42,10 +42,10 @@ test "a CLOSE waits to learn whether a ballot that's being saved will fail" {
     database.upkeep().run(() => {
       begin_vote(board)
       _ = tasks.all(
-        () => expect in_turn(board, false, () => fail_after(2m)) fails _,
+        () => expect in_turn(board, () => fail_after(2m)) fails _,
         () => {
           _ = tasks.sleep(90s)
-          expect in_turn(board, true, () => say(board, "ann", "CLOSE")) fails :waiting
+          expect alone(board, _ => some(say(board, "ann", "CLOSE"))) fails :waiting
         },
       )
     })
@@ -56,7 +56,7 @@ test "other writes don't wait for each other" {
   board = boards.from_json(example_board)
   with saved_state.Store = database.open_in("data") {
     began = Clock.monotonic()
-    _ = tasks.map_index(5, _ => in_turn(board, false, () => tasks.sleep(1s)))
+    _ = tasks.map_index(5, _ => in_turn(board, () => tasks.sleep(1s)))
     expect Clock.monotonic() - began < 2s
   }
 }
