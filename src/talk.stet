@@ -146,11 +146,10 @@ fn respond(line: [u8], board: Board, session: Session) -> Text? {
     writes.catch_up returned _ and (not command.is_timed() or writes.wait_for_others returned _)
   }
 
-  // Nor does it go by a time from after a pause that hasn't been made up for.
+  // And it runs only once the clock has shown no pause since the record caught up.
   claim before hearing.run(_, _, _, command, _) {
     not command.is_timed()
-      or (last writes.catch_up returned caught_up_at
-        and last writes.may_have_paused(caught_up_at) returned false)
+      or any writes.catch_up(_) returned at { writes.may_have_paused(at) returned false }
   }
 
   match protocol.parse(line) {
