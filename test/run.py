@@ -2,9 +2,10 @@
 # Runs the built server over real sockets, on a board far larger than a real one: 101 members who
 # vote at once, 20,000 nearby parcels of the largest area, and a kill in the middle of the roll.
 # On a second case they use up their motions, and recuse until a continuance lapses. On a third,
-# their signatures recuse them until one does.
+# their signatures recuse them until one does. Then everyone is renamed, and the titles change.
 import json
 import os
+import re
 from datetime import datetime, timedelta, timezone
 
 from harness import Client, start_server, vote_at_once
@@ -31,6 +32,11 @@ with open("board.json", "w") as file:
         "parcels": parcels,
         "cases": cases,
     }, file)
+
+
+def unmatched(text):
+    return re.findall("unmatched (.*)", text)
+
 
 server = start_server(MEMBERS + ["clerk"])
 try:
@@ -89,6 +95,27 @@ try:
     assert chair.ask("CALL near")[-1].startswith("ERR continued")
     assert "lapsed near" in clerk.do(f"PROTEST near {MEMBERS[50]}")
     chair.do("CALL near")
+    for i in range(SIGNERS):
+        clerk.do(f"PROTEST near owner-{i}")
+
+    server.kill()
+    server.wait()
+    with open("board.json") as file:
+        edited = file.read().replace("owner-", "buyer-").replace("member-", "deputy-")
+    with open("board.json", "w") as file:
+        file.write(edited.replace("t" * 2000, "u" * 2000))
+
+    new_chair = MEMBERS[0].replace("member-", "deputy-")
+    server = start_server([new_chair])
+    recused = MEMBERS[51:] + [MEMBERS[50]]
+    signers = recused + [f"owner-{i}" for i in range(SIGNERS)]
+    on_slow = [f"slow recused {name}" for name in recused]
+    on_near = [f"near signer {name}" for name in signers]
+    on_near += [f"near recused {name}" for name in recused]
+    assert unmatched(open("log").read()) == on_slow + on_near
+    chair = Client(new_chair)
+    assert unmatched(chair.do("CALL near")) == unmatched(chair.do("STATUS near")) == on_near
+    assert f"case big denied {'t' * 2000}\nINFO case slow waiting u" in chair.do("DOCKET")
 
     server.terminate()
     assert server.wait(10) == 0
