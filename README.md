@@ -138,7 +138,7 @@ NOTES.md has the finer rules.
 
 ## What's proved
 **For every command, sign-in and departure** (src/hearing.stet, in the terms of src/order.stet and src/proceeding.stet):
-- **Who acts.** Only a member moves, amends, moves to continue, withdraws, votes or sends `RECUSE`, and only in their own name. Only whoever presides runs the roll, only the member whom `CALL` belongs to calls a case, and only a clerk files or retracts a signature. A connection that has been replaced can do none of it. Nobody calls a case from which they have recused.
+- **Who acts.** Only a member moves, amends, moves to continue, withdraws, votes or sends `RECUSE`, and only in their own name. Only whoever presides runs the roll, only the member whom `CALL` belongs to calls a case, and only a clerk files or retracts a signature. A connection that has been replaced can do none of it. Nobody calls a case from which they have recused, and while any member is here who hasn't, `CALL` belongs to one of those.
 - **No false refusals.** The rules refuse a command exactly when it's out of order. So a sitting member's first ballot is taken if there's a quorum. A recusal or a neighbor's signature is taken until the case is decided.
 - **Quorum.** A roll call closes only while a quorum of members is signed in who have answered and haven't recused.
 - **Recusal.** No open roll call, settled amendment, standing continuance or decision holds the ballot of a member who has recused from the case. A recusal reopens the first amendment that the member voted on and all the later ones, and no others. It doesn't bring back a motion to deny or to continue that their ballot helped to defeat.
@@ -150,26 +150,29 @@ NOTES.md has the finer rules.
 - **Protests.** A protest is valid exactly when its signers own enough of the land near that case, with each parcel counted once. A motion to approve, or an old one with no kind, then needs the supermajority, and nothing else ever does. A result keeps the protest as it stood when the roll closed. Only filing and retracting change the signers, and one more signature never makes a valid protest invalid.
 - **Amendments.** A motion is never decided while an amendment is unsettled. It has the words of the last amendment that carried, and they don't change during its roll call or as it's decided. An amendment that carried is undone only by a recusal, or when it amends a motion to deny and that motion fails. So no `WITHDRAW` removes it or its motion.
 - **Approval.** A case is approved only by a motion to approve that carried, with the supermajority if its protest was valid. A motion to deny decides the case if it carries, and is otherwise cleared. Every new motion has a kind, which its amendments share. Telling the kind from the words is only tested.
+- **Titles.** The close that decides a case saves the title that the file then gives it. After that, its `STATUS` and its line in `DOCKET` are the same under any board's file that lists the case (src/report.stet). That leaves out a case that was decided before titles were saved.
 - **Continuances.** A continuance takes the usual majority, and leaves the motion and its amendments as they were. While it stands, the case isn't heard, and only its signatures and recusals can change. It ends in only two ways: the case is called at or after its time, or someone who voted on it is recused and the other ballots aren't enough to make a quorum and carry it.
 - **Three motions each.** On each case, a member's fourth motion to deny is refused, and so is their fourth to continue, whatever became of the first three. That doesn't rule out stalling, since a motion to approve or an amendment can be withdrawn and made again without limit.
 
 **For every change to the stored data,** including any that's added later (src/state.stet): a recusal is never taken back, a decided case never changes, no roll call's number is used again, and no line of the minutes is changed or removed. These four are also checked as each change is saved.
 
-**For a connection** (src/talk.stet): it acts only under the name that the library gave for its token, and the record isn't read or changed for it before that. The command that runs is the one that was parsed from its line, after the departures that were known have been recorded.
+**For a connection** (src/talk.stet): it acts only under the name that the library gave for its token, and the record isn't read or changed for it before that. The command that runs is the one that was parsed from its line, after the departures that were known have been recorded. A `CLOSE`, `CALL` or `CONTINUE` runs only once a look at the clock has found no pause since the record caught up.
 
 **For the board** (src/board.stet): it has the people, the order and the numbers that were decoded from its file, and each case has just the parcels that are listed for it. No clerk is a member.
 
 ### Where the proofs stop
-They're about calls that don't panic, and they take Stet's store and its token check on trust. They begin with a parsed command and the time that they're given, and end with what's stored. So a member is "here" until the server notices that they've gone. An extension is proved to give the running roll call its whole time and to do no business, but that an outage gets one is only tested. A new kind of change would be held to the store's four rules, but would need its own claims for the rest.
+They're about calls that don't panic, and they take Stet's store and its token check on trust. They begin with a parsed command and the time that they're given, and end with what's stored. So a member is "here" until the server notices that they've gone. An extension is proved to give the running roll call its whole time and to do no business, but that a failed write or a pause gets one is only tested. A new kind of change would be held to the store's four rules, but would need its own claims for the rest.
 
-They also go by the names in the board's file as it is now, and nothing checks an edited file against the record. A member who is renamed is no longer recused. An owner who is renamed has to sign again, or their signature brings in no land.
+They also go by the names in the board's file as it is now. A member who is renamed is no longer recused, and a recusal under the new name doesn't undo an amendment or a continuance that they voted on under the old one. An owner who is renamed has to sign again, or their signature brings in no land. Finding the signers who own no nearby land is proved (src/land.stet), but the `unmatched` lines are only tested.
 
 These are only tested:
 - Parsing a line, with a continuance's time and a motion's first word, decoding the board's file, and using the real clock.
 - Noticing that a connection has ended or its link has died, and that nobody is present after a restart.
 - That any failed write is noticed, even one that's under way at a `CLOSE`, and that the roll call is then extended once, when the record can be written. Scenes draw outages of every kind of write, and a script fails the built server's.
-- That a record from the build before motions had kinds opens, and that its motions have none. Likewise that one from before signatures recused opens, with its signers still sitting.
-- Which refusal a command gets, when it's out of order. The words of replies, `STATUS` and the minutes, that a decided case reads the same after the board's file changes, and that everyone gets each event once and in order. An auditor that shares no code with the server checks the minutes and each case's status in random hearings.
+- That a pause of two seconds or more is noticed and gets one extension, and that idleness gets none. Scenes draw pauses, a test puts one before each reading of the clock in a `CLOSE` and a `CALL`, and a script stops the built server. A machine's sleep is only simulated.
+- That each start, call and `STATUS` has just the right `unmatched` lines, in random hearings whose board's file is edited.
+- That a record from the build before motions had kinds opens, that its motions have none, and that its decided case follows the file's title. Likewise that one from before signatures recused opens, with its signers still sitting.
+- Which refusal a command gets, when it's out of order. The words of replies, `STATUS` and the minutes, and that everyone gets each event once and in order. An auditor that shares no code with the server checks the minutes and each case's status in random hearings.
 - That a refused command changes nothing, and that a ballot, recusal, continuance or decision that was acknowledged survives a crash, a power loss or a failing disk, and that none of those keeps a member's signature without their recusal, or the recusal without the signature.
 - That a wrong token is refused, that a stranger has only a minute, and that no token gets into a reply, the log or the data.
 - Size: a script runs a board of 101 members and 20,000 parcels over real sockets.

@@ -119,7 +119,9 @@ pub proof fn someone_else_may_call_it(act: Act, case: Name, member: Name) {
   require act.board.members.has(member), act.present.has(member)
   require not row_of(act.before, case).recused.has(member)
 
-  claim act.caller(case) is some(caller) and act.present.has(caller)
+  claim act.caller(case) is some(caller)
+    and act.present.has(caller)
+    and not row_of(act.before, case).recused.has(caller)
 }
 
 // ## When a command is in order
