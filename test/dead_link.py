@@ -3,24 +3,16 @@
 # can't show that, since it's the system's TCP that does it. Here a client's own socket drops every
 # packet that it's sent, which looks the same to the server.
 import ctypes
-import os
-import shutil
 import socket
 import struct
-import sys
 import time
 from concurrent.futures import ThreadPoolExecutor
 
-from harness import PORT, Client, start_server
+from harness import PORT, Client, listening_server, skip_unless_linux, write_board
 
 NOTICED_WITHIN = 60  # seconds
 SO_ATTACH_FILTER = 26
 BPF_RET = 6
-
-if sys.platform != "linux":
-    with open(os.environ["SKIP_FILE"], "w") as file:
-        file.write("it needs Linux's socket filters")
-    sys.exit()
 
 
 def cut_link(client):
@@ -33,8 +25,7 @@ def cut_link(client):
 
 def lose_the_chair(port, has_event_to_send):
     people = ["ann", "bo", "cy", "kim"]
-    server = start_server(people, port, f"data-{port}")
-    try:
+    with listening_server(people, port, f"data-{port}"):
         ann, bo, cy, kim = [Client(name, port) for name in people]
         for line in ["CALL Z-1", "MOVE Approve it", "ROLL", "VOTE 1 aye"]:
             ann.do(line)
@@ -53,14 +44,11 @@ def lose_the_chair(port, has_event_to_send):
 
         assert bo.ask("CLOSE")[-1].startswith("ERR no_quorum")
         assert "motion carried 2-1-0" in Client("ann", port).do("CLOSE")
-    finally:
-        server.kill()
 
 
-shutil.copy(os.path.join(os.path.dirname(__file__), "..", "example", "board.json"), "board.json")
-try:
-    # TCP has one timer for a silent connection, and another for one with data on its way.
-    with ThreadPoolExecutor() as pool:
-        list(pool.map(lose_the_chair, [PORT, PORT + 1], [False, True]))
-finally:
-    print(open("log").read())
+skip_unless_linux("it needs Linux's socket filters")
+write_board()
+
+# TCP has one timer for a silent connection, and another for one with data on its way.
+with ThreadPoolExecutor() as pool:
+    list(pool.map(lose_the_chair, [PORT, PORT + 1], [False, True]))

@@ -1,29 +1,18 @@
 #!/usr/bin/env python3
 # Fails the built server's writes during a roll call of 200 members, by limiting the size of its
 # files. The store takes a while to recover from each failed write, which a scene doesn't show.
-import json
-import os
 import resource
-import sys
 import time
 
-from harness import Client, start_server, vote_at_once
+from harness import Client, listening_server, skip_unless_linux, vote_at_once, write_board
 
 MEMBERS = [f"member-{i}" for i in range(200)]
 REFUSED_WITHIN = 5  # seconds, for all of them
 
-if sys.platform != "linux":
-    with open(os.environ["SKIP_FILE"], "w") as file:
-        file.write("it needs Linux's prlimit")
-    sys.exit()
+skip_unless_linux("it needs Linux's prlimit")
+write_board(members=MEMBERS)
 
-with open(os.path.join(os.path.dirname(__file__), "..", "example", "board.json")) as file:
-    board = {**json.load(file), "members": MEMBERS}
-with open("board.json", "w") as file:
-    json.dump(board, file)
-
-server = start_server(MEMBERS)
-try:
+with listening_server(MEMBERS) as server:
     members = [Client(name) for name in MEMBERS]
     chair = members[0]
     for line in ["CALL Z-1", "MOVE Approve it", "ROLL"]:
@@ -41,6 +30,3 @@ try:
     heard = chair.do("VOTE 1 nay")
     assert heard.count("extended") == 1 and heard.split("\n")[0].endswith(" roll 1 extended")
     assert "motion carried 199-1-0" in chair.do("CLOSE")
-finally:
-    server.kill()
-    print(open("log").read())

@@ -1,9 +1,31 @@
-# What the scripts share. The test runner sets PROGRAM and PORT.
+# What the scripts share. The test runner sets PROGRAM and PORT, and gives each an empty folder.
+import atexit
+import json
 import os
 import socket
 import subprocess
+import sys
+from contextlib import contextmanager
+from pathlib import Path
 
 PORT = int(os.environ["PORT"])
+EXAMPLE_BOARD = Path(__file__).parent.parent / "example" / "board.json"
+
+# Every server that a script starts adds to this, and it's printed when the script ends.
+LOG = Path("log")
+LOG.touch()
+atexit.register(lambda: print(LOG.read_text()))
+
+
+def skip_unless_linux(reason):
+    if sys.platform != "linux":
+        Path(os.environ["SKIP_FILE"]).write_text(reason)
+        sys.exit()
+
+
+def write_board(**fields):
+    """Gives the script's servers the example's board, with these fields in place of its own."""
+    Path("board.json").write_text(json.dumps({**json.loads(EXAMPLE_BOARD.read_text()), **fields}))
 
 
 def token(name):
@@ -44,15 +66,28 @@ def vote_at_once(clients, choice, roll=1):
     return {" ".join(client.reply()[-1].split()[:2]) for client in clients}
 
 
-def start_server(people, port=PORT, data="data"):
-    """Starts it on the board.json in this folder, with a token for each of these people."""
+@contextmanager
+def server_process(people, port=PORT, data="data", **variables):
+    """Starts a server with a token for each of these people, and kills it when the block ends."""
     tokens = ",".join(f"{name}:{token(name)}" for name in people)
     flags = ["--listen", f"127.0.0.1:{port}", "--board", "board.json", "--data", data]
-    server = subprocess.Popen(
-        [os.environ["PROGRAM"], *flags],
-        env={**os.environ, "TOKENS": tokens},
-        stdout=subprocess.PIPE,
-        stderr=open("log", "a"),
-    )
-    assert server.stdout.readline().startswith(b"listening")
-    return server
+    with LOG.open("a") as log:
+        server = subprocess.Popen(
+            [os.environ["PROGRAM"], *flags],
+            env={**os.environ, "TOKENS": tokens, **variables},
+            stdout=subprocess.PIPE,
+            stderr=log,
+        )
+    try:
+        yield server
+    finally:
+        server.kill()
+        server.wait()
+
+
+@contextmanager
+def listening_server(*args, **kwargs):
+    """The same, but the block doesn't begin until the server is listening."""
+    with server_process(*args, **kwargs) as server:
+        assert server.stdout.readline().startswith(b"listening")
+        yield server

@@ -1,13 +1,11 @@
 #!/usr/bin/env python3
 # Stops the built server's process past a roll call's deadline. The system goes on taking what
 # clients send, so when it wakes, a ballot and a CLOSE are both waiting.
-import json
-import os
 import signal
 import time
 from concurrent.futures import ThreadPoolExecutor
 
-from harness import PORT, Client, start_server
+from harness import PORT, Client, listening_server, write_board
 
 PEOPLE = ["ann", "bo", "cy", "di", "kim"]
 TIED = "result 1 Z-1 motion failed 2-2-0 needs>1/2 aye=ann,bo nay=cy,di abstain=-"
@@ -42,8 +40,7 @@ def server_is_idle(_server, ann, _di):
 
 
 def hold_vote(port, go_on, result, extensions):
-    server = start_server(PEOPLE, port, f"data-{port}")
-    try:
+    with listening_server(PEOPLE, port, f"data-{port}") as server:
         ann, bo, cy, di, kim = [Client(name, port) for name in PEOPLE]
         ann.do("CALL Z-1")
         bo.do("MOVE Approve it")
@@ -54,23 +51,14 @@ def hold_vote(port, go_on, result, extensions):
         go_on(server, ann, di)
         assert f"INFO {result}\n" in kim.do("STATUS Z-1")
         assert kim.do("MINUTES").count(" roll 1 extended\n") == extensions
-    finally:
-        server.kill()
 
 
-with open(os.path.join(os.path.dirname(__file__), "..", "example", "board.json")) as file:
-    board = {**json.load(file), "answer_seconds": 2}
-with open("board.json", "w") as file:
-    json.dump(board, file)
-
-try:
-    with ThreadPoolExecutor() as pool:
-        votes = [
-            pool.submit(hold_vote, PORT, di_votes_in_a_pause, TIED, 1),
-            pool.submit(hold_vote, PORT + 1, di_is_silent_in_a_pause, WITHOUT_DI, 1),
-            pool.submit(hold_vote, PORT + 2, server_is_idle, WITHOUT_DI, 0),
-        ]
-        for vote in votes:
-            vote.result()
-finally:
-    print(open("log").read())
+write_board(answer_seconds=2)
+with ThreadPoolExecutor() as pool:
+    votes = [
+        pool.submit(hold_vote, PORT, di_votes_in_a_pause, TIED, 1),
+        pool.submit(hold_vote, PORT + 1, di_is_silent_in_a_pause, WITHOUT_DI, 1),
+        pool.submit(hold_vote, PORT + 2, server_is_idle, WITHOUT_DI, 0),
+    ]
+    for vote in votes:
+        vote.result()
