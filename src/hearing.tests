@@ -155,6 +155,17 @@ test "a motion is decided by a roll call, once and for all" {
   expect room.say("ann", each("MOVE Deny it", "ROLL", "VOTE 1 nay", "CLOSE")) fails :no_case
 }
 
+test "CALL checks its sender before it checks that the case is undecided" {
+  var room = room_before_call(example_board, all_five)
+  room.ok("ann", "RECUSE Z-1")
+  for line in ["CALL Z-1", "MOVE Approve it", "ROLL"] { room.ok("bo", line) }
+  room.vote("aye", ["bo", "cy", "di", "ed"])
+  room.ok("bo", "CLOSE")
+  expect room.stage() == "approved"
+  expect room.say("ann", "CALL Z-1") fails :not_presiding
+  expect room.say("bo", "CALL Z-1") fails :decided
+}
+
 test "a result reads the same after the board has changed" {
   var room = room_voting(["ann", "bo", "cy"])
   room.vote("aye", ["ann", "bo", "cy"])
@@ -217,6 +228,15 @@ test "a recusal strikes the member's ballot, and they take no further part" {
     each("VOTE 1 aye", "MOVE x", "AMEND x", "WITHDRAW", "RECUSE Z-1"),
   ) fails :recused
   expect room.close().contains("failed 2-2-0")
+}
+
+test "a recused member's motion stays before the board, and can be amended but not withdrawn" {
+  var room = room_with(all_five)
+  for line in ["MOVE Approve one unit", "RECUSE Z-1"] { room.ok("ed", line) }
+  expect room.say("ed", "WITHDRAW") fails :recused
+  expect room.say("ann", "WITHDRAW") fails :not_the_mover
+  expect room.status().has("motion ed Approve one unit")
+  room.ok("bo", "AMEND Approve ten units")
 }
 
 test "a ballot outlasts its member's connection, and can't be cast again" {
@@ -674,6 +694,19 @@ test "nothing is moved or amended while one is pending, though the older refusal
     "di",
     each("AMEND Deny it all", "WITHDRAW", room.continue_for(1h)),
   ) fails :roll_open
+}
+
+test "a pending continuance waits with its case while another is heard" {
+  var room = room_with(all_five)
+  until = room.now + 1h
+  room.ok("di", "CONTINUE {until}")
+  room.ok("ann", "CALL Z-2")
+  expect room.say("di", "WITHDRAW") fails :no_motion
+  expect room.stage() == "waiting"
+  expect report.case_status(room.state, room.board, "Z-1").last()
+    == "continuance pending di {until}"
+  for line in ["CALL Z-1", "ROLL"] { room.ok("ann", line) }
+  expect room.latest(2)[0] == "question 1 Z-1 continuance {until}"
 }
 
 test "a sitting member moves one, with a quorum, to a time within the next 366 days" {

@@ -961,6 +961,21 @@ test "a latecomer is waited for after dropping off, and after a restart" {
   })
 }
 
+test "calling the case again gives no more time, but a late ballot is taken until the close" {
+  with_server(() => {
+    restart_with(`"quorum": 3`, `"quorum": 3, "answer_seconds": 2`)
+    begin_hearing()
+    expect send("bo", "MOVE Approve it") == "OK" and send("ann", "ROLL") == "OK"
+    vote("aye", ["ann", "bo"])
+    wait(3s)
+    expect send("ann", "CALL Z-1") == "OK"
+    expect send("ann", "CLOSE") == "ERR too_few_answers"
+    vote("nay", ["cy"])
+    expect send("ann", "CLOSE") == "OK"
+    expect result() == without_di
+  })
+}
+
 // ## Continuances
 
 const everyone: [Str] = ["kim", "ann", "bo", "cy", "di", "ed"]
