@@ -10,18 +10,16 @@ import ./board { Board }
 import ./hearing
 import ./state { database }
 
-// It's woken when there's something for the background task to record.
-pub const needs_recording = tasks.Notify.new()
+const session_ended = tasks.Notify.new()
 
-pub shared port Departures = Unrecorded { add, first, remove }
+shared port Departures = Unrecorded { add, first, remove }
+default Departures = Unrecorded {}
 
-pub type Unrecorded { sessions: List<Session> = [] }
-
-pub fn new() -> Unrecorded { Unrecorded {} }
+type Unrecorded { sessions: List<Session> = [] }
 
 fn Unrecorded.add(edit self, session: Session) {
   @sessions.push_unique(session)
-  needs_recording.wake_all()
+  session_ended.wake_all()
 }
 
 fn Unrecorded.first(self) -> Session? { @sessions.first() }
@@ -32,6 +30,11 @@ fn Unrecorded.remove(edit self, session: Session) { @sessions.retain(other => ot
 pub unique type Visit { pub readonly session: Session } cleanup Departures.add(session)
 
 pub fn Visit.new(session: Session) -> Visit { Visit { session } }
+
+// Returns once there's one to record, or the task is canceled.
+pub fn wait_for_one() {
+  _ = session_ended.wait_until(forever, () => Departures.first() is not none)
+}
 
 pub fn record_all(board: Board) {
   // It goes on until none is left, and forgets a session only after signing it out.

@@ -16,11 +16,11 @@ import server/rules
 import server/saved_state
 import ./attendance
 import ./board { BadBoard, Board }
-import ./departures { Departures }
 import ./hearing
+import ./outages { Outages }
 import ./state { database }
 import ./talk
-import ./writes { Turns, Writes }
+import ./writes { Turns }
 
 // So that nothing goes round the claims in talk.stet and hearing.stet, only a connection signs in
 // or gives a command, and only a command does business on a case.
@@ -58,7 +58,8 @@ fn serve(address: net.Address, the_board: Board, tokens: config.Tokens) {
     port => Console.line("listening on {address.line_with_port(port)}"),
     connection => talk.handle_connection(edit connection, the_board, tokens),
     talk.send_goodbye,
-    background: () => _ = tasks.all(() => writes.keep_up(the_board), writes.watch_for_pauses),
+    background: () => _ =
+      tasks.all(() => writes.catch_up_in_background(the_board), outages.watch_for_pauses),
   )
   if not has_listened { tasks.quit(1) }
 }
@@ -75,9 +76,8 @@ fn main() {
   tokens = config.tokens_from_env("TOKENS")
   data: Path = options.data?.path() else "data"
   with saved_state.Store = database.open_in(data, saved_state.Options {}),
-      Departures = departures.new(),
-      Turns = semaphore.Semaphore.new(1),
-      Writes = writes.new() {
+      Outages = outages.new(),
+      Turns = semaphore.Semaphore.new(1) {
     open_hearing(the_board)
     database.upkeep().run(() => serve(options.listen, the_board, tokens))
   }

@@ -13,12 +13,14 @@ import ./attendance { Session }
 import ./board { Board, Role }
 import ./departures { Visit }
 import ./hearing
+import ./outages
 import ./protocol { Query }
 import ./refusal { Refusal }
 import ./report
 import ./state { database, State }
 import ./words { Name }
 import ./writes
+import ./under_way
 
 const max_line_size = 4_096
 const page_size = 100
@@ -143,13 +145,13 @@ fn respond(line: [u8], board: Board, session: Session) -> Text? {
 
   // An outage is made up for first. A command that goes by the clock waits for the other writes.
   claim before hearing.run(_, _, _, command, _) {
-    writes.catch_up returned _ and (not command.is_timed() or writes.wait_for_others returned _)
+    writes.catch_up returned _ and (not command.is_timed() or under_way.wait_for_all returned _)
   }
 
   // And it runs only once the clock has shown no pause since the record caught up.
   claim before hearing.run(_, _, _, command, _) {
     not command.is_timed()
-      or any writes.catch_up(_) returned at { writes.may_have_paused(at) returned false }
+      or any writes.catch_up(_) returned at { outages.may_have_paused(at) returned false }
   }
 
   match protocol.parse(line) {
@@ -227,7 +229,7 @@ fn change<T: Copy + Owned>(
   writes.alone(board, caught_up_at => {
     database.change(rules.no_caller(), (state, tx) => {
       // `tx.now` has been read already, so no pause can come between this test and that time.
-      if writes.may_have_paused(caught_up_at) { none } else { some(apply(edit state, tx.now)) }
+      if outages.may_have_paused(caught_up_at) { none } else { some(apply(edit state, tx.now)) }
     })
   })
 }

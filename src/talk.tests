@@ -3,9 +3,9 @@
 import semaphore
 import system { FakeDisk }
 import ./board as boards
-import ./departures { Departures }
 import ./helpers { example_board }
-import ./writes { Turns, Writes }
+import ./outages { Outages }
+import ./writes { Turns }
 
 shared type PausingClock { readings_left: Int? = none, lost: Duration = 0s }
 
@@ -23,9 +23,8 @@ PausingClock is Clock {
 
 with Clock = PausingClock {},
   Fs, Disk, FileInfo, FileControl = FakeDisk.new(),
-  Departures = departures.new(),
-  Turns = semaphore.Semaphore.new(1),
-  Writes = writes.new()
+  Outages = outages.new(),
+  Turns = semaphore.Semaphore.new(1)
 
 fn say(board: Board, name: Str, line: Str) { _ = respond(line, board, Session { name, id: name }) }
 

@@ -5,12 +5,13 @@ import server/saved_state
 import ./attendance { Session }
 import ./board as boards
 import ./helpers { example_board }
+import ./hearing
 import ./protocol
+import ./state { database }
 
 with Fs, Disk, FileInfo, FileControl = FakeDisk.new(),
-  Departures = departures.new(),
-  Turns = semaphore.Semaphore.new(1),
-  Writes = new()
+  Outages = outages.new(),
+  Turns = semaphore.Semaphore.new(1)
 
 fn say(board: Board, name: Str, line: Str) {
   :command(command) = protocol.parse(line) else panic("that isn't a command")
