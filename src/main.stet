@@ -31,7 +31,13 @@ claim never uses attendance.Attendance.enter except [hearing.sign_in]
 
 // After the start, the store is changed only where a failure is noted, and only catching up after
 // an outage extends a roll call.
-claim never uses saved_state.Database.change except [open_hearing, talk.change, writes.catch_up]
+claim never uses saved_state.Database.change except [
+  open_hearing,
+  writes.save,
+  writes.save_timed,
+  writes.catch_up,
+]
+
 claim never uses hearing.extend_roll except [writes.catch_up]
 
 data Options is cli.Cli {

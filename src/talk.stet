@@ -7,7 +7,6 @@ import tasks
 import server/auth_throttle
 import server/config
 import server/listener
-import server/rules
 import server/saved_state
 import ./attendance { Session }
 import ./board { Board, Role }
@@ -71,7 +70,7 @@ pub fn handle_connection(
   // The Visit comes first, since a sign-in that fails may still have taken effect.
   visit = Visit(Session { name, id: codec.hex(Random.bytes(16)) })
   session = visit.session
-  heard = change(board, is_timed: false, (state, now) => {
+  heard = writes.save(board, (state, now) => {
     earlier = state.minutes.last_number()
     hearing.sign_in(edit state, board, session, now)
     earlier
@@ -137,7 +136,9 @@ fn respond(line: [u8], board: Board, session: Session) -> Text? {
   }
 
   claim if succeeds {
-    after protocol.parse(_) returned :command(_) { change returned _ }
+    after protocol.parse(_) returned :command(_) {
+      writes.save returned _ or writes.save_timed returned _
+    }
   }
 
   // Those who are known to have left are signed out first, so they don't make up its quorum.
@@ -158,9 +159,14 @@ fn respond(line: [u8], board: Board, session: Session) -> Text? {
     :quit => none
     :query(query) => tagged("INFO", look_up(database.state(), board, query)) + "OK\n"
     :command(command) => {
-      change(board, command.is_timed(), (state, now) => {
-        hearing.run(edit state, board, session, command, now)
-      })
+      if command.is_timed() {
+        writes.save_timed(
+          board,
+          (state, now) => hearing.run(edit state, board, session, command, now),
+        )
+      } else {
+        writes.save(board, (state, now) => hearing.run(edit state, board, session, command, now))
+      }
 
       "OK\n"
     }
@@ -207,31 +213,6 @@ fn identify(socket: net.ConnId, line: [u8], board: Board, tokens: config.Tokens)
     :invalid => fail Refusal.denied
     :try_later => fail Refusal.try_later
   }
-}
-
-// Runs `apply` on a draft of the State, and waits until its edits are on disk. If it's refused,
-// they're discarded.
-fn change<T: Copy + Owned>(
-  board: Board,
-  is_timed: Bool,
-  apply: pure fn(edit State, Moment) -> T fails Refusal uses nothing,
-) -> T fails Refusal {
-  claim if succeeds {
-    saved_state.Database.change returned _ and saved_state.Database.change never failed
-  }
-
-  if not is_timed {
-    return writes.in_turn(board, () => {
-      database.change(rules.no_caller(), (state, tx) => apply(edit state, tx.now))
-    })
-  }
-
-  writes.alone(board, caught_up_at => {
-    database.change(rules.no_caller(), (state, tx) => {
-      // `tx.now` has been read already, so no pause can come between this test and that time.
-      if outages.may_have_paused(caught_up_at) { none } else { some(apply(edit state, tx.now)) }
-    })
-  })
 }
 
 fn tagged(tag: Str, lines: [Text]) -> Text { lines.map(line => "{tag} {line}\n").join("") }

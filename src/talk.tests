@@ -26,22 +26,29 @@ with Clock = PausingClock {},
   Outages = outages.new(),
   Turns = semaphore.Semaphore.new(1)
 
-fn say(board: Board, name: Str, line: Str) { _ = respond(line, board, Session { name, id: name }) }
+pub fn say(board: Board, name: Str, line: Str) {
+  _ = respond(line, board, Session { name, id: name })
+}
+
+// Ann, Bo, Cy and Di are here, and these have voted aye on roll 1. It needs a store, but no server.
+pub fn begin_vote(board: Board, ayes: [Str]) {
+  for name in ["ann", "bo", "cy", "di"] {
+    writes.save(board, (state, now) => {
+      hearing.sign_in(edit state, board, Session { name, id: name }, now)
+    })
+  }
+
+  for line in ["CALL Z-1", "MOVE Approve", "ROLL"] { say(board, "ann", line) }
+  for name in ayes { say(board, name, "VOTE 1 aye") }
+}
 
 test "wherever a pause falls, a member who had time left isn't closed out or set aside" {
   board = boards.from_json(example_board.replace(`"quorum": 3`, `"quorum": 3, "answer_seconds": 1`))
-  (voters, line, refusal) = each((3, "CLOSE", Refusal.waiting), (2, "CALL Z-2", Refusal.roll_open))
+  (line, refusal) = each(("CLOSE", Refusal.waiting), ("CALL Z-2", Refusal.roll_open))
   with saved_state.Store = database.open_in("data") {
     database.upkeep().run(() => {
-      members = ["ann", "bo", "cy", "di"]
-      for name in members {
-        change(board, is_timed: false, (state, now) => {
-          hearing.sign_in(edit state, board, Session { name, id: name }, now)
-        })
-      }
-
-      for earlier in ["CALL Z-1", "MOVE Approve", "ROLL"] { say(board, "ann", earlier) }
-      for name in members[..voters] { say(board, name, "VOTE 1 aye") }
+      begin_vote(board, ayes: ["ann", "bo"])
+      if line == "CLOSE" { say(board, "cy", "VOTE 1 aye") }  // Closing takes a quorum of answers.
 
       // It goes on until the pause would come after the command's last reading.
       for readings in 0..100 {
