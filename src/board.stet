@@ -32,7 +32,7 @@ pub type Board {
   pub readonly clerks: Set<Name>,
   pub readonly quorum: Int,
   pub readonly majority: Share,  // A question carries with more than this share of the answers.
-  pub readonly supermajority: Share,  // A protested motion carries with at least this share.
+  pub readonly supermajority: Share,  // A protested motion to approve needs at least this share.
   pub readonly protest_share: Share,  // A protest is valid with at least this share of the land.
   pub readonly answer_time: Duration,  // How long a roll call waits for members.
   pub readonly cases: Map<Name, Case>,

@@ -1048,11 +1048,12 @@ fn Room.take_amending_step(edit self, edit rng: random.Rng) {
   }
 
   kind = pick_kind(edit rng)
-  proposal = case.pending() else return @say(member, "MOVE {kind} {rng.below(99)} floors")
+  motion = case.motion else return @say(member, "MOVE {kind} {rng.below(99)} floors")
+  pending = case.pending() else panic("a motion has been made")
   match (case.question(), rng.below(12)) {
     (_, 0) => @step_aside(edit rng, member, "Z-1")
-    (:motion, _) => @say(member, "AMEND {proposal.wording.cut(' ').0} {rng.below(99)} units")
-    (_, 1..=4) => @say(proposal.mover, "WITHDRAW")
+    (:motion, _) => @say(member, "AMEND {motion.wording.cut(' ').0} {rng.below(99)} units")
+    (_, 1..=4) => @say(pending.mover(), "WITHDRAW")
     else => @say(chair, "ROLL")
   }
 }

@@ -23,7 +23,7 @@ const max_motions_each = 3
 pub data Proposal {
   mover: Name,
   wording: Wording,
-  kind: Kind? = none,  // One that an early build saved has none, whatever its words are.
+  kind: Kind? = none,  // One saved before motions had kinds has none, whatever its words are.
 }
 
 pub fn Proposal.new(mover: Name, wording: Wording) -> Proposal {
@@ -32,6 +32,16 @@ pub fn Proposal.new(mover: Name, wording: Wording) -> Proposal {
 
 // What a roll call decides. Amendments are numbered from 1.
 pub type Question = motion | amendment(number: Int) | continuance(until: Moment)
+
+// What a member has moved, and the board has yet to settle.
+pub type Pending = proposal(Proposal) | continuance(Continuance)
+
+pub fn Pending.mover(self) -> Name {
+  match self {
+    :proposal(proposal) => proposal.mover
+    :continuance(moved) => moved.mover
+  }
+}
 
 // What has become of the application.
 pub type Ruling = approved | denied
@@ -48,7 +58,9 @@ pub type Proceeding {
   pub readonly continued: Continued? = none,  // It stands, and the case hasn't been called since.
   pub readonly denial_movers: List<Name> = [],  // A name for each motion to deny that was made.
   pub readonly continuance_movers: List<Name> = [],  // And for each to continue.
-  pub readonly decided_title: Wording? = none,  // At the decision. Early builds didn't save it.
+
+  // The case's title at the decision. It's none if that was made before titles were saved.
+  pub readonly decided_title: Wording? = none,
 }
   // **Recusal.** No vote on a case, open or closed, has the ballot of a member who has recused.
   claim if @roll is some(open) {
@@ -318,18 +330,26 @@ pub fn Proceeding.question(self) -> Question {
   if @settled.size < @amendments.size { :amendment(@settled.size + 1) } else { :motion }
 }
 
-// The proposal that's to be settled next, after any continuance. The motion has the words of the
-// last amendment that carried.
-pub fn Proceeding.pending(self) -> Proposal? {
-  claim (result is none) == (@motion is none)
+// What was moved for that question, if anything has been. The motion has the words of the last
+// amendment that carried.
+pub fn Proceeding.pending(self) -> Pending? {
+  claim (result is none) == (@motion is none and @continuance is none)
   claim match @question() {
-    :amendment(number) => number == @settled.size + 1 and result == @amendments.get(number - 1)
-    :motion => @settled.size == @amendments.size and result == @amended_motion()
-    :continuance(until) => @continuance?.until == until
+    :continuance(until) =>
+      @continuance is some(moved) and moved.until == until and result == :continuance(moved)
+    :amendment(number) =>
+      number == @settled.size + 1 and result == :proposal(@amendments[number - 1])
+    :motion => @settled.size == @amendments.size
+      and if @amended_motion() is some(motion) {
+        result == :proposal(motion)
+      } else {
+        result is none
+      }
   }
 
-  if @amendments.get(@settled.size) is some(amendment) { return amendment }
-  @amended_motion()
+  if @continuance is some(moved) { return :continuance(moved) }
+  if @amendments.get(@settled.size) is some(amendment) { return :proposal(amendment) }
+  :proposal(try @amended_motion())
 }
 
 pub fn Proceeding.amended_motion(self) -> Proposal? {
@@ -448,18 +468,27 @@ pub fn Proceeding.withdraw(edit self, board: Board, present: Set<Name>, member: 
 
   @check_can_act(board, present, member)
   if @roll is not none { fail Refusal.roll_open }
-  mover = @continuance?.mover else @pending()?.mover else fail Refusal.no_motion
-  if mover != member { fail Refusal.not_the_mover }
+  moved = @pending() else fail Refusal.no_motion
+  if moved.mover() != member { fail Refusal.not_the_mover }
   match @question() {
     :continuance(_) => @continuance = none
     :amendment(number) => _ = @amendments.remove(number - 1)
     :motion => {
       if @settled.any(vote => vote.is_carried) { fail Refusal.amended }
-      @motion = none
-      @amendments.clear()
-      @settled.clear()
+      clear_motion(edit @motion, edit @amendments, edit @settled)
     }
   }
+}
+
+// This isn't a method, since it would need an exception to the claim that the board's vote stands.
+fn clear_motion(
+  edit motion: Proposal?,
+  edit amendments: List<Proposal>,
+  edit settled: List<Outcome>,
+) {
+  motion = none
+  amendments.clear()
+  settled.clear()
 }
 
 // It's none until the case is decided, and for good if the motion has no kind.
@@ -878,11 +907,8 @@ pub fn Proceeding.close_roll(
       if outcome.is_carried { @continued = Continued(until, outcome.roll, board) }
     }
     :amendment(_) => @settled.push(outcome)
-    :motion if @motion?.kind == :deny and not outcome.is_carried => {
-      @motion = none
-      @amendments.clear()
-      @settled.clear()
-    }
+    :motion if @motion?.kind == :deny and not outcome.is_carried =>
+      clear_motion(edit @motion, edit @amendments, edit @settled)
     :motion => {
       @decision = outcome
       @decided_title = title

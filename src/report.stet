@@ -2,7 +2,7 @@
 import ./board { Board }
 import ./continuance { Continued }
 import ./land { Protest }
-import ./proceeding { Proceeding, Question }
+import ./proceeding { Pending, Proceeding, Question }
 import ./quorum
 import ./roll { Outcome }
 import ./share { Threshold }
@@ -106,18 +106,14 @@ pub fn unmatched_lines(board: Board, case: Name, proceeding: Proceeding) -> List
 pub fn roll_lines(state: State, board: Board, case: Name) -> List<Text> {
   (proceeding, present) = (state.proceeding(case), state.attendance.present())
   open = proceeding.roll else return []
-  wording = match proceeding.question() {
-    :continuance(until) => "{until}"
-    :motion | :amendment(_) => proceeding.pending()?.wording else panic("a roll has a question")
-  }
-
+  pending = proceeding.pending() else panic("a roll has a question")
   is_running = state.floor == case and quorum.is_met(board, present, proceeding.recused)
   stage = if is_running { "open" } else { "suspended" }
   threshold = proceeding.threshold(board, board.case(case).nearby)
   so_far = ballots(open.voters(board, :aye), open.voters(board, :nay), open.voters(board, :abstain))
   awaited = names(proceeding.awaited(board, present))
   [
-    "question {open.number} {case} {label(proceeding.question())} {wording}",
+    "question {open.number} {case} {label(proceeding.question())} {wording(pending)}",
     "roll {open.number} {stage} {needs(threshold)} {so_far} awaited={awaited}",
   ]
 }
@@ -159,6 +155,13 @@ pub fn label(question: Question) -> Text {
     :motion => "motion"
     :amendment(number) => "amendment-{number}"
     :continuance(_) => "continuance"
+  }
+}
+
+fn wording(pending: Pending) -> Text {
+  match pending {
+    :proposal(proposal) => proposal.wording
+    :continuance(moved) => "{moved.until}"
   }
 }
 

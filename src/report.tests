@@ -1,7 +1,7 @@
 import ./roll { Roll }
 import ./share { Share }
 
-// A decision as early builds saved it.
+// A decision from before results saved their protest.
 fn without_protest(threshold: Threshold) -> Outcome {
   roll = Roll(1, [], Moment.epoch())
   Outcome { roll, ayes: [], nays: [], abstentions: [], threshold, is_carried: false }

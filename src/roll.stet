@@ -28,7 +28,7 @@ pub data Outcome {
   abstentions: List<Name>,
   threshold: Threshold,
   is_carried: Bool,
-  protest: Protest? = none,  // As it stood then. Early builds didn't save it.
+  protest: Protest? = none,  // At the close. It's none if that was before results saved it.
 }
 
 // Each member is listed under the answer that they gave, and nobody else is listed.
