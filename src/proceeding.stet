@@ -732,6 +732,8 @@ pub fn Proceeding.can_be_set_aside(self, board: Board, present: Set<Name>, now: 
   now >= open.deadline and not @has_quorum_of_answers(board, present, open)
 }
 
+// ## Closing a roll call
+
 // The motion itself is what the board has to settle next.
 pub spec fn Proceeding.is_on_motion(self) -> Bool {
   @continuance is none and @settled.size == @amendments.size
@@ -785,6 +787,46 @@ pub spec fn Proceeding.is_counted_as(self, outcome: Outcome, board: Board, nearb
     and outcome.is_carried == outcome.threshold.is_reached(outcome.ayes.size, answers)
 }
 
+// It isn't closed on a member who is awaited and still has time. After that, nobody can hold up a
+// vote that a quorum has answered.
+spec fn Proceeding.can_close(
+  self,
+  board: Board,
+  present: Set<Name>,
+  chair: Name,
+  now: Moment,
+) -> Bool {
+  (@is_time_up(now) or @has_every_answer(board, present))
+    and @is_answered_by_quorum(board, present)
+    and not @recused.has(chair)
+}
+
+// This is the case once the roll call that was open in `earlier` has closed with that outcome.
+spec fn Proceeding.is_left_by_result(
+  self,
+  earlier: Proceeding,
+  outcome: Outcome,
+  board: Board,
+  title: Wording,
+) -> Bool {
+  @roll is none
+    and @is_continued_by_roll(earlier, board)
+    and if earlier.continuance is not none {
+      identical(self, Proceeding {
+        ..earlier,
+        roll: none,
+        continuance: none,
+        continued: @continued,
+      })
+    } else if not earlier.is_on_motion() {
+      @decision is none and identical(@settled, earlier.settled + [outcome])
+    } else if earlier.motion?.kind == :deny and not outcome.is_carried {
+      @motion is none
+    } else {
+      @decision is some(decision) and identical(decision, outcome) and @decided_title == title
+    }
+}
+
 // Returns the open roll call, if it can be closed now.
 fn Proceeding.roll_to_close(
   self,
@@ -793,15 +835,9 @@ fn Proceeding.roll_to_close(
   chair: Name,
   now: Moment,
 ) -> Roll {
-  spec is_over = @is_time_up(now) or @has_every_answer(board, present)
-  claim succeeds == (is_over and @is_answered_by_quorum(board, present) and not @recused.has(chair))
+  claim succeeds == @can_close(board, present, chair, now)
   claim if succeeds { @roll is some(open) and identical(result, open) }
-  claim if succeeds {
-    board.members.keys().count(name => {
-      present.has(name) and not @recused.has(name) and result.ballots.has(name)
-    }) >= board.quorum
-  }
-
+  claim if succeeds { @has_quorum_in(result, board, present) }
   claim if succeeds {
     board.members.keys().count(name => result.ballots.has(name)) >= board.quorum
   }
@@ -822,73 +858,29 @@ pub fn Proceeding.close_roll(
   chair: Name,
   now: Moment,
 ) -> Outcome {
-  // **Quorum.** A vote ends only while a quorum is here that has answered and hasn't recused.
-  claim if succeeds {
-    board.members.keys().count(name => {
-      present.has(name) and not @recused.has(name) and result.roll.ballots.has(name)
-    }) >= board.quorum
-  }
-
-  // **Time to answer.** It isn't closed on a member who is awaited and still has time. After that,
-  // nobody can hold up a vote that a quorum has answered.
-  spec is_over = (old self).is_time_up(now) or (old self).has_every_answer(board, present)
-  spec is_ripe = is_over and (old self).is_answered_by_quorum(board, present)
-  claim succeeds == (is_ripe and not (old @recused).has(chair))
-
-  // **The count.** The ballots are those that were cast, and only members who haven't recused
-  // count.
-  claim if succeeds { old @roll is some(open) and identical(result.roll, open) }
-  spec voters = board.members.keys().filter(name => not (old @recused).has(name))
-  spec ayes = voters.count(name => old @roll is some(open) and open.ballots.get(name) == :aye)
-  spec answers = voters.count(name => old @roll is some(open) and open.ballots.has(name))
-
-  // **The threshold.** The supermajority applies exactly to a motion with a valid protest, unless
-  // it's to deny.
-  spec is_motion = (old self).is_on_motion()
-  spec is_denial = is_motion and old @motion?.kind == :deny
-  claim if succeeds {
-    result.is_carried
-      == if is_motion and not is_denial and nearby.is_protested(@signers, board.protest_share) {
-        ayes * board.supermajority.denominator >= answers * board.supermajority.numerator
-      } else {
-        ayes * board.majority.denominator > answers * board.majority.numerator
-      }
-  }
-
+  // **The rule.** These say when a roll call closes, how it's counted, and what its result does.
+  claim succeeds == (old self).can_close(board, present, chair, now)
   claim if succeeds { (old self).is_counted_as(result, board, nearby) }
+  claim if succeeds { @is_left_by_result(old self, result, board, title) }
+  claim if fails { identical(self, old self) }
 
-  // The roll call ends only by being counted, and its result is kept.
-  claim if succeeds { @roll is none } else { identical(self, old self) }
-  claim if succeeds and is_motion and (result.is_carried or not is_denial) {
-    @decision is some(decision) and identical(decision, result) and @decided_title == title
-  }
+  // **The harms.** The rest are worded apart from the rule, to catch a mistake in it.
+  spec ayes = (old self).unrecused_ayes(board)
+  spec answers = (old self).unrecused_answers(board)
 
-  claim if succeeds and not is_motion and old @continuance is none {
-    @decision is none and identical(@settled, old @settled + [result])
-  }
-
-  // A continuance stands if it carries. Either way, the motion and its amendments are as they were.
-  claim if succeeds { @is_continued_by_roll(old self, board) }
-  claim if succeeds and old @continuance is not none {
-    identical(self, Proceeding { ..old self, roll: none, continuance: none, continued: @continued })
-  }
-
-  // A motion to deny that fails decides nothing, and is cleared with its amendments.
-  claim if succeeds and is_denial and not result.is_carried { @motion is none }
-  claim @keeps_carried(old self) or (old self).is_failing_denial(board)
-
-  // Nobody's application is granted but by a vote to approve it, nor over the neighbors' valid
-  // protest by less than the supermajority.
-  claim if succeeds and @ruling() == :approved {
-    is_motion
-      and old @motion?.kind == :approve
-      and result.is_carried
-      and (not nearby.is_protested(@signers, board.protest_share)
-        or ayes * board.supermajority.denominator >= answers * board.supermajority.numerator)
-  }
+  // Nothing is settled without a quorum, or by anything but the votes of those who may take part.
+  claim if succeeds { @has_quorum_in(result.roll, board, present) }
+  claim if succeeds { result.is_carried == (old self).has_the_votes(board, nearby) }
 
   // Whatever the board's file says, nothing carries unless most of those who answered said aye.
   claim if succeeds and result.is_carried { 2 * ayes > answers }
+
+  // No application is granted wrongly, and no amendment that carried is lost but with its motion.
+  claim if succeeds and @ruling() == :approved {
+    result.is_carried and (old self).may_grant(board, nearby)
+  }
+
+  claim @keeps_carried(old self) or (old self).is_failing_denial(board)
 
   open = @roll_to_close(board, present, chair, now)
 
@@ -916,4 +908,50 @@ pub fn Proceeding.close_roll(
   }
 
   outcome
+}
+
+// ## The terms of `close_roll`'s claims about harms
+
+// A quorum is here that has answered this roll call and hasn't recused.
+spec fn Proceeding.has_quorum_in(self, roll: Roll, board: Board, present: Set<Name>) -> Bool {
+  board.members.keys().count(name => {
+    present.has(name) and not @recused.has(name) and roll.ballots.has(name)
+  }) >= board.quorum
+}
+
+spec fn Proceeding.unrecused(self, board: Board) -> List<Name> {
+  board.members.keys().filter(name => not @recused.has(name))
+}
+
+spec fn Proceeding.unrecused_ayes(self, board: Board) -> Int {
+  @unrecused(board).count(name => @roll is some(open) and open.ballots.get(name) == :aye)
+}
+
+spec fn Proceeding.unrecused_answers(self, board: Board) -> Int {
+  @unrecused(board).count(name => @roll is some(open) and open.ballots.has(name))
+}
+
+spec fn Proceeding.has_supermajority(self, board: Board) -> Bool {
+  @unrecused_ayes(board) * board.supermajority.denominator
+    >= @unrecused_answers(board) * board.supermajority.numerator
+}
+
+// The supermajority applies exactly to a motion with a valid protest, unless it's to deny.
+spec fn Proceeding.has_the_votes(self, board: Board, nearby: Land) -> Bool {
+  if @is_on_motion()
+      and @motion?.kind != :deny
+      and nearby.is_protested(@signers, board.protest_share) {
+    @has_supermajority(board)
+  } else {
+    @unrecused_ayes(board) * board.majority.denominator
+      > @unrecused_answers(board) * board.majority.numerator
+  }
+}
+
+// Nobody's application is granted but by a vote to approve it, nor over the neighbors' valid
+// protest by less than the supermajority.
+spec fn Proceeding.may_grant(self, board: Board, nearby: Land) -> Bool {
+  @is_on_motion()
+    and @motion?.kind == :approve
+    and (not nearby.is_protested(@signers, board.protest_share) or @has_supermajority(board))
 }
