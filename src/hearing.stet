@@ -37,12 +37,15 @@ pub fn sign_in(edit state: State, board: Board, session: Session, now: Moment) {
   // It replaces that person's session, and does no business, so reconnecting earns nothing.
   claim if order.has_listed_floor(board, old state) { succeeds }
   claim if succeeds { order.is_arrival(old state, state, session) }
-  claim if succeeds { order.keeps_business(old state, state) }
+  claim if succeeds { order.does_no_business(old state, state) }
   spec ran = order.running_roll(board, old state)
-  claim if succeeds { order.keeps_time(board, old state, state, ran, now) }
+  claim if succeeds {
+    order.gives_time_to_answer(board, old state, state, ran, now)
+  }
+
   claim if succeeds { order.lists_everyone_sitting(board, state) }
 
-  record(edit state, board, now, draft => {
+  with_follow_up(edit state, board, now, draft => {
     verb = if draft.attendance.present().has(session.name) { "reconnected" } else { "joined" }
     draft.attendance.enter(session)
     ["{verb} {session.name}"]
@@ -52,22 +55,25 @@ pub fn sign_in(edit state: State, board: Board, session: Session, now: Moment) {
 pub fn sign_out(edit state: State, board: Board, session: Session, now: Moment) {
   claim if order.has_listed_floor(board, old state) { succeeds }
   claim if succeeds { order.is_departure(old state, state, session) }
-  claim if succeeds { order.keeps_business(old state, state) }
+  claim if succeeds { order.does_no_business(old state, state) }
   spec ran = order.running_roll(board, old state)
-  claim if succeeds { order.keeps_time(board, old state, state, ran, now) }
+  claim if succeeds {
+    order.gives_time_to_answer(board, old state, state, ran, now)
+  }
+
   claim if succeeds { order.lists_everyone_sitting(board, state) }
 
-  record(edit state, board, now, draft => {
+  with_follow_up(edit state, board, now, draft => {
     if draft.attendance.leave(session) { ["left {session.name}"] } else { [] }
   })
 }
 
 // After an outage, the roll call that's running gives its members their whole time again.
 pub fn extend_roll(edit state: State, board: Board, now: Moment) {
-  claim order.keeps_business(old state, state)
+  claim order.does_no_business(old state, state)
   spec is_running = order.running_roll(board, old state) is not none
   claim if is_running {
-    order.keeps_time(board, old state, state, none, now)
+    order.gives_time_to_answer(board, old state, state, none, now)
   } else {
     identical(state, old state)
   }
@@ -85,9 +91,12 @@ pub fn run(edit state: State, board: Board, session: Session, command: Command, 
   claim if succeeds { act.is_authorized() and act.is_in_order() }
   claim if succeeds { act.leads_to(state) }
   claim if succeeds { identical(state.attendance, old state.attendance) }
-  claim if succeeds { order.keeps_record(old state, state) }
+  claim if succeeds { order.erases_nothing(old state, state) }
   spec ran = order.running_roll(board, old state)
-  claim if succeeds { order.keeps_time(board, old state, state, ran, now) }
+  claim if succeeds {
+    order.gives_time_to_answer(board, old state, state, ran, now)
+  }
+
   claim if succeeds { order.lists_everyone_sitting(board, state) }
 
   // Nothing else is ever a reason to refuse it.
@@ -97,12 +106,17 @@ pub fn run(edit state: State, board: Board, session: Session, command: Command, 
 
   if not state.attendance.is_current(session) { fail Refusal.replaced }
   check_authority(state, board, session.name, command)
-  record(edit state, board, now, draft => carry_out(edit draft, board, session, command, now))
+  with_follow_up(
+    edit state,
+    board,
+    now,
+    draft => carry_out(edit draft, board, session, command, now),
+  )
 }
 
 // Runs an action and enters the lines that it returns. Every action comes through here, so this is
 // where the quorum is recomputed, and where a roll call is suspended or goes on.
-fn record<E>(
+fn with_follow_up<E>(
   edit state: State,
   board: Board,
   now: Moment,
@@ -126,10 +140,10 @@ fn follow_up(
   roll_before: Int?,
   take lines: List<Text>,
 ) {
-  claim order.keeps_business(old state, state)
-  claim order.keeps_time(board, old state, state, roll_before, now)
+  claim order.does_no_business(old state, state)
+  claim order.gives_time_to_answer(board, old state, state, roll_before, now)
   claim order.lists_everyone_sitting(board, state)
-  claim order.keeps_record(old state, state)
+  claim order.erases_nothing(old state, state)
   claim identical(state.attendance, old state.attendance)
   claim if order.has_listed_floor(board, old state) { succeeds }
 
@@ -205,9 +219,9 @@ fn carry_out(
     cases command
   }
 
-  claim if succeeds { act.keeps_time(state) }
+  claim if succeeds { act.leads_to_timing(state) }
   claim if succeeds { act.leads_to(state) } by { cases command }
-  claim if succeeds { order.keeps_record(old state, state) }
+  claim if succeeds { order.erases_nothing(old state, state) }
 
   (name, present) = (session.name, state.attendance.present())
   match command {
@@ -236,7 +250,7 @@ fn carry_out(
       number = state.rolls_called
       update_current(edit state, board, (_, proceeding) => {
         proceeding.call_roll(board, present, name, number, now)
-        []  // `record` announces it.
+        []  // `with_follow_up` announces it.
       })
     }
     :vote(number, choice) => update_current(edit state, board, (_, proceeding) => {
@@ -255,8 +269,12 @@ fn carry_out(
       if closed.decision is not none or closed.continued is not none { state.floor = none }
       lines
     }
-    :protest(case, owner) =>
-      update(edit state, board, case, proceeding => sign(edit proceeding, board, case, owner))
+    :protest(case, owner) => update(
+      edit state,
+      board,
+      case,
+      proceeding => file_signature(edit proceeding, board, case, owner),
+    )
     :retract(case, owner) => update(edit state, board, case, proceeding => {
       proceeding.remove_signer(owner)
       ["retracted {case} {owner}", report.protest_line(board, case, proceeding.signers)]
@@ -273,10 +291,7 @@ fn call(edit state: State, board: Board, case: Name, now: Moment) -> List<Text> 
   }
 
   if state.proceeding(case).continued is not none {
-    _ = update(edit state, board, case, proceeding => {
-      proceeding.take_up(now)
-      []
-    })
+    update(edit state, board, case, proceeding => proceeding.take_up(now))
   }
 
   state.floor = case
@@ -284,7 +299,12 @@ fn call(edit state: State, board: Board, case: Name, now: Moment) -> List<Text> 
 }
 
 // A member who signs has taken a side, so the same change recuses them.
-fn sign(edit proceeding: Proceeding, board: Board, case: Name, owner: Name) -> List<Text> {
+fn file_signature(
+  edit proceeding: Proceeding,
+  board: Board,
+  case: Name,
+  owner: Name,
+) -> List<Text> {
   proceeding.add_signer(board.case(case).nearby, owner)
   var lines: List<Text> = [
     "signed {case} {owner}",
@@ -324,15 +344,15 @@ fn update_current(
   update(edit state, board, case, proceeding => act(case, edit proceeding))
 }
 
-fn update(
+fn update<T: Owned>(
   edit state: State,
   board: Board,
   case: Name,
-  act: fn(edit Proceeding) -> List<Text> fails Refusal,
-) -> List<Text> {
+  act: fn(edit Proceeding) -> T fails Refusal,
+) -> T {
   if not board.cases.has(case) { fail Refusal.no_such_case }
   var proceeding = state.proceeding(case)
-  lines = act(edit proceeding)
+  answer = act(edit proceeding)
   state.proceedings.put(case, proceeding)
-  lines
+  answer
 }

@@ -37,14 +37,14 @@ spec fn row_of(state: State, case: Name) -> Proceeding {
 }
 
 // Nothing has been called, moved, signed or voted on in any case.
-pub spec fn keeps_business(before: State, after: State) -> Bool {
+pub spec fn does_no_business(before: State, after: State) -> Bool {
   after.floor == before.floor
     and after.rolls_called == before.rolls_called
     and every case: Name { row_of(after, case).is_same_business(row_of(before, case)) }
 }
 
 // No case's row is removed, and no line of the minutes is changed.
-pub spec fn keeps_record(before: State, after: State) -> Bool {
+pub spec fn erases_nothing(before: State, after: State) -> Bool {
   after.minutes.extends(before.minutes) and every case: Name {
     before.proceedings.row(case) is none or after.proceedings.row(case) is not none
   }
@@ -136,25 +136,24 @@ pub spec fn has_listed_floor(board: Board, state: State) -> Bool {
 pub spec fn Act.is_in_order(self) -> Bool {
   case = @case() else return false
   listed = @board.cases.get(case) else return false
-  (record, name) = (row_of(@before, case), @session.name)
-  can_act = record.can_act(@board, @present, name)
-  record.decision is none and match @command {
-    :call(_) => @can_leave_floor() and not record.is_put_off(@now)
-    :recuse(_) => not record.recused.has(name)
-    :protest(_, owner) => listed.nearby.is_neighbor(owner) and not record.signers.has(owner)
-    :retract(_, owner) => record.signers.has(owner)
-    :move(wording) => can_act and record.takes_motion(@proposal(wording))
-    :amend(wording) => can_act and record.takes_amendment(@proposal(wording))
+  (row, name) = (row_of(@before, case), @session.name)
+  can_act = row.can_act(@board, @present, name)
+  row.decision is none and match @command {
+    :call(_) => @can_leave_floor() and not row.is_put_off(@now)
+    :recuse(_) => not row.recused.has(name)
+    :protest(_, owner) => listed.nearby.is_neighbor(owner) and not row.signers.has(owner)
+    :retract(_, owner) => row.signers.has(owner)
+    :move(wording) => can_act and row.takes_motion(@proposal(wording))
+    :amend(wording) => can_act and row.takes_amendment(@proposal(wording))
     :move_to_continue(until) =>
-      can_act and record.takes_continuance(Continuance { mover: name, until }, @now)
-    :withdraw => can_act and record.roll is none and record.may_withdraw(name)
-    :call_roll => can_act
-      and record.roll is none
-      and (record.motion is not none or record.continuance is not none)
-    :vote(number, _) => can_act and record.roll?.number == number and record.ballot(name) is none
+      can_act and row.takes_continuance(Continuance { mover: name, until }, @now)
+    :withdraw => can_act and row.roll is none and row.may_withdraw(name)
+    :call_roll =>
+      can_act and row.roll is none and (row.motion is not none or row.continuance is not none)
+    :vote(number, _) => can_act and row.roll?.number == number and row.ballot(name) is none
     :close_roll => can_act
-      and record.is_answered_by_quorum(@board, @present)
-      and (record.is_time_up(@now) or record.has_every_answer(@board, @present))
+      and row.is_answered_by_quorum(@board, @present)
+      and (row.is_time_up(@now) or row.has_every_answer(@board, @present))
   }
 }
 
@@ -166,10 +165,10 @@ pub proof fn only_timed_commands_go_by_the_clock(act: Act, now: Moment) {
 // A roll call is set aside only if it has no quorum, or its time is up with too few answers.
 spec fn Act.can_leave_floor(self) -> Bool {
   case = @before.floor else return true
-  record = row_of(@before, case)
-  record.roll is none
-    or not record.has_quorum(@board, @present)
-    or (record.is_time_up(@now) and not record.is_answered_by_quorum(@board, @present))
+  row = row_of(@before, case)
+  row.roll is none
+    or not row.has_quorum(@board, @present)
+    or (row.is_time_up(@now) and not row.is_answered_by_quorum(@board, @present))
 }
 
 // ## What a command does
@@ -181,21 +180,21 @@ pub spec fn Act.leads_to(self, after: State) -> Bool {
   is_over = later.decision is not none or (@command is :close_roll and later.continued is not none)
   after.floor == (if @command is :call(_) { case } else if is_over { none } else { @before.floor })
     and after.rolls_called == @before.rolls_called + (if @command is :call_roll { 1 } else { 0 })
-    and @changes(case, row_of(@before, case), later)
+    and @leads_to_row(case, row_of(@before, case), later)
     and every other: Name {
       other == case or row_of(after, other).is_same_business(row_of(@before, other))
     }
 }
 
-spec fn Act.changes(self, case: Name, earlier: Proceeding, later: Proceeding) -> Bool {
-  @keeps_recusals(earlier, later)
-    and @keeps_signers(earlier, later)
-    and @keeps_roll(earlier, later)
-    and @keeps_ballots(earlier, later)
-    and @keeps_words(earlier, later)
-    and @keeps_continuance(earlier, later)
-    and @keeps_counts(earlier, later)
-    and @keeps_results(case, earlier, later)
+spec fn Act.leads_to_row(self, case: Name, earlier: Proceeding, later: Proceeding) -> Bool {
+  @leads_to_recusals(earlier, later)
+    and @leads_to_signers(earlier, later)
+    and @leads_to_roll(earlier, later)
+    and @leads_to_ballots(earlier, later)
+    and @leads_to_words(earlier, later)
+    and @leads_to_continuance(earlier, later)
+    and @leads_to_motions_used(earlier, later)
+    and @leads_to_results(case, earlier, later)
     and (@recusing(earlier) is not none or @defeats_denial(earlier) or later.keeps_carried(earlier))
 }
 
@@ -213,14 +212,14 @@ spec fn Act.defeats_denial(self, earlier: Proceeding) -> Bool {
 }
 
 // Nobody else is recused, and no recusal is taken back.
-spec fn Act.keeps_recusals(self, earlier: Proceeding, later: Proceeding) -> Bool {
+spec fn Act.leads_to_recusals(self, earlier: Proceeding, later: Proceeding) -> Bool {
   every name: Name {
     later.recused.has(name) == (earlier.recused.has(name) or @recusing(earlier) == name)
   }
 }
 
 // A signature comes or goes only by a command that names it.
-spec fn Act.keeps_signers(self, earlier: Proceeding, later: Proceeding) -> Bool {
+spec fn Act.leads_to_signers(self, earlier: Proceeding, later: Proceeding) -> Bool {
   every owner: Name {
     later.signers.has(owner) == match @command {
       :protest(_, signer) if signer == owner => true
@@ -232,7 +231,7 @@ spec fn Act.keeps_signers(self, earlier: Proceeding, later: Proceeding) -> Bool 
 
 // A roll call begins only at ROLL, with the next number. It ends only at CLOSE, or when someone who
 // voted on one of the case's amendments recuses.
-spec fn Act.keeps_roll(self, earlier: Proceeding, later: Proceeding) -> Bool {
+spec fn Act.leads_to_roll(self, earlier: Proceeding, later: Proceeding) -> Bool {
   match @command {
     :call_roll => later.roll is some(open) and open.number == @before.rolls_called + 1
     :close_roll => later.roll is none
@@ -245,7 +244,7 @@ spec fn Act.keeps_roll(self, earlier: Proceeding, later: Proceeding) -> Bool {
 
 // While a roll call is open, a ballot is added only by its own member's VOTE, with the choice that
 // they sent. It's struck only by their own recusal.
-spec fn Act.keeps_ballots(self, earlier: Proceeding, later: Proceeding) -> Bool {
+spec fn Act.leads_to_ballots(self, earlier: Proceeding, later: Proceeding) -> Bool {
   later.roll is none or every name: Name {
     match @command {
       :vote(_, choice) if name == @session.name =>
@@ -258,7 +257,7 @@ spec fn Act.keeps_ballots(self, earlier: Proceeding, later: Proceeding) -> Bool 
 
 // A motion or an amendment has its sender's name and words, and stays until it's withdrawn, or a
 // motion to deny fails.
-spec fn Act.keeps_words(self, earlier: Proceeding, later: Proceeding) -> Bool {
+spec fn Act.leads_to_words(self, earlier: Proceeding, later: Proceeding) -> Bool {
   match @command {
     :move(wording) => later.motion == @proposal(wording) and later.amendments.is_empty()
     :amend(wording) => later.motion == earlier.motion
@@ -271,7 +270,7 @@ spec fn Act.keeps_words(self, earlier: Proceeding, later: Proceeding) -> Bool {
 
 // A continuance has its sender's name and time, and is pending until it's withdrawn or voted on. If
 // it carries, it stands until the case is called, or a recusal leaves it without the votes.
-spec fn Act.keeps_continuance(self, earlier: Proceeding, later: Proceeding) -> Bool {
+spec fn Act.leads_to_continuance(self, earlier: Proceeding, later: Proceeding) -> Bool {
   pending: Continuance? = match @command {
     :move_to_continue(until) => Continuance { mover: @session.name, until }
     :withdraw | :close_roll => none
@@ -287,7 +286,7 @@ spec fn Act.keeps_continuance(self, earlier: Proceeding, later: Proceeding) -> B
 }
 
 // A motion to deny or to continue counts against its sender once it's made, and nothing else does.
-spec fn Act.keeps_counts(self, earlier: Proceeding, later: Proceeding) -> Bool {
+spec fn Act.leads_to_motions_used(self, earlier: Proceeding, later: Proceeding) -> Bool {
   is_denial = @command is :move(wording) and @proposal(wording).kind == :deny
   (denials, continuances) = (earlier.denial_movers, earlier.continuance_movers)
   later.denial_movers == (if is_denial { denials + [@session.name] } else { denials })
@@ -302,7 +301,7 @@ spec fn Act.keeps_counts(self, earlier: Proceeding, later: Proceeding) -> Bool {
 // Only CLOSE settles an amendment or decides a case, and it weighs the protest by the land that's
 // near that case. A decision keeps the case's title. A result is lost only to a recusal, or with a
 // motion that's withdrawn or cleared.
-spec fn Act.keeps_results(self, case: Name, earlier: Proceeding, later: Proceeding) -> Bool {
+spec fn Act.leads_to_results(self, case: Name, earlier: Proceeding, later: Proceeding) -> Bool {
   match @command {
     :close_roll if @defeats_denial(earlier) => later.settled.is_empty() and later.decision is none
     :close_roll if earlier.continuance is none => {
@@ -381,24 +380,30 @@ pub spec fn is_heard_while_continued(state: State, case: Name) -> Bool {
 // The number of the roll call that members can answer: it's on the floor, and has a quorum.
 pub spec fn running_roll(board: Board, state: State) -> Int? {
   case = state.floor else return none
-  record = row_of(state, case)
-  if record.has_quorum(board, state.attendance.present()) { record.roll?.number } else { none }
+  row = row_of(state, case)
+  if row.has_quorum(board, state.attendance.present()) { row.roll?.number } else { none }
 }
 
 // If the case that's being heard has an open roll call, each member who is sitting is on its list.
 pub spec fn lists_everyone_sitting(board: Board, state: State) -> Bool {
   case = state.floor else return true
-  (record, present) = (row_of(state, case), state.attendance.present())
-  open = record.roll else return true
+  (row, present) = (row_of(state, case), state.attendance.present())
+  open = row.roll else return true
   every name in board.members {
-    if present.has(name) and not record.recused.has(name) { open.called.has(name) }
+    if present.has(name) and not row.recused.has(name) { open.called.has(name) }
   }
 }
 
 // A roll call that begins to run, for the first time or again, gives its members their whole time.
 // Nothing else cuts that time short, or draws it out. Only sitting on the case while it's heard
 // puts a member on its list. `ran` is the one that was running before.
-pub spec fn keeps_time(board: Board, before: State, after: State, ran: Int?, now: Moment) -> Bool {
+pub spec fn gives_time_to_answer(
+  board: Board,
+  before: State,
+  after: State,
+  ran: Int?,
+  now: Moment,
+) -> Bool {
   (runs, present) = (running_roll(board, after), after.attendance.present())
   every case: Name {
     (earlier, later) = (row_of(before, case), row_of(after, case))
@@ -413,7 +418,7 @@ pub spec fn keeps_time(board: Board, before: State, after: State, ran: Int?, now
 }
 
 // The same for a command alone, before the roll call that it lets go on has been resumed.
-pub spec fn Act.keeps_time(self, after: State) -> Bool {
+pub spec fn Act.leads_to_timing(self, after: State) -> Bool {
   every case: Name {
     if @command is :call_roll and @before.floor == case {
       row_of(after, case).gives_full_time(row_of(@before, case), @board, @present, @now)
