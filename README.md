@@ -1,13 +1,97 @@
 # Zoning hearing server
-A TCP line server that runs a zoning board's motions, amendments and roll calls. It tracks the quorum as members come, go and recuse, and raises the votes that an approval needs once the neighbors' protest is valid. The board approves a case, denies it or continues it to a later time. Everything is on disk before anyone hears of it, so a hearing carries on after a crash.
+A zoning board rules on applications to change how land is used. This server runs its hearings. Members connect over TCP and type one command on each line to make motions, amend them and vote by name. The board approves a case, denies it, or continues it to a later time. Everything is saved before anyone hears of it, so a hearing carries on after a crash.
 
-## Running it
-Build it with `stet build`. Give each member and clerk a random token of their own, and start it:
+The server keeps track of three things that decide whether a vote is good:
+- A **quorum** is the fewest members who can do business. It's counted again whenever someone comes, goes or steps aside, and nothing passes without it.
+- A **recusal** is a member stepping aside from a case over a conflict of interest. They no longer vote on that case or count toward its quorum.
+- A **protest** is the neighbors' objection to a case, and a clerk files their signatures. It's valid when the signers own enough of the nearby land. Approving the case then takes a supermajority, which is a larger share of the votes than usual.
 
-    export TOKENS=$(for name in ann bo cy di ed kim; do echo "$name:$(openssl rand -hex 16)"; done | paste -sd,)
+## Hearing a case
+The example board has five members and a clerk, Kim. Ann is the chair, and the quorum is three. In the project's folder, build the server, make a secret token for each person, print the tokens, and start it:
+
+    stet build
+    export TOKENS=$(for name in ann bo cy di ed kim; do echo "$name:$(openssl rand -hex 16)"; done | paste -sd, -)
+    echo "$TOKENS" | tr , '\n'
     tmp/main --listen 127.0.0.1:9000 --board example/board.json --data data
 
-Connect with any line client, such as `nc 127.0.0.1 9000`. Nothing is encrypted, so across a network use a TLS or SSH tunnel.
+A person's token is what follows their name and the colon. The server doesn't save the tokens, so keep `TOKENS` somewhere private for the next start.
+
+Open four more terminals, for Kim, Ann, Bo and Cy, and run `nc 127.0.0.1 9000` or another line client in each. Each has a minute to sign in. Nothing is encrypted, so across a network use a TLS or SSH tunnel.
+
+Below, `kim>` marks a line to type in Kim's terminal, and `TOKEN` stands for that person's own token. The lines under it are the answer. Everyone who has signed in sees each `EVENT`, whose number and time are left out here.
+
+    kim> LOGIN TOKEN
+    EVENT joined kim
+    OK kim clerk
+    ann> LOGIN TOKEN
+    EVENT joined ann
+    EVENT quorum lacking sitting=1 needed=3 presiding=ann
+    OK ann member
+    bo> LOGIN TOKEN
+    EVENT joined bo
+    EVENT quorum lacking sitting=2 needed=3 presiding=ann
+    OK bo member
+    cy> LOGIN TOKEN
+    EVENT joined cy
+    EVENT quorum met sitting=3 needed=3 presiding=ann
+    OK cy member
+
+Ann calls the case, and Bo moves to approve it. Kim files the signature of the city, which owns enough of the nearby land to make the protest valid.
+
+    ann> CALL Z-1
+    EVENT called Z-1 Rezone 12 Elm Street for apartments
+    OK
+    bo> MOVE Approve the rezoning
+    EVENT moved Z-1 bo Approve the rezoning
+    OK
+    kim> PROTEST Z-1 city
+    EVENT signed Z-1 city
+    EVENT protest Z-1 valid area=7501/10000 needs>=1/5
+    OK
+
+Ann calls the roll, each member answers with its number, and Ann closes it.
+
+    ann> ROLL
+    EVENT question 1 Z-1 motion Approve the rezoning
+    EVENT roll 1 open needs>=3/4 aye=- nay=- abstain=- awaited=ann,bo,cy
+    OK
+    ann> VOTE 1 aye
+    EVENT voted 1 ann aye
+    OK
+    bo> VOTE 1 aye
+    EVENT voted 1 bo aye
+    OK
+    cy> VOTE 1 nay
+    EVENT voted 1 cy nay
+    OK
+    ann> CLOSE
+    EVENT result 1 Z-1 motion failed 2-1-0 needs>=3/4 aye=ann,bo nay=cy abstain=-
+    EVENT decided Z-1 denied
+    OK
+
+Two ayes out of three would usually be enough, but the protest raised the share to three quarters, so the case is denied. Stop the server with Ctrl-C. A decision is final, so to try again, give `--data` a new folder.
+
+## Looking after the record
+The record is the folder that `--data` names. It holds the minutes, and every signature, recusal, motion and vote.
+
+**Set `DATA_THERE=1` after the first start,** as in `export DATA_THERE=1`. Without it, a server that finds no record begins a blank one, and only its log warns you. That happens if you start it in the wrong folder, or mistype `--data`. With it, the server refuses to start instead.
+
+**To take a backup,** stop the server with Ctrl-C or SIGTERM, and copy the whole folder, as in `cp -Rp data backup`. Keep the board's file with it. To restore one, give `--data` a copy of it.
+
+A copy that's cut short may open without its last changes, as can happen if it was taken while the server ran or after it was killed. So check a backup by starting the server on a copy of it, and reading the end of the `MINUTES`.
+
+| Exit code | Meaning |
+|-|-|
+| 0 | The server was stopped, and shut down cleanly |
+| 2 | A setting or the board's file is wrong, this build can't keep the record's data, or `DATA_THERE=1` found no record |
+| 3 | Another server is using the record |
+| 4 | The record is damaged |
+| 1 | Something else failed, such as listening on the address |
+| 101, 102, 143 | Stet's runtime ended it, for a bug, for lack of memory, or because a shutdown interrupted a write |
+
+**Take a backup before an upgrade.** Old records still open, but a build from before titles were saved can't open one that this build has written to. A case that such a build decided takes its title from the board's file.
+
+A motion that was saved before motions had to be to approve or to deny has no kind, whatever its words. It can be amended to anything, and a valid protest raises its vote. That vote leaves its case `carried` or `failed`, with no `decided` line.
 
 ## The board's file
 [example/board.json](example/board.json) is a whole one. It's read at each start, so to add a case, edit it and restart. A decided case keeps the title that it had when the deciding roll closed.
@@ -49,29 +133,10 @@ A name is up to 64 ASCII letters, digits and `-_.'`. A title or a motion is up t
 
 A reply is any number of `INFO` lines, and then `OK` or `ERR code explanation` (src/refusal.stet lists them). A refused command changes nothing, except that after `ERR unconfirmed` or a lost connection you should check `STATUS`. It's always safe to send a `VOTE` again. Each new line of the minutes goes to everyone as `EVENT number time text`. When the server ends a session, it says `BYE reason`.
 
-Here is a vote as the chair sees it, without the events' numbers and times. Bo, Cy and the clerk have signed in too.
+## The rules of a hearing
+The excerpts here show just the text of each event, and `>` marks a command.
 
-    > CALL Z-1
-    called Z-1 Rezone 12 Elm Street for apartments
-    OK
-    moved Z-1 bo Approve the rezoning
-    signed Z-1 city
-    protest Z-1 valid area=7501/10000 needs>=1/5
-    > ROLL
-    question 1 Z-1 motion Approve the rezoning
-    roll 1 open needs>=3/4 aye=- nay=- abstain=- awaited=ann,bo,cy
-    OK
-    voted 1 bo aye
-    voted 1 cy nay
-    > VOTE 1 aye
-    voted 1 ann aye
-    OK
-    > CLOSE
-    result 1 Z-1 motion failed 2-1-0 needs>=3/4 aye=ann,bo nay=cy abstain=-
-    decided Z-1 denied
-    OK
-
-**Approving and denying.** A motion to approve decides the case, which is `approved` if it carries and `denied` if it fails. A motion to deny takes the usual majority, even under a protest. Had Bo moved that, the same votes would have carried it:
+**Approving and denying.** A motion to approve decides the case, which is `approved` if it carries and `denied` if it fails. A motion to deny takes the usual majority, even under a protest. Had Bo moved that in the example, the same votes would have carried it:
 
     moved Z-1 bo Deny the rezoning
     ...
@@ -122,8 +187,6 @@ Put each right before the case is decided. Going back to the old name in the boa
 
 Only a name that matches nobody is noticed. So nothing is said if an old name now belongs to someone else, or if a signer is renamed on one nearby parcel and not on another.
 
-**Old records** still open. A motion that was saved before motions had kinds has none, whatever its words. It can be amended to anything, a valid protest raises its vote, and that vote leaves its case `carried` or `failed`. A case that was decided before titles were saved still takes its title from the board's file. A build from before either change can't open a record that this one has written to, so keep a copy from before the upgrade.
-
 **Interrupted votes.** A ballot stands if its member disconnects, but they stop counting toward the quorum. Without a quorum the roll call is suspended, and it resumes with its ballots when the quorum is back, even after a restart. It awaits every member who hasn't recused and has been here at any time while it was open and its case was being heard, even after a drop or a restart. It can be closed once they have all answered, or `answer_seconds` after it last began or resumed. Either way, a quorum has to be here and have answered.
 
 **Outages.** If any write of the record fails while a roll call is running, its ballots stand, and its members get the whole of `answer_seconds` again once the record can be written. The minutes then get one line, such as `roll 1 extended`, so send any refused `VOTE` again when you hear that. A roll call that has lost its quorum meanwhile gets its time when it resumes instead.
@@ -132,49 +195,33 @@ A pause of two seconds or more is an outage too, as when the server's process is
 
 **A silent chair.** Nobody takes over from a chair who is connected but silent. The way out is to restart the server, which signs everyone out and loses nothing. The others sign in again, and the first of them presides until the chair does too.
 
-**A limit.** Members and clerks are trusted not to flood the minutes. Nothing limits what one of them may add, and the minutes are all kept in memory. So someone with a token and a script can fill it, and then nobody can sign in or act until the server has more.
+**Limits.** Members and clerks are trusted not to flood the minutes. Nothing limits what one of them may add, and the minutes are all kept in memory. So someone with a token and a script can fill it, and then nobody can sign in or act until the server has more. Roll calls also slow down as amendments pile up on one motion: with 51 members, the 200th took 1.4 seconds.
 
 NOTES.md has the finer rules.
 
-## What's proved
-**For every command, sign-in and departure** (src/hearing.stet, in the terms of src/order.stet and src/proceeding.stet):
-- **Who acts.** Only a member moves, amends, moves to continue, withdraws, votes or sends `RECUSE`, and only in their own name. Only whoever presides runs the roll, only the member whom `CALL` belongs to calls a case, and only a clerk files or retracts a signature. A connection that has been replaced can do none of it. Nobody calls a case from which they have recused, and while any member is here who hasn't, `CALL` belongs to one of those.
-- **No false refusals.** The rules refuse a command exactly when it's out of order. So a sitting member's first ballot is taken if there's a quorum. A recusal or a neighbor's signature is taken until the case is decided.
-- **Quorum.** A roll call closes only while a quorum of members is signed in who have answered and haven't recused.
-- **Recusal.** No open roll call, settled amendment, standing continuance or decision holds the ballot of a member who has recused from the case. A recusal reopens the first amendment that the member voted on and all the later ones, and no others. It doesn't bring back a motion to deny or to continue that their ballot helped to defeat.
-- **Members who sign.** The change that files a member's signature leaves them recused from that case. Nobody is recused but by their own `RECUSE`, or by their own signature on that case as it's filed.
-- **One vote each.** A roll call begins with no ballots. One is added only by its member's first `VOTE` on that roll call, and is removed only by their recusal. A roll call ends only when it's closed, or when a recusal reopens an amendment. Signing in or leaving changes no ballot, and nobody else's presence.
-- **Time to answer.** While an awaited member still has time, a roll call can't be closed, and can be set aside only if it has no quorum. Once everyone has answered or the time is up, it can be closed if a quorum is here and has answered. Its deadline is set only when it begins, resumes or is extended, and each of those gives the whole time.
-- **Who is awaited.** A member who sits on a case while it's being heard goes on its open roll call's list, and nobody else does. No name is taken off, so they're awaited until they answer, they recuse or the time is up.
-- **The count.** A result lists each member under the answer that they gave, and carries exactly as the thresholds say. Nothing carries unless more than half of those who answered said aye.
-- **Protests.** A protest is valid exactly when its signers own enough of the land near that case, with each parcel counted once. A motion to approve, or an old one with no kind, then needs the supermajority, and nothing else ever does. A result keeps the protest as it stood when the roll closed. Only filing and retracting change the signers, and one more signature never makes a valid protest invalid.
-- **Amendments.** A motion is never decided while an amendment is unsettled. It has the words of the last amendment that carried, and they don't change during its roll call or as it's decided. An amendment that carried is undone only by a recusal, or when it amends a motion to deny and that motion fails. So no `WITHDRAW` removes it or its motion.
-- **Approval.** A case is approved only by a motion to approve that carried, with the supermajority if its protest was valid. A motion to deny decides the case if it carries, and is otherwise cleared. Every new motion has a kind, which its amendments share. Telling the kind from the words is only tested.
-- **Titles.** The close that decides a case saves the title that the file then gives it. After that, its `STATUS` and its line in `DOCKET` are the same under any board's file that lists the case (src/report.stet). That leaves out a case that was decided before titles were saved.
-- **Continuances.** A continuance takes the usual majority, and leaves the motion and its amendments as they were. While it stands, the case isn't heard, and only its signatures and recusals can change. It ends in only two ways: the case is called at or after its time, or someone who voted on it is recused and the other ballots aren't enough to make a quorum and carry it.
-- **Three motions each.** On each case, a member's fourth motion to deny is refused, and so is their fourth to continue, whatever became of the first three. That doesn't rule out stalling, since a motion to approve or an amendment can be withdrawn and made again without limit.
+## What's proved, and what's only tested
+Stet's prover has shown that these hold for every command:
+- **Who acts.** People act only under their own name and in their own role, and the rules refuse a command exactly when it's out of order.
+- **Quorum.** A roll call closes only while a quorum is here that has answered.
+- **Recusal.** A recused member never calls that case, and has no ballot in its open roll call, settled amendments, standing continuance or decision. Their own `RECUSE` or newly filed signature recuses them, and nothing else does.
+- **Votes.** Nobody votes twice, and no roll call closes while an awaited member still has time. Ballots are counted as they were cast.
+- **Protests.** Each parcel counts once. A case is approved only by a motion to approve that carried, which needs the supermajority exactly when its protest is valid.
+- **Motions.** Amendments are settled before their motion, and `WITHDRAW` never undoes one that stands as carried. A case isn't heard while a continuance stands.
+- **Finality.** Decisions, recusals and lines of the minutes are never changed, and no roll call's number is used again. A decided case reads the same under any board's file that lists it, unless it was decided before titles were saved.
 
-**For every change to the stored data,** including any that's added later (src/state.stet): a recusal is never taken back, a decided case never changes, no roll call's number is used again, and no line of the minutes is changed or removed. These four are also checked as each change is saved.
-
-**For a connection** (src/talk.stet): it acts only under the name that the library gave for its token, and the record isn't read or changed for it before that. The command that runs is the one that was parsed from its line, after the departures that were known have been recorded. A `CLOSE`, `CALL` or `CONTINUE` runs only once a look at the clock has found no pause since the record caught up.
-
-**For the board** (src/board.stet): it has the people, the order and the numbers that were decoded from its file, and each case has just the parcels that are listed for it. No clerk is a member.
-
-### Where the proofs stop
-They're about calls that don't panic, and they take Stet's store and its token check on trust. They begin with a parsed command and the time that they're given, and end with what's stored. So a member is "here" until the server notices that they've gone. An extension is proved to give the running roll call its whole time and to do no business, but that a failed write or a pause gets one is only tested. A new kind of change would be held to the store's four rules, but would need its own claims for the rest.
-
-They also go by the names in the board's file as it is now. A member who is renamed is no longer recused, and a recusal under the new name doesn't undo an amendment or a continuance that they voted on under the old one. An owner who is renamed has to sign again, or their signature brings in no land. Finding the signers who own no nearby land is proved (src/land.stet), but the `unmatched` lines are only tested.
+The proofs have limits:
+- They begin with a command that has been read and the time that they're given, and end with what's stored. They trust Stet's store and its token check, and say nothing of a command that a bug cuts short.
+- A member is "here" until the server notices that they've gone.
+- They go by the names in the board's file as it is now. Renaming someone sheds their recusal or signature, and recusing under the new name doesn't undo votes cast under the old one.
+- A recusal doesn't bring back a motion to deny or to continue that the member helped to defeat.
+- The limit of three such motions is proved, but a member can still stall by withdrawing and remaking an amendment or a motion to approve.
 
 These are only tested:
-- Parsing a line, with a continuance's time and a motion's first word, decoding the board's file, and using the real clock.
-- Noticing that a connection has ended or its link has died, and that nobody is present after a restart.
-- That any failed write is noticed, even one that's under way at a `CLOSE`, and that the roll call is then extended once, when the record can be written. Scenes draw outages of every kind of write, and a script fails the built server's.
-- That a pause of two seconds or more is noticed and gets one extension, and that idleness gets none. Scenes draw pauses, a test puts one before each reading of the clock in a `CLOSE` and a `CALL`, and a script stops the built server. A machine's sleep is only simulated.
-- That each start, call and `STATUS` has just the right `unmatched` lines, in random hearings whose board's file is edited.
-- That a record from the build before motions had kinds opens, that its motions have none, and that its decided case follows the file's title. Likewise that one from before signatures recused opens, with its signers still sitting.
-- Which refusal a command gets, when it's out of order. The words of replies, `STATUS` and the minutes, and that everyone gets each event once and in order. An auditor that shares no code with the server checks the minutes and each case's status in random hearings.
-- That a refused command changes nothing, and that a ballot, recusal, continuance or decision that was acknowledged survives a crash, a power loss or a failing disk, and that none of those keeps a member's signature without their recusal, or the recusal without the signature.
-- That a wrong token is refused, that a stranger has only a minute, and that no token gets into a reply, the log or the data.
-- Size: a script runs a board of 101 members and 20,000 parcels over real sockets.
+- Reading commands and the board's file, telling a motion's kind from its words, and using the real clock.
+- The words of replies and the minutes, including the `unmatched` lines and which refusal is given, and that everyone gets each event once and in order.
+- Noticing a lost connection, a failed write or a pause, extending the roll call once for an outage, and signing everyone out at a restart. A machine's sleep is only simulated.
+- That a refused command changes nothing, that what was acknowledged survives a crash or a failing disk, and that a member's signature and recusal survive together.
+- That wrong tokens and idle strangers are turned away, and that tokens stay secret.
+- The example above, `DATA_THERE`, exit codes 0, 2, 3 and 4, and a board of 101 members and 20,000 parcels.
 
 Nothing tests `ERR try_later`, `BYE full` or running short of memory.

@@ -36,7 +36,8 @@ class Client:
     def __init__(self, name, port=PORT):
         self.socket = socket.create_connection(("127.0.0.1", port), timeout=30)
         self.lines = self.socket.makefile("r")
-        assert self.ask(f"LOGIN {token(name)}")[-1].startswith(f"OK {name}")
+        self.greeting = self.ask(f"LOGIN {token(name)}")
+        assert self.greeting[-1].startswith(f"OK {name}")
 
     def send(self, line):
         self.socket.sendall(f"{line}\n".encode())
