@@ -1,53 +1,15 @@
-// These tests run the rules of order on a plain State, with no server.
+// A test of each rule of order, on a Room, with no server.
 import random
 import ./audit { audited_board, Auditor }
 import ./attendance
 import ./board as boards
-import ./helpers { example_board, oak_board }
-import ./protocol
-
-type Room { board: Board, state: State = State {}, now: Moment = Moment.epoch() }
-
-// The example's board, with its clerk and these members signed in. Ann is the chair, the quorum is
-// three, and case Z-1 has been called.
-fn room_with(members: [Str]) -> Room {
-  var room = room_before_call(example_board, members)
-  room.ok(members[0], "CALL Z-1")
-  room
+import ./helpers { all_five, example_board, oak_board }
+import ./room {
+  empty_room, Room, room_amended, room_before_call, room_continued, room_voting, room_with,
 }
 
-fn room_before_call(board_file: Str, members: [Str]) -> Room {
-  var room = Room { board: boards.from_json(board_file) }
-  room.join("kim")
-  for name in members { room.join(name) }
-  room
-}
-
-fn session_of(name: Str) -> Session { Session { name, id: name } }
-
-fn Room.join(edit self, name: Str) { sign_in(edit @state, @board, session_of(name), @now) }
-
-fn Room.leave(edit self, name: Str) { sign_out(edit @state, @board, session_of(name), @now) }
-
-// Runs a command, and discards its edits if it's refused, as the store does.
-fn Room.say(edit self, name: Str, line: Str) {
-  :command(command) = protocol.parse(line) else panic("that isn't a command")
-  var draft = copy @state
-  run(edit draft, @board, session_of(name), command, @now)
-  @state = draft
-}
-
-fn Room.ok(edit self, name: Str, line: Str) {
-  @say(name, line) catch refusal { panic("{line} was refused: {refusal.name}") }
-}
-
-// The last lines of the minutes, without their numbers and times.
-fn Room.latest(self, count: Size) -> List<Text> {
-  lines = @state.minutes.lines_after(@state.minutes.last_number() - count, count)
-  lines.map(line => line.words().list()[2..].join(" "))
-}
-
-fn Room.status(self) -> List<Text> { report.status(@state, @board) }
+const three: [Str] = ["ann", "bo", "cy"]
+const three_to_two = "aye=ann,bo,cy nay=di,ed abstain=-"
 
 // ## Cases and recusals
 
@@ -67,7 +29,7 @@ test "a recusal changes the quorum and the chair on that case alone" {
 
   room.ok("bo", "CALL Z-2")
   expect room.latest(1) == ["quorum met sitting=3 needed=3 presiding=ann"]
-  expect report.docket(room.state, room.board) == [
+  expect room.docket() == [
     "case Z-1 waiting Rezone 12 Elm Street for apartments",
     "case Z-2 hearing Allow a boatyard at 3 Mill Lane",
   ]
@@ -84,14 +46,14 @@ test "a recusal can come before the case is called, and outlasts a connection" {
 }
 
 test "a board whose members have all recused can go on to another case" {
-  var room = room_with(["ann", "bo", "cy", "di", "ed"])
+  var room = room_with(all_five)
   for name in room.board.members.keys() { room.ok(name, "RECUSE Z-1") }
   room.ok("ann", "CALL Z-2")
   expect room.latest(1) == ["quorum met sitting=5 needed=3 presiding=ann"]
 }
 
 test "a chair doesn't call a case from which she has recused" {
-  var room = room_before_call(example_board, all_five)
+  var room = room_before_call(all_five)
   room.ok("ann", "RECUSE Z-2")
   expect room.say(each("ann", "cy"), "CALL Z-2") fails :not_presiding
   room.ok("ann", "CALL Z-1")
@@ -103,7 +65,7 @@ test "a chair doesn't call a case from which she has recused" {
 }
 
 test "if nobody here sits on both cases, the first who sits on the named one calls it" {
-  var room = room_before_call(example_board, ["ann", "bo"])
+  var room = room_before_call(["ann", "bo"])
   room.ok("ann", "RECUSE Z-2")
   room.ok("bo", "RECUSE Z-1")
   room.ok("ann", "CALL Z-1")
@@ -118,31 +80,12 @@ test "if nobody here sits on both cases, the first who sits on the named one cal
 test "a case that has been taken out of the board's file leaves the floor" {
   var room = room_with(["ann"])
   room.board = boards.from_json(example_board.replace("Z-1", "Z-3"))
-  _ = start(edit room.state, room.board, room.now)
+  room.start()
   expect room.latest(1) == ["dropped Z-1"]
   expect room.state.floor is none
 }
 
 // ## Motions and roll calls
-
-// A room in which roll call 1, on a motion of the first member's, has just begun.
-fn room_voting(members: [Str]) -> Room {
-  var room = room_with(members)
-  room.ok(members[0], "MOVE Approve it")
-  room.ok(members[0], "ROLL")
-  room
-}
-
-fn Room.vote(edit self, choice: Str, members: [Str]) {
-  open = @state.current().roll else panic("no roll call is open")
-  for name in members { @ok(name, "VOTE {open.number} {choice}") }
-}
-
-// Has the chair close the roll, and returns its result.
-fn Room.close(edit self) -> Text {
-  @ok("ann", "CLOSE")
-  @latest(3).last_where(line => line.starts_with("result ")) else panic("there's no result")
-}
 
 test "a motion is decided by a roll call, once and for all" {
   var room = room_voting(["ann", "bo", "cy", "di"])
@@ -156,7 +99,7 @@ test "a motion is decided by a roll call, once and for all" {
 }
 
 test "CALL checks its sender before it checks that the case is undecided" {
-  var room = room_before_call(example_board, all_five)
+  var room = room_before_call(all_five)
   room.ok("ann", "RECUSE Z-1")
   for line in ["CALL Z-1", "MOVE Approve it", "ROLL"] { room.ok("bo", line) }
   room.vote("aye", ["bo", "cy", "di", "ed"])
@@ -171,7 +114,7 @@ test "a result reads the same after the board has changed" {
   room.vote("aye", ["ann", "bo", "cy"])
   result = room.close()
   room.board = boards.from_json(example_board.replace(`"cy"`, `"flo"`).replace("1/2", "3/5"))
-  expect report.case_status(room.state, room.board, "Z-1").last() == result
+  expect room.case_status("Z-1").last() == result
 }
 
 test "a tie fails" {
@@ -219,7 +162,7 @@ test "no business is done without a quorum, even if every ballot is in" {
 }
 
 test "a recusal strikes the member's ballot, and they take no further part" {
-  var room = room_voting(["ann", "bo", "cy", "di", "ed"])
+  var room = room_voting(all_five)
   room.vote("aye", ["ann", "bo", "cy"])
   room.vote("nay", ["di", "ed"])
   room.ok("bo", "RECUSE Z-1")
@@ -301,11 +244,6 @@ test "a suspended roll call waits while another case is heard" {
   expect room.say("bo", "VOTE 1 aye") fails :already_voted
 }
 
-fn Room.awaited(self) -> Text {
-  line = @status().last() else panic("a status is never empty")
-  line.cut_text("awaited=").1 else panic("no roll call is open")
-}
-
 test "a latecomer who drops off is waited for, but gets no more time" {
   var room = room_voting(["ann", "bo", "cy"])
   room.vote("aye", ["ann", "bo", "cy"])
@@ -317,7 +255,7 @@ test "a latecomer who drops off is waited for, but gets no more time" {
   expect room.close().contains("carried 3-0-0")
 }
 
-test "so is one who came and went while the roll call was suspended, unless they have recused" {
+test "a member who came and went while a roll call was suspended is awaited, unless they recused" {
   var room = room_voting(["ann", "bo", "cy"])
   room.vote("aye", ["ann", "bo", "cy"])
   for name in ["bo", "cy"] { room.leave(name) }
@@ -331,7 +269,7 @@ test "so is one who came and went while the roll call was suspended, unless they
   expect room.say("ann", "CLOSE") fails :waiting
 }
 
-test "so is one who was here when the case was called again, but not one who missed it" {
+test "a member who was here when a case was called again is awaited, but not one who missed it" {
   var room = room_voting(["ann", "bo", "cy"])
   room.vote("aye", ["ann", "bo", "cy"])
   for name in ["bo", "cy"] { room.leave(name) }
@@ -347,15 +285,6 @@ test "so is one who was here when the case was called again, but not one who mis
 
 // ## Amendments
 
-// Has Bo propose an amendment, and the members vote on it.
-fn Room.settle(edit self, wording: Str, ayes: [Str], nays: [Str]) -> Text {
-  @ok("bo", "AMEND {wording}")
-  @ok("ann", "ROLL")
-  @vote("aye", ayes)
-  @vote("nay", nays)
-  @close()
-}
-
 test "amendments are settled one at a time, and the motion takes the words of the last that carried" {
   var room = room_with(["ann", "bo", "cy"])
   expect room.say("bo", "AMEND Approve 2 floors") fails :no_motion
@@ -368,7 +297,7 @@ test "amendments are settled one at a time, and the motion takes the words of th
   room.ok("cy", "AMEND Approve 0 floors")
   expect room.say("bo", "AMEND Approve 1 floor") fails :amendment_pending
   expect room.say("ann", "WITHDRAW") fails :not_the_mover
-  expect room.status()[6..] == [
+  expect room.business() == [
     "motion ann Approve 3 floors",
     "amendment-1 carried bo Approve 2 floors",
     "amendment-2 carried bo Approve 3 floors",
@@ -378,7 +307,7 @@ test "amendments are settled one at a time, and the motion takes the words of th
 
   room.ok("cy", "WITHDRAW")
   room.ok("ann", "ROLL")
-  expect room.latest(2)[0] == "question 4 Z-1 motion Approve 3 floors"
+  expect room.question() == "question 4 Z-1 motion Approve 3 floors"
   expect room.say("bo", "AMEND Approve 1 floor") fails :roll_open
   expect room.say("bo", "VOTE 3 aye") fails :no_roll
 }
@@ -389,23 +318,11 @@ test "a withdrawn motion takes its failed amendments with it" {
   _ = room.settle("Approve 2 floors", [], ["ann", "bo", "cy"])
   room.ok("ann", "WITHDRAW")
   room.ok("cy", "MOVE Deny it")
-  expect room.status()[6..] == ["motion cy Deny it"]
-}
-
-// All five are here, and have voted on Cy's amendment of Bo's 80 units to 40.
-fn room_amended(ayes: [Str], nays: [Str]) -> Room {
-  var room = room_with(["ann", "bo", "cy", "di", "ed"])
-  room.ok("bo", "MOVE Approve 80 units")
-  room.ok("cy", "AMEND Approve 40 units")
-  room.ok("ann", "ROLL")
-  room.vote("aye", ayes)
-  room.vote("nay", nays)
-  _ = room.close()
-  room
+  expect room.business() == ["motion cy Deny it"]
 }
 
 test "a motion that the board has amended can't be withdrawn, though a pending amendment can" {
-  var room = room_amended(["ann", "cy", "di", "ed"], ["bo"])
+  var room = room_amended(ayes: ["ann", "cy", "di", "ed"])
   expect room.say("bo", "WITHDRAW") fails :amended
   expect room.say("di", "WITHDRAW") fails :not_the_mover
   proposer = each("di", "bo")
@@ -415,8 +332,8 @@ test "a motion that the board has amended can't be withdrawn, though a pending a
   expect room.status().has("motion bo Approve 40 units")
 }
 
-test "a later amendment that fails doesn't give it back, and the other refusals come first" {
-  var room = room_amended(["ann", "cy", "di", "ed"], ["bo"])
+test "a failed amendment doesn't free an amended motion, and other refusals come before amended" {
+  var room = room_amended(ayes: ["ann", "cy", "di", "ed"])
   _ = room.settle("Approve 80 units", ["bo"], ["ann", "cy", "di", "ed"])
   expect room.say("bo", "WITHDRAW") fails :amended
   room.ok("ann", "ROLL")
@@ -426,12 +343,12 @@ test "a later amendment that fails doesn't give it back, and the other refusals 
 }
 
 test "an amendment that failed leaves the motion with its mover" {
-  var room = room_amended(["cy"], ["ann", "bo", "di", "ed"])
+  var room = room_amended(ayes: ["cy"])
   expect room.say("bo", "WITHDRAW") succeeds
 }
 
-test "so does one that a recusal has reopened" {
-  var room = room_amended(["ann", "cy", "di", "ed"], ["bo"])
+test "an amendment that a recusal has reopened leaves the motion with its mover" {
+  var room = room_amended(ayes: ["ann", "cy", "di", "ed"])
   room.ok("ed", "RECUSE Z-1")
   for name in ["cy", "bo"] { expect room.say(name, "WITHDRAW") succeeds }
 }
@@ -452,7 +369,7 @@ test "a recusal reopens the amendments from the first that the member voted on" 
     == ["recused Z-1 di", "reopened Z-1 amendment-2", "reopened Z-1 amendment-3", "roll 4 canceled"]
   expect room.status().has("motion ann Approve 2 floors")
   room.ok("ann", "ROLL")
-  expect room.latest(2)[0] == "question 5 Z-1 amendment-2 Approve 3 floors"
+  expect room.question() == "question 5 Z-1 amendment-2 Approve 3 floors"
 }
 
 test "when a reopened amendment is withdrawn, the minutes say that the later ones have moved up" {
@@ -471,7 +388,7 @@ test "when a reopened amendment is withdrawn, the minutes say that the later one
   ]
 
   room.ok("ann", "ROLL")
-  expect room.latest(2)[0] == "question 4 Z-1 amendment-1 Approve 3 floors"
+  expect room.question() == "question 4 Z-1 amendment-1 Approve 3 floors"
 }
 
 test "one member's amendments run out, and the others' don't" {
@@ -484,14 +401,9 @@ test "one member's amendments run out, and the others' don't" {
 
 // ## Protests
 
-// Near Z-1, Lee and Pat share 15% of the land, Raj has 5% and Sue has just under that.
-fn Room.sign(edit self, owners: [Str]) {
-  for owner in owners { @ok("kim", "PROTEST Z-1 {owner}") }
-}
-
 test "only a clerk files a signature, and only a neighbor's" {
   var room = room_with(["ann"])
-  room.sign(["lee"])
+  room.file_signatures(["lee"])
   expect room.say("ann", each("PROTEST Z-1 raj", "RETRACT Z-1 lee")) fails :not_a_clerk
   expect room.say("kim", each("PROTEST Z-1 tom", "PROTEST Z-1 nobody")) fails :not_a_neighbor
   expect room.say("kim", "PROTEST Z-1 lee") fails :already_signed
@@ -501,7 +413,7 @@ test "only a clerk files a signature, and only a neighbor's" {
 test "co-owners, land that's far away and another case's protest add nothing" {
   var room = room_voting(["ann", "bo", "cy"])
   room.ok("kim", "PROTEST Z-2 raj")
-  room.sign(["lee", "pat", "sue"])
+  room.file_signatures(["lee", "pat", "sue"])
   expect room.latest(1) == ["protest Z-1 short area=1999/10000 needs>=1/5"]
   room.vote("aye", ["ann", "bo"])
   room.vote("nay", ["cy"])
@@ -510,17 +422,17 @@ test "co-owners, land that's far away and another case's protest add nothing" {
 }
 
 test "a protest that becomes valid during the roll call raises the votes needed" {
-  var room = room_voting(["ann", "bo", "cy", "di", "ed"])
+  var room = room_voting(all_five)
   room.vote("aye", ["ann", "bo", "cy"])
   room.vote("nay", ["di", "ed"])
-  room.sign(["lee", "raj"])
+  room.file_signatures(["lee", "raj"])
   expect room.latest(1) == ["protest Z-1 valid area=2000/10000 needs>=1/5"]
   expect room.close().contains("failed 3-2-0 needs>=3/4")
 }
 
 test "a protest stands on a co-owner's signature, and falls when the last is retracted" {
   var room = room_voting(["ann", "bo", "cy"])
-  room.sign(["lee", "pat", "raj"])
+  room.file_signatures(["lee", "pat", "raj"])
   room.ok("kim", "RETRACT Z-1 lee")
   expect room.latest(1) == ["protest Z-1 valid area=2000/10000 needs>=1/5"]
   room.ok("kim", "RETRACT Z-1 pat")
@@ -530,8 +442,8 @@ test "a protest stands on a co-owner's signature, and falls when the last is ret
 }
 
 test "under a protest, an amendment takes a majority and its motion the supermajority" {
-  var room = room_with(["ann", "bo", "cy", "di", "ed"])
-  room.sign(["city"])
+  var room = room_with(all_five)
+  room.file_signatures(["city"])
   room.ok("ann", "MOVE Approve it")
   expect room.settle("Approve 2 floors", ["ann", "bo", "cy"], ["di", "ed"])
     .contains("carried 3-2-0 needs>1/2")
@@ -543,8 +455,6 @@ test "under a protest, an amendment takes a majority and its motion the supermaj
 }
 
 // ## Approving and denying
-
-const all_five: [Str] = ["ann", "bo", "cy", "di", "ed"]
 
 test "a motion is to approve or to deny, and its amendments are of the same kind" {
   var room = room_with(all_five)
@@ -562,34 +472,16 @@ test "a motion to deny can't be amended into an approval" {
   expect room.say("cy", "AMEND Approve it") fails :wrong_kind
 }
 
-// Ann calls the roll and closes it. These members vote aye, and the rest of the five nay.
-fn Room.put(edit self, ayes: [Str]) -> Text {
-  @ok("ann", "ROLL")
-  @vote("aye", ayes)
-  @vote("nay", all_five.filter(name => not ayes.has(name)))
-  @close()
-}
-
-const three: [Str] = ["ann", "bo", "cy"]
-const three_to_two = "aye=ann,bo,cy nay=di,ed abstain=-"
-
-// What DOCKET and STATUS both call Z-1.
-fn Room.stage(self) -> Text {
-  line = report.docket(@state, @board)[0]
-  expect report.case_status(@state, @board, "Z-1")[0] == line
-  line.trim_prefix("case Z-1 ").trim_suffix(" Rezone 12 Elm Street for apartments")
-}
-
 test "a protest doesn't raise the vote on a motion to deny" {
   var room = room_with(all_five)
-  room.sign(["city"])
+  room.file_signatures(["city"])
   room.ok("bo", "MOVE Deny the rezoning")
   _ = room.put(three)
   expect room.latest(2)
     == ["result 1 Z-1 motion carried 3-2-0 needs>1/2 {three_to_two}", "decided Z-1 denied"]
   expect room.stage() == "denied"
   expect room.status().size == 2 and room.state.floor is none
-  expect report.case_status(room.state, room.board, "Z-1")[3].starts_with("protest Z-1 valid ")
+  expect room.status_line("Z-1", "protest").starts_with("protest Z-1 valid ")
   expect room.say("ann", "CALL Z-1") fails :decided
 }
 
@@ -599,7 +491,7 @@ test "a motion to approve decides the case either way" {
     (false, "carried 3-2-0 needs>1/2", "approved"),
   )
   var room = room_with(all_five)
-  if is_protested { room.sign(["city"]) }
+  if is_protested { room.file_signatures(["city"]) }
   room.ok("bo", "MOVE Approve the rezoning")
   _ = room.put(three)
   expect room.latest(2) == ["result 1 Z-1 motion {count} {three_to_two}", "decided Z-1 {ruling}"]
@@ -618,7 +510,8 @@ test "a motion to deny that fails is cleared with its amendments, and the hearin
     "cleared Z-1 motion",
   ]
   expect room.stage() == "hearing"
-  expect room.status()[5..] == ["protest Z-1 short area=0/10000 needs>=1/5"]
+  expect room.status_line("Z-1", "protest") == "protest Z-1 short area=0/10000 needs>=1/5"
+  expect room.business().is_empty()
 
   room.ok("di", "MOVE approve, with a fence")
   expect room.put(three).starts_with("result 3 Z-1 motion carried 3-2-0 ")
@@ -647,8 +540,6 @@ test "a member has three motions to deny on each case, whatever becomes of them"
 
 // ## Continuing
 
-fn Room.continue_for(self, delay: Duration) -> Text { "CONTINUE {@now + delay}" }
-
 test "a continuance comes ahead of an amendment, which waits until the case is called again" {
   var room = room_with(all_five)
   room.ok("bo", "MOVE Approve 80 units")
@@ -664,7 +555,7 @@ test "a continuance comes ahead of an amendment, which waits until the case is c
   expect room.latest(2)
     == ["result 1 Z-1 continuance carried 3-2-0 needs>1/2 {three_to_two}", "continued Z-1 {until}"]
   expect room.stage() == "continued"
-  expect report.case_status(room.state, room.board, "Z-1").last() == "continued Z-1 {until}"
+  expect room.case_status("Z-1").last() == "continued Z-1 {until}"
   expect room.say("ann", each("ROLL", "MOVE Deny it", room.continue_for(1h))) fails :no_case
 
   room.now += 24h * 69 - 1us
@@ -674,10 +565,10 @@ test "a continuance comes ahead of an amendment, which waits until the case is c
   room.ok("ann", "CALL Z-1")
   expect room.stage() == "hearing"
   room.ok("ann", "ROLL")
-  expect room.latest(2)[0] == "question 2 Z-1 amendment-1 Approve 40 units"
+  expect room.question() == "question 2 Z-1 amendment-1 Approve 40 units"
 }
 
-test "nothing is moved or amended while one is pending, though the older refusals come first" {
+test "nothing is moved or amended while a continuance is pending, and refusals come in order" {
   var room = room_with(all_five)
   room.ok("di", room.continue_for(1h))
   expect room.say("bo", each("MOVE Deny it", "MOVE x")) fails :continuance_pending
@@ -703,13 +594,12 @@ test "a pending continuance waits with its case while another is heard" {
   room.ok("ann", "CALL Z-2")
   expect room.say("di", "WITHDRAW") fails :no_motion
   expect room.stage() == "waiting"
-  expect report.case_status(room.state, room.board, "Z-1").last()
-    == "continuance pending di {until}"
+  expect room.case_status("Z-1").last() == "continuance pending di {until}"
   for line in ["CALL Z-1", "ROLL"] { room.ok("ann", line) }
-  expect room.latest(2)[0] == "question 1 Z-1 continuance {until}"
+  expect room.question() == "question 1 Z-1 continuance {until}"
 }
 
-test "a sitting member moves one, with a quorum, to a time within the next 366 days" {
+test "a sitting member moves to continue, with a quorum, to a time within the next 366 days" {
   var room = room_with(["ann", "bo", "cy", "di"])
   room.ok("di", "RECUSE Z-1")
   expect room.say("di", room.continue_for(1h)) fails :recused
@@ -721,8 +611,8 @@ test "a sitting member moves one, with a quorum, to a time within the next 366 d
   expect room.say("bo", room.continue_for(too_soon_or_late)) fails :no_quorum
 }
 
-test "if it fails or is withdrawn, business goes on where it was" {
-  var room = room_amended(three, ["di", "ed"])
+test "if a continuance fails or is withdrawn, business goes on where it was" {
+  var room = room_amended(ayes: three)
   before = room.status()
   room.ok("ed", room.continue_for(1h))
   if each(true, false) {
@@ -734,7 +624,7 @@ test "if it fails or is withdrawn, business goes on where it was" {
   expect room.status() == before
 }
 
-test "one whose time has passed by the close lets the case be called at once" {
+test "a continuance whose time has passed by the close lets the case be called at once" {
   var room = room_with(all_five)
   room.ok("di", room.continue_for(5s))
   room.now += 1m
@@ -756,11 +646,11 @@ test "a member has three motions to continue, apart from their three to deny" {
   room.ok("ed", room.continue_for(1h))
   expect room.put(["ed"]).contains(" continuance failed 1-4-0 ")
   room.ok("ann", "ROLL")
-  expect room.latest(2)[0] == "question 2 Z-1 motion Deny it"
+  expect room.question() == "question 2 Z-1 motion Deny it"
   expect room.say(each("ed", "di"), room.continue_for(1h)) fails :roll_open
 }
 
-test "those that fail or carry count too, but only on their own case" {
+test "continuances that fail or carry count toward a member's three, but only on their own case" {
   var room = room_with(all_five)
   for round in 0..3 {
     room.ok("di", room.continue_for(1h))
@@ -772,15 +662,6 @@ test "those that fail or carry count too, but only on their own case" {
   expect room.say("di", room.continue_for(1h)) fails :too_many_motions
   room.ok("ann", "CALL Z-2")
   room.ok("di", room.continue_for(1h))
-}
-
-// Z-1 has been continued for an hour, over a valid protest and with no motion made.
-fn room_continued(ayes: [Str]) -> Room {
-  var room = room_with(all_five)
-  room.sign(["city"])
-  room.ok("di", room.continue_for(1h))
-  expect room.put(ayes).contains(" continuance carried {ayes.size}-{5 - ayes.size}-0 needs>1/2 ")
-  room
 }
 
 fn Room.expect_to_stand(edit self, recusing: Str) {
@@ -802,19 +683,19 @@ test "a continuance is counted again after each recusal, and lapses when it no l
   room.expect_to_lapse("bo")
 }
 
-test "it lapses on a tie, even once its time has come" {
+test "a continuance lapses on a tie, even once its time has come" {
   var room = room_continued(three)
   room.now += each(0s, 2h)
   room.expect_to_lapse("cy")
 }
 
-test "it lapses without a quorum of ballots, though they're all ayes" {
+test "a continuance lapses without a quorum of ballots, though they're all ayes" {
   var room = room_continued(all_five)
   for name in ["ed", "di"] { room.expect_to_stand(name) }
   room.expect_to_lapse("cy")
 }
 
-test "an abstention is one of those ballots, and it doesn't matter who is here" {
+test "an abstention is a ballot in a continuance's recount, and it doesn't matter who is here" {
   var room = room_with(["ann", "bo", "cy"])
   for line in [room.continue_for(1h), "ROLL"] { room.ok("ann", line) }
   room.vote("aye", ["ann", "bo"])
@@ -827,14 +708,14 @@ test "an abstention is one of those ballots, and it doesn't matter who is here" 
   room.expect_to_lapse("cy")
 }
 
-test "it's counted again by the board that voted, whatever the file says now" {
+test "a continuance is counted again by the board that voted, whatever the file says now" {
   var room = room_continued(three)
   (from, to) = each((`"bo"`, `"flo"`), (`"quorum": 3`, `"quorum": 5`), ("1/2", "2/3"))
   room.board = boards.from_json(example_board.replace(from, to))
   for name in ["ed", "cy"] { room.expect_to_stand(name) }
 }
 
-test "once the case has been called again, there's nothing to lapse" {
+test "a continuance can't lapse once its case has been called again" {
   var room = room_continued(three)
   room.now += 1h
   room.ok("ann", "CALL Z-1")
@@ -843,30 +724,21 @@ test "once the case has been called again, there's nothing to lapse" {
 }
 
 test "a recusal that reopens an amendment cancels a continuance's roll call, like any other" {
-  var room = room_amended(three, ["di", "ed"])
+  var room = room_amended(ayes: three)
   for line in [room.continue_for(1h), "ROLL"] { room.ok("ann", line) }
   room.ok("ed", "RECUSE Z-1")
   expect room.latest(4)[..3] == ["recused Z-1 ed", "reopened Z-1 amendment-1", "roll 2 canceled"]
   room.ok("ann", "ROLL")
-  expect room.latest(2)[0] == "question 3 Z-1 continuance 1970-01-01T01:00:00.000Z"
+  expect room.question() == "question 3 Z-1 continuance 1970-01-01T01:00:00.000Z"
 }
 
 // ## Members who sign
 
-// The line of a case's status that lists who has recused.
-fn Room.recusals(self, case: Str) -> Text { report.case_status(@state, @board, case)[1] }
-
-fn Room.begin_vote(edit self) {
-  for (name, line) in [("ann", "CALL Z-1"), ("bo", "MOVE Approve it"), ("ann", "ROLL")] {
-    @ok(name, line)
-  }
-}
-
 const ed_signs: List<Text> = ["signed Z-1 ed", "protest Z-1 valid area=2500/12500 needs>=1/5"]
 
 test "a member who signs is recused from that case, and their land counts" {
-  var room = room_before_call(oak_board, all_five)
-  room.sign(["ed"])
+  var room = room_before_call(all_five, oak_board)
+  room.file_signatures(["ed"])
   expect room.latest(3) == ed_signs + ["recused Z-1 ed"]
   expect (room.recusals("Z-1"), room.recusals("Z-2")) == ("recused ed", "recused -")
 
@@ -881,8 +753,8 @@ test "a member who signs is recused from that case, and their land counts" {
 }
 
 test "a co-owner's signature doesn't recuse a member" {
-  var room = room_before_call(oak_board, all_five)
-  room.sign(["eve"])
+  var room = room_before_call(all_five, oak_board)
+  room.file_signatures(["eve"])
   expect room.latest(1) == [ed_signs[1]] and room.recusals("Z-1") == "recused -"
   room.begin_vote()
   room.vote("aye", three)
@@ -892,7 +764,7 @@ test "a co-owner's signature doesn't recuse a member" {
 }
 
 test "a chair who signs no longer presides over that case, even if the protest is short" {
-  var room = room_before_call(oak_board, all_five)
+  var room = room_before_call(all_five, oak_board)
   room.ok("ann", "CALL Z-2")
   room.ok("kim", "PROTEST Z-2 ann")
   expect room.latest(4) == [
@@ -908,9 +780,9 @@ test "a chair who signs no longer presides over that case, even if the protest i
 }
 
 test "a member's signature can cost the case its quorum" {
-  var room = room_before_call(oak_board, ["ann", "bo", "ed"])
+  var room = room_before_call(["ann", "bo", "ed"], oak_board)
   room.ok("ann", "CALL Z-1")
-  room.sign(["ed"])
+  room.file_signatures(["ed"])
   expect room.status().has("quorum lacking sitting=2 needed=3 presiding=ann")
   expect room.say("bo", "MOVE Approve it") fails :no_quorum
   room.join("cy")
@@ -918,50 +790,49 @@ test "a member's signature can cost the case its quorum" {
 }
 
 test "a refused signature recuses nobody, and a member who has recused can still sign" {
-  var room = room_before_call(oak_board, all_five)
+  var room = room_before_call(all_five, oak_board)
   expect room.say("kim", "PROTEST Z-2 ed") fails :not_a_neighbor
   expect room.say("bo", "PROTEST Z-1 ed") fails :not_a_clerk
   expect room.recusals(each("Z-1", "Z-2")) == "recused -"
   room.ok("ed", "RECUSE Z-1")
-  room.sign(["ed"])
+  room.file_signatures(["ed"])
   expect room.latest(3) == ["recused Z-1 ed"] + ed_signs
 }
 
 test "an owner is a member only if the name is exactly a member's" {
   owner = each("Ed", "ed.", "kim")
-  var room = room_before_call(oak_board.replace("eve", owner), all_five)
-  room.sign([owner])
+  var room = room_before_call(all_five, oak_board.replace("eve", owner))
+  room.file_signatures([owner])
   expect room.latest(1) == [ed_signs[1]] and room.recusals("Z-1") == "recused -"
 }
 
 test "a signature from before its owner was a member doesn't recuse them, unless it's filed again" {
-  var room = room_before_call(oak_board, all_five)
-  room.sign(["eve"])
+  var room = room_before_call(all_five, oak_board)
+  room.file_signatures(["eve"])
   room.board = boards.from_json(oak_board.replace(`"di", "ed"`, `"di", "ed", "eve"`))
-  _ = start(edit room.state, room.board, room.now)
+  room.start()
   room.join("eve")
-  room.sign(["lee"])
+  room.file_signatures(["lee"])
   expect room.say("kim", "PROTEST Z-1 eve") fails :already_signed
   room.ok("kim", "RETRACT Z-1 eve")
   expect room.recusals("Z-1") == "recused -"
-  room.sign(["eve"])
+  room.file_signatures(["eve"])
   expect room.recusals("Z-1") == "recused eve"
 }
 
 test "a member's signature strikes the ballot that they have cast" {
-  var room = room_before_call(oak_board, all_five)
+  var room = room_before_call(all_five, oak_board)
   room.begin_vote()
   room.vote("aye", three)
   room.vote("nay", ["di", "ed"])
-  room.sign(["ed"])
+  room.file_signatures(["ed"])
   expect room.close().contains(" carried 3-1-0 needs>=3/4 ")
 }
 
-test "it reopens an amendment that they voted on, and cancels the roll call" {
-  var room = room_amended(three, ["di", "ed"])
-  room.board = boards.from_json(oak_board)
+test "a member's signature reopens an amendment that they voted on, and cancels the roll call" {
+  var room = room_amended(ayes: three, board_file: oak_board)
   room.ok("ann", "ROLL")
-  room.sign(["ed"])
+  room.file_signatures(["ed"])
   expect room.latest(6)
     == ed_signs + [
       "recused Z-1 ed",
@@ -971,11 +842,10 @@ test "it reopens an amendment that they voted on, and cancels the roll call" {
     ]
 }
 
-test "it has a continuance counted again, which lapses if it needed their ballot" {
+test "a member's signature makes a continuance lapse just if it needed their ballot" {
   is_needed = each(true, false)
-  var room = room_continued(if is_needed { ["ann", "bo", "ed"] } else { three })
-  room.board = boards.from_json(oak_board)
-  room.sign(["ed"])
+  var room = room_continued(if is_needed { ["ann", "bo", "ed"] } else { three }, oak_board)
+  room.file_signatures(["ed"])
   if is_needed {
     expect room.latest(2) == ["recused Z-1 ed", "lapsed Z-1"]
     room.ok("ann", "CALL Z-1")
@@ -1005,7 +875,7 @@ fn Room.caller(self, case: Str) -> Name? {
 
 // Takes one step of any kind, though mostly the kinds that move a vote along.
 fn Room.take_random_step(edit self, edit rng: random.Rng) {
-  member = pick(edit rng, ["ann", "bo", "cy", "di", "ed"])
+  member = pick(edit rng, all_five)
   presiding = quorum.presiding(@board, @state.attendance.present(), @state.current().recused)
   chair = pick(edit rng, [presiding else member, presiding else member, member])
   case = pick(edit rng, ["Z-1", "Z-2"])
@@ -1015,7 +885,7 @@ fn Room.take_random_step(edit self, edit rng: random.Rng) {
   match rng.below(200) {
     0 => {
       @state.attendance = attendance.Attendance.new()
-      _ = start(edit @state, @board, @now)
+      @start()
     }
     1..=2 => @step_aside(edit rng, member, case)
     3..=8 => @leave(member)
@@ -1036,7 +906,7 @@ fn Room.take_random_step(edit self, edit rng: random.Rng) {
 
 // Takes a step in a hearing of Z-1 that piles up amendments, and then reopens and withdraws them.
 fn Room.take_amending_step(edit self, edit rng: random.Rng) {
-  member = pick(edit rng, ["ann", "bo", "cy", "di", "ed"])
+  member = pick(edit rng, all_five)
   (case, present) = (@state.current(), @state.attendance.present())
   chair = quorum.presiding(@board, present, case.recused) else member
   if not present.has(member) { return @join(member) }
@@ -1079,17 +949,15 @@ fn audit_hearing(
   steps: Int,
   take_step: fn(edit Room, edit random.Rng) fails Refusal,
 ) -> Auditor {
-  var room = Room { board: boards.from_json(audited_board) }
+  var room = empty_room(audited_board)
   var auditor = Auditor(), rng = random.new(seed)
   for _ in 0..steps {
     before = room.state.minutes.last_number()
     take_step(edit room, edit rng) catch _ {}  // Many steps are out of order, and are refused.
-    lines = room.latest(room.state.minutes.last_number() - before)
+    lines = room.minutes_after(before)
     if lines.is_empty() { continue }
     auditor.read(lines, room.now)
-    for case in ["Z-1", "Z-2"] {
-      expect report.case_status(room.state, room.board, case) == auditor.status(case)
-    }
+    for case in ["Z-1", "Z-2"] { expect room.case_status(case) == auditor.status(case) }
   }
 
   auditor
@@ -1104,7 +972,7 @@ test "the minutes of any hearing pass an audit" (seed: u64) {
   _ = audit_random_hearing(seed)
 }
 
-test "so do those of a hearing with many amendments" (seed: u64) {
+test "the minutes of a hearing with many amendments pass an audit" (seed: u64) {
   set_time_limit(120s)
   _ = audit_hearing(seed, 150, (room, rng) => room.take_amending_step(edit rng))
 }
@@ -1113,12 +981,12 @@ fn audit_continued_hearing(seed: u64) -> Auditor {
   audit_hearing(seed, 200, (room, rng) => room.take_continuing_step(edit rng))
 }
 
-test "and those of a hearing with many continuances" (seed: u64) {
+test "the minutes of a hearing with many continuances pass an audit" (seed: u64) {
   set_time_limit(120s)
   _ = audit_continued_hearing(seed)
 }
 
-test "some of those continuances lapse, some run their time, and some members sign" {
+test "in random hearings some continuances lapse, some run their time, and some members sign" {
   audits = List.filled_by(20, seed => audit_continued_hearing(u64(seed)))
   expect audits.sum(it => it.lapses) >= 5 and audits.sum(it => it.returns) >= 10
   expect audits.sum(it => it.signers_recused) >= 10
@@ -1145,7 +1013,7 @@ fn random_board(edit rng: random.Rng) -> Board {
 
 test "a decided case reads the same, whatever becomes of the board" (seed: u64) {
   set_time_limit(120s)
-  var room = Room { board: boards.from_json(audited_board) }, rng = random.new(seed)
+  var room = empty_room(audited_board), rng = random.new(seed)
   while room.state.proceeding("Z-1").decision is none {
     // The title changes at every step, so only the one at the close will do.
     title = "Rezone 12 Elm Street for {rng.below(1_000)} homes"
@@ -1157,11 +1025,12 @@ test "a decided case reads the same, whatever becomes of the board" (seed: u64) 
     if room.state.proceeding("Z-1").recused.size > 2 { room.state = State {} }
   }
 
-  as_decided = report.case_status(room.state, room.board, "Z-1")
-  expect as_decided[0].ends_with(" {room.board.case("Z-1").title}")
-  edited = random_board(edit rng)
-  expect report.case_status(room.state, edited, "Z-1") == as_decided
-  expect report.docket(room.state, edited)[0] == as_decided[0]
+  as_decided = room.case_status("Z-1")
+  heading = room.status_line("Z-1", "case")
+  expect heading.ends_with(" {room.board.case("Z-1").title}")
+  room.board = random_board(edit rng)
+  expect room.case_status("Z-1") == as_decided
+  expect room.docket().first() == heading
 }
 
 // ## Edited names
@@ -1192,12 +1061,14 @@ fn renamed_board(edit rng: random.Rng) -> Board {
 
 // The lines that a case should have, worked out from the names that its STATUS lists.
 fn Room.warnings(self, case: Name) -> List<Text> {
-  status = report.case_status(@state, @board, case)
-  if status[0].words().get(2) is some("approved" | "denied") { return [] }
+  if @status_line(case, "case").words().get(2) is some("approved" | "denied") { return [] }
   owners = @board.case(case).nearby.parcels.values().flat_map(parcel => copy parcel.owners)
   var lines = List<Text>()
-  for (line, role, known) in [(2, "signer", owners), (1, "recused", @board.members.keys())] {
-    for name in (status[line].words().get(1) else "-").split(',') {
+  for (word, role, known) in [
+    ("signers", "signer", owners),
+    ("recused", "recused", @board.members.keys()),
+  ] {
+    for name in (@status_line(case, word).words().get(1) else "-").split(',') {
       if name != "-" and not known.has(name) { lines.push("unmatched {case} {role} {name}") }
     }
   }
@@ -1213,7 +1084,7 @@ fn expect_warnings(lines: [Text], position: Size, warnings: [Text]) {
 
 // Returns the warnings that came as cases were called.
 fn hear_through_edits(seed: u64) -> List<Text> {
-  var room = Room { board: boards.from_json(audited_board) }, rng = random.new(seed)
+  var room = empty_room(audited_board), rng = random.new(seed)
   var heard = List<Text>()
   for _ in 0..300 {
     before = room.state.minutes.last_number()
@@ -1222,7 +1093,7 @@ fn hear_through_edits(seed: u64) -> List<Text> {
       match rng.below(60) {
         0..=1 => {
           room.board = renamed_board(edit rng)
-          _ = start(edit room.state, room.board, room.now)
+          room.start()
         }
         2..=3 => room.step_aside(edit rng, member, named)
         4..=9 => room.say(room.caller(named) else member, "CALL {named}")
@@ -1230,7 +1101,7 @@ fn hear_through_edits(seed: u64) -> List<Text> {
       }
     } catch _ {}
 
-    lines = room.latest(room.state.minutes.last_number() - before)
+    lines = room.minutes_after(before)
     match (lines.first() else continue).words().list() {
       ["started"] => {
         position = 1 + lines.count(line => line.starts_with("dropped "))
@@ -1244,7 +1115,10 @@ fn hear_through_edits(seed: u64) -> List<Text> {
     }
 
     for case, _ in room.board.cases {
-      expect_warnings(report.case_status(room.state, room.board, case), 4, room.warnings(case))
+      status = room.case_status(case)
+      protest = status.find_where(line => line.starts_with("protest "))
+        else panic("there's no protest line")
+      expect_warnings(status, protest + 1, room.warnings(case))
     }
   }
 
@@ -1258,7 +1132,7 @@ test "however the file is edited, each start, call and STATUS says just who matc
   _ = hear_through_edits(seed)
 }
 
-test "those hearings call cases with unmatched signers, and with unmatched recusals" {
+test "hearings with edited files call cases with unmatched signers, and with unmatched recusals" {
   heard = List.filled_by(20, seed => hear_through_edits(u64(seed))).flat_map(lines => copy lines)
   for role in [" signer ", " recused "] { expect heard.count(line => line.contains(role)) >= 10 }
 }

@@ -10,6 +10,8 @@ pub const oak_board: Text = example_board
   .replace(`"elm-park"]`, `"elm-park", "oak-1"]`)
   .replace(`"5-mill"]`, `"5-mill", "oak-2"]`)
 
+pub const all_five: [Str] = ["ann", "bo", "cy", "di", "ed"]
+
 const people: List<Text> = ["ann", "bo", "cy", "di", "ed", "ed.jones", "kim", "stranger"]
 
 pub fn token_of(name: Str) -> Text { "{name}-0123456789abcdef" }
