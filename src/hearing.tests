@@ -360,8 +360,13 @@ test "a recusal reopens the amendments from the first that the member voted on" 
 
   room.join("di")
   room.ok("di", "RECUSE Z-1")
-  expect room.latest(5)[..4]
-    == ["recused Z-1 di", "reopened Z-1 amendment-2", "reopened Z-1 amendment-3", "roll 4 canceled"]
+  expect room.latest(5) == [
+    "recused Z-1 di",
+    "reopened Z-1 amendment-2",
+    "reopened Z-1 amendment-3",
+    "roll 4 canceled",
+    "quorum met sitting=3 needed=3 presiding=ann",
+  ]
   expect room.status().has("motion ann Approve 2 floors")
   room.ok("ann", "ROLL")
   expect room.question() == "question 5 Z-1 amendment-2 Approve 3 floors"
@@ -475,7 +480,9 @@ test "a protest doesn't raise the vote on a motion to deny" {
   expect room.latest(2)
     == ["result 1 Z-1 motion carried 3-2-0 needs>1/2 {three_to_two}", "decided Z-1 denied"]
   expect room.stage() == "denied"
-  expect room.status().size == 2 and room.state.floor is none
+  expect room.status()
+    == ["present ann,bo,cy,di,ed,kim", "quorum met sitting=5 needed=3 presiding=ann"]
+  expect room.state.floor is none
   expect room.status_line("Z-1", "protest").starts_with("protest Z-1 valid ")
   expect room.say("ann", "CALL Z-1") fails :decided
 }
@@ -722,14 +729,20 @@ test "a recusal that reopens an amendment cancels a continuance's roll call, lik
   var room = room_amended(ayes: three)
   for line in [room.continue_for(1h), "ROLL"] { room.ok("ann", line) }
   room.ok("ed", "RECUSE Z-1")
-  expect room.latest(4)[..3] == ["recused Z-1 ed", "reopened Z-1 amendment-1", "roll 2 canceled"]
+  expect room.latest(4) == [
+    "recused Z-1 ed",
+    "reopened Z-1 amendment-1",
+    "roll 2 canceled",
+    "quorum met sitting=4 needed=3 presiding=ann",
+  ]
   room.ok("ann", "ROLL")
   expect room.question() == "question 3 Z-1 continuance 1970-01-01T01:00:00.000Z"
 }
 
 // ## Members who sign
 
-const ed_signs: List<Text> = ["signed Z-1 ed", "protest Z-1 valid area=2500/12500 needs>=1/5"]
+const oak_protest = "protest Z-1 valid area=2500/12500 needs>=1/5"
+const ed_signs: List<Text> = ["signed Z-1 ed", oak_protest]
 
 test "a member who signs is recused from that case, and their land counts" {
   var room = room_before_call(all_five, oak_board)
@@ -750,7 +763,7 @@ test "a member who signs is recused from that case, and their land counts" {
 test "a co-owner's signature doesn't recuse a member" {
   var room = room_before_call(all_five, oak_board)
   room.file_signatures(["eve"])
-  expect room.latest(1) == [ed_signs[1]] and room.recusals("Z-1") == "recused -"
+  expect room.latest(1) == [oak_protest] and room.recusals("Z-1") == "recused -"
   room.begin_vote()
   room.vote("aye", three)
   room.vote("nay", ["di", "ed"])
@@ -798,7 +811,7 @@ test "an owner is a member only if the name is exactly a member's" {
   owner = each("Ed", "ed.", "kim")
   var room = room_before_call(all_five, oak_board.replace("eve", owner))
   room.file_signatures([owner])
-  expect room.latest(1) == [ed_signs[1]] and room.recusals("Z-1") == "recused -"
+  expect room.latest(1) == [oak_protest] and room.recusals("Z-1") == "recused -"
 }
 
 test "a signature from before its owner was a member doesn't recuse them, unless it's filed again" {
