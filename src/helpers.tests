@@ -43,17 +43,50 @@ pub fn sign_in(names: [Str]) {
   }
 }
 
-// Returns the events that have reached a connection since it last looked, without their numbers
-// and times.
+// ## Reading
+
+// What a line of the minutes says, after its number and its time.
+pub fn entry_text(entry: Str) -> Text { entry.words().list()[2..].join(" ") }
+
+// Returns the lines that have reached a connection since it last looked, with just the text of each
+// event.
 pub fn events(connection: Str) -> List<Text> {
   arrived = write_bytes(connection, "", 1s).bytes().utf8_lossy()
   arrived.lines().map(line => match line.words().list() {
-    ["EVENT", _, _, ..] => line.words().list()[3..].join(" ")
+    ["EVENT", _, _, ..] => entry_text(line.trim_prefix("EVENT "))
     else => copy line
   })
 }
 
-pub fn status(connection: Str) -> List<Text> {
-  exchange(connection, "STATUS")
-    .filter_map(line => line.strip_prefix("INFO ").map(text => copy text))
+// Sends a query, and returns its INFO lines without that word.
+pub fn info(connection: Str, query: Str) -> List<Text> {
+  exchange(connection, query).filter_map(line => line.strip_prefix("INFO ").map(text => copy text))
 }
+
+pub fn status(connection: Str) -> List<Text> { info(connection, "STATUS") }
+
+// Kim does the rest of the reading, so she has to be signed in.
+pub fn case_status(case: Str) -> List<Text> { info("kim", "STATUS {case}") }
+
+// The lines of Z-1's status that begin with any of these words.
+pub fn status_lines(words: [Str]) -> List<Text> {
+  case_status("Z-1").filter(line => words.has(line.cut(' ').0))
+}
+
+pub fn result() -> Text { status_lines(["result"]).first() else "none" }
+
+// What DOCKET calls Z-1.
+pub fn stage() -> Text {
+  line = info("kim", "DOCKET").first_where(line => line.starts_with("case Z-1 "))
+  line?.trim_prefix("case Z-1 ").cut(' ').0 else "none"
+}
+
+pub fn minutes() -> List<Text> { info("kim", "MINUTES").map(entry => entry_text(entry)) }
+
+// The lines of the minutes after the last that reads so.
+pub fn minutes_after(text: Str) -> List<Text> {
+  lines = minutes()
+  lines[(lines.find_last_where(line => line == text) else panic("no line is {text}")) + 1..]
+}
+
+pub fn times_in_minutes(text: Str) -> Int { minutes().count(line => line == text) }

@@ -7,7 +7,8 @@ import server/scenarios {
   set_disk_fault, start, wait, write_bytes, write_file,
 }
 import ./helpers {
-  example_board, events, exchange, oak_board, send, server_settings, sign_in, status, token_of,
+  case_status, events, example_board, exchange, info, minutes, minutes_after, oak_board, result,
+  send, server_settings, sign_in, stage, status, status_lines, times_in_minutes, token_of,
 }
 
 with scenarios
@@ -243,10 +244,6 @@ fn vote(choice: Str, members: [Str]) {
   for name in members { expect send(name, "VOTE 1 {choice}") == "OK" }
 }
 
-fn result() -> Text {
-  exchange("kim", "STATUS Z-1").first_where(line => line.starts_with("INFO result ")) else "none"
-}
-
 test "a member who votes from two connections at once has one ballot" {
   with_server(() => {
     begin_vote(["ann", "bo", "cy"])
@@ -332,8 +329,7 @@ test "after a power failure, a vote resumes with its ballots and recusals" {
     sign_in(["di"])
     vote("nay", ["di"])
     expect send("ann", "CLOSE") == "OK"
-    expect result()
-      == "INFO result 1 Z-1 motion carried 3-1-0 needs>1/2 aye=ann,bo,cy nay=di abstain=-"
+    expect result() == "result 1 Z-1 motion carried 3-1-0 needs>1/2 aye=ann,bo,cy nay=di abstain=-"
   })
 }
 
@@ -397,9 +393,8 @@ test "whatever fails, a decision that anyone heard of is kept, and is made only 
     expect is_decided or (reply != "OK" and not heard.any(line => line.starts_with("result ")))
     expect not (is_decided and reply == "ERR not_saved")
     expect send("ann", "CLOSE") == if is_decided { "ERR no_case" } else { "OK" }
-    expect result()
-      == "INFO result 1 Z-1 motion carried 2-1-0 needs>1/2 aye=ann,bo nay=cy abstain=-"
-    expect exchange("kim", "MINUTES").count(line => line.contains(" result 1 ")) == 1
+    expect result() == "result 1 Z-1 motion carried 2-1-0 needs>1/2 aye=ann,bo nay=cy abstain=-"
+    expect minutes().count(line => line.starts_with("result 1 ")) == 1
   })
 }
 
@@ -523,7 +518,7 @@ test "land that changes hands after a decision doesn't change the protest that i
     restart_with(`["city"]`, `["lee"]`)
     reconnect(["kim"])
     expect result().contains(" carried 2-1-0 needs>1/2 ")
-    expect exchange("kim", "STATUS Z-1").has("INFO protest Z-1 short area=1500/10000 needs>=1/5")
+    expect case_status("Z-1").has("protest Z-1 short area=1500/10000 needs>=1/5")
   })
 }
 
@@ -577,8 +572,8 @@ test "a case that's taken out of the file keeps its record, and goes on once it'
 
 // ## Outages
 
-const tied = "INFO result 1 Z-1 motion failed 2-2-0 needs>1/2 aye=ann,bo nay=cy,di abstain=-"
-const without_di = "INFO result 1 Z-1 motion carried 2-1-0 needs>1/2 aye=ann,bo nay=cy abstain=-"
+const tied = "result 1 Z-1 motion failed 2-2-0 needs>1/2 aye=ann,bo nay=cy,di abstain=-"
+const without_di = "result 1 Z-1 motion carried 2-1-0 needs>1/2 aye=ann,bo nay=cy abstain=-"
 
 // Leaves roll 1, on Bo's motion, with two ayes and Cy's nay.
 fn begin_close_vote(members: [Str]) {
@@ -606,13 +601,6 @@ fn with_outage(attempt: fn()) {
   set_disk_fault(:ok)
 }
 
-// The lines of the minutes after the last that reads so, without their numbers and times.
-fn minutes_after(text: Str) -> List<Text> {
-  entries = exchange("kim", "MINUTES").filter(line => line.starts_with("INFO "))
-  lines = entries.map(line => line.words().list()[3..].join(" "))
-  lines[(lines.find_last_where(line => line == text) else panic("no line is {text}")) + 1..]
-}
-
 fn later_minutes() -> List<Text> { minutes_after("voted 1 cy nay") }
 
 test "a member whose ballot couldn't be saved is waited for once there's room" {
@@ -623,7 +611,7 @@ test "a member whose ballot couldn't be saved is waited for once there's room" {
     vote("nay", ["di"])
     expect send("ann", "CLOSE") == "OK"
     expect result() == tied
-    expect later_minutes()[..3] == ["roll 1 extended", "voted 1 di nay", tied.trim_prefix("INFO ")]
+    expect later_minutes()[..3] == ["roll 1 extended", "voted 1 di nay", tied]
   })
 }
 
@@ -997,11 +985,6 @@ fn begin_hearing() {
   expect send("ann", "CALL Z-1") == "OK"
 }
 
-fn stage() -> Text {
-  line = exchange("kim", "DOCKET").first_where(line => line.starts_with("INFO case Z-1 "))
-  line?.words().get(3) else "none"
-}
-
 test "a continued case isn't called early, even after a restart, and is taken up where it stood" {
   with_server(() => {
     begin_hearing()
@@ -1018,8 +1001,7 @@ test "a continued case isn't called early, even after a restart, and is taken up
     if each(true, false) { kill() } else { power_loss() }
     start([])
     reconnect(everyone)
-    expect stage() == "continued"
-      and exchange("kim", "STATUS Z-1").has("INFO continued Z-1 {until}")
+    expect stage() == "continued" and case_status("Z-1").has("continued Z-1 {until}")
     expect send("kim", "PROTEST Z-1 city") == "OK"
     wait(until - Clock.now() - 1s)
     expect send("ann", "CALL Z-1") == "ERR continued"
@@ -1099,14 +1081,7 @@ test "whatever fails, a continuance that anyone heard of is kept" {
 fn with_oak_board(scenario: fn()) { with_files(oak_board, [], scenario) }
 
 // Who has recused from Z-1, who has signed against it, and how its protest stands.
-fn sides() -> List<Text> {
-  lines = exchange("kim", "STATUS Z-1").filter(line => line.starts_with("INFO "))
-  lines[1..4].map(line => copy line.trim_prefix("INFO "))
-}
-
-fn times_in_minutes(text: Str) -> Int {
-  exchange("kim", "MINUTES").count(line => line.starts_with("INFO ") and line.ends_with(" {text}"))
-}
+fn sides() -> List<Text> { status_lines(["recused", "signers", "protest"]) }
 
 const valid_protest = "protest Z-1 valid area=2500/12500 needs>=1/5"
 const no_protest = "protest Z-1 short area=0/12500 needs>=1/5"
@@ -1160,8 +1135,8 @@ test "a signature that races its owner's ballot and the close never gives them b
     if replies[2] == "ERR waiting" { expect send("ann", "CLOSE") == "OK" }
     expect (replies[0], result().cut_text(" aye=").0) is (
       "OK",
-      "INFO result 1 Z-1 motion carried 3-1-0 needs>=3/4",
-    ) | ("ERR decided", "INFO result 1 Z-1 motion carried 3-2-0 needs>1/2")
+      "result 1 Z-1 motion carried 3-1-0 needs>=3/4",
+    ) | ("ERR decided", "result 1 Z-1 motion carried 3-2-0 needs>1/2")
   })
 }
 
@@ -1180,10 +1155,6 @@ test "a member who recuses just as their signature is filed is recused once" {
 
 // ## Names that match nobody
 
-fn case_status(case: Str) -> List<Text> {
-  exchange("kim", "STATUS {case}").filter_map(line => line.strip_prefix("INFO ").map(it => copy it))
-}
-
 fn unmatched(lines: [Text]) -> List<Text> { lines.filter(line => line.contains("unmatched")) }
 
 test "a renamed owner's signature is reported, until it's filed under the new name" {
@@ -1196,7 +1167,13 @@ test "a renamed owner's signature is reported, until it's filed under the new na
     warning = "unmatched Z-1 signer city"
     expect unmatched(since.log_lines()) == [warning]
     expect minutes_after("started")[0] == warning
-    expect case_status("Z-1")[3..] == ["protest Z-1 short area=0/10000 needs>=1/5", warning]
+    expect case_status("Z-1") == [
+      "case Z-1 waiting Rezone 12 Elm Street for apartments",
+      "recused -",
+      "signers city",
+      "protest Z-1 short area=0/10000 needs>=1/5",
+      warning,
+    ]
 
     for name in everyone { _ = events(name) }
     called = "called Z-1 Rezone 12 Elm Street for apartments"
@@ -1206,7 +1183,13 @@ test "a renamed owner's signature is reported, until it's filed under the new na
     for name in ["kim", "bo", "cy", "di", "ed"] { expect events(name) == [called, warning] }
 
     for line in ["RETRACT Z-1 city", "PROTEST Z-1 city-of-elm"] { expect send("kim", line) == "OK" }
-    expect case_status("Z-1")[3..] == ["protest Z-1 valid area=7501/10000 needs>=1/5"]
+    expect case_status("Z-1") == [
+      "case Z-1 hearing Rezone 12 Elm Street for apartments",
+      "recused -",
+      "signers city-of-elm",
+      "protest Z-1 valid area=7501/10000 needs>=1/5",
+    ]
+
     start([])
     reconnect(everyone)
     expect unmatched(minutes_after("started")).is_empty()
@@ -1245,7 +1228,13 @@ test "a renamed member's recusal is reported on each case that's undecided" {
     expect case_status("Z-2") == as_decided
 
     expect send("ed.jones", "RECUSE Z-1") == "OK"
-    expect case_status("Z-1")[1] == "recused ed,ed.jones" and case_status("Z-1")[4..] == [warning]
+    expect case_status("Z-1") == [
+      "case Z-1 waiting Rezone 12 Elm Street for apartments",
+      "recused ed,ed.jones",
+      "signers -",
+      "protest Z-1 short area=0/10000 needs>=1/5",
+      warning,
+    ]
   })
 }
 
@@ -1353,7 +1342,7 @@ test "that's so even if it begins with Deny, and it can be amended to anything" 
     expect vote_three_to_two(2)[0].contains(" amendment-1 carried 3-2-0 needs>1/2 ")
     expect vote_three_to_two(3)
       == ["result 3 Z-3 motion failed 3-2-0 needs>=3/4 aye=ann,bo,cy nay=di,ed abstain=-"]
-    expect exchange("kim", "DOCKET").has("INFO case Z-3 failed Allow a boatyard at 3 Mill Lane")
+    expect info("kim", "DOCKET").has("case Z-3 failed Allow a boatyard at 3 Mill Lane")
   })
 }
 
@@ -1405,7 +1394,7 @@ const old_signature = embed "../test/old_signature/"
 test "a member's signature that an old build filed doesn't recuse them" {
   with_files(oak_board, old_signature, () => {
     sign_in(everyone)
-    expect exchange("kim", "STATUS Z-1").last_items(4)[..2] == ["INFO recused -", "INFO signers ed"]
+    expect sides() == ["recused -", "signers ed", valid_protest]
     expect send("kim", "PROTEST Z-1 ed") == "ERR already_signed"
     expect send("ann", "CALL Z-1") == "OK"
     expect status("kim").has("recused -")

@@ -2,7 +2,7 @@
 import ./attendance { Session }
 import ./board as boards { Board }
 import ./hearing
-import ./helpers { all_five, example_board }
+import ./helpers { all_five, entry_text, example_board }
 import ./protocol
 import ./report
 import ./state { State }
@@ -128,7 +128,7 @@ pub fn Room.continue_for(self, delay: Duration) -> Text { "CONTINUE {@now + dela
 // The lines of the minutes after the one with this number, without their numbers and times.
 pub fn Room.minutes_after(self, number: Int) -> List<Text> {
   lines = @state.minutes.lines_after(number, @state.minutes.last_number())
-  lines.map(line => line.words().list()[2..].join(" "))
+  lines.map(line => entry_text(line))
 }
 
 pub fn Room.latest(self, count: Size) -> List<Text> {
