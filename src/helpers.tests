@@ -10,6 +10,17 @@ pub const oak_board: Text = example_board
   .replace(`"elm-park"]`, `"elm-park", "oak-1"]`)
   .replace(`"5-mill"]`, `"5-mill", "oak-2"]`)
 
+// The example's board, with each `from` replaced by `to`.
+pub fn edited_board(from: Str, to: Str) -> Text {
+  expect example_board.contains(from)
+  example_board.replace(from, to)
+}
+
+// The example's board, with this long for members to answer a roll call.
+pub fn board_waiting(seconds: Int) -> Text {
+  edited_board(`"quorum": 3`, `"quorum": 3, "answer_seconds": ` + "{seconds}")
+}
+
 pub const all_five: [Str] = ["ann", "bo", "cy", "di", "ed"]
 
 const people: List<Text> = ["ann", "bo", "cy", "di", "ed", "ed.jones", "kim", "stranger"]

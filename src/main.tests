@@ -7,19 +7,24 @@ import server/scenarios {
   set_disk_fault, start, wait, write_bytes, write_file,
 }
 import ./helpers {
-  case_status, events, example_board, exchange, info, minutes, minutes_after, oak_board, result,
-  send, server_settings, sign_in, stage, status, status_lines, times_in_minutes, token_of,
+  board_waiting, case_status, edited_board, events, example_board, exchange, info, minutes,
+  minutes_after, oak_board, result, send, server_settings, sign_in, stage, status, status_lines,
+  times_in_minutes, token_of,
 }
 
 with scenarios
 
-fn with_server(scenario: fn()) {
-  scenarios.run(
-    main,
-    settings: server_settings().map(setting => setting[..]),
-    files: [("board.json", example_board.bytes)],
-    scenario,
-  )
+// Starts the server on this board, with these files in its data folder, and runs the scene.
+fn with_server(board_file: Str = example_board, record: [(Str, [u8])] = [], scene: fn()) {
+  paths = record.map(((name, _)) => "data/{name}")
+  var files: List<(Str, [u8])> = [("board.json", board_file.bytes)]
+  for index, (_, contents) in record { files.push((paths[index], contents)) }
+  scenarios.run(main, settings: server_settings().map(setting => setting[..]), files: files, scene)
+}
+
+fn restart_with(board_file: Str) {
+  write_file("board.json", board_file)
+  start([])
 }
 
 // Everyone's connection is dropped, as it may have been already, and they sign in again.
@@ -129,9 +134,8 @@ test "a member who stops partway through a line stays, and hears what happens me
 
 test "the server doesn't start with a board that can't work" {
   with_server(() => {
-    write_file("board.json", example_board.replace(`"quorum": 3`, `"quorum": 6`))
     since = checkpoint()
-    start([])
+    restart_with(edited_board(`"quorum": 3`, `"quorum": 6`))
     expect since.exit_codes() == [0, 2]
   })
 }
@@ -450,16 +454,8 @@ test "while the disk is full, nothing is done, but those who are signed in can r
 
 // ## An edited board file
 
-// Restarts the server once `from` has been replaced by `to` in the board's file.
-fn restart_with(from: Str, to: Str) {
-  expect example_board.contains(from)
-  write_file("board.json", example_board.replace(from, to))
-  start([])
-}
-
 test "a roll call waits by the real clock, for as long as the board's file says" {
-  with_server(() => {
-    restart_with(`"quorum": 3`, `"quorum": 3, "answer_seconds": 300`)
+  with_server(board_waiting(seconds: 300), () => {
     wait(1h)
     begin_vote(["ann", "bo", "cy", "di"])
     vote("aye", ["ann", "bo", "cy"])
@@ -471,8 +467,7 @@ test "a roll call waits by the real clock, for as long as the board's file says"
 }
 
 test "a roll call that may wait forever is still saved and read back" {
-  with_server(() => {
-    restart_with(`"quorum": 3`, `"quorum": 3, "answer_seconds": 9223372036854775807`)
+  with_server(board_waiting(seconds: Int.max_value()), () => {
     begin_vote(["ann", "bo", "cy", "di"])
     vote("aye", ["ann", "bo", "cy"])
     power_loss()
@@ -487,7 +482,7 @@ test "a member who has lost their seat can't sign in, and their ballot isn't cou
     begin_vote(["ann", "bo", "cy", "di", "ed"])
     vote("aye", ["ann", "bo", "ed"])
     vote("nay", ["cy", "di"])
-    restart_with(`, "ed"`, "")
+    restart_with(edited_board(`, "ed"`, ""))
     reconnect(["kim", "ann", "bo", "cy", "di"])
     expect send("ed-again", "LOGIN {token_of("ed")}") == "ERR denied"
     expect send("ann", "CLOSE") == "OK"
@@ -501,7 +496,7 @@ test "land that has changed hands no longer counts for the protest of its old ow
     expect send("kim", "PROTEST Z-1 city") == "OK"
     vote("aye", ["ann", "bo"])
     vote("nay", ["cy"])
-    restart_with(`["city"]`, `["tom"]`)
+    restart_with(edited_board(`["city"]`, `["tom"]`))
     reconnect(["kim", "ann", "bo", "cy"])
     expect send("ann", "CLOSE") == "OK"
     expect result().contains(" carried 2-1-0 needs>1/2 ")
@@ -515,7 +510,7 @@ test "land that changes hands after a decision doesn't change the protest that i
     vote("aye", ["ann", "bo"])
     vote("nay", ["cy"])
     expect send("ann", "CLOSE") == "OK"
-    restart_with(`["city"]`, `["lee"]`)
+    restart_with(edited_board(`["city"]`, `["lee"]`))
     reconnect(["kim"])
     expect result().contains(" carried 2-1-0 needs>1/2 ")
     expect case_status("Z-1").has("protest Z-1 short area=1500/10000 needs>=1/5")
@@ -532,9 +527,8 @@ test "a decided case keeps its title, and an undecided one follows the file" {
     edited = example_board
       .replace("Rezone 12 Elm Street for apartments", "Allow a quarry at 12 Elm Street")
       .replace("boatyard", "marina")
-    write_file("board.json", edited)
     kill()
-    start([])
+    restart_with(edited)
     reconnect(everyone)
     expect exchange("ed", "DOCKET") == [
       "INFO case Z-1 approved Rezone 12 Elm Street for apartments",
@@ -543,7 +537,7 @@ test "a decided case keeps its title, and an undecided one follows the file" {
     ]
     expect case_status("Z-1") == as_decided
 
-    restart_with("Z-1", "Z-3")
+    restart_with(edited_board("Z-1", "Z-3"))
     reconnect(["kim"])
     expect send("kim", "STATUS Z-1") == "ERR no_such_case"
   })
@@ -553,7 +547,7 @@ test "a case that's taken out of the file keeps its record, and goes on once it'
   with_server(() => {
     begin_vote(["ann", "bo", "cy"])
     vote("nay", ["bo"])
-    restart_with("Z-1", "Z-3")
+    restart_with(edited_board("Z-1", "Z-3"))
     reconnect(["ann", "bo", "cy"])
     expect send("ann", "VOTE 1 aye") == "ERR no_case"
     expect send("ann", "STATUS Z-1") == "ERR no_such_case"
@@ -563,7 +557,7 @@ test "a case that's taken out of the file keeps its record, and goes on once it'
       "OK",
     ]
 
-    restart_with("Z-1", "Z-1")
+    restart_with(example_board)
     reconnect(["ann", "bo", "cy"])
     expect send("ann", "CALL Z-1") == "OK"
     expect status("ann").last() == "roll 1 open needs>1/2 aye=- nay=bo abstain=- awaited=ann,cy"
@@ -587,10 +581,12 @@ fn begin_close_vote(members: [Str]) {
   vote("nay", ["cy"])
 }
 
-// The same, with two seconds for Di to answer.
-fn await_di() {
-  restart_with(`"quorum": 3`, `"quorum": 3, "answer_seconds": 2`)
-  begin_close_vote(["ann", "bo", "cy", "di"])
+// The scene begins with the roll call at two to one, and two seconds for Di to answer.
+fn with_di_awaited(scene: fn()) {
+  with_server(board_waiting(seconds: 2), () => {
+    begin_close_vote(["ann", "bo", "cy", "di"])
+    scene()
+  })
 }
 
 // The disk is full for three seconds, from the moment that `attempt` begins.
@@ -604,8 +600,7 @@ fn with_outage(attempt: fn()) {
 fn later_minutes() -> List<Text> { minutes_after("voted 1 cy nay") }
 
 test "a member whose ballot couldn't be saved is waited for once there's room" {
-  with_server(() => {
-    await_di()
+  with_di_awaited(() => {
     with_outage(() => expect send("di", "VOTE 1 nay") == "ERR not_saved")
     expect send("ann", "CLOSE") == "ERR waiting"
     vote("nay", ["di"])
@@ -616,8 +611,7 @@ test "a member whose ballot couldn't be saved is waited for once there's room" {
 }
 
 test "but only for the time to answer, which a refused CLOSE doesn't put off" {
-  with_server(() => {
-    await_di()
+  with_di_awaited(() => {
     with_outage(() => expect send("di", "VOTE 1 nay") == "ERR not_saved")
     expect send("ann", "CLOSE") == "ERR waiting"
     wait(3s)
@@ -627,8 +621,7 @@ test "but only for the time to answer, which a refused CLOSE doesn't put off" {
 }
 
 test "a member whose sign-in couldn't be saved is waited for too" {
-  with_server(() => {
-    await_di()
+  with_di_awaited(() => {
     close("di")
     expect events("kim").has("left di")
     with_outage(() => expect send("di", "LOGIN {token_of("di")}") == "ERR not_saved")
@@ -641,8 +634,7 @@ test "a member whose sign-in couldn't be saved is waited for too" {
 }
 
 test "a roll call isn't extended unless a write has failed" {
-  with_server(() => {
-    await_di()
+  with_di_awaited(() => {
     wait(3s)
     expect send("ann", "CLOSE") == "OK"
     expect result() == without_di
@@ -651,8 +643,7 @@ test "a roll call isn't extended unless a write has failed" {
 }
 
 test "everyone hears of an extension as soon as there's room, without having to ask" {
-  with_server(() => {
-    await_di()
+  with_di_awaited(() => {
     _ = events("di")
     with_outage(() => expect send("di", "VOTE 1 nay") == "ERR not_saved")
     wait(1s)
@@ -661,8 +652,7 @@ test "everyone hears of an extension as soon as there's room, without having to 
 }
 
 test "a roll call that loses its quorum in an outage has no extension, and resumes as usual" {
-  with_server(() => {
-    await_di()
+  with_di_awaited(() => {
     with_outage(() => {
       expect send("di", "VOTE 1 nay") == "ERR not_saved"
       for name in ["cy", "di"] { close(name) }
@@ -714,8 +704,7 @@ test "an outage has one line, however many act at once during it and after it" {
 }
 
 test "whatever fails, a member whose ballot wasn't acknowledged still has time to send it again" {
-  with_server(() => {
-    await_di()
+  with_di_awaited(() => {
     reply = simulate(() => {
       answer = send("di", "VOTE 1 nay")
       wait(3s)
@@ -757,9 +746,8 @@ test "whichever writes fail, and when, a member has the whole time after the las
   seed: u64,
 ) {
   set_time_limit(120s)
-  with_server(() => {
+  with_server(board_waiting(seconds: 10), () => {
     var rng = random.new(seed), outages = 0
-    restart_with(`"quorum": 3`, `"quorum": 3, "answer_seconds": 10`)
     begin_close_vote(["ann", "bo", "cy", "di", "ed"])
     var not_before = Clock.now() + 9s, not_after = Clock.now() + 10s
     for _ in 0..4 {
@@ -810,8 +798,7 @@ fn replies(name: Str) -> List<Text> {
 }
 
 test "a ballot that was sent in time counts, though the server was paused until after a CLOSE" {
-  with_server(() => {
-    await_di()
+  with_di_awaited(() => {
     for name in ["ann", "di"] { _ = write_bytes(name, "", 1ms) }  // They read their events first.
     with_pause(3s, () => post("di", "STATUS\nVOTE 1 nay"))
     post("ann", "CLOSE")
@@ -822,8 +809,7 @@ test "a ballot that was sent in time counts, though the server was paused until 
 }
 
 test "a pause gives a roll call its time again, once" {
-  with_server(() => {
-    await_di()
+  with_di_awaited(() => {
     with_pause(3s, () => {})
     expect send("ann", "CLOSE") == "ERR waiting"
     expect later_minutes() == ["roll 1 extended"]
@@ -834,8 +820,7 @@ test "a pause gives a roll call its time again, once" {
 }
 
 test "everyone hears of that as the server wakes, without having to ask" {
-  with_server(() => {
-    await_di()
+  with_di_awaited(() => {
     _ = events("di")
     with_pause(2s, () => {})
     expect events("di") == ["roll 1 extended"]
@@ -843,8 +828,7 @@ test "everyone hears of that as the server wakes, without having to ask" {
 }
 
 test "a pause while an extension is being saved gets another" {
-  with_server(() => {
-    await_di()
+  with_di_awaited(() => {
     set_disk_fault(:slow(500ms))
     with_pause(3s, () => {})
     wait(300ms)
@@ -855,8 +839,7 @@ test "a pause while an extension is being saved gets another" {
 }
 
 test "a pause while the disk is full is part of the same outage" {
-  with_server(() => {
-    await_di()
+  with_di_awaited(() => {
     with_outage(() => {
       expect send("di", "VOTE 1 nay") == "ERR not_saved"
       with_pause(3s, () => {})
@@ -894,9 +877,8 @@ fn server_time() -> Moment { Moment.from_ms(checkpoint().at) }
 // Di never answers. With Cy's ballot the roll could be closed, and without it, set aside.
 test "whenever the server is paused, a member has the whole time after the last pause" (seed: u64) {
   set_time_limit(120s)
-  with_server(() => {
+  with_server(board_waiting(seconds: 10), () => {
     var rng = random.new(seed), pauses = 0
-    restart_with(`"quorum": 3`, `"quorum": 3, "answer_seconds": 10`)
     begin_vote(["ann", "bo", "cy", "di"])
     var not_before = server_time() + 9s, not_after = server_time() + 10s
     can_close = rng.below(2) == 0
@@ -950,8 +932,7 @@ test "a latecomer is waited for after dropping off, and after a restart" {
 }
 
 test "calling the case again gives no more time, but a late ballot is taken until the close" {
-  with_server(() => {
-    restart_with(`"quorum": 3`, `"quorum": 3, "answer_seconds": 2`)
+  with_server(board_waiting(seconds: 2), () => {
     begin_hearing()
     expect send("bo", "MOVE Approve it") == "OK" and send("ann", "ROLL") == "OK"
     vote("aye", ["ann", "bo"])
@@ -1028,7 +1009,7 @@ test "a continuance's ballots, and the motions that members have used up, outlas
     expect send("cy", "RECUSE Z-1") == "OK" and stage() == "continued"
     expect send("bo", "RECUSE Z-1") == "OK" and stage() == "waiting"
 
-    restart_with(`"quorum": 3`, `"quorum": 2`)
+    restart_with(edited_board(`"quorum": 3`, `"quorum": 2`))
     reconnect(everyone)
     expect send("ann", "CALL Z-1") == "OK"
     expect send("di", "MOVE Deny it") == "ERR too_many_motions"
@@ -1078,8 +1059,6 @@ test "whatever fails, a continuance that anyone heard of is kept" {
 
 // ## Members who sign
 
-fn with_oak_board(scenario: fn()) { with_files(oak_board, [], scenario) }
-
 // Who has recused from Z-1, who has signed against it, and how its protest stands.
 fn sides() -> List<Text> { status_lines(["recused", "signers", "protest"]) }
 
@@ -1087,7 +1066,7 @@ const valid_protest = "protest Z-1 valid area=2500/12500 needs>=1/5"
 const no_protest = "protest Z-1 short area=0/12500 needs>=1/5"
 
 test "a member who is away is recused by their signature, and stays so when it's taken back" {
-  with_oak_board(() => {
+  with_server(oak_board, () => {
     sign_in(everyone[..5])
     expect send("kim", "PROTEST Z-1 ed") == "OK"
     if each(true, false) { kill() } else { power_loss() }
@@ -1104,7 +1083,7 @@ test "a member who is away is recused by their signature, and stays so when it's
 }
 
 test "whatever fails, a member's signature and their recusal are kept or lost together" {
-  with_oak_board(() => {
+  with_server(oak_board, () => {
     begin_vote(everyone[1..])
     vote("aye", ["ann", "bo", "cy"])
     vote("nay", ["di", "ed"])
@@ -1126,7 +1105,7 @@ test "whatever fails, a member's signature and their recusal are kept or lost to
 }
 
 test "a signature that races its owner's ballot and the close never gives them both" {
-  with_oak_board(() => {
+  with_server(oak_board, () => {
     begin_vote(everyone[1..])
     vote("aye", ["ann", "bo", "cy"])
     vote("nay", ["di"])
@@ -1141,7 +1120,7 @@ test "a signature that races its owner's ballot and the close never gives them b
 }
 
 test "a member who recuses just as their signature is filed is recused once" {
-  with_oak_board(() => {
+  with_server(oak_board, () => {
     sign_in(everyone)
     (signing, recusal) = simulate(
       only: [],
@@ -1162,7 +1141,7 @@ test "a renamed owner's signature is reported, until it's filed under the new na
     sign_in(everyone)
     expect send("kim", "PROTEST Z-1 city") == "OK"
     since = checkpoint()
-    restart_with(`"city"`, `"city-of-elm"`)
+    restart_with(edited_board(`"city"`, `"city-of-elm"`))
     reconnect(everyone)
     warning = "unmatched Z-1 signer city"
     expect unmatched(since.log_lines()) == [warning]
@@ -1198,13 +1177,12 @@ test "a renamed owner's signature is reported, until it's filed under the new na
 }
 
 test "the log has any name just as the minutes do" {
-  with_server(() => {
-    owner = each("o'neil", "n".repeat(64))
-    restart_with("city", owner)
+  owner = each("o'neil", "n".repeat(64))
+  with_server(edited_board("city", owner), () => {
     sign_in(["kim"])
     expect send("kim", "PROTEST Z-1 {owner}") == "OK"
     since = checkpoint()
-    restart_with("city", "city")
+    restart_with(example_board)
     expect unmatched(since.log_lines()) == ["unmatched Z-1 signer {owner}"]
   })
 }
@@ -1219,7 +1197,7 @@ test "a renamed member's recusal is reported on each case that's undecided" {
     as_decided = case_status("Z-2")
 
     since = checkpoint()
-    restart_with(`"ed"`, `"ed.jones"`)
+    restart_with(edited_board(`"ed"`, `"ed.jones"`))
     reconnect(everyone[..5])
     sign_in(["ed.jones"])
     warning = "unmatched Z-1 recused ed"
@@ -1303,23 +1281,8 @@ test "a newcomer hears the minutes from their own arrival on, and each line has 
 // has moved "Deny it".
 const old_record = embed "../test/old_record/"
 
-fn with_old_record(scenario: fn()) { with_files(example_board, old_record, scenario) }
-
-// Starts the server on this board, with these files in its data folder.
-fn with_files(board_file: Str, record: [(Str, [u8])], scenario: fn()) {
-  paths = record.map(((name, _)) => "data/{name}")
-  var files: List<(Str, [u8])> = [("board.json", board_file.bytes)]
-  for index, (_, contents) in record { files.push((paths[index], contents)) }
-  scenarios.run(
-    main,
-    settings: server_settings().map(setting => setting[..]),
-    files: files,
-    scenario,
-  )
-}
-
 test "an old motion is decided as it would have been, and its case reads carried or failed" {
-  with_old_record(() => {
+  with_server(record: old_record, () => {
     sign_in(everyone)
     expect send("ann", "CALL Z-1") == "OK"
     expect vote_three_to_two(2)
@@ -1334,8 +1297,7 @@ test "an old motion is decided as it would have been, and its case reads carried
 }
 
 test "that's so even if it begins with Deny, and it can be amended to anything" {
-  with_old_record(() => {
-    restart_with("Z-2", "Z-3")
+  with_server(edited_board("Z-2", "Z-3"), old_record, () => {
     sign_in(everyone)
     expect send("ann", "CALL Z-3") == "OK"
     expect send("cy", each("AMEND Table it", "AMEND Approve it", "AMEND Deny it all")) == "OK"
@@ -1347,14 +1309,10 @@ test "that's so even if it begins with Deny, and it can be amended to anything" 
 }
 
 test "a case that an old build decided follows the file's title, and one decided since doesn't" {
-  with_old_record(() => {
+  with_server(record: old_record, () => {
     begin_hearing()
     _ = vote_three_to_two(2)
-    write_file(
-      "board.json",
-      example_board.replace("apartments", "flats").replace("boatyard", "marina"),
-    )
-    start([])
+    restart_with(example_board.replace("apartments", "flats").replace("boatyard", "marina"))
     reconnect(["kim"])
     expect exchange("kim", "DOCKET") == [
       "INFO case Z-1 failed Rezone 12 Elm Street for apartments",
@@ -1365,7 +1323,7 @@ test "a case that an old build decided follows the file's title, and one decided
 }
 
 test "an old motion can be continued, and has no kind when it's taken up" {
-  with_old_record(() => {
+  with_server(record: old_record, () => {
     begin_hearing()
     expect continue_for("di", 1m) == "OK"
     expect vote_three_to_two(2)[0].contains(" continuance carried 3-2-0 needs>1/2 ")
@@ -1378,7 +1336,7 @@ test "an old motion can be continued, and has no kind when it's taken up" {
 }
 
 test "once an old motion is withdrawn, the next needs a kind" {
-  with_old_record(() => {
+  with_server(record: old_record, () => {
     begin_hearing()
     expect send("bo", "WITHDRAW") == "OK"
     expect send("bo", "MOVE Grant it") == "ERR wrong_kind"
@@ -1392,7 +1350,7 @@ test "once an old motion is withdrawn, the next needs a kind" {
 const old_signature = embed "../test/old_signature/"
 
 test "a member's signature that an old build filed doesn't recuse them" {
-  with_files(oak_board, old_signature, () => {
+  with_server(oak_board, old_signature, () => {
     sign_in(everyone)
     expect sides() == ["recused -", "signers ed", valid_protest]
     expect send("kim", "PROTEST Z-1 ed") == "ERR already_signed"

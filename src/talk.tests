@@ -3,7 +3,7 @@
 import semaphore
 import system { FakeDisk }
 import ./board as boards
-import ./helpers { example_board }
+import ./helpers { board_waiting }
 import ./outages { Outages }
 import ./writes { Turns }
 
@@ -43,7 +43,7 @@ pub fn begin_vote(board: Board, ayes: [Str]) {
 }
 
 test "wherever a pause falls, a member who had time left isn't closed out or set aside" {
-  board = boards.from_json(example_board.replace(`"quorum": 3`, `"quorum": 3, "answer_seconds": 1`))
+  board = boards.from_json(board_waiting(seconds: 1))
   (line, refusal) = each(("CLOSE", Refusal.waiting), ("CALL Z-2", Refusal.roll_open))
   with saved_state.Store = database.open_in("data") {
     database.upkeep().run(() => {
