@@ -1,5 +1,5 @@
 // What the tests of the whole server share.
-import server/scenarios { write_bytes }
+import server/scenarios { close, write_bytes }
 
 pub const example_board: Str = embed "../example/board.json"
 
@@ -22,15 +22,18 @@ pub fn board_waiting(seconds: Int) -> Text {
 }
 
 pub const all_five: [Str] = ["ann", "bo", "cy", "di", "ed"]
-
-const people: List<Text> = ["ann", "bo", "cy", "di", "ed", "ed.jones", "kim", "stranger"]
+pub const everyone: [Str] = ["kim", "ann", "bo", "cy", "di", "ed"]
+pub const everyone_but_ed: [Str] = ["kim", "ann", "bo", "cy", "di"]
 
 pub fn token_of(name: Str) -> Text { "{name}-0123456789abcdef" }
 
 pub fn server_settings() -> List<Text> {
-  tokens = people.map(name => "{name}:{token_of(name)}").join(",")
+  holders = everyone + ["ed.jones", "stranger"]  // The example's board has neither of these two.
+  tokens = holders.map(name => "{name}:{token_of(name)}").join(",")
   ["--listen", "127.0.0.1:8090", "--board", "board.json", "TOKENS={tokens}"]
 }
+
+// ## Talking
 
 // Sends a line on the named connection, which stays open, and returns the lines that come back.
 pub fn exchange(connection: Str, line: Str) -> List<Text> {
@@ -52,6 +55,52 @@ pub fn sign_in(names: [Str]) {
   for name in names {
     expect send(name, "LOGIN {token_of(name)}").starts_with("OK {name} ")
   }
+}
+
+// Their connections are dropped, as they may have been already, and they sign in again.
+pub fn reconnect(names: [Str]) {
+  for name in names { close(name) }
+  sign_in(names)
+}
+
+// ## Holding a hearing
+
+// Kim, the clerk, and these members sign in, and Ann calls Z-1.
+pub fn begin_hearing(members: [Str]) {
+  sign_in(["kim"])
+  sign_in(members)
+  expect send("ann", "CALL Z-1") == "OK"
+}
+
+// Bo then moves to approve it, and Ann calls roll 1.
+pub fn begin_vote(members: [Str]) {
+  begin_hearing(members)
+  expect send("bo", "MOVE Approve it") == "OK"
+  expect send("ann", "ROLL") == "OK"
+}
+
+pub fn vote(choice: Str, members: [Str], roll: Int = 1) {
+  for name in members { expect send(name, "VOTE {roll} {choice}") == "OK" }
+}
+
+pub fn vote_two_to_one() {
+  vote("aye", ["ann", "bo"])
+  vote("nay", ["cy"])
+}
+
+// Ann calls the roll and closes it, with Di and Ed voting nay. Returns the minutes from the result
+// on.
+pub fn put_three_to_two(roll: Int) -> List<Text> {
+  expect send("ann", "ROLL") == "OK"
+  vote("aye", ["ann", "bo", "cy"], roll)
+  vote("nay", ["di", "ed"], roll)
+  _ = events("kim")
+  expect send("ann", "CLOSE") == "OK"
+  events("kim")
+}
+
+pub fn continue_for(name: Str, delay: Duration) -> Text {
+  send(name, "CONTINUE {Clock.now() + delay}")
 }
 
 // ## Reading

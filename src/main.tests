@@ -7,9 +7,10 @@ import server/scenarios {
   set_disk_fault, start, wait, write_bytes, write_file,
 }
 import ./helpers {
-  board_waiting, case_status, edited_board, events, example_board, exchange, info, minutes,
-  minutes_after, oak_board, result, send, server_settings, sign_in, stage, status, status_lines,
-  times_in_minutes, token_of,
+  all_five, begin_hearing, begin_vote, continue_for, everyone, everyone_but_ed, put_three_to_two,
+  reconnect, vote, vote_two_to_one, board_waiting, case_status, edited_board, events, example_board,
+  exchange, info, minutes, minutes_after, oak_board, result, send, server_settings, sign_in, stage,
+  status, status_lines, times_in_minutes, token_of,
 }
 
 with scenarios
@@ -25,12 +26,6 @@ fn with_server(board_file: Str = example_board, record: [(Str, [u8])] = [], scen
 fn restart_with(board_file: Str) {
   write_file("board.json", board_file)
   start([])
-}
-
-// Everyone's connection is dropped, as it may have been already, and they sign in again.
-fn reconnect(names: [Str]) {
-  for name in names { close(name) }
-  sign_in(names)
 }
 
 // ## Connecting
@@ -237,17 +232,6 @@ test "someone who leaves while the disk is full is signed out once there's room"
 
 // ## Votes
 
-// Signs in the clerk and these members, and has Ann call roll 1 on a motion in case Z-1.
-fn begin_vote(members: [Str]) {
-  sign_in(["kim"])
-  sign_in(members)
-  for line in ["CALL Z-1", "MOVE Approve it", "ROLL"] { expect send("ann", line) == "OK" }
-}
-
-fn vote(choice: Str, members: [Str]) {
-  for name in members { expect send(name, "VOTE 1 {choice}") == "OK" }
-}
-
 test "a member who votes from two connections at once has one ballot" {
   with_server(() => {
     begin_vote(["ann", "bo", "cy"])
@@ -316,13 +300,13 @@ test "a ballot whose sync fails is called unconfirmed, since it may have been sa
 
 test "after a power failure, a vote resumes with its ballots and recusals" {
   with_server(() => {
-    begin_vote(["ann", "bo", "cy", "di", "ed"])
+    begin_vote(all_five)
     vote("aye", ["ann", "bo", "cy", "ed"])
     expect send("ed", "RECUSE Z-1") == "OK"
     power_loss()
     wait(5m)
     start([])
-    for name in ["kim", "ann", "bo", "cy", "di", "ed"] { close(name) }
+    for name in everyone { close(name) }
 
     sign_in(["kim", "ann", "bo", "ed"])
     expect send("ann", "CLOSE") == "ERR no_quorum"
@@ -375,7 +359,7 @@ test "whatever fails, a recusal that anyone heard of is kept, and strikes the ba
     _ = events("kim")
     (reply, heard) = simulate(() => (send("bo", "RECUSE Z-1"), events("kim")))
 
-    reconnect(["kim", "ann", "bo", "cy", "di"])
+    reconnect(everyone_but_ed)
     has_recused = status("kim").has("recused bo")
     expect has_recused or (reply != "OK" and not heard.has("recused Z-1 bo"))
     expect not (has_recused and reply == "ERR not_saved")
@@ -387,8 +371,7 @@ test "whatever fails, a recusal that anyone heard of is kept, and strikes the ba
 test "whatever fails, a decision that anyone heard of is kept, and is made only once" {
   with_server(() => {
     begin_vote(["ann", "bo", "cy"])
-    vote("aye", ["ann", "bo"])
-    vote("nay", ["cy"])
+    vote_two_to_one()
     _ = events("kim")
     (reply, heard) = simulate(() => (send("ann", "CLOSE"), events("kim")))
 
@@ -479,11 +462,11 @@ test "a roll call that may wait forever is still saved and read back" {
 
 test "a member who has lost their seat can't sign in, and their ballot isn't counted" {
   with_server(() => {
-    begin_vote(["ann", "bo", "cy", "di", "ed"])
+    begin_vote(all_five)
     vote("aye", ["ann", "bo", "ed"])
     vote("nay", ["cy", "di"])
     restart_with(edited_board(`, "ed"`, ""))
-    reconnect(["kim", "ann", "bo", "cy", "di"])
+    reconnect(everyone_but_ed)
     expect send("ed-again", "LOGIN {token_of("ed")}") == "ERR denied"
     expect send("ann", "CLOSE") == "OK"
     expect result().contains(" failed 2-2-0 ")
@@ -494,8 +477,7 @@ test "land that has changed hands no longer counts for the protest of its old ow
   with_server(() => {
     begin_vote(["ann", "bo", "cy"])
     expect send("kim", "PROTEST Z-1 city") == "OK"
-    vote("aye", ["ann", "bo"])
-    vote("nay", ["cy"])
+    vote_two_to_one()
     restart_with(edited_board(`["city"]`, `["tom"]`))
     reconnect(["kim", "ann", "bo", "cy"])
     expect send("ann", "CLOSE") == "OK"
@@ -507,8 +489,7 @@ test "land that changes hands after a decision doesn't change the protest that i
   with_server(() => {
     begin_vote(["ann", "bo", "cy"])
     expect send("kim", "PROTEST Z-1 lee") == "OK"
-    vote("aye", ["ann", "bo"])
-    vote("nay", ["cy"])
+    vote_two_to_one()
     expect send("ann", "CLOSE") == "OK"
     restart_with(edited_board(`["city"]`, `["lee"]`))
     reconnect(["kim"])
@@ -519,8 +500,8 @@ test "land that changes hands after a decision doesn't change the protest that i
 
 test "a decided case keeps its title, and an undecided one follows the file" {
   with_server(() => {
-    begin_vote(everyone[1..])
-    vote("aye", everyone[1..])
+    begin_vote(all_five)
+    vote("aye", all_five)
     expect send("ann", "CLOSE") == "OK"
     as_decided = case_status("Z-1")
 
@@ -569,22 +550,11 @@ test "a case that's taken out of the file keeps its record, and goes on once it'
 const tied = "result 1 Z-1 motion failed 2-2-0 needs>1/2 aye=ann,bo nay=cy,di abstain=-"
 const without_di = "result 1 Z-1 motion carried 2-1-0 needs>1/2 aye=ann,bo nay=cy abstain=-"
 
-// Leaves roll 1, on Bo's motion, with two ayes and Cy's nay.
-fn begin_close_vote(members: [Str]) {
-  sign_in(["kim"])
-  sign_in(members)
-  for (name, line) in [("ann", "CALL Z-1"), ("bo", "MOVE Approve"), ("ann", "ROLL")] {
-    expect send(name, line) == "OK"
-  }
-
-  vote("aye", ["ann", "bo"])
-  vote("nay", ["cy"])
-}
-
 // The scene begins with the roll call at two to one, and two seconds for Di to answer.
 fn with_di_awaited(scene: fn()) {
   with_server(board_waiting(seconds: 2), () => {
-    begin_close_vote(["ann", "bo", "cy", "di"])
+    begin_vote(["ann", "bo", "cy", "di"])
+    vote_two_to_one()
     scene()
   })
 }
@@ -668,12 +638,12 @@ test "a roll call that loses its quorum in an outage has no extension, and resum
 
 test "an outage before a roll call doesn't extend it" {
   with_server(() => {
-    sign_in(["ann", "bo", "cy"])
-    for line in ["CALL Z-1", "MOVE Approve"] { expect send("ann", line) == "OK" }
+    begin_hearing(["ann", "bo", "cy"])
+    expect send("ann", "MOVE Approve") == "OK"
     with_outage(() => expect send("ann", "ROLL") == "ERR not_saved")
     expect send("ann", "ROLL") == "OK"
     wait(5s)
-    expect not exchange("ann", "MINUTES").any(line => line.contains("extended"))
+    expect not minutes().any(line => line.contains("extended"))
   })
 }
 
@@ -688,7 +658,8 @@ test "a roll call isn't set aside for want of the answers that couldn't be saved
 
 test "an outage has one line, however many act at once during it and after it" {
   with_server(() => {
-    begin_close_vote(["ann", "bo", "cy", "di", "ed"])
+    begin_vote(all_five)
+    vote_two_to_one()
     lines = [("di", "VOTE 1 nay"), ("ed", "VOTE 1 nay"), ("kim", "PROTEST Z-2 raj")]
     simulate(only: [], () => {
       with_outage(() => {
@@ -748,7 +719,8 @@ test "whichever writes fail, and when, a member has the whole time after the las
   set_time_limit(120s)
   with_server(board_waiting(seconds: 10), () => {
     var rng = random.new(seed), outages = 0
-    begin_close_vote(["ann", "bo", "cy", "di", "ed"])
+    begin_vote(all_five)
+    vote_two_to_one()
     var not_before = Clock.now() + 9s, not_after = Clock.now() + 10s
     for _ in 0..4 {
       set_disk_fault(:full, optional: true)
@@ -852,8 +824,8 @@ test "a pause while the disk is full is part of the same outage" {
 
 test "a pause before a roll call doesn't extend it, and nor does a slow write or a long silence" {
   with_server(() => {
-    sign_in(["kim", "ann", "bo", "cy"])
-    for line in ["CALL Z-1", "MOVE Approve"] { expect send("ann", line) == "OK" }
+    begin_hearing(["ann", "bo", "cy"])
+    expect send("ann", "MOVE Approve") == "OK"
     with_pause(3s, () => {})
     expect send("ann", "ROLL") == "OK"
     set_disk_fault(:slow(3s))
@@ -882,7 +854,8 @@ test "whenever the server is paused, a member has the whole time after the last 
     begin_vote(["ann", "bo", "cy", "di"])
     var not_before = server_time() + 9s, not_after = server_time() + 10s
     can_close = rng.below(2) == 0
-    vote("aye", ["ann", "bo", "cy"][..if can_close { 3 } else { 2 }])
+    vote("aye", ["ann", "bo"])
+    if can_close { vote("aye", ["cy"]) }
     (line, refusal) = if can_close {
       ("CLOSE", "ERR waiting")
     } else {
@@ -913,7 +886,8 @@ test "whenever the server is paused, a member has the whole time after the last 
 
 test "a latecomer is waited for after dropping off, and after a restart" {
   with_server(() => {
-    begin_close_vote(["ann", "bo", "cy"])
+    begin_vote(["ann", "bo", "cy"])
+    vote_two_to_one()
     sign_in(["di"])
     close("di")
     expect events("kim").has("left di")
@@ -933,8 +907,7 @@ test "a latecomer is waited for after dropping off, and after a restart" {
 
 test "calling the case again gives no more time, but a late ballot is taken until the close" {
   with_server(board_waiting(seconds: 2), () => {
-    begin_hearing()
-    expect send("bo", "MOVE Approve it") == "OK" and send("ann", "ROLL") == "OK"
+    begin_vote(all_five)
     vote("aye", ["ann", "bo"])
     wait(3s)
     expect send("ann", "CALL Z-1") == "OK"
@@ -947,33 +920,14 @@ test "calling the case again gives no more time, but a late ballot is taken unti
 
 // ## Continuances
 
-const everyone: [Str] = ["kim", "ann", "bo", "cy", "di", "ed"]
-
-// Ann, Bo and Cy vote aye, and Di and Ed nay. Returns the minutes from the result on.
-fn vote_three_to_two(roll: Int) -> List<Text> {
-  expect send("ann", "ROLL") == "OK"
-  for name in ["ann", "bo", "cy"] { expect send(name, "VOTE {roll} aye") == "OK" }
-  for name in ["di", "ed"] { expect send(name, "VOTE {roll} nay") == "OK" }
-  _ = events("kim")
-  expect send("ann", "CLOSE") == "OK"
-  events("kim")
-}
-
-fn continue_for(name: Str, delay: Duration) -> Text { send(name, "CONTINUE {Clock.now() + delay}") }
-
-fn begin_hearing() {
-  sign_in(everyone)
-  expect send("ann", "CALL Z-1") == "OK"
-}
-
 test "a continued case isn't called early, even after a restart, and is taken up where it stood" {
   with_server(() => {
-    begin_hearing()
+    begin_hearing(all_five)
     expect send("bo", "MOVE Approve 80 units") == "OK"
     expect send("cy", "AMEND Approve 40 units") == "OK"
     until = Clock.now() + 1m
     expect send("di", "CONTINUE {until}") == "OK"
-    expect vote_three_to_two(1) == [
+    expect put_three_to_two(roll: 1) == [
       "result 1 Z-1 continuance carried 3-2-0 needs>1/2 aye=ann,bo,cy nay=di,ed abstain=-",
       "continued Z-1 {until}",
     ]
@@ -994,14 +948,14 @@ test "a continued case isn't called early, even after a restart, and is taken up
 
 test "a continuance's ballots, and the motions that members have used up, outlast a restart" {
   with_server(() => {
-    begin_hearing()
+    begin_hearing(all_five)
     for _ in 0..3 {
       for line in ["MOVE Deny it", "WITHDRAW"] { expect send("di", line) == "OK" }
       expect continue_for("di", 1h) == "OK" and send("di", "WITHDRAW") == "OK"
     }
 
     expect continue_for("ed", 1h) == "OK"
-    _ = vote_three_to_two(1)
+    _ = put_three_to_two(roll: 1)
     expect send("ed", "RECUSE Z-1") == "OK"
     power_loss()
     start([])
@@ -1019,8 +973,8 @@ test "a continuance's ballots, and the motions that members have used up, outlas
 
 test "of several who move to continue at once, one gets the floor" {
   with_server(() => {
-    begin_hearing()
-    replies = simulate(only: [], () => tasks.map(everyone[1..], name => continue_for(name, 1h)))
+    begin_hearing(all_five)
+    replies = simulate(only: [], () => tasks.map(all_five, name => continue_for(name, 1h)))
     expect replies.count(it => it == "OK") == 1
     expect replies.count(it => it == "ERR continuance_pending") == 4
   })
@@ -1028,9 +982,9 @@ test "of several who move to continue at once, one gets the floor" {
 
 test "a call that races a recusal gets the case early only once the continuance has lapsed" {
   with_server(() => {
-    begin_hearing()
+    begin_hearing(all_five)
     expect continue_for("di", 1h) == "OK"
-    _ = vote_three_to_two(1)
+    _ = put_three_to_two(roll: 1)
     (recusal, calling) = simulate(
       only: [],
       () => tasks.all(() => send("bo", "RECUSE Z-1"), () => send("ann", "CALL Z-1")),
@@ -1042,9 +996,9 @@ test "a call that races a recusal gets the case early only once the continuance 
 
 test "whatever fails, a continuance that anyone heard of is kept" {
   with_server(() => {
-    begin_hearing()
+    begin_hearing(all_five)
     expect continue_for("di", 24h) == "OK" and send("ann", "ROLL") == "OK"
-    vote("aye", everyone[1..])
+    vote("aye", all_five)
     _ = events("kim")
     (reply, heard) = simulate(() => (send("ann", "CLOSE"), events("kim")))
 
@@ -1067,11 +1021,11 @@ const no_protest = "protest Z-1 short area=0/12500 needs>=1/5"
 
 test "a member who is away is recused by their signature, and stays so when it's taken back" {
   with_server(oak_board, () => {
-    sign_in(everyone[..5])
+    sign_in(everyone_but_ed)
     expect send("kim", "PROTEST Z-1 ed") == "OK"
     if each(true, false) { kill() } else { power_loss() }
     start([])
-    reconnect(everyone[..5])
+    reconnect(everyone_but_ed)
     sign_in(["ed"])
     expect sides() == ["recused ed", "signers ed", valid_protest]
     expect send("kim", "RETRACT Z-1 ed") == "OK"
@@ -1084,7 +1038,7 @@ test "a member who is away is recused by their signature, and stays so when it's
 
 test "whatever fails, a member's signature and their recusal are kept or lost together" {
   with_server(oak_board, () => {
-    begin_vote(everyone[1..])
+    begin_vote(all_five)
     vote("aye", ["ann", "bo", "cy"])
     vote("nay", ["di", "ed"])
     _ = events("kim")
@@ -1106,7 +1060,7 @@ test "whatever fails, a member's signature and their recusal are kept or lost to
 
 test "a signature that races its owner's ballot and the close never gives them both" {
   with_server(oak_board, () => {
-    begin_vote(everyone[1..])
+    begin_vote(all_five)
     vote("aye", ["ann", "bo", "cy"])
     vote("nay", ["di"])
     lines = [("kim", "PROTEST Z-1 ed"), ("ed", "VOTE 1 nay"), ("ann", "CLOSE")]
@@ -1198,7 +1152,7 @@ test "a renamed member's recusal is reported on each case that's undecided" {
 
     since = checkpoint()
     restart_with(edited_board(`"ed"`, `"ed.jones"`))
-    reconnect(everyone[..5])
+    reconnect(everyone_but_ed)
     sign_in(["ed.jones"])
     warning = "unmatched Z-1 recused ed"
     expect unmatched(since.log_lines()) == [warning]
@@ -1283,9 +1237,8 @@ const old_record = embed "../test/old_record/"
 
 test "an old motion is decided as it would have been, and its case reads carried or failed" {
   with_server(record: old_record, () => {
-    sign_in(everyone)
-    expect send("ann", "CALL Z-1") == "OK"
-    expect vote_three_to_two(2)
+    begin_hearing(all_five)
+    expect put_three_to_two(roll: 2)
       == ["result 2 Z-1 motion failed 3-2-0 needs>=3/4 aye=ann,bo,cy nay=di,ed abstain=-"]
     expect exchange("kim", "DOCKET") == [
       "INFO case Z-1 failed Rezone 12 Elm Street for apartments",
@@ -1301,8 +1254,8 @@ test "that's so even if it begins with Deny, and it can be amended to anything" 
     sign_in(everyone)
     expect send("ann", "CALL Z-3") == "OK"
     expect send("cy", each("AMEND Table it", "AMEND Approve it", "AMEND Deny it all")) == "OK"
-    expect vote_three_to_two(2)[0].contains(" amendment-1 carried 3-2-0 needs>1/2 ")
-    expect vote_three_to_two(3)
+    expect put_three_to_two(roll: 2)[0].contains(" amendment-1 carried 3-2-0 needs>1/2 ")
+    expect put_three_to_two(roll: 3)
       == ["result 3 Z-3 motion failed 3-2-0 needs>=3/4 aye=ann,bo,cy nay=di,ed abstain=-"]
     expect info("kim", "DOCKET").has("case Z-3 failed Allow a boatyard at 3 Mill Lane")
   })
@@ -1310,8 +1263,8 @@ test "that's so even if it begins with Deny, and it can be amended to anything" 
 
 test "a case that an old build decided follows the file's title, and one decided since doesn't" {
   with_server(record: old_record, () => {
-    begin_hearing()
-    _ = vote_three_to_two(2)
+    begin_hearing(all_five)
+    _ = put_three_to_two(roll: 2)
     restart_with(example_board.replace("apartments", "flats").replace("boatyard", "marina"))
     reconnect(["kim"])
     expect exchange("kim", "DOCKET") == [
@@ -1324,24 +1277,24 @@ test "a case that an old build decided follows the file's title, and one decided
 
 test "an old motion can be continued, and has no kind when it's taken up" {
   with_server(record: old_record, () => {
-    begin_hearing()
+    begin_hearing(all_five)
     expect continue_for("di", 1m) == "OK"
-    expect vote_three_to_two(2)[0].contains(" continuance carried 3-2-0 needs>1/2 ")
+    expect put_three_to_two(roll: 2)[0].contains(" continuance carried 3-2-0 needs>1/2 ")
     expect send("ann", "CALL Z-1") == "ERR continued"
     wait(1m)
     expect send("ann", "CALL Z-1") == "OK"
-    expect vote_three_to_two(3)[0].contains(" motion failed 3-2-0 needs>=3/4 ")
+    expect put_three_to_two(roll: 3)[0].contains(" motion failed 3-2-0 needs>=3/4 ")
     expect stage() == "failed"
   })
 }
 
 test "once an old motion is withdrawn, the next needs a kind" {
   with_server(record: old_record, () => {
-    begin_hearing()
+    begin_hearing(all_five)
     expect send("bo", "WITHDRAW") == "OK"
     expect send("bo", "MOVE Grant it") == "ERR wrong_kind"
     expect send("bo", "MOVE Deny it") == "OK"
-    expect vote_three_to_two(2)[1] == "decided Z-1 denied"
+    expect put_three_to_two(roll: 2)[1] == "decided Z-1 denied"
   })
 }
 
