@@ -276,7 +276,7 @@ test "a member who left while the disk was full doesn't count toward the quorum"
   })
 }
 
-test "nor do several who left then, though one of them tried to sign in again first" {
+test "several who left while the disk was full don't count, though one tried to sign in again" {
   with_server(() => {
     begin_vote(["ann", "bo", "cy", "di"])
     vote("aye", ["ann", "bo", "cy", "di"])
@@ -567,6 +567,7 @@ fn with_outage(attempt: fn()) {
   set_disk_fault(:ok)
 }
 
+// What has happened since the vote stood at two to one.
 fn later_minutes() -> List<Text> { minutes_after("voted 1 cy nay") }
 
 test "a member whose ballot couldn't be saved is waited for once there's room" {
@@ -580,7 +581,7 @@ test "a member whose ballot couldn't be saved is waited for once there's room" {
   })
 }
 
-test "but only for the time to answer, which a refused CLOSE doesn't put off" {
+test "an extension lasts just the time to answer, which a refused CLOSE doesn't put off" {
   with_di_awaited(() => {
     with_outage(() => expect send("di", "VOTE 1 nay") == "ERR not_saved")
     expect send("ann", "CLOSE") == "ERR waiting"
@@ -590,7 +591,7 @@ test "but only for the time to answer, which a refused CLOSE doesn't put off" {
   })
 }
 
-test "a member whose sign-in couldn't be saved is waited for too" {
+test "a member whose sign-in couldn't be saved is waited for once there's room" {
   with_di_awaited(() => {
     close("di")
     expect events("kim").has("left di")
@@ -603,7 +604,7 @@ test "a member whose sign-in couldn't be saved is waited for too" {
   })
 }
 
-test "a roll call isn't extended unless a write has failed" {
+test "a roll call isn't extended while the server is only idle" {
   with_di_awaited(() => {
     wait(3s)
     expect send("ann", "CLOSE") == "OK"
@@ -791,7 +792,7 @@ test "a pause gives a roll call its time again, once" {
   })
 }
 
-test "everyone hears of that as the server wakes, without having to ask" {
+test "everyone hears of a pause's extension as the server wakes, without having to ask" {
   with_di_awaited(() => {
     _ = events("di")
     with_pause(2s, () => {})
@@ -1130,7 +1131,7 @@ test "a renamed owner's signature is reported, until it's filed under the new na
   })
 }
 
-test "the log has any name just as the minutes do" {
+test "the log gives an unmatched name whole and without quotes, as the minutes do" {
   owner = each("o'neil", "n".repeat(64))
   with_server(edited_board("city", owner), () => {
     sign_in(["kim"])
@@ -1249,7 +1250,7 @@ test "an old motion is decided as it would have been, and its case reads carried
   })
 }
 
-test "that's so even if it begins with Deny, and it can be amended to anything" {
+test "an old motion has no kind even if it begins with Deny, and can be amended to anything" {
   with_server(edited_board("Z-2", "Z-3"), old_record, () => {
     sign_in(everyone)
     expect send("ann", "CALL Z-3") == "OK"
