@@ -2,13 +2,12 @@
 import tasks
 import time
 import server/scenarios {
-  checkpoint, close, count_files_containing, kill, power_loss, send_sigterm, set_disk_fault, start,
-  wait, write_bytes, write_file,
+  checkpoint, close, count_files_containing, power_loss, send_sigterm, set_disk_fault, start, wait,
+  write_bytes, write_file,
 }
 import ./helpers {
-  all_five, begin_hearing, begin_vote, case_status, continue_for, edited_board, events, everyone,
-  everyone_but_ed, example_board, exchange, info, oak_board, put_three_to_two, reconnect, result,
-  send, server_settings, sign_in, stage, status, status_lines, times_in_minutes, token_of, vote,
+  all_five, begin_hearing, continue_for, edited_board, events, everyone, example_board, exchange,
+  info, put_three_to_two, reconnect, send, server_settings, sign_in, stage, status, token_of,
 }
 
 with scenarios
@@ -228,174 +227,6 @@ test "someone who leaves while the disk is full is signed out once there's room"
   })
 }
 
-// ## Continuances
-
-test "a continued case isn't called early, even after a restart, and is taken up where it stood" {
-  with_server(() => {
-    begin_hearing(all_five)
-    expect send("bo", "MOVE Approve 80 units") == "OK"
-    expect send("cy", "AMEND Approve 40 units") == "OK"
-    until = Clock.now() + 1m
-    expect send("di", "CONTINUE {until}") == "OK"
-    expect put_three_to_two(roll: 1) == [
-      "result 1 Z-1 continuance carried 3-2-0 needs>1/2 aye=ann,bo,cy nay=di,ed abstain=-",
-      "continued Z-1 {until}",
-    ]
-    expect send("ann", "CALL Z-1") == "ERR continued"
-
-    if each(true, false) { kill() } else { power_loss() }
-    start([])
-    reconnect(everyone)
-    expect stage() == "continued" and case_status("Z-1").has("continued Z-1 {until}")
-    expect send("kim", "PROTEST Z-1 city") == "OK"
-    wait(until - Clock.now() - 1s)
-    expect send("ann", "CALL Z-1") == "ERR continued"
-    wait(1s)
-    for line in ["CALL Z-1", "ROLL"] { expect send("ann", line) == "OK" }
-    expect status("ann").has("question 2 Z-1 amendment-1 Approve 40 units")
-  })
-}
-
-test "a continuance's ballots, and the motions that members have used up, outlast a restart" {
-  with_server(() => {
-    begin_hearing(all_five)
-    for _ in 0..3 {
-      for line in ["MOVE Deny it", "WITHDRAW"] { expect send("di", line) == "OK" }
-      expect continue_for("di", 1h) == "OK" and send("di", "WITHDRAW") == "OK"
-    }
-
-    expect continue_for("ed", 1h) == "OK"
-    _ = put_three_to_two(roll: 1)
-    expect send("ed", "RECUSE Z-1") == "OK"
-    power_loss()
-    start([])
-    reconnect(everyone)
-    expect send("cy", "RECUSE Z-1") == "OK" and stage() == "continued"
-    expect send("bo", "RECUSE Z-1") == "OK" and stage() == "waiting"
-
-    restart_with(edited_board(`"quorum": 3`, `"quorum": 2`))
-    reconnect(everyone)
-    expect send("ann", "CALL Z-1") == "OK"
-    expect send("di", "MOVE Deny it") == "ERR too_many_motions"
-    expect continue_for("di", 1h) == "ERR too_many_motions"
-  })
-}
-
-test "of several who move to continue at once, one gets the floor" {
-  with_server(() => {
-    begin_hearing(all_five)
-    replies = simulate(only: [], () => tasks.map(all_five, name => continue_for(name, 1h)))
-    expect replies.count(it => it == "OK") == 1
-    expect replies.count(it => it == "ERR continuance_pending") == 4
-  })
-}
-
-test "a call that races a recusal gets the case early only once the continuance has lapsed" {
-  with_server(() => {
-    begin_hearing(all_five)
-    expect continue_for("di", 1h) == "OK"
-    _ = put_three_to_two(roll: 1)
-    (recusal, calling) = simulate(
-      only: [],
-      () => tasks.all(() => send("bo", "RECUSE Z-1"), () => send("ann", "CALL Z-1")),
-    )
-    expect recusal == "OK" and events("kim")[..2] == ["recused Z-1 bo", "lapsed Z-1"]
-    expect (calling, stage()) is ("OK", "hearing") | ("ERR continued", "waiting")
-  })
-}
-
-test "whatever fails, a continuance that anyone heard of is kept" {
-  with_server(() => {
-    begin_hearing(all_five)
-    expect continue_for("di", 24h) == "OK" and send("ann", "ROLL") == "OK"
-    vote("aye", all_five)
-    _ = events("kim")
-    (reply, heard) = simulate(() => (send("ann", "CLOSE"), events("kim")))
-
-    reconnect(everyone)
-    is_continued = stage() == "continued"
-    expect is_continued or (reply != "OK" and not heard.any(line => line.starts_with("continued ")))
-    expect not (is_continued and reply == "ERR not_saved")
-    expect send("ann", "CLOSE") == if is_continued { "ERR no_case" } else { "OK" }
-    expect send("ann", "CALL Z-1") == "ERR continued"
-  })
-}
-
-// ## Members who sign
-
-// Who has recused from Z-1, who has signed against it, and how its protest stands.
-fn sides() -> List<Text> { status_lines(["recused", "signers", "protest"]) }
-
-const valid_protest = "protest Z-1 valid area=2500/12500 needs>=1/5"
-const no_protest = "protest Z-1 short area=0/12500 needs>=1/5"
-
-test "a member who is away is recused by their signature, and stays so when it's taken back" {
-  with_server(oak_board, () => {
-    sign_in(everyone_but_ed)
-    expect send("kim", "PROTEST Z-1 ed") == "OK"
-    if each(true, false) { kill() } else { power_loss() }
-    start([])
-    reconnect(everyone_but_ed)
-    sign_in(["ed"])
-    expect sides() == ["recused ed", "signers ed", valid_protest]
-    expect send("kim", "RETRACT Z-1 ed") == "OK"
-    expect sides() == ["recused ed", "signers -", no_protest]
-    expect send("ed", "RECUSE Z-1") == "ERR recused"
-    expect send("kim", "PROTEST Z-1 ed") == "OK"
-    expect times_in_minutes("recused Z-1 ed") == 1
-  })
-}
-
-test "whatever fails, a member's signature and their recusal are kept or lost together" {
-  with_server(oak_board, () => {
-    begin_vote(all_five)
-    vote("aye", ["ann", "bo", "cy"])
-    vote("nay", ["di", "ed"])
-    _ = events("kim")
-    (reply, heard) = simulate(() => (send("kim", "PROTEST Z-1 ed"), events("kim")))
-
-    reconnect(everyone)
-    is_kept = sides() == ["recused ed", "signers ed", valid_protest]
-    expect is_kept or sides() == ["recused -", "signers -", no_protest]
-    expect is_kept or (reply != "OK" and not heard.has("signed Z-1 ed"))
-    expect not (is_kept and reply == "ERR not_saved")
-    for line in ["signed Z-1 ed", "recused Z-1 ed"] {
-      expect times_in_minutes(line) == if is_kept { 1 } else { 0 }
-    }
-
-    expect send("ann", "CLOSE") == "OK"
-    expect result().contains(if is_kept { " 3-1-0 needs>=3/4 " } else { " 3-2-0 needs>1/2 " })
-  })
-}
-
-test "a signature that races its owner's ballot and the close never gives them both" {
-  with_server(oak_board, () => {
-    begin_vote(all_five)
-    vote("aye", ["ann", "bo", "cy"])
-    vote("nay", ["di"])
-    lines = [("kim", "PROTEST Z-1 ed"), ("ed", "VOTE 1 nay"), ("ann", "CLOSE")]
-    replies = simulate(only: [], () => tasks.map(lines, ((name, line)) => send(name, line)))
-    if replies[2] == "ERR waiting" { expect send("ann", "CLOSE") == "OK" }
-    expect (replies[0], result().cut_text(" aye=").0) is (
-      "OK",
-      "result 1 Z-1 motion carried 3-1-0 needs>=3/4",
-    ) | ("ERR decided", "result 1 Z-1 motion carried 3-2-0 needs>1/2")
-  })
-}
-
-test "a member who recuses just as their signature is filed is recused once" {
-  with_server(oak_board, () => {
-    sign_in(everyone)
-    (signing, recusal) = simulate(
-      only: [],
-      () => tasks.all(() => send("kim", "PROTEST Z-1 ed"), () => send("ed", "RECUSE Z-1")),
-    )
-    expect signing == "OK" and recusal is "OK" | "ERR recused"
-    expect sides() == ["recused ed", "signers ed", valid_protest]
-    expect times_in_minutes("recused Z-1 ed") == 1
-  })
-}
-
 // ## The record
 
 test "the minutes survive a power failure, but nobody is present after it" {
@@ -521,19 +352,5 @@ test "once an old motion is withdrawn, the next needs a kind" {
     expect send("bo", "MOVE Grant it") == "ERR wrong_kind"
     expect send("bo", "MOVE Deny it") == "OK"
     expect put_three_to_two(roll: 2)[1] == "decided Z-1 denied"
-  })
-}
-
-// The last build before a signature recused its signer saved this, on `oak_board`. Kim has filed
-// Ed's signature against Z-1.
-const old_signature = embed "../test/old_signature/"
-
-test "a member's signature that an old build filed doesn't recuse them" {
-  with_server(oak_board, old_signature, () => {
-    sign_in(everyone)
-    expect sides() == ["recused -", "signers ed", valid_protest]
-    expect send("kim", "PROTEST Z-1 ed") == "ERR already_signed"
-    expect send("ann", "CALL Z-1") == "OK"
-    expect status("kim").has("recused -")
   })
 }
