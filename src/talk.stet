@@ -17,9 +17,9 @@ import ./protocol { Query }
 import ./refusal { Refusal }
 import ./report
 import ./state { database, State }
+import ./under_way
 import ./words { Name }
 import ./writes
-import ./under_way
 
 const max_line_size = 4_096
 const page_size = 100
